@@ -1,0 +1,16 @@
+# Notes
+
+## Open questions
+SPEC.md is a brief, so these were decided here. Each would change what a sender has to do.
+
+- **Which switches are legal?** Each table has one switch code, which changes the alphabet until the next switch. A switch comes only directly before a letter that the current table lacks, so there's never one at the end or two in a row, and a text can be packed in just one way. Each table also says which letters its switch may follow. A switch at the very start is always allowed.
+- **Which checksum, and of what?** A CRC of 4, 8 or 16 bits, over the packed bits.
+- **Can the letter count or the checksum be damaged?** They're taken to be right, as if they came in a better protected header. If one is wrong, the message that was sent isn't among the readings.
+
+## Rules that must always hold
+1. Every reading uses exactly the bits that I received, and has exactly the number of characters that was declared.
+2. Every reading could have been sent: its switches are legal, and it passes the checksum.
+3. Readings come cheapest first, each with its true cost, and none comes twice.
+4. I never lose a better reading without being told. If memory forced paths to be dropped, I'm told so, and told the least that a lost reading could cost.
+5. The search stays within the memory that I allowed, however bad the noise is.
+6. A letter is marked exactly when the readings disagree about it.
