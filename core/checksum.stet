@@ -1,0 +1,37 @@
+// Short CRCs over a string of bits, which needn't fill whole bytes.
+//
+// The register starts as all ones, takes the bits in order, and isn't reflected or inverted at the
+// end. On whole bytes, highest bit first, crc16 is the one known as CRC-16/IBM-3740.
+
+// A wrong reading passes by chance about once in 2^width tries.
+pub table Checksum | width: Int | polynomial: u16 {
+  crc4             | 4          | 0x3
+  crc8             | 8          | 0x2f
+  crc16            | 16         | 0x1021
+}
+
+// Returns the checksum of the bits.
+pub fn Checksum.of(self, bits: [Bool]) -> u16 {
+  var register = @largest()
+  for bit in bits { register = @step(register, bit) }
+  register
+}
+
+// Returns the largest value that this checksum can have.
+internal fn Checksum.largest(self) -> u16 { u16((1 << @width) - 1) }
+
+// Sets each effect to what flipping that bit does to the checksum, in a message of effects.size
+// bits. A CRC is linear, so flipping several bits changes it by the XOR of their effects.
+internal fn Checksum.fill_effects(self, edit effects: [u16]) {
+  var effect = @polynomial
+  for position in reverse 0..effects.size {
+    effects[position] = effect
+    effect = @step(effect, false)
+  }
+}
+
+fn Checksum.step(self, register: u16, bit: Bool) -> u16 {
+  is_top_set = (register >> (@width - 1)) == 1
+  shifted = (register <<% 1) & @largest()
+  if is_top_set != bit { shifted ^ @polynomial } else { shifted }
+}
