@@ -1,0 +1,59 @@
+import ./toys { toy_english, toy_hebrew }
+
+test "log is exact for small numbers" {
+  for n in 1..50_000 {
+    power = i128(n) * n * n * n * n * n * n * n
+    expect i128(1) << log(n) <= power and power >> log(n) == 1
+  }
+}
+
+test log {
+  1 << 40                   => 320
+  (1 << 40) - 1             => 319
+  6_521_908_912_666_391_106 => 499  // The square root of 2^125 is between these two.
+  6_521_908_912_666_391_107 => 500
+  Int.max_value()           => 503
+}
+
+fn toy_model(counts: [PairCount]) -> Model {
+  Model.new(Codebook.new(toy_hebrew(), toy_english()), counts)
+}
+
+fn Model.pair_cost(self, alphabet: Alphabet, before: Char?, letter: Char) -> Int {
+  row = if before is some(c) { @number(c) } else { @boundary }
+  @costs_after(alphabet, row)[@number(letter)]
+}
+
+fn Model.number(self, letter: Char) -> u8 { @codebook.number_of(letter) else panic("a toy letter") }
+
+test "a common pair is cheap, and an unseen one is dear but possible" {
+  // With one added for each of the five letters, the counts after "a" come to 16.
+  model = toy_model([
+    PairCount { before: 'a', letter: 'b', count: 3 },
+    PairCount { before: 'a', letter: 'b', count: 4 },
+    PairCount { before: 'a', letter: ' ', count: 4 },
+    PairCount { before: 'a', letter: '?', count: 900 },
+    PairCount { before: '?', letter: 'a', count: 900 },
+    PairCount { before: none, letter: 'א', count: 3 },
+  ])
+
+  expect model.pair_cost(:english, 'a', 'b') == 8
+  expect model.pair_cost(:english, 'a', 'a') == 32
+  expect model.pair_cost(:hebrew, none, 'א') == 8
+  expect model.pair_cost(:hebrew, none, 'a') == 24
+}
+
+test "a switch that isn't allowed is impossible" {
+  model = toy_model([])
+  expect model.pair_cost(:english, 'a', 'א') == impossible
+  expect model.pair_cost(:english, ' ', 'א') == 18
+  expect model.pair_cost(:english, none, 'א') == 18
+}
+
+test "pairs are counted within each message" {
+  expect count_pairs(["aבaב", "", "a"]) == [
+    PairCount { before: none, letter: 'a', count: 2 },
+    PairCount { before: 'a', letter: 'ב', count: 2 },
+    PairCount { before: 'ב', letter: 'a', count: 1 },
+  ]
+}
