@@ -5,9 +5,11 @@ pub module
 import ./core/checksum
 import ./core/codebook
 import ./core/model
+import ./core/received
 
 pub type Alphabet = codebook.Alphabet
 pub type BadTable = codebook.BadTable
+pub type Bit = received.Bit
 pub type Checksum = checksum.Checksum
 pub type Code = codebook.Code
 pub type Codebook = codebook.Codebook

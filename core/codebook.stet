@@ -64,6 +64,8 @@ Unsendable is Shown {
 // the lowest bit of `pattern`. `next` is the alphabet afterward.
 internal data Move { pattern: u64, size: u8, next: Alphabet }
 
+internal fn Move.bit(self, i: Int) -> Bool { ((@pattern >> i) & 1) == 1 }
+
 // An alphabet's moves and its rule for switching, both by the letter's number.
 internal data Side { moves: List<Move>, may_switch_after: List<Bool> }
 
@@ -106,7 +108,7 @@ pub fn Codebook.pack(self, text: Str) -> Packed fails Unsendable {
     move = @side(alphabet).moves[letter]
     if move.next != alphabet and not may_switch { fail :illegal_switch(at) }
 
-    for i in 0..move.size { bits.push(((move.pattern >> i) & 1) == 1) }
+    for i in 0..move.size { bits.push(move.bit(i)) }
     alphabet = move.next
     may_switch = @side(alphabet).may_switch_after[letter]
   }
