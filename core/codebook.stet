@@ -14,6 +14,9 @@ internal const max_letters = 255
 
 pub type Alphabet = hebrew | english
 
+// Numbers each pair of a bit position and an alphabet, for the tables that have an entry for each.
+internal fn place(position: Int, alphabet: Alphabet) -> Int { 2 * position + Int(alphabet) }
+
 // A letter and its code, which is written as a text of 0s and 1s. "Letter" means any character.
 pub data Code { letter: Char, bits: Text }
 
@@ -119,6 +122,12 @@ pub fn Codebook.pack(self, text: Str) -> Packed fails Unsendable {
 internal fn Codebook.number_of(self, letter: Char) -> u8? { try @numbers.get(letter) }
 
 internal fn Codebook.side(self, alphabet: Alphabet) -> read Side { @sides[Int(alphabet)] }
+
+// Returns the sizes in bits of the shortest and longest moves. With no letters, both are 0.
+internal fn Codebook.move_sizes(self) -> (Int, Int) {
+  sizes = @sides.flat_map(side => side.moves.map(move => Int(move.size)))
+  (sizes.min() else 0, sizes.max() else 0)
+}
 
 fn check_table(alphabet: Alphabet, table: Table) fails BadTable {
   var seen = Set<Char>()

@@ -6,6 +6,9 @@ import ./codebook { Move }
 // A bit that was lost altogether has a confidence of 0, and either value.
 pub data Bit { value: Bool, confidence: u8 }
 
+// Positions are stored as u16s, which also keeps the cost of any path far below `impossible`.
+pub type BitCount = Int where 0 <= it <= 0xffff
+
 // Returns the cost of the flips that make the bits spell a move, starting at `position`.
 internal fn flip_cost(bits: [Bit], position: Size, move: Move) -> Int {
   require position + move.size <= bits.size
