@@ -1,0 +1,58 @@
+import ./plain { Problem, random_problem }
+
+const no_limit = Int(impossible) - 1
+
+fn built(problem: Problem, limit: Int, capacity: EdgeId = 2000) -> Trellis? {
+  model = problem.model()
+  var bounds = Bounds.new(model, 12), trellis = Trellis.new(capacity, 12)
+  bounds.fill(model, problem.bits)
+  goal = Goal { bits: problem.bits, letter_count: problem.header.letter_count, limit }
+  if trellis.build(model, bounds, goal) { trellis } else { none }
+}
+
+// Counts the paths that end in an edge.
+fn Trellis.paths_to(self, id: EdgeId) -> Int {
+  if id == root { return 1 }
+  first = @edges[id].previous
+  var total = @paths_to(first), other = @edges[first].sibling
+  while other != first {
+    total += @paths_to(other)
+    other = @edges[other].sibling
+  }
+
+  total
+}
+
+test "the last edge has the cost of the cheapest text" (seed: Int) {
+  problem = random_problem(seed)
+  trellis = built(problem, no_limit) else panic("it fits")
+  expect trellis.last.map(last => Int(trellis.edges[last].cost))
+    == problem.candidates().first()?.cost
+  expect trellis.cheapest_cut == impossible
+}
+
+test "with free switching, there's one path for each text" (seed: Int) {
+  var problem = random_problem(seed)
+  problem.hebrew.may_switch = :anywhere
+  problem.english.may_switch = :anywhere
+  trellis = built(problem, no_limit) else panic("it fits")
+  expect (trellis.last.map(last => trellis.paths_to(last)) else 0) == problem.candidates().size
+}
+
+test "a text is kept if it just meets the limit, and is cut if it just misses" (seed: Int) {
+  problem = random_problem(seed)
+  best = problem.candidates().first() else return
+  if best.text.is_empty() { return }  // It has no edge to cut.
+  expect (built(problem, best.cost) else panic("it fits")).last is not none
+
+  too_low = built(problem, best.cost - 1) else panic("it fits")
+  expect too_low.last is none and too_low.cheapest_cut == best.cost
+}
+
+test "a trellis that's one edge short says so" (seed: Int) {
+  problem = random_problem(seed)
+  whole = built(problem, no_limit) else panic("it fits")
+  if whole.last is none or whole.size == 2 { return }
+  expect built(problem, no_limit, u32(whole.size)) is not none
+  expect built(problem, no_limit, u32(whole.size - 1)) is none
+}
