@@ -17,6 +17,13 @@ pub fn Checksum.of(self, bits: [Bool]) -> u16 {
   register
 }
 
+// Returns the checksum of that many 0s.
+internal fn Checksum.of_zeros(self, count: Size) -> u16 {
+  var register = @largest()
+  for _ in 0..count { register = @step(register, false) }
+  register
+}
+
 // Returns the largest value that this checksum can have.
 internal fn Checksum.largest(self) -> u16 { u16((1 << @width) - 1) }
 

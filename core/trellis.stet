@@ -94,6 +94,13 @@ internal fn Trellis.build(edit self, model: Model, bounds: Bounds, goal: Goal) -
   true
 }
 
+// Returns the cost of the cheapest path that ends in an edge, plus that of the letter after it.
+// It's at least `impossible` if that letter can't come next.
+internal fn Trellis.cost_through(self, model: Model, id: EdgeId, letter: u8) -> u32 {
+  edge = @edges[id]
+  edge.cost + model.costs_after(edge.alphabet, edge.letter)[letter]
+}
+
 fn Trellis.start(edit self, model: Model) {
   @edges[root] = Edge {
     cost: 0,
