@@ -1,24 +1,47 @@
 // Repairs noisy prefix-coded text that mixes Hebrew and English.
+//
+//     codebook = Codebook.new(hebrew_table, english_table)
+//     packed = codebook.pack("שלום Dan")  // The sender does this.
+//
+//     var decoder = Decoder.new(Model.new(codebook, count_pairs(samples)), memory: 4 << 20)
+//     match decoder.mend(packed.header, received_bits, wanted: 3) {
+//       :complete(readings) => …
+//       :dropped_paths(readings, cheapest_lost) => …
+//     }
 
 pub module
 
 import ./core/checksum
 import ./core/codebook
+import ./core/decoder
 import ./core/model
+import ./core/reading
 import ./core/received
 
+// Packing a text.
 pub type Alphabet = codebook.Alphabet
-pub type BadTable = codebook.BadTable
-pub type Bit = received.Bit
 pub type Checksum = checksum.Checksum
 pub type Code = codebook.Code
 pub type Codebook = codebook.Codebook
 pub type Header = codebook.Header
-pub type Model = model.Model
 pub type Packed = codebook.Packed
-pub type PairCount = model.PairCount
 pub type SwitchRule = codebook.SwitchRule
 pub type Table = codebook.Table
+
+// Mending one.
+pub type Bit = received.Bit
+pub type BitCount = received.BitCount
+pub type Decoder = decoder.Decoder
+pub type Letter = reading.Letter
+pub type Model = model.Model
+pub type Outcome = decoder.Outcome
+pub type PairCount = model.PairCount
+pub type Reading = reading.Reading
+
+// Failures.
+pub type BadTable = codebook.BadTable
+pub type TooLittleMemory = decoder.TooLittleMemory
+pub type TooLong = decoder.TooLong
 pub type Unsendable = codebook.Unsendable
 
 // Counts the pairs of letters in some typical messages, for `Model.new`.
