@@ -7,7 +7,7 @@ import ./model { Model, impossible }
 import ./paths { Paths, path_bytes }
 import ./reading { Reading, mark_disputes, reading_of }
 import ./received { Bit, BitCount }
-import ./trellis { Goal, Trellis, edge_bytes, trellis_memory }
+import ./trellis { Goal, Trellis, edge_bytes, no_limit, trellis_memory }
 
 // The first round looks at paths that cost up to this much more than the bound on the best one.
 const first_slack = 64
@@ -126,9 +126,9 @@ fn Decoder.run(edit self, edit search: Search) -> Int? {
   search.settled = @bounds.to_finish(0, @model.codebook.first, header.letter_count)
   var slack = first_slack
   while search.settled < impossible {
-    limit = min(search.settled + slack, impossible - 1)
+    limit = min(search.settled + slack, no_limit)
     goal = Goal { bits: search.bits, letter_count: header.letter_count, limit }
-    if not @trellis.build(@model, @bounds, goal) { return search.settled }
+    if not @trellis.build(@model, @bounds, goal) { return @run_last_round(edit search, goal) }
     @collect(edit search, limit)
 
     // Every path that's been cut costs more than the limit, and so more than any that was lost.
@@ -139,6 +139,17 @@ fn Decoder.run(edit self, edit search: Search) -> Int? {
   }
 
   none
+}
+
+// Fills the memory with the most promising paths, when there's no room for all that are needed.
+// Returns the least that a dropped one could cost.
+fn Decoder.run_last_round(edit self, edit search: Search, goal: Goal) -> Int {
+  fits = @trellis.build(@model, @bounds, Goal { ..goal, limit: no_limit, may_drop: true })
+  if not fits { panic("a trellis that may drop paths always fits") }
+  @collect(edit search, no_limit)
+
+  // A cheaper path than `settled` may have been dropped here, but an earlier round had it.
+  max(search.settled, Int(min(@trellis.cheapest_cut, @paths.cheapest_lost)))
 }
 
 // Adds the trellis's readings that earlier rounds didn't reach, until there are enough.

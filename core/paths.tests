@@ -1,10 +1,8 @@
 import ./bounds { Bounds }
 import ./plain { Problem, random_problem }
-import ./trellis { Goal }
+import ./trellis { Goal, no_limit }
 
 data Listing { paths: List<(Int, Text, u16)>, cheapest_cut: Int, cheapest_lost: Int }
-
-const no_limit = Int(impossible) - 1
 
 fn listing(problem: Problem, limit: Int, detour_room: u32, pairs: u32) -> Listing {
   model = problem.model()

@@ -4,6 +4,7 @@
 // edge is one letter. What a letter costs depends on the letter before, so it's the edges that are
 // stored, each with the cheapest path that ends in it. A node is just the ring of edges that enter
 // it.
+import sorted
 import ./bounds { Bounds }
 import ./codebook { Alphabet, max_letters, place }
 import ./model { Cost, Model, impossible }
@@ -39,15 +40,23 @@ internal type Trellis {
   // The edge that every whole path ends with, if there are any. It has no letter either.
   internal readonly last: EdgeId? = none,
 
-  // No path that was left out for passing the limit costs less than this.
+  // No path that was left out, for passing the limit or for lack of room, costs less than this.
   internal readonly cheapest_cut: Cost = impossible,
 
   // While a layer is being linked, the first edge into each place. Otherwise it's all `root`.
   first_into: List<EdgeId>,
 }
 
-// What a trellis is built for. Paths that cost more than `limit` aren't needed.
-internal data Goal { bits: [Bit], letter_count: BitCount, limit: Int }
+internal const no_limit = Int(impossible) - 1
+
+// What a trellis is built for. Paths that cost more than `limit` aren't needed. With `may_drop`,
+// each layer gets an equal share of the room that's left, and keeps its most promising edges.
+internal data Goal { bits: [Bit], letter_count: BitCount, limit: Int, may_drop: Bool = false }
+
+// The layer that's being built. It's full when the trellis's size is `full_at`, and is then thinned
+// to `width` edges if the goal allows. That lowers `limit`, since later edges have to do better
+// than those that were dropped.
+data Layer { start: Size, letters_left: BitCount, limit: Int, width: Size, full_at: Size }
 
 // The cheapest way through one node to each next letter: its cost, and the edge that it enters by.
 data Exits {
@@ -69,6 +78,7 @@ internal fn Trellis.new(capacity: EdgeId, max_bits: BitCount) -> Trellis {
 }
 
 // Builds a trellis that has every path within the goal's limit, or returns false if it won't fit.
+// One that may drop paths always fits, given room for three more edges than it has letters.
 internal fn Trellis.build(edit self, model: Model, bounds: Bounds, goal: Goal) -> Bool {
   claim never allocates
 
@@ -77,15 +87,16 @@ internal fn Trellis.build(edit self, model: Model, bounds: Bounds, goal: Goal) -
 
   var exits = Exits {}, layer_start = 0
   for letters_left in reverse 0..goal.letter_count {
-    layer_end = @size
-    for id in layer_start..layer_end {
+    var layer = @next_layer(goal, letters_left)
+    for id in layer_start..layer.start {
       if @edges[id].sibling < id { continue }  // Each node is expanded once, by its first edge.
       @find_exits(model, u32(id), edit exits)
-      if not @expand(model, bounds, goal, @edges[id], exits, letters_left) { return false }
+      if not @expand(model, bounds, goal, @edges[id], exits, edit layer) { return false }
     }
 
-    if @size == layer_end { return true }
-    layer_start = layer_end
+    if @size == layer.start { return true }
+    if @size > layer.start + layer.width { @thin(bounds, edit layer) }
+    layer_start = layer.start
     @link(layer_start, is_last: letters_left == 0)
   }
 
@@ -116,6 +127,14 @@ fn Trellis.start(edit self, model: Model) {
   @cheapest_cut = impossible
 }
 
+fn Trellis.next_layer(self, goal: Goal, letters_left: BitCount) -> Layer {
+  // One place is kept for the last edge, and one share so that a layer can grow to twice its width.
+  free = @edges.size - 1 - @size
+  width = if goal.may_drop { free / (letters_left + 2) } else { free }
+  full_at = @size + if goal.may_drop { 2 * width } else { width + 1 }
+  Layer { start: @size, letters_left, limit: goal.limit, width, full_at }
+}
+
 fn Trellis.find_exits(self, model: Model, first: EdgeId, edit exits: Exits) {
   exits.costs[..model.row_size].fill(impossible)
   var id = first
@@ -142,20 +161,19 @@ fn Trellis.expand(
   goal: Goal,
   entry: Edge,
   exits: Exits,
-  letters_left: BitCount,
+  edit layer: Layer,
 ) -> Bool {
   for letter, move in model.codebook.side(entry.alphabet).moves {
     end = Int(entry.end) + move.size
     if end > goal.bits.size { continue }
 
     cost = exits.costs[letter] + u32(flip_cost(goal.bits, entry.end, move))
-    estimate = cost + bounds.to_finish(end, move.next, letters_left)
-    if estimate > goal.limit {
+    estimate = cost + bounds.to_finish(end, move.next, layer.letters_left)
+    if estimate > layer.limit {
       @cheapest_cut = min(@cheapest_cut, estimate)
       continue
     }
 
-    if @size == @edges.size - 1 { return false }  // One is kept for the last edge.
     @edges[@size] = Edge {
       cost,
       previous: exits.entries[letter],
@@ -166,9 +184,30 @@ fn Trellis.expand(
     }
 
     @size += 1
+    if @size == layer.full_at {
+      if not goal.may_drop { return false }
+      @thin(bounds, edit layer)
+    }
   }
 
   true
+}
+
+// Drops all but the layer's most promising edges. Nothing refers to them yet, so they can be moved.
+fn Trellis.thin(edit self, bounds: Bounds, edit layer: Layer) {
+  sorted.select_nth(edit @edges[layer.start..@size], layer.width, (a, b) => {
+    a.estimate(bounds, layer.letters_left) < b.estimate(bounds, layer.letters_left)
+  })
+
+  @size = layer.start + layer.width
+  best_dropped = @edges[@size].estimate(bounds, layer.letters_left)
+  @cheapest_cut = min(@cheapest_cut, best_dropped)
+  layer.limit = Int(best_dropped) - 1
+}
+
+// Returns a cost that no whole path through this edge can beat.
+fn Edge.estimate(self, bounds: Bounds, letters_left: BitCount) -> u32 {
+  @cost + bounds.to_finish(@end, @alphabet, letters_left)
 }
 
 // Joins the newest layer's edges into rings. The last layer is a single ring, since a message may

@@ -1,12 +1,15 @@
 import ./plain { Problem, random_problem }
 
-const no_limit = Int(impossible) - 1
-
-fn built(problem: Problem, limit: Int, capacity: EdgeId = 2000) -> Trellis? {
+fn built(
+  problem: Problem,
+  limit: Int,
+  capacity: EdgeId = 2000,
+  may_drop: Bool = false,
+) -> Trellis? {
   model = problem.model()
   var bounds = Bounds.new(model, 12), trellis = Trellis.new(capacity, 12)
   bounds.fill(model, problem.bits)
-  goal = Goal { bits: problem.bits, letter_count: problem.header.letter_count, limit }
+  goal = Goal { bits: problem.bits, letter_count: problem.header.letter_count, limit, may_drop }
   if trellis.build(model, bounds, goal) { trellis } else { none }
 }
 
@@ -55,4 +58,13 @@ test "a trellis that's one edge short says so" (seed: Int) {
   if whole.last is none or whole.size == 2 { return }
   expect built(problem, no_limit, u32(whole.size)) is not none
   expect built(problem, no_limit, u32(whole.size - 1)) is none
+}
+
+test "one that may drop paths always fits, and knows what they could cost" (seed: Int, spare: u8) {
+  problem = random_problem(seed)
+  capacity = u32(problem.header.letter_count + 3 + spare % 30)
+  trellis = built(problem, no_limit, capacity, may_drop: true) else panic("it always fits")
+  best = problem.candidates().first() else return
+  found = trellis.last.map(last => trellis.edges[last].cost) else impossible
+  expect found == best.cost or trellis.cheapest_cut <= best.cost < found
 }
