@@ -1,0 +1,60 @@
+// Mends messages that aren't in the sample, at several levels of noise and sizes of memory, and
+// prints how often the best reading is the message, and how long it takes.
+import mender { Checksum, Decoder }
+import random
+import ../demo/language
+import ../demo/radio
+
+const messages: List<Text> = [
+  "אני אגיע מחר בבוקר עם ה-laptop החדש, תחכו לי ליד המשרד",
+  "We are at the hotel in ירושלים and will call you in the evening",
+  "הישיבה של יום שלישי עברה ל-Teams כי חצי מהצוות עובד מהבית, אשלח לכולם את הקישור אחרי הצהריים",
+  "Please bring the papers that we talked about, and tell דני that the room has changed to 204",
+]
+
+const trials = 200
+
+fn main() {
+  Console.print("checksum wanted noise   memory  right  listed  dropped     time")
+  for noise in [0.4, 0.5, 0.6, 0.7] { measure(:crc8, 3, noise, 4 << 20) }
+  for memory in [256 << 10, 1 << 20, 32 << 20] { measure(:crc8, 3, 0.6, memory) }
+  for noise in [0.4, 0.5, 0.6] { measure(:crc16, 1, noise, 4 << 20) }
+  measure(:crc16, 3, 0.5, 32 << 20)
+}
+
+fn measure(checksum: Checksum, wanted: Size, noise: F64, memory: Size) {
+  var decoder = Decoder.new(language.model(checksum), memory), rng = random.new(1)
+  var right = 0, listed = 0, dropped = 0, time = 0s
+  for trial in 0..trials {
+    text = messages[trial % messages.size]
+    packed = decoder.model.codebook.pack(text)
+    received = radio.transmit(packed.bits, noise, edit rng)
+
+    start = Clock.monotonic()
+    outcome = decoder.mend(packed.header, received, wanted)
+    time += Clock.monotonic() - start
+
+    readings = match outcome {
+      :complete(readings) | :dropped_paths(readings, _) => readings
+    }
+
+    right += Int(readings.first()?.text == text)
+    listed += Int(readings.any(reading => reading.text == text))
+    dropped += Int(outcome is :dropped_paths(_, _))
+  }
+
+  Console.print(
+    [
+      "{checksum}".pad_end(8),
+      "{wanted}".pad_start(6),
+      "{noise}".pad_start(5),
+      "{memory >> 10} KB".pad_start(8),
+      percent(right).pad_start(6),
+      percent(listed).pad_start(7),
+      percent(dropped).pad_start(8),
+      "{time.micros() / trials} us".pad_start(8),
+    ].join(" ")
+  )
+}
+
+fn percent(count: Int) -> Text { "{100 * count / trials}%" }
