@@ -1,0 +1,72 @@
+// Messages of a real size, through the public interface. They're too long for the plain decoder, so
+// these compare with the message that was sent, and with a search that has more memory.
+import mender { Bit, Decoder, Outcome, Packed, Reading }
+import random
+import ../demo/language
+import ../demo/radio
+
+const text = "נתראה ב-Zoom at 8, תודה"
+
+fn parts(outcome: Outcome) -> (List<Reading>, Int) {
+  match outcome {
+    :complete(readings) => (readings, Int.max_value())
+    :dropped_paths(readings, lost) => (readings, lost)
+  }
+}
+
+fn clean(packed: Packed) -> List<Bit> { packed.bits.map(value => Bit { value, confidence: 60 }) }
+
+test "any one flipped bit is mended, though it's as confident as the rest" {
+  var decoder = Decoder.new(language.model(:crc16), 1 << 20, max_bits: 200)
+  packed = decoder.model.codebook.pack(text)
+  for position in 0..packed.bits.size {
+    var bits = clean(packed)
+    bits[position].value = not bits[position].value
+    :complete([reading]) = decoder.mend(packed.header, bits, 1) else panic("one reading")
+    expect reading.text == text and reading.bits == packed.bits
+  }
+}
+
+test "a burst of lost bits is filled in" {
+  var decoder = Decoder.new(language.model(:crc16), 1 << 20, max_bits: 200)
+  packed = decoder.model.codebook.pack(text)
+  var bits = clean(packed)
+  bits[40..52].fill(Bit { value: false, confidence: 0 })
+  expect parts(decoder.mend(packed.header, bits, 1)).0[0].text == text
+}
+
+test "less memory gives the same readings, up to the cost that it warns of" (seed: Int) {
+  set_time_limit(120s)
+  model = language.model()
+  packed = model.codebook.pack(text)
+  var rng = random.new(seed)
+  bits = radio.transmit(packed.bits, 0.4 + 0.3 * rng.float(), edit rng)
+
+  var large = Decoder.new(model, 8 << 20, max_bits: 200)
+  :complete(best) = large.mend(packed.header, bits, 3) else panic("8 MB is plenty")
+  expect best.size == 3
+
+  var small = Decoder.new(model, 40_000 + rng.below(60_000), max_bits: 200)
+  (readings, lost) = parts(small.mend(packed.header, bits, 3))
+  for i, reading in best {
+    if reading.cost < lost { expect readings[i].cost == reading.cost }
+    if readings.get(i) is some(found) { expect found.cost >= reading.cost }
+  }
+
+  // The message itself is missing only if the list is full of ones as good. With no noise it's the
+  // best reading of its own bits, which gives the cost of its letters.
+  sure = packed.bits.map(value => Bit { value, confidence: 255 })
+  var sent_cost = parts(large.mend(packed.header, sure, 1)).0[0].cost
+  for i, bit in bits {
+    if bit.value != packed.bits[i] { sent_cost += bit.confidence }
+  }
+
+  expect best.any(reading => reading.text == text) or best[2].cost <= sent_cost
+}
+
+test "a message of nothing but lost bits ends, with a warning" {
+  var decoder = Decoder.new(language.model(:crc16), 100_000, max_bits: 200)
+  packed = decoder.model.codebook.pack(text)
+  bits = List.filled(packed.bits.size, Bit { value: false, confidence: 0 })
+  expect decoder.mend(packed.header, bits, 1000) is :dropped_paths(_, _)
+}
