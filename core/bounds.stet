@@ -4,8 +4,9 @@
 // read the rest of the bits as any number of letters. Without the letter count, that takes one pass
 // and little memory.
 import ./codebook { Alphabet, max_letters, place }
+import ./flips { FlipCosts }
 import ./model { Cost, Model, impossible }
-import ./received { Bit, BitCount, flip_cost }
+import ./received { Bit, BitCount }
 
 internal type Bounds {
   // For each place, the cost of the cheapest ending after whichever letter suits it best.
@@ -56,8 +57,17 @@ internal fn Bounds.fill(edit self, model: Model, bits: [Bit]) {
   }
 }
 
-fn Bounds.fill_place(edit self, model: Model, bits: [Bit], position: Size, alphabet: Alphabet) {
+simd fn Bounds.fill_place(
+  edit self,
+  model: Model,
+  bits: [Bit],
+  position: Size,
+  alphabet: Alphabet,
+) {
   moves = model.codebook.side(alphabet).moves
+
+  var flips: FlipCosts = [0; max_letters + 1]
+  model.flips[Int(alphabet)].price(bits[position..], edit flips)
 
   // The cost of each move's flips, and of the cheapest ending after it.
   var through: [Cost; max_letters + 1] = [impossible; max_letters + 1]
@@ -65,7 +75,7 @@ fn Bounds.fill_place(edit self, model: Model, bits: [Bit], position: Size, alpha
     end = position + move.size
     if end > bits.size { continue }
     ending = @endings[@row_at(end, move.next) * model.row_size + letter]
-    through[letter] = min(ending + u32(flip_cost(bits, position, move)), impossible)
+    through[letter] = min(ending + flips[letter], impossible)
   }
 
   if position == 0 {
@@ -89,7 +99,7 @@ fn Bounds.row_at(self, position: Size, alphabet: Alphabet) -> Int {
   place(position & (@window - 1), alphabet)
 }
 
-fn least_sum(a: [Cost], b: [Cost]) -> Cost {
+inline fn least_sum(a: [Cost], b: [Cost]) -> Cost {
   require a.size <= b.size
 
   var least: Cost = impossible

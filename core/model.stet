@@ -3,14 +3,12 @@
 // Costs are in eighths of a bit, so a reading that costs 8 more than another is half as likely.
 // They're worked out with integers alone, and so are the same on every machine.
 import ./codebook { Alphabet, Codebook }
+import ./flips { FlipTable, lanes }
 
 // The cost of what can't happen. No real path comes near it.
 internal const impossible: u32 = 1 << 30
 
 internal type Cost = u32 where it <= impossible
-
-// Rows of costs are padded to a multiple of this, so that a loop over one is whole vectors.
-internal const lanes = 8
 
 // How often `letter` came straight after `before`, or began a message if `before` is none.
 pub data PairCount { before: Char?, letter: Char, count: u32 }
@@ -21,10 +19,15 @@ pub type Model {
 
   // The number that stands for the message's start before a letter, and for its end after one.
   internal readonly boundary: u8,
+
+  // Rows of costs are padded to this size, so that a loop over one is whole vectors.
   internal readonly row_size: Size,
 
   // One row for each alphabet and letter, with the cost of each letter that could come next.
   pair_costs: List<Cost>,
+
+  // One for each alphabet.
+  internal readonly flips: List<FlipTable>,
 }
 
 // A letter costs log(the total of the counts after the letter before) - log(its own count there),
@@ -58,7 +61,8 @@ pub fn Model.new(take codebook: Codebook, counts: [PairCount]) -> Model {
     }
   }
 
-  Model { codebook, boundary, row_size, pair_costs }
+  flips = Alphabet.all.map(alphabet => FlipTable.new(codebook.side(alphabet).moves))
+  Model { codebook, boundary, row_size, pair_costs, flips }
 }
 
 // Counts the pairs of letters in some typical messages.

@@ -7,8 +7,9 @@
 import sorted
 import ./bounds { Bounds }
 import ./codebook { Alphabet, max_letters, place }
+import ./flips { FlipCosts }
 import ./model { Cost, Model, impossible }
-import ./received { Bit, BitCount, flip_cost }
+import ./received { Bit, BitCount }
 
 internal type EdgeId = u32
 
@@ -135,17 +136,15 @@ fn Trellis.next_layer(self, goal: Goal, letters_left: BitCount) -> Layer {
   Layer { start: @size, letters_left, limit: goal.limit, width, full_at }
 }
 
-fn Trellis.find_exits(self, model: Model, first: EdgeId, edit exits: Exits) {
+simd fn Trellis.find_exits(self, model: Model, first: EdgeId, edit exits: Exits) {
   exits.costs[..model.row_size].fill(impossible)
   var id = first
   loop {
     edge = @edges[id]
     for letter, pair_cost in model.costs_after(edge.alphabet, edge.letter) {
       cost = edge.cost + pair_cost
-      if cost < exits.costs[letter] {
-        exits.costs[letter] = cost
-        exits.entries[letter] = id
-      }
+      exits.entries[letter] = if cost < exits.costs[letter] { id } else { exits.entries[letter] }
+      exits.costs[letter] = min(exits.costs[letter], cost)
     }
 
     id = edge.sibling
@@ -163,11 +162,12 @@ fn Trellis.expand(
   exits: Exits,
   edit layer: Layer,
 ) -> Bool {
+  var flips: FlipCosts = [0; max_letters + 1]
+  model.flips[Int(entry.alphabet)].price(goal.bits[entry.end..], edit flips)
+
   for letter, move in model.codebook.side(entry.alphabet).moves {
     end = Int(entry.end) + move.size
-    if end > goal.bits.size { continue }
-
-    cost = exits.costs[letter] + u32(flip_cost(goal.bits, entry.end, move))
+    cost = exits.costs[letter] + flips[letter]
     estimate = cost + bounds.to_finish(end, move.next, layer.letters_left)
     if estimate > layer.limit {
       @cheapest_cut = min(@cheapest_cut, estimate)
