@@ -5,6 +5,7 @@ import ./codebook { Header }
 import ./detours { Detours, detour_bytes, detours_memory, note_bytes }
 import ./model { Model, impossible }
 import ./paths { Paths, path_bytes }
+import ./queue { queue_memory }
 import ./reading { Reading, mark_disputes, reading_of }
 import ./received { Bit, BitCount }
 import ./trellis { Goal, Trellis, edge_bytes, no_limit, trellis_memory }
@@ -49,27 +50,28 @@ pub type Decoder {
 }
 
 // How many of each item there's room for.
-data Layout { edges: u32, detours: u32, path_pairs: u32 }
+data Layout { edges: u32, detours: u32, paths: u32 }
 
 // Allocates at most `memory` bytes at once, which is all that any search will use. The model and
 // the readings that are returned aren't counted.
 pub fn Decoder.new(take model: Model, memory: Size, max_bits: BitCount = 2048) -> Decoder
     fails TooLittleMemory {
-  tables = bounds_memory(model, max_bits) + trellis_memory(max_bits) + detours_memory(max_bits)
+  tables = bounds_memory(model, max_bits)
+    + trellis_memory(max_bits)
+    + detours_memory(max_bits)
+    + queue_memory
   layout = layout_for(memory, tables, max_bits)
   Decoder {
     max_bits,
     bounds: Bounds.new(model, max_bits),
     trellis: Trellis.new(layout.edges, max_bits),
-    paths: Paths.new(Detours.new(layout.detours, layout.edges, max_bits), layout.path_pairs),
+    paths: Paths.new(Detours.new(layout.detours, layout.edges, max_bits), layout.paths),
     model,
   }
 }
 
 fn Layout.bytes(self) -> Int {
-  Int(@edges) * (edge_bytes + note_bytes)
-    + Int(@detours) * detour_bytes
-    + Int(@path_pairs) * 2 * path_bytes
+  Int(@edges) * (edge_bytes + note_bytes) + Int(@detours) * detour_bytes + Int(@paths) * path_bytes
 }
 
 // Shares out what the fixed tables leave of the memory.
@@ -77,7 +79,7 @@ fn layout_for(memory: Size, tables: Size, max_bits: BitCount) -> Layout fails To
   claim if succeeds { tables + result.bytes() <= memory }
 
   // This is enough for one path, if every bit is a letter.
-  least = Layout { edges: u32(max_bits + 3), detours: 1, path_pairs: 1 }
+  least = Layout { edges: u32(max_bits + 3), detours: 1, paths: 1 }
   needed = tables + least.bytes()
   if memory < needed { fail TooLittleMemory { needed } }
 
@@ -85,7 +87,7 @@ fn layout_for(memory: Size, tables: Size, max_bits: BitCount) -> Layout fails To
   Layout {
     edges: least.edges + u32(min(5 * eighth / (edge_bytes + note_bytes), max_items)),
     detours: least.detours + u32(min(eighth / detour_bytes, max_items)),
-    path_pairs: least.path_pairs + u32(min(eighth / path_bytes, max_items - 1)),
+    paths: least.paths + u32(min(2 * eighth / path_bytes, max_items)),
   }
 }
 

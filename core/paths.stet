@@ -2,17 +2,17 @@
 //
 // A path is an earlier path with one more detour, nearer the start than all of that one's. So when
 // a path is given out, only two others can newly be next: the one that adds the cheapest detour to
-// it, and the one that swaps its own detour for the next in the list. A path takes 16 bytes, and
+// it, and the one that swaps its own detour for the next in the list. A path takes 20 bytes, and
 // isn't spelled out unless it's wanted.
 import ./detours { DetourId, Detours, Lookup, direct }
 import ./model { Cost, Model, impossible }
-import ./queue { Queue }
+import ./queue { Queue, link_bytes }
 import ./trellis { EdgeId, Trellis, root }
 
 type PathId = u32
 
-// A Step takes 12, and there's a place in the queue for every second one.
-internal const path_bytes = 16
+const step_bytes = 12
+internal const path_bytes = step_bytes + link_bytes
 
 data Step { parent: PathId, detour: DetourId, checksum: u16 }
 
@@ -22,8 +22,6 @@ internal type Paths {
   detours: Detours,
   steps: List<Step>,
   size: Size = 0,
-
-  // The paths that are waiting, each as its cost and then its id, in 32 bits apiece.
   queue: Queue,
   limit: Int = 0,
 
@@ -32,15 +30,11 @@ internal type Paths {
   internal readonly cheapest_lost: Cost = impossible,
 }
 
-// There's room for `pairs` times two paths.
-internal fn Paths.new(take detours: Detours, pairs: u32) -> Paths {
-  require 1 <= pairs < 1 << 31
-
-  // Each path that leaves the queue adds two at most, so no more than half can be waiting.
+internal fn Paths.new(take detours: Detours, capacity: PathId) -> Paths {
   Paths {
     detours,
-    steps: List.filled(2 * pairs, Step { parent: 0, detour: direct, checksum: 0 }),
-    queue: Queue.new(pairs),
+    steps: List.filled(capacity, Step { parent: 0, detour: direct, checksum: 0 }),
+    queue: Queue.new(capacity),
   }
 }
 
@@ -63,10 +57,9 @@ internal fn Paths.start(edit self, model: Model, trellis: Trellis, limit: Int) {
 internal fn Paths.next(edit self, model: Model, trellis: Trellis) -> Found? {
   claim never allocates
 
-  item = try @queue.pop()
-  id = u32.wrap(item)
+  (id, cost) = try @queue.pop()
   step = @steps[id]
-  path = Found { id, cost: u32(item >> 32), checksum: step.checksum }
+  path = Found { id, cost, checksum: step.checksum }
   detour = @detours.all[step.detour]
 
   parent = Found {
@@ -95,7 +88,7 @@ fn Paths.offer(edit self, lookup: Lookup, parent: Found) {
   } else if lookup is :found(detour) and @size < @steps.size {
     checksum = parent.checksum ^ @detours.all[detour].effect
     @steps[@size] = Step { parent: parent.id, detour, checksum }
-    @queue.push((u64(cost) << 32) | u64(@size))
+    @queue.push(u32(@size), cost)
     @size += 1
   } else {
     @cheapest_lost = min(@cheapest_lost, cost)

@@ -4,14 +4,14 @@ import ./trellis { Goal, no_limit }
 
 data Listing { paths: List<(Int, Text, u16)>, cheapest_cut: Int, cheapest_lost: Int }
 
-fn listing(problem: Problem, limit: Int, detour_room: u32, pairs: u32) -> Listing {
+fn listing(problem: Problem, limit: Int, detour_room: u32, path_room: u32) -> Listing {
   model = problem.model()
   var bounds = Bounds.new(model, 12), trellis = Trellis.new(2000, 12)
   bounds.fill(model, problem.bits)
   goal = Goal { bits: problem.bits, letter_count: problem.header.letter_count, limit: no_limit }
   expect trellis.build(model, bounds, goal)
 
-  var paths = Paths.new(Detours.new(detour_room, 2000, 12), pairs)
+  var paths = Paths.new(Detours.new(detour_room, 2000, 12), path_room)
   var listed = List<(Int, Text, u16)>()
   paths.start(model, trellis, limit)
   while paths.next(model, trellis) is some(path) {
@@ -39,7 +39,7 @@ test "every text is listed once, in order, with its cost and checksum" (seed: In
     cheapest_lost: impossible,
   }
 
-  expect listing(problem, no_limit, 5000, 2500) == expected
+  expect listing(problem, no_limit, 5000, 5000) == expected
 }
 
 test "a limit stops the list, and the next cost is known" (seed: Int, pick: u8) {
@@ -48,7 +48,7 @@ test "a limit stops the list, and the next cost is known" (seed: Int, pick: u8) 
   if all.is_empty() { return }
 
   limit = all[Int(pick) % all.size].0
-  listed = listing(problem, limit, 5000, 2500)
+  listed = listing(problem, limit, 5000, 5000)
   expect listed.paths == all.filter(path => path.0 <= limit)
   expect listed.cheapest_cut == (all.get(listed.paths.size)?.0 else impossible)
 }
@@ -56,7 +56,7 @@ test "a limit stops the list, and the next cost is known" (seed: Int, pick: u8) 
 test "with too little room, the cost of the cheapest lost path is known" (seed: Int, a: u8, b: u8) {
   problem = random_problem(seed)
   all = every_path(problem)
-  listed = listing(problem, no_limit, 1 + u32(a % 16), 1 + u32(b % 16))
+  listed = listing(problem, no_limit, 1 + u32(a % 16), 1 + u32(b % 32))
   lost = all.filter(path => not listed.paths.has(path))
   expect listed.paths.size + lost.size == all.size
   expect listed.cheapest_lost == (lost.first()?.0 else impossible)
