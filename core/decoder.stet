@@ -1,6 +1,7 @@
 // The search as a whole: sharing out the memory, and widening the trellis until it has enough
 // readings.
 import ./bounds { Bounds, bounds_memory }
+import ./checksum { Checksum }
 import ./codebook { Header }
 import ./detours { Detours, detour_bytes, detours_memory, note_bytes }
 import ./model { Model, impossible }
@@ -60,7 +61,7 @@ pub fn Decoder.new(take model: Model, memory: Size, max_bits: BitCount = 2048) -
     + trellis_memory(max_bits)
     + detours_memory(max_bits)
     + queue_memory
-  layout = layout_for(memory, tables, max_bits)
+  layout = layout_for(memory, tables, max_bits, model.codebook.checksum)
   Decoder {
     max_bits,
     bounds: Bounds.new(model, max_bits),
@@ -75,7 +76,8 @@ fn Layout.bytes(self) -> Int {
 }
 
 // Shares out what the fixed tables leave of the memory.
-fn layout_for(memory: Size, tables: Size, max_bits: BitCount) -> Layout fails TooLittleMemory {
+fn layout_for(memory: Size, tables: Size, max_bits: BitCount, checksum: Checksum) -> Layout
+    fails TooLittleMemory {
   claim if succeeds { tables + result.bytes() <= memory }
 
   // This is enough for one path, if every bit is a letter.
@@ -83,11 +85,13 @@ fn layout_for(memory: Size, tables: Size, max_bits: BitCount) -> Layout fails To
   needed = tables + least.bytes()
   if memory < needed { fail TooLittleMemory { needed } }
 
+  // About 2^width paths are listed for each reading, so a wider checksum needs more of them.
+  (edge_share, path_share) = if checksum == :crc16 { (2, 5) } else { (5, 2) }
   eighth = (memory - needed) / 8
   Layout {
-    edges: least.edges + u32(min(5 * eighth / (edge_bytes + note_bytes), max_items)),
+    edges: least.edges + u32(min(edge_share * eighth / (edge_bytes + note_bytes), max_items)),
     detours: least.detours + u32(min(eighth / detour_bytes, max_items)),
-    paths: least.paths + u32(min(2 * eighth / path_bytes, max_items)),
+    paths: least.paths + u32(min(path_share * eighth / path_bytes, max_items)),
   }
 }
 
