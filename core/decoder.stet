@@ -97,6 +97,13 @@ fn layout_for(memory: Size, tables: Size, max_bits: BitCount, checksum: Checksum
 
 // Returns the `wanted` cheapest readings of the bits that match the header.
 pub fn Decoder.mend(edit self, header: Header, bits: [Bit], wanted: Size) -> Outcome fails TooLong {
+  claim fails == (bits.size > old @max_bits)
+  claim if succeeds {
+    (result is :complete(readings) | :dropped_paths(readings, _))
+      and readings.size <= wanted
+      and are_sound(readings, header, bits.size)
+  }
+
   if bits.size > @max_bits { fail TooLong { bit_count: bits.size, max_bits: @max_bits } }
 
   var search = Search { header, bits, wanted }
@@ -107,6 +114,12 @@ pub fn Decoder.mend(edit self, header: Header, bits: [Bit], wanted: Size) -> Out
   } else {
     :complete(search.readings)
   }
+}
+
+// Whether each reading has the right numbers of bits and characters, and they're cheapest first.
+pub spec fn are_sound(readings: [Reading], header: Header, bit_count: Int) -> Bool {
+  (every reading in readings { reading.fits(header, bit_count) })
+    and every i in 1..readings.size { readings[i - 1].cost <= readings[i].cost }
 }
 
 // One call's question, and its answer so far.
@@ -165,6 +178,10 @@ fn Decoder.collect(edit self, edit search: Search, limit: Int) {
     if path.checksum != search.header.checksum or path.cost < search.settled { continue }
     reading = reading_of(@model, search.header, search.bits, @paths.spell(@trellis, path))
     if reading.cost != path.cost { panic("the search prices a path as its reading is priced") }
+    if search.readings.last() is some(last) and last.cost > reading.cost {
+      panic("the search lists paths cheapest first")
+    }
+
     search.readings.push(reading)
   }
 }

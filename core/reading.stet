@@ -14,6 +14,18 @@ pub data Letter { character: Char, start: Size, is_disputed: Bool = false }
 // `cost` is that of its pairs of letters, plus the confidence of each bit that it flips.
 pub data Reading { text: Text, cost: Int, bits: List<Bool>, letters: List<Letter> }
 
+// Whether it has exactly the received number of bits and the declared number of characters.
+pub spec fn Reading.fits(self, header: Header, bit_count: Int) -> Bool {
+  @bits.size == bit_count and @text.char_list().size == header.letter_count
+}
+
+// Whether it has the same character at the same bit.
+pub spec fn Reading.has(self, letter: Letter) -> Bool {
+  any own in @letters {
+    own.start == letter.start and own.character == letter.character
+  }
+}
+
 // Returns the text with each run of disputed letters between `open` and `close`.
 pub fn Reading.marked(self, open: Str = "[", close: Str = "]") -> Text {
   var text = ""
@@ -29,6 +41,8 @@ pub fn Reading.marked(self, open: Str = "[", close: Str = "]") -> Text {
 // Makes a reading from the letters that the search proposes. The text is packed and priced afresh,
 // so that a fault in the search would be a panic, and not a reading that breaks the rules.
 internal fn reading_of(model: Model, header: Header, received: [Bit], numbers: [u8]) -> Reading {
+  claim result.fits(header, received.size)
+
   codebook = model.codebook
   var text = ""
   for number in numbers { text.push_char(codebook.letters[number]) }
@@ -54,6 +68,12 @@ internal fn reading_of(model: Model, header: Header, received: [Bit], numbers: [
 
 // Marks the letters that aren't in every one of the readings.
 internal fn mark_disputes(edit readings: [Reading]) {
+  claim every i, reading in readings {
+    reading.text == (old readings)[i].text
+      and reading.bits == (old readings)[i].bits
+      and reading.cost == (old readings)[i].cost
+  }
+
   var votes = Map<(Size, Char), Int>()
   for reading in readings {
     for letter in reading.letters { votes.increment((letter.start, letter.character)) }
