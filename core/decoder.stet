@@ -7,7 +7,7 @@ import ./detours { Detours, detour_bytes, detours_memory, note_bytes }
 import ./model { Model, impossible }
 import ./paths { Paths, path_bytes }
 import ./queue { queue_memory }
-import ./reading { Reading, mark_disputes, reading_of }
+import ./reading { Reading, are_marked, mark_disputes, reading_of }
 import ./received { Bit, BitCount }
 import ./trellis { Goal, Trellis, edge_bytes, no_limit, trellis_memory }
 
@@ -102,6 +102,7 @@ pub fn Decoder.mend(edit self, header: Header, bits: [Bit], wanted: Size) -> Out
     (result is :complete(readings) | :dropped_paths(readings, _))
       and readings.size <= wanted
       and are_sound(readings, header, bits.size)
+      and are_marked(readings)
   }
 
   if bits.size > @max_bits { fail TooLong { bit_count: bits.size, max_bits: @max_bits } }

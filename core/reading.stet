@@ -19,10 +19,17 @@ pub spec fn Reading.fits(self, header: Header, bit_count: Int) -> Bool {
   @bits.size == bit_count and @text.char_list().size == header.letter_count
 }
 
-// Whether it has the same character at the same bit.
-pub spec fn Reading.has(self, letter: Letter) -> Bool {
-  any own in @letters {
-    own.start == letter.start and own.character == letter.character
+// Whether it has this character at this bit.
+pub spec fn Reading.has(self, start: Int, character: Char) -> Bool {
+  any own in @letters { own.start == start and own.character == character }
+}
+
+// Whether just those letters are disputed that some reading doesn't have.
+pub spec fn are_marked(readings: [Reading]) -> Bool {
+  every reading in readings {
+    every letter in reading.letters {
+      letter.is_disputed == any other in readings { not other.has(letter.start, letter.character) }
+    }
   }
 }
 
@@ -67,22 +74,55 @@ internal fn reading_of(model: Model, header: Header, received: [Bit], numbers: [
 }
 
 // Marks the letters that aren't in every one of the readings.
-internal fn mark_disputes(edit readings: [Reading]) {
+internal fn mark_disputes(edit readings: List<Reading>) {
+  claim are_marked(readings)
+  claim readings.size == (old readings).size
   claim every i, reading in readings {
     reading.text == (old readings)[i].text
       and reading.bits == (old readings)[i].bits
       and reading.cost == (old readings)[i].cost
   }
 
-  var votes = Map<(Size, Char), Int>()
-  for reading in readings {
-    for letter in reading.letters { votes.increment((letter.start, letter.character)) }
+  if readings.is_empty() { return }
+  agreed = agreed_letters(readings)
+  readings = readings.map(reading => reading.with_marks(agreed))
+}
+
+// Returns the start and character of each letter that all the readings have.
+fn agreed_letters(readings: [Reading]) -> Set<(Size, Char)> {
+  require readings.size > 0
+  claim every start: Size, character: Char {
+    result.has((start, character)) == every reading in readings { reading.has(start, character) }
   }
 
-  count = readings.size
-  for edit reading in readings {
-    for edit letter in reading.letters {
-      letter.is_disputed = votes.get((letter.start, letter.character)) != count
+  var agreed = readings[0].letter_set()
+  for i in 1..readings.size {
+    invariant every start: Size, character: Char {
+      agreed.has((start, character)) == every j in 0..i { readings[j].has(start, character) }
     }
+
+    agreed = agreed.intersection(readings[i].letter_set())
   }
+
+  agreed
+}
+
+fn Reading.letter_set(self) -> Set<(Size, Char)> {
+  claim every start: Size, character: Char {
+    result.has((start, character)) == @has(start, character)
+  }
+
+  Set.of(@letters.map(letter => (letter.start, letter.character)))
+}
+
+fn Reading.with_marks(self, agreed: Set<(Size, Char)>) -> Reading {
+  claim every start: Size, character: Char {
+    result.has(start, character) == @has(start, character)
+  }
+
+  letters = @letters.map(letter => {
+    Letter { ..letter, is_disputed: not agreed.has((letter.start, letter.character)) }
+  })
+
+  Reading { ..self, letters }
 }
