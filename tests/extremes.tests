@@ -1,0 +1,52 @@
+// Tables at the edges of what's allowed, through the public interface.
+import mender { Bit, Code, Codebook, Decoder, Header, Model, PairCount, Table }
+
+fn letter(number: Int) -> Char { Char.of(u32(0x100 + number)) else panic("a letter") }
+
+// The codes are the letters' numbers in `size` bits, and the switch is all ones.
+fn table_of(from: Int, count: Size, size: Int) -> Table {
+  codes = List.filled_by(count, i => Code { letter: letter(from + i), bits: i.to_radix(2, size) })
+  Table { codes, switch: "1".repeat(size) }
+}
+
+test "255 letters, with moves of up to 64 bits and the largest counts" {
+  size = each(8, 32)
+  codebook = Codebook.new(table_of(0, 128, size), table_of(128, 127, size), checksum: :crc16)
+  counts = List.filled(3, PairCount { before: letter(0), letter: letter(254), count: 0xffff_ffff })
+  var decoder = Decoder.new(Model.new(codebook, counts), 2 << 20, max_bits: 300)
+
+  text = [0, 254, 128, 127, 254].map(number => "{letter(number)}").join("")
+  packed = codebook.pack(text)
+  var bits = packed.bits.map(value => Bit { value, confidence: 255 })
+  for position in [0, 3 * size - 1, bits.size - 1] {
+    bits[position] = Bit { value: not bits[position].value, confidence: 20 }
+  }
+
+  :complete([reading]) = decoder.mend(packed.header, bits, 1) else panic("one reading")
+  expect reading.text == text
+}
+
+test "tables with no letters can only send an empty text" {
+  codebook = Codebook.new(table_of(0, 0, 1), table_of(0, 0, 1))
+  var decoder = Decoder.new(Model.new(codebook, []), 10_000, max_bits: 8)
+  header = codebook.pack("").header
+
+  :complete([reading]) = decoder.mend(header, [], 5) else panic("one reading")
+  expect reading.text == "" and reading.cost == 0
+
+  bits = [Bit { value: true, confidence: 1 }]
+  expect decoder.mend(header, bits, 5) == :complete([])
+  expect decoder.mend(Header { ..header, letter_count: 1 }, bits, 5) == :complete([])
+}
+
+test "a checksum that no text can have ends the search when the memory does" {
+  // Both letters have an even number of 1s, and crc8 shows whether that number is odd.
+  codes = [Code { letter: 'א', bits: "00" }, Code { letter: 'ב', bits: "11" }]
+  codebook = Codebook.new(Table { codes, switch: "01" }, table_of(0, 0, 1))
+  var decoder = Decoder.new(Model.new(codebook, []), 200_000, max_bits: 200)
+  header = codebook.pack("א".repeat(100)).header
+
+  bits = List.filled(200, Bit { value: false, confidence: 0 })
+  outcome = decoder.mend(Header { ..header, checksum: header.checksum ^ 1 }, bits, 1)
+  expect outcome == :dropped_paths([], 800)
+}
