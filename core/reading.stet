@@ -48,6 +48,7 @@ pub fn Reading.marked(self, open: Str = "[", close: Str = "]") -> Text {
 // Makes a reading from the letters that the search proposes. The text is packed and priced afresh,
 // so that a fault in the search would be a panic, and not a reading that breaks the rules.
 internal fn reading_of(model: Model, header: Header, received: [Bit], numbers: [u8]) -> Reading {
+  require numbers.all(number => number < model.codebook.letters.size)
   claim result.fits(header, received.size)
 
   codebook = model.codebook
