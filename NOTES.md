@@ -14,3 +14,10 @@ SPEC.md is a brief, so these were decided here. Each would change what a sender 
 4. I never lose a better reading without being told. If memory forced paths to be dropped, I'm told so, and told the least that a lost reading could cost.
 5. The search stays within the memory that I allowed, however bad the noise is.
 6. A letter is marked exactly when the readings disagree about it.
+
+## Other rules
+- A pair's cost is log(the total count after its first letter) - log(its own count), where log is 8 log2, rounded down, and one is added to every count first. The start of a message counts as a first letter, and the end costs nothing.
+- Counts of the same pair add up, and counts with a character that's in neither table are ignored.
+- Readings that cost the same come in no promised order, and if they don't all fit in the list, any of them may be left out.
+- A header that no text could have gives no readings, and isn't a failure.
+- Memory is shared out beforehand between the trellis and the list of paths, so paths are dropped when either is full. The caller is told even if every dropped path costs more than the readings that were returned.
