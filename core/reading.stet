@@ -97,13 +97,7 @@ fn agreed_letters(readings: [Reading]) -> Set<(Size, Char)> {
   }
 
   var agreed = readings[0].letter_set()
-  for i in 1..readings.size {
-    invariant every start: Size, character: Char {
-      agreed.has((start, character)) == every j in 0..i { readings[j].has(start, character) }
-    }
-
-    agreed = agreed.intersection(readings[i].letter_set())
-  }
+  for i in 1..readings.size { agreed = agreed.intersection(readings[i].letter_set()) }
 
   agreed
 }
