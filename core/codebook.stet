@@ -125,8 +125,17 @@ internal fn Codebook.side(self, alphabet: Alphabet) -> read Side { @sides[Int(al
 
 // Returns the sizes in bits of the shortest and longest moves. With no letters, both are 0.
 internal fn Codebook.move_sizes(self) -> (Int, Int) {
-  sizes = @sides.flat_map(side => side.moves.map(move => Int(move.size)))
-  (sizes.min() else 0, sizes.max() else 0)
+  claim never allocates  // A decoder calls this, and has to stay within its allowance.
+
+  var shortest = 2 * max_code_size, longest = 0
+  for side in @sides {
+    for move in side.moves {
+      shortest = min(shortest, move.size)
+      longest = max(longest, move.size)
+    }
+  }
+
+  (min(shortest, longest), longest)
 }
 
 fn check_table(alphabet: Alphabet, table: Table) fails BadTable {

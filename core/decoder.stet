@@ -17,6 +17,9 @@ const first_slack = 64
 // Edges, detours and paths have 32-bit ids, so memory for more of them than this isn't used.
 const max_items = 1 << 30
 
+// The heap gives a list of only a few bytes more room than it asks for, so this much is kept back.
+const rounding_memory = 64
+
 // What a search found. Either list is in order of cost, cheapest first.
 pub type Outcome =
   // These are the best readings that there are. If there are fewer than were wanted, that's all.
@@ -61,6 +64,7 @@ pub fn Decoder.new(take model: Model, memory: Size, max_bits: BitCount = 2048) -
     + trellis_memory(max_bits)
     + detours_memory(max_bits)
     + queue_memory
+    + rounding_memory
   layout = layout_for(memory, tables, max_bits, model.codebook.checksum)
   Decoder {
     max_bits,

@@ -1,0 +1,83 @@
+// Rule 5: the allowance against what's really asked of the heap, through the public interface.
+import mender { BitCount, Bit, Checksum, Code, Codebook, Decoder, Model, Outcome, Table }
+import random
+import sim
+import ../demo/language
+import ../demo/radio
+
+// The queue's buckets are inside the Decoder itself, so they're in the allowance but not the heap.
+const inline_bytes = 1024
+
+// Some is kept back for short lists, and each share of the rest is rounded down to whole items.
+const most_unused = 140
+
+fn least_memory(model: Model, max_bits: BitCount) -> Size {
+  _ = Decoder.new(model, 0, max_bits) catch e { return e.needed }
+  panic("no decoder fits in no memory")
+}
+
+// The model is moved in, so that no copy of it is counted.
+fn bytes_for_decoder(model: Model, memory: Size, max_bits: BitCount) -> Int {
+  var own: Model? = copy model, decoder: Decoder? = none
+  allocated = sim.bytes_allocated(() => {
+    decoder = Decoder.new(own.take() else panic("it's taken once"), memory, max_bits)
+  })
+
+  expect decoder is not none
+  allocated + inline_bytes
+}
+
+// Both tables have `count` letters, with codes of `size` bits.
+fn model_of(count: Size, size: Int, checksum: Checksum) -> Model {
+  tables = [0x100, 0x200].map(first => Table {
+    codes: List.filled_by(count, i => {
+      Code { letter: Char.of(u32(first + i)) else panic("a letter"), bits: i.to_radix(2, size) }
+    }),
+    switch: "1".repeat(size),
+  })
+
+  Model.new(Codebook.new(tables[0], tables[1], checksum: checksum), [])
+}
+
+test "a decoder takes its allowance and no more" {
+  (count, size) = each((0, 1), (3, 2), (127, 32))
+  model = model_of(count, size, each(Checksum.all))
+  max_bits = each(0, 1, 300, 65_535)
+  least = least_memory(model, max_bits)
+  for spare in [0, 1, 191, 10_007, 1 << 20] {
+    used = bytes_for_decoder(model, least + spare, max_bits)
+    expect least + spare - most_unused < used <= least + spare
+  }
+}
+
+test "a search that finds no reading allocates nothing, however many paths it tries" {
+  // Both letters have an even number of 1s, and crc8 shows whether that number is odd.
+  codes = [Code { letter: 'א', bits: "00" }, Code { letter: 'ב', bits: "11" }]
+  codebook = Codebook.new(Table { codes, switch: "01" }, Table { codes: [], switch: "1" })
+  var decoder = Decoder.new(Model.new(codebook, []), each(20_000, 400_000), max_bits: 200)
+  var header = codebook.pack("א".repeat(100)).header
+  header.checksum ^= 1
+
+  bits = List.filled(200, Bit { value: false, confidence: each(0, 30) })
+  var outcome: Outcome? = none
+  expect sim.bytes_allocated(() => outcome = decoder.mend(header, bits, 5)) == 0
+  expect outcome is some(:dropped_paths([], _))
+}
+
+test "beyond the allowance, a search only allocates for the readings that it returns" {
+  var decoder = Decoder.new(language.model(), each(150_000, 2 << 20), max_bits: 400)
+  packed = decoder.model.codebook.pack("We are at the hotel in ירושלים and will call you")
+  var rng = random.new(1)
+  bits = radio.transmit(packed.bits, each(0.3, 0.6, 2.0), edit rng)
+
+  var found = 0
+  wanted = each(1, 5)
+  allocated = sim.bytes_allocated(() => {
+    found = match decoder.mend(packed.header, bits, wanted) {
+      :complete(readings) | :dropped_paths(readings, _) => readings.size
+    }
+  })
+
+  // This counts all that's asked for, including what's freed again as the readings are marked.
+  expect allocated <= found * (300 * packed.header.letter_count + 4 * bits.size)
+}
