@@ -43,7 +43,8 @@ pub fn Problem.texts_of_any_length(self) -> List<Candidate> {
   found.sorted_by(candidate => candidate.cost)
 }
 
-fn Problem.parse(self, digits: Str) -> Candidate? {
+// Returns the text that these 0s and 1s spell, if they spell a legal one.
+pub fn Problem.parse(self, digits: Str) -> Candidate? {
   var letters = List<Char>(), starts = List<Int>(), is_hebrew = @first == :hebrew, at = 0
   while at < digits.size {
     starts.push(at)
@@ -71,17 +72,10 @@ fn Problem.parse(self, digits: Str) -> Candidate? {
 }
 
 pub fn Problem.cost(self, letters: [Char], bits: [Bool]) -> Int {
-  known = Set.of((@hebrew.codes + @english.codes).map(code => code.letter))
+  known = @letters()
   var cost = 0, before: Char? = none
   for letter in letters {
-    var total = known.size, own = 1
-    for pair in @counts {
-      if pair.before != before or not known.has(pair.letter) { continue }
-      total += pair.count
-      if pair.letter == letter { own += pair.count }
-    }
-
-    cost += eighths(total) - eighths(own)
+    cost += @costs_after(before, known)[known.find(letter) else panic("a letter of the tables")]
     before = letter
   }
 
@@ -92,12 +86,27 @@ pub fn Problem.cost(self, letters: [Char], bits: [Bool]) -> Int {
   cost
 }
 
+pub fn Problem.letters(self) -> List<Char> {
+  Set.of((@hebrew.codes + @english.codes).map(code => code.letter)).keys()
+}
+
+// Returns what each of the tables' letters costs after `before`.
+pub fn Problem.costs_after(self, before: Char?, letters: [Char]) -> List<Int> {
+  var tallies = List.filled(letters.size, 1)
+  for pair in @counts {
+    if pair.before == before and letters.find(pair.letter) is some(i) { tallies[i] += pair.count }
+  }
+
+  total = tallies.sum()
+  tallies.map(tally => eighths(total) - eighths(tally))
+}
+
 fn eighths(n: Int) -> Int {
   (8.0 * F64(n).log2() + 1e-9).floor().to_int() else panic("a count")
 }
 
 // Long division, as on paper.
-fn crc(kind: Checksum, bits: [Bool]) -> u16 {
+pub fn crc(kind: Checksum, bits: [Bool]) -> u16 {
   divisor = match kind {
     :crc4 => "10011"
     :crc8 => "100101111"

@@ -1,17 +1,24 @@
 // Sample tables and statistics. The tables are Huffman codes for the messages in sample.txt.
-import mender { Checksum, Code, Codebook, Model, Table }
+import mender { Checksum, Code, Codebook, Model, PairCount, Table }
 
 const hebrew_codes: Str = embed "hebrew.txt"
 const english_codes: Str = embed "english.txt"
 const sample: Str = embed "sample.txt"
 
 pub fn model(checksum: Checksum = :crc8) -> Model {
-  // Hebrew runs into English after a prefix, as in "ב-Zoom", but never in the middle of a word.
-  hebrew = Table { ..table_of(hebrew_codes), may_switch: :only_after(" -") }
-  english = Table { ..table_of(english_codes), may_switch: :only_after(" ") }
-  codebook = Codebook.new(hebrew, english, first: :hebrew, checksum: checksum)
-  Model.new(codebook, mender.count_pairs(sample.lines()))
+  Model.new(Codebook.new(hebrew(), english(), first: :hebrew, checksum: checksum), counts())
 }
+
+// Hebrew runs into English after a prefix, as in "ב-Zoom", but never in the middle of a word.
+pub fn hebrew() -> Table {
+  Table { ..table_of(hebrew_codes), may_switch: :only_after(" -") }
+}
+
+pub fn english() -> Table {
+  Table { ..table_of(english_codes), may_switch: :only_after(" ") }
+}
+
+pub fn counts() -> List<PairCount> { mender.count_pairs(sample.lines()) }
 
 // Each line has a code, and then a letter, "_" for the space, or "switch".
 fn table_of(lines: Str) -> Table {

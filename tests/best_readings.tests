@@ -1,0 +1,145 @@
+// Rules 1 to 4 at a real size, against an exact answer. The messages have hundreds of bits, and the
+// tables have enough letters for several groups of lanes.
+import mender { Alphabet, Bit, Checksum, Code, Decoder, Header, PairCount, Table }
+import random
+import ../core/exact { Exact }
+import ../core/plain { Problem }
+import ../demo/language
+import ../demo/radio
+
+// Mends a message, expects the exact answer up to any warning, and returns whether there was none.
+fn is_mended_fully(problem: Problem, exact: Exact, edit decoder: Decoder, wanted: Size) -> Bool {
+  outcome = decoder.mend(problem.header, problem.bits, wanted)
+  (readings, lost) = match outcome {
+    :complete(readings) => (readings, Int.max_value())
+    :dropped_paths(readings, lost) => (readings, lost)
+  }
+
+  expect readings.size <= wanted and readings.is_sorted_by(reading => reading.cost)
+  expect Set.of(readings.map(reading => reading.text)).size == readings.size
+  for reading in readings {
+    digits = reading.bits.map(bit => if bit { "1" } else { "0" }).join("")
+    real = problem.parse(digits) else panic("a reading's bits spell a legal text")
+    expect (reading.text, reading.cost) == (real.text, real.cost)
+    expect reading.bits.size == problem.bits.size
+    expect Header { letter_count: real.starts.size, checksum: real.checksum } == problem.header
+    expect reading.letters.map(letter => Int(letter.start)) == real.starts
+  }
+
+  // Only a full list, or the warning, excuses a reading that's missing.
+  limit = if readings.size == wanted { min(lost, readings[wanted - 1].cost) } else { lost }
+  for real in exact.readings_below(limit, readings.size + 1) {
+    expect readings.any(reading => reading.text == real.text)
+  }
+
+  outcome is :complete(_)
+}
+
+// Tries each allowance. The last has to be enough, so a decoder that always warned would fail.
+fn expect_exact(problem: Problem, wanted: Size) {
+  model = problem.model()
+  exact = Exact.new(problem)
+  var least = 0
+  _ = Decoder.new(model, 0, problem.bits.size) catch e { least = e.needed }
+
+  for spare in [0, 3000, 20_000, 100_000, 16 << 20] {
+    var decoder = Decoder.new(model, least + spare, problem.bits.size)
+    expect is_mended_fully(problem, exact, edit decoder, wanted) or spare < 16 << 20
+
+    // The second call also shows that the first leaves nothing behind.
+    _ = is_mended_fully(problem, exact, edit decoder, 1)
+  }
+}
+
+fn Problem.sending(self, text: Str, noise: F64, edit rng: random.Rng) -> Problem {
+  packed = @model().codebook.pack(text)
+  Problem { ..self, header: packed.header, bits: radio.transmit(packed.bits, noise, edit rng) }
+}
+
+const no_header = Header { letter_count: 0, checksum: 0 }
+
+test "the demo's tables give the best readings of a message of 217 bits" {
+  set_time_limit(120s)
+  (checksum, wanted, noise) = each((Checksum.crc4, 40, 0.7), (:crc8, 3, 0.55), (:crc16, 1, 0.45))
+  tables = Problem {
+    hebrew: language.hebrew(),
+    english: language.english(),
+    first: :hebrew,
+    checksum,
+    counts: language.counts(),
+    header: no_header,
+    bits: [],
+  }
+
+  var rng = random.new(1)
+  text = "We are at the hotel in ירושלים and will call you"
+  expect_exact(tables.sending(text, noise, edit rng), wanted)
+}
+
+fn letter(number: Int) -> Char { Char.of(u32(0x100 + number)) else panic("a letter") }
+
+// Grows a prefix code for some letters by splitting codes at random, and may leave a few unused.
+fn random_table(numbers: [Int], edit rng: random.Rng) -> Table {
+  var codes: List<Text> = ["0", "1"]
+  for _ in 1..numbers.size + rng.below(3) {
+    stem = codes.remove(rng.below(codes.size))
+    codes.append(["{stem}0", "{stem}1"])
+  }
+
+  rng.shuffle(edit codes)
+  allowed = numbers.filter(_ => rng.chance(0.5)).map(number => "{letter(number)}").join("")
+  Table {
+    codes: List.filled_by(numbers.size, i => Code { letter: letter(numbers[i]), bits: codes[i] }),
+    switch: codes[numbers.size],
+    may_switch: if rng.chance(0.3) { :anywhere } else { :only_after(allowed) },
+  }
+}
+
+// The tables share a few of their `letter_count` letters, and the rest are dealt out at random.
+fn random_problem(letter_count: Size, least_bits: Size, edit rng: random.Rng) -> Problem {
+  var numbers = List.filled_by(letter_count, i => i)
+  rng.shuffle(edit numbers)
+  split = rng.between(letter_count / 3, 2 * letter_count / 3)
+  tables = Problem {
+    hebrew: random_table(numbers[..split + 3], edit rng),
+    english: random_table(numbers[split..], edit rng),
+    first: Alphabet.all[rng.below(2)],
+    checksum: if rng.chance(0.7) { :crc4 } else { :crc8 },
+    counts: List.filled_by(rng.below(3) * 4 * letter_count, _ => PairCount {
+      before: if rng.chance(0.05) { none } else { letter(rng.below(letter_count)) },
+      letter: letter(rng.below(letter_count)),
+      count: u32(rng.below(200)),
+    }),
+    header: no_header,
+    bits: [],
+  }
+
+  codebook = tables.model().codebook
+  var text = ""
+  loop {
+    longer = "{text}{letter(rng.below(letter_count))}"
+    packed = codebook.pack(longer) catch _ { continue }
+    text = longer
+    if packed.bits.size >= least_bits { break }
+  }
+
+  // A burst of lost bits makes ties.
+  var problem = tables.sending(text, 0.35 + 0.3 * rng.float(), edit rng)
+  from = rng.below(least_bits - 12)
+  problem.bits[from..from + rng.below(12)].fill(Bit { value: false, confidence: 0 })
+  problem
+}
+
+test "random tables of 15 to 50 letters give the best readings of 200 bits" (seed: Int) {
+  set_time_limit(120s)
+  var rng = random.new(seed)
+  problem = random_problem(rng.between(15, 50), 200, edit rng)
+  expect_exact(problem, rng.between(1, 6))
+}
+
+test "tables that just fill their last group of lanes, or just start one, give the best readings" {
+  set_time_limit(120s)
+  letter_count = each(15, 16, 17, 32, 33, 240, 255)
+  var rng = random.new(letter_count)
+  expect_exact(random_problem(letter_count, if letter_count > 33 { 60 } else { 200 }, edit rng), 4)
+}
