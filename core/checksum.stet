@@ -10,8 +10,18 @@ pub table Checksum | width: Int | polynomial: u16 {
   crc16            | 16         | 0x1021
 }
 
+// The checksum of any bits, for claims.
+pub spec fn Checksum.value_for(self, bits: [Bool]) -> u16 {
+  claim result <= @largest()
+
+  bit = bits.last() else return @largest()
+  @step(@value_for(bits[..bits.size - 1]), bit)
+}
+
 // Returns the checksum of the bits.
 pub fn Checksum.of(self, bits: [Bool]) -> u16 {
+  claim result == @value_for(bits)
+
   var register = @largest()
   for bit in bits { register = @step(register, bit) }
   register

@@ -65,9 +65,25 @@ Unsendable is Shown {
 
 // The bits that send one letter, with the switch before it if it needs one. The first to be sent is
 // the lowest bit of `pattern`. `next` is the alphabet afterward.
-internal data Move { pattern: u64, size: u8, next: Alphabet }
+internal data Move { pattern: u64, size: u8, next: Alphabet } where 1 <= size <= 64
 
-internal fn Move.bit(self, i: Int) -> Bool { ((@pattern >> i) & 1) == 1 }
+internal fn Move.bit(self, i: Int) -> Bool {
+  require 0 <= i < 64
+
+  ((@pattern >> i) & 1) == 1
+}
+
+internal spec fn Move.bits(self) -> [Bool] {
+  claim result.size == @size
+  claim every i in 0..@size { result[i] == @bit(i) }
+
+  range_list(0, @size).map(i => 0 <= i < 64 and @bit(i))
+}
+
+// Whether the pattern has no 1s beyond the move's end.
+internal spec fn Move.is_trim(self) -> Bool {
+  every i in @size..64 { not @bit(i) }
+}
 
 // An alphabet's moves and its rule for switching, both by the letter's number.
 internal data Side { moves: List<Move>, may_switch_after: List<Bool> }
@@ -79,6 +95,57 @@ pub type Codebook {
   internal readonly first: Alphabet,
   internal readonly checksum: Checksum,
 }
+  claim @letters.size <= max_letters
+  claim every number, letter in @letters { @numbers.get(letter) is some(n) and n == number }
+  claim every letter, number in @numbers { @letters.get(number) == letter }
+  claim every side in @sides {
+    side.moves.size == @letters.size and side.may_switch_after.size == @letters.size
+  }
+  // A move ends in an alphabet that has its letter.
+  claim every side in @sides {
+    every letter, move in side.moves {
+      move.is_trim() and @sides[Int(move.next)].moves.get(letter)?.next == move.next
+    }
+  }
+
+// The rules of packing, for claims. They work on a text's *spelling*, which is the number of each
+// of its characters. One that's in neither table gets a number that no letter has.
+pub spec fn Codebook.spelling(self, text: Str) -> [u8] {
+  text.char_list().map(character => @numbers.get(character) else u8(max_letters))
+}
+
+// Whether every letter is in a table, and every switch is allowed where it comes.
+pub spec fn Codebook.is_legal(self, spelling: [u8]) -> Bool {
+  letter = spelling.last() else return true
+  before = spelling[..spelling.size - 1]
+  @is_legal(before) and @allows(@alphabet_after(before), before.last(), letter)
+}
+
+pub spec fn Codebook.bits_of(self, spelling: [u8]) -> [Bool] {
+  letter = spelling.last() else return []
+  before = spelling[..spelling.size - 1]
+  @bits_of(before) + @move(@alphabet_after(before), letter).bits()
+}
+
+internal spec fn Codebook.alphabet_after(self, spelling: [u8]) -> Alphabet {
+  letter = spelling.last() else return @first
+  @move(@alphabet_after(spelling[..spelling.size - 1]), letter).next
+}
+
+// Whether a letter may follow `before`, which is none at the start of a message.
+internal spec fn Codebook.allows(self, alphabet: Alphabet, before: u8?, letter: Int) -> Bool {
+  may_switch = if before is some(n) {
+    @side(alphabet).may_switch_after.get(n) == true
+  } else {
+    true
+  }
+
+  0 <= letter < @letters.size and (may_switch or @move(alphabet, letter).next == alphabet)
+}
+
+internal spec fn Codebook.move(self, alphabet: Alphabet, letter: Int) -> Move {
+  @side(alphabet).moves.get(letter) else Move { pattern: 0, size: 1, next: alphabet }
+}
 
 // Checks the tables and joins them. Every message begins in the alphabet `first`. A table needn't
 // use every possible code.
@@ -88,6 +155,9 @@ pub fn Codebook.new(
   first: Alphabet = :hebrew,
   checksum: Checksum = :crc8,
 ) -> Codebook fails BadTable {
+  claim never panics
+  claim terminates
+
   check_table(:hebrew, hebrew)
   check_table(:english, english)
 
@@ -96,7 +166,12 @@ pub fn Codebook.new(
   if letters.size > max_letters { fail :too_many_letters(letters.size) }
 
   var numbers = Map<Char, u8>()
-  for number, letter in letters { numbers[letter] = u8(number) }
+  for number, letter in letters {
+    invariant every i in 0..number { numbers.get(letters[i]) is some(n) and n == i }
+    invariant every known, n in numbers { n < number and letters[n] == known }
+
+    numbers[letter] = u8(number)
+  }
 
   sides = [side_of(:hebrew, hebrew, english, letters), side_of(:english, english, hebrew, letters)]
   Codebook { letters, numbers, sides, first, checksum }
@@ -104,19 +179,51 @@ pub fn Codebook.new(
 
 // Returns the bits that send a text, and the header that goes with them.
 pub fn Codebook.pack(self, text: Str) -> Packed fails Unsendable {
+  spec spelling = @spelling(text)
+
+  claim never panics
+  claim terminates
+  claim succeeds == @is_legal(spelling)
+  claim if succeeds {
+    result.bits == @bits_of(spelling)
+      and result.header.letter_count == spelling.size
+      and result.header.checksum == @checksum.value_for(result.bits)
+  }
+
   characters = text.char_list()
   var bits = List<Bool>(), alphabet = @first, may_switch = true
   for at, character in characters {
+    invariant @is_legal(spelling[..at])
+    invariant bits == @bits_of(spelling[..at]) and alphabet == @alphabet_after(spelling[..at])
+    invariant may_switch
+      == (at == 0 or @side(alphabet).may_switch_after.get(spelling[at - 1]) == true)
+
+    proof starts_legally(self, spelling, at + 1)
+    prove spelling[..at + 1][..at] == spelling[..at]
     letter = @number_of(character) else fail :unknown_letter(at)
     move = @side(alphabet).moves[letter]
     if move.next != alphabet and not may_switch { fail :illegal_switch(at) }
 
-    for i in 0..move.size { bits.push(move.bit(i)) }
+    for i in 0..move.size {
+      invariant bits == @bits_of(spelling[..at]) + move.bits()[..i]
+
+      bits.push(move.bit(i))
+    }
+
     alphabet = move.next
     may_switch = @side(alphabet).may_switch_after[letter]
   }
 
   Packed { header: Header { letter_count: characters.size, checksum: @checksum.of(bits) }, bits }
+}
+
+proof fn starts_legally(codebook: Codebook, spelling: [u8], size: Int) {
+  require 0 <= size <= spelling.size
+  claim if codebook.is_legal(spelling) { codebook.is_legal(spelling[..size]) }
+
+  if size < spelling.size {
+    starts_legally(codebook, spelling[..spelling.size - 1], size)
+  }
 }
 
 internal fn Codebook.number_of(self, letter: Char) -> u8? { try @numbers.get(letter) }
@@ -126,10 +233,21 @@ internal fn Codebook.side(self, alphabet: Alphabet) -> read Side { @sides[Int(al
 // Returns the sizes in bits of the shortest and longest moves. With no letters, both are 0.
 internal fn Codebook.move_sizes(self) -> (Int, Int) {
   claim never allocates  // A decoder calls this, and has to stay within its allowance.
+  claim 0 <= result.0 <= result.1 <= 2 * max_code_size
+  claim every side in @sides {
+    every move in side.moves { result.0 <= move.size <= result.1 }
+  }
 
   var shortest = 2 * max_code_size, longest = 0
-  for side in @sides {
-    for move in side.moves {
+  for done, side in @sides {
+    invariant every k in 0..done {
+      @sides[k].moves.all(move => shortest <= move.size <= longest)
+    }
+
+    for at, move in side.moves {
+      invariant every k in 0..done { @sides[k].moves.all(m => shortest <= m.size <= longest) }
+      invariant every i in 0..at { shortest <= side.moves[i].size <= longest }
+
       shortest = min(shortest, move.size)
       longest = max(longest, move.size)
     }
@@ -138,7 +256,14 @@ internal fn Codebook.move_sizes(self) -> (Int, Int) {
   (min(shortest, longest), longest)
 }
 
+spec fn Table.has_short_codes(self) -> Bool {
+  1 <= @switch.size <= max_code_size
+    and every code in @codes { 1 <= code.bits.size <= max_code_size }
+}
+
 fn check_table(alphabet: Alphabet, table: Table) fails BadTable {
+  claim if succeeds { table.has_short_codes() }
+
   var seen = Set<Char>()
   for code in table.codes {
     if seen.has(code.letter) { fail :repeated_letter(alphabet, code.letter) }
@@ -157,6 +282,14 @@ fn check_table(alphabet: Alphabet, table: Table) fails BadTable {
 }
 
 fn side_of(alphabet: Alphabet, own: Table, other: Table, letters: [Char]) -> Side {
+  proved require own.has_short_codes() and other.has_short_codes()
+  proved require every letter in letters { own.has(letter) or other.has(letter) }
+  claim never panics
+  claim result.moves.size == letters.size and result.may_switch_after.size == letters.size
+  claim every i, move in result.moves {
+    move.is_trim() and (move.next == alphabet) == own.has(letters[i])
+  }
+
   moves = letters.map(letter => {
     if own.code_for(letter) is some(bits) { return move_of(bits, alphabet) }
     bits = other.code_for(letter) else panic("every letter comes from one of the tables")
@@ -171,12 +304,26 @@ fn side_of(alphabet: Alphabet, own: Table, other: Table, letters: [Char]) -> Sid
   Side { moves, may_switch_after }
 }
 
+spec fn Table.has(self, letter: Char) -> Bool {
+  any code in @codes { code.letter == letter }
+}
+
 fn Table.code_for(self, letter: Char) -> Str? {
+  claim (result is not none) == @has(letter)
+
   (try @codes.first_where(code => code.letter == letter)).bits
 }
 
 fn move_of(bits: Str, next: Alphabet) -> Move {
+  require 1 <= bits.size <= 2 * max_code_size
+  claim result.next == next and result.is_trim()
+
   var pattern = u64(0)
-  for i, digit in bits.bytes { pattern |= u64(digit - '0') << i }
+  for i, digit in bits.bytes {
+    invariant every k in i..64 { ((pattern >> k) & 1) == 0 }
+
+    if digit == '1' { pattern |= u64(1) << i }
+  }
+
   Move { pattern, size: u8(bits.size), next }
 }
