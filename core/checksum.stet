@@ -2,6 +2,7 @@
 //
 // The register starts as all ones, takes the bits in order, and isn't reflected or inverted at the
 // end. On whole bytes, highest bit first, crc16 is the one known as CRC-16/IBM-3740.
+part proofs/checksum
 
 // A wrong reading passes by chance about once in 2^width tries.
 pub table Checksum | width: Int | polynomial: u16 {
@@ -29,8 +30,15 @@ pub fn Checksum.of(self, bits: [Bool]) -> u16 {
 
 // Returns the checksum of that many 0s.
 internal fn Checksum.of_zeros(self, count: Size) -> u16 {
+  claim result == @after_zeros(@largest(), count)
+
   var register = @largest()
-  for _ in 0..count { register = @step(register, false) }
+  for done in 0..count {
+    invariant register == @after_zeros(@largest(), done)
+
+    register = @step(register, false)
+  }
+
   register
 }
 
@@ -40,8 +48,13 @@ internal fn Checksum.largest(self) -> u16 { u16((1 << @width) - 1) }
 // Sets each effect to what flipping that bit does to the checksum, in a message of effects.size
 // bits. A CRC is linear, so flipping several bits changes it by the XOR of their effects.
 internal fn Checksum.fill_effects(self, edit effects: [u16]) {
+  claim every position, effect in effects { effect == @effect(effects.size - 1 - position) }
+
   var effect = @polynomial
   for position in reverse 0..effects.size {
+    invariant effect == @effect(effects.size - position)
+    invariant every i in position..effects.size { effects[i] == @effect(effects.size - 1 - i) }
+
     effects[position] = effect
     effect = @step(effect, false)
   }
