@@ -67,7 +67,7 @@ simd fn Bounds.fill_place(
   moves = model.codebook.side(alphabet).moves
 
   var flips: FlipCosts = [0; max_letters + 1]
-  model.flips[Int(alphabet)].price(bits[position..], edit flips)
+  model.flips[Int(alphabet)].price(bits, position, edit flips)
 
   // The cost of each move's flips, and of the cheapest ending after it.
   var through: [Cost; max_letters + 1] = [impossible; max_letters + 1]

@@ -9,12 +9,36 @@ pub data Bit { value: Bool, confidence: u8 }
 // Positions are stored as u16s, which also keeps the cost of any path far below `impossible`.
 pub type BitCount = Int where 0 <= it <= 0xffff
 
+// The confidences of the received bits that differ from `bits`, which begin at `start`.
+pub spec fn cost_of_flips(received: [Bit], start: Int, bits: [Bool]) -> Int {
+  claim 0 <= result <= 255 * bits.size
+
+  value = bits.last() else return 0
+  before = cost_of_flips(received, start, bits[..bits.size - 1])
+  bit = received.get(start + bits.size - 1) else return before
+  if bit.value == value { before } else { before + bit.confidence }
+}
+
+internal proof fn flips_join(received: [Bit], a: [Bool], b: [Bool]) {
+  claim cost_of_flips(received, 0, a + b)
+    == cost_of_flips(received, 0, a) + cost_of_flips(received, a.size, b)
+
+  if b.size > 0 {
+    flips_join(received, a, b[..b.size - 1])
+    prove (a + b)[..a.size + b.size - 1] == a + b[..b.size - 1]
+  }
+}
+
 // Returns the cost of the flips that make the bits spell a move, starting at `position`.
 internal fn flip_cost(bits: [Bit], position: Size, move: Move) -> Int {
   require position + move.size <= bits.size
+  claim result == cost_of_flips(bits, position, move.bits())
 
   var cost = 0
   for i in 0..move.size {
+    invariant cost == cost_of_flips(bits, position, move.bits()[..i])
+
+    prove move.bits()[..i + 1][..i] == move.bits()[..i]
     bit = bits[position + i]
     if bit.value != move.bit(i) { cost += bit.confidence }
   }

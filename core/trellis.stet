@@ -163,7 +163,7 @@ fn Trellis.expand(
   edit layer: Layer,
 ) -> Bool {
   var flips: FlipCosts = [0; max_letters + 1]
-  model.flips[Int(entry.alphabet)].price(goal.bits[entry.end..], edit flips)
+  model.flips[Int(entry.alphabet)].price(goal.bits, entry.end, edit flips)
 
   for letter, move in model.codebook.side(entry.alphabet).moves {
     end = Int(entry.end) + move.size
