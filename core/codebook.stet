@@ -15,7 +15,7 @@ internal const max_letters = 255
 pub type Alphabet = hebrew | english
 
 // Numbers each pair of a bit position and an alphabet, for the tables that have an entry for each.
-internal fn place(position: Int, alphabet: Alphabet) -> Int { 2 * position + Int(alphabet) }
+internal fn place(position: Size, alphabet: Alphabet) -> Int { 2 * position + Int(alphabet) }
 
 // A letter and its code, which is written as a text of 0s and 1s. "Letter" means any character.
 pub data Code { letter: Char, bits: Text }
@@ -116,15 +116,18 @@ pub spec fn Codebook.spelling(self, text: Str) -> [u8] {
 
 // Whether every letter is in a table, and every switch is allowed where it comes.
 pub spec fn Codebook.is_legal(self, spelling: [u8]) -> Bool {
+  claim if result { spelling.all(letter => letter < @letters.size) }
+
   letter = spelling.last() else return true
-  before = spelling[..spelling.size - 1]
-  @is_legal(before) and @allows(@alphabet_after(before), before.last(), letter)
+  start = spelling[..spelling.size - 1]
+  before = if start.last() is some(last) { Int(last) } else { @letters.size }
+  @is_legal(start) and @allows(@alphabet_after(start), before, letter)
 }
 
 pub spec fn Codebook.bits_of(self, spelling: [u8]) -> [Bool] {
   letter = spelling.last() else return []
-  before = spelling[..spelling.size - 1]
-  @bits_of(before) + @move(@alphabet_after(before), letter).bits()
+  start = spelling[..spelling.size - 1]
+  @bits_of(start) + @move(@alphabet_after(start), letter).bits()
 }
 
 internal spec fn Codebook.alphabet_after(self, spelling: [u8]) -> Alphabet {
@@ -132,13 +135,9 @@ internal spec fn Codebook.alphabet_after(self, spelling: [u8]) -> Alphabet {
   @move(@alphabet_after(spelling[..spelling.size - 1]), letter).next
 }
 
-// Whether a letter may follow `before`, which is none at the start of a message.
-internal spec fn Codebook.allows(self, alphabet: Alphabet, before: u8?, letter: Int) -> Bool {
-  may_switch = if before is some(n) {
-    @side(alphabet).may_switch_after.get(n) == true
-  } else {
-    true
-  }
+// Whether a letter may follow `before`. At the start of a message, that's the number of letters.
+internal spec fn Codebook.allows(self, alphabet: Alphabet, before: Int, letter: Int) -> Bool {
+  may_switch = before == @letters.size or @side(alphabet).may_switch_after.get(before) == true
 
   0 <= letter < @letters.size and (may_switch or @move(alphabet, letter).next == alphabet)
 }

@@ -2,11 +2,14 @@
 //
 // Costs are in eighths of a bit, so a reading that costs 8 more than another is half as likely.
 // They're worked out with integers alone, and so are the same on every machine.
-import ./codebook { Alphabet, Codebook }
+import ./codebook { Alphabet, Codebook, max_letters, place }
 import ./flips { FlipTable, lanes }
 
 // The cost of what can't happen. No real path comes near it.
 internal const impossible: u32 = 1 << 30
+
+// No legal pair costs more, since that's the log of the largest Int.
+internal const dearest_pair = 503
 
 internal type Cost = u32 where it <= impossible
 
@@ -23,11 +26,64 @@ pub type Model {
   // Rows of costs are padded to this size, so that a loop over one is whole vectors.
   internal readonly row_size: Size,
 
-  // One row for each alphabet and letter, with the cost of each letter that could come next.
+  // For each letter and alphabet, a row with the cost of each letter that could come next.
   pair_costs: List<Cost>,
 
   // One for each alphabet.
-  internal readonly flips: List<FlipTable>,
+  internal readonly flips: [FlipTable; 2],
+}
+  claim @boundary == @codebook.letters.size and @boundary < @row_size <= max_letters + 1
+  claim every alphabet: Alphabet {
+    @flips[Int(alphabet)].moves == @codebook.side(alphabet).moves
+  }
+  claim has_rows(@codebook, @pair_costs, @row_size, place(@boundary + 1, :hebrew))
+
+spec fn has_rows(codebook: Codebook, costs: [Cost], row_size: Int, count: Int) -> Bool {
+  row_size >= 0 and costs.size == count * row_size and every number in 0..count {
+    alphabet = if number % 2 == 0 { Alphabet.hebrew } else { :english }
+    is_row(codebook, alphabet, number / 2, costs[number * row_size..(number + 1) * row_size])
+  }
+}
+
+// Just the illegal switches are impossible, and a message may end after any letter.
+spec fn is_row(codebook: Codebook, alphabet: Alphabet, before: Int, row: [Cost]) -> Bool {
+  boundary = codebook.letters.size
+  boundary < row.size and row[boundary] == 0 and every letter in 0..boundary {
+    if codebook.allows(alphabet, before, letter) {
+      row[letter] <= dearest_pair
+    } else {
+      row[letter] == impossible
+    }
+  }
+}
+
+// What a text's pairs of letters cost.
+pub spec fn Model.cost_of(self, spelling: [u8]) -> Int {
+  letter = spelling.last() else return 0
+  start = spelling[..spelling.size - 1]
+  before = start.last() else @boundary
+  @cost_of(start) + @pair_cost(@codebook.alphabet_after(start), before, letter)
+}
+
+internal spec fn Model.pair_cost(self, alphabet: Alphabet, before: Int, letter: Int) -> Int {
+  opaque
+
+  claim 0 <= result <= impossible
+  claim if 0 <= before <= @boundary and letter == @boundary { result == 0 }
+  claim if 0 <= before <= @boundary and 0 <= letter < @boundary {
+    if @codebook.allows(alphabet, before, letter) {
+      result <= dearest_pair
+    } else {
+      result == impossible
+    }
+  }
+
+  if not (0 <= before <= @boundary and 0 <= letter < @row_size) { return impossible }
+  number = place(before, alphabet)
+  row = @pair_costs[number * @row_size..(number + 1) * @row_size]
+  prove number / 2 == before and (number % 2 == 0) == (alphabet == :hebrew)
+  prove is_row(@codebook, alphabet, before, row)
+  row[letter]
 }
 
 // A letter costs log(the total of the counts after the letter before) - log(its own count there),
@@ -39,6 +95,9 @@ pub fn Model.new(take codebook: Codebook, counts: [PairCount]) -> Model {
   boundary = u8(letter_count)
   var tallies = List.filled(letter_count + 1, List.filled(letter_count, 1))
   for pair in counts {
+    invariant tallies.size == letter_count + 1
+    invariant every row in tallies { row.size == letter_count }
+
     before = if pair.before is some(c) { codebook.number_of(c) else continue } else { boundary }
     letter = codebook.number_of(pair.letter) else continue
     tallies[before][letter] += pair.count
@@ -46,23 +105,41 @@ pub fn Model.new(take codebook: Codebook, counts: [PairCount]) -> Model {
 
   row_size = (letter_count + 1).round_up(lanes)
   var pair_costs = List<Cost>()
-  for alphabet in Alphabet.all {
-    side = codebook.side(alphabet)
-    for before, row in tallies {
-      may_switch = before == boundary or side.may_switch_after[before]
-      total = row.sum()
-      for letter, tally in row {
-        is_legal = may_switch or side.moves[letter].next == alphabet
-        pair_costs.push(if is_legal { u32(log(total) - log(tally)) } else { impossible })
-      }
+  for number in 0..2 * (letter_count + 1) {
+    invariant has_rows(codebook, pair_costs, row_size, number)
 
-      pair_costs.push(0)  // A message may end after any letter.
-      pair_costs.grow_by(row_size - letter_count - 1, impossible)
-    }
+    alphabet = if number % 2 == 0 { Alphabet.hebrew } else { :english }
+    pair_costs.append(row_of(codebook, alphabet, number / 2, tallies[number / 2], row_size))
   }
 
-  flips = Alphabet.all.map(alphabet => FlipTable.new(codebook.side(alphabet).moves))
+  flips = [
+    FlipTable.new(codebook.side(:hebrew).moves),
+    FlipTable.new(codebook.side(:english).moves),
+  ]
   Model { codebook, boundary, row_size, pair_costs, flips }
+}
+
+fn row_of(
+  codebook: Codebook,
+  alphabet: Alphabet,
+  before: Size,
+  tallies: [Int],
+  row_size: Size,
+) -> List<Cost> {
+  require tallies.size == codebook.letters.size, before <= tallies.size < row_size
+  claim result.size == row_size and is_row(codebook, alphabet, before, result)
+
+  side = codebook.side(alphabet)
+  may_switch = before == tallies.size or side.may_switch_after[before]
+  total = tallies.sum()
+  var row = List<Cost>.filled(row_size, impossible)
+  for letter, tally in tallies {
+    is_legal = may_switch or side.moves[letter].next == alphabet
+    if is_legal { row[letter] = u32(log(total) - log(tally)) }
+  }
+
+  row[tallies.size] = 0  // A message may end after any letter.
+  row
 }
 
 // Counts the pairs of letters in some typical messages.
@@ -82,7 +159,12 @@ pub fn count_pairs(messages: [Str]) -> List<PairCount> {
 // Returns the cost of each letter after `before`. It's `impossible` if the letter needs a switch
 // that isn't allowed there.
 internal fn Model.costs_after(self, alphabet: Alphabet, before: u8) -> [Cost] {
-  @pair_costs.chunk(Int(alphabet) * (Int(@boundary) + 1) + before, @row_size)
+  require before <= @boundary
+  claim never panics
+  claim result.size == @row_size
+  claim every letter, cost in result { cost == @pair_cost(alphabet, before, letter) }
+
+  @pair_costs.chunk(place(before, alphabet), @row_size)
 }
 
 // 2^(k/8) for k from 1 to 7, times 2^63 and rounded up.
@@ -99,6 +181,7 @@ const eighth_roots: [u64; 7] = [
 // Returns 8 log2(n), rounded down.
 fn log(n: Int) -> Int {
   require n >= 1
+  claim 0 <= result <= dearest_pair
 
   whole_bits = n.bit_width() - 1
   fraction = u64(n) << (63 - whole_bits)

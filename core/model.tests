@@ -19,7 +19,7 @@ fn toy_model(counts: [PairCount]) -> Model {
   Model.new(Codebook.new(toy_hebrew(), toy_english()), counts)
 }
 
-fn Model.pair_cost(self, alphabet: Alphabet, before: Char?, letter: Char) -> Int {
+fn Model.cost_after(self, alphabet: Alphabet, before: Char?, letter: Char) -> Int {
   row = if before is some(c) { @number(c) } else { @boundary }
   @costs_after(alphabet, row)[@number(letter)]
 }
@@ -37,17 +37,17 @@ test "a common pair is cheap, and an unseen one is dear but possible" {
     PairCount { before: none, letter: 'א', count: 3 },
   ])
 
-  expect model.pair_cost(:english, 'a', 'b') == 8
-  expect model.pair_cost(:english, 'a', 'a') == 32
-  expect model.pair_cost(:hebrew, none, 'א') == 8
-  expect model.pair_cost(:hebrew, none, 'a') == 24
+  expect model.cost_after(:english, 'a', 'b') == 8
+  expect model.cost_after(:english, 'a', 'a') == 32
+  expect model.cost_after(:hebrew, none, 'א') == 8
+  expect model.cost_after(:hebrew, none, 'a') == 24
 }
 
 test "a switch that isn't allowed is impossible" {
   model = toy_model([])
-  expect model.pair_cost(:english, 'a', 'א') == impossible
-  expect model.pair_cost(:english, ' ', 'א') == 18
-  expect model.pair_cost(:english, none, 'א') == 18
+  expect model.cost_after(:english, 'a', 'א') == impossible
+  expect model.cost_after(:english, ' ', 'א') == 18
+  expect model.cost_after(:english, none, 'א') == 18
 }
 
 test "pairs are counted within each message" {
