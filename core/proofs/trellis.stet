@@ -1,0 +1,443 @@
+// Why a trellis is sound, and has every path that's cheaper than its cheapest cut.
+part of trellis
+
+// The cheapest path that ends in this edge.
+internal spec fn Edge.walk(self) -> Walk {
+  Walk { position: @end, alphabet: @alphabet, before: @letter, cost: @cost }
+}
+
+internal spec fn Edge.through(self, model: Model, letter: Int) -> Int {
+  @cost + model.pair_cost(@alphabet, @letter, letter)
+}
+
+// Its finished layers.
+internal spec fn Trellis.graph(self) -> Graph {
+  edges = @edges[..min(@nodes.size, @edges.size)]
+  Graph { bits: @bits, letter_count: @letter_count, edges, nodes: @nodes }
+}
+
+// The longest message that there's room for.
+internal spec fn Trellis.max_bits(self) -> Int { @first_into.size / 2 - 1 }
+
+// Whether it's ready for its paths to be listed.
+internal spec fn Trellis.is_sound(self, model: Model) -> Bool {
+  @graph().is_sound(model)
+    and @nodes.size == @size
+    and if @last is some(last) { @graph().node(last).depth == @letter_count + 1 }
+}
+
+// Whether it has every path that costs less than its cheapest cut.
+internal spec fn Trellis.is_closed(self, model: Model, bounds: Bounds) -> Bool {
+  if bounds.bound(0, model.codebook.first, @letter_count) == impossible { return true }
+  @graph().is_closed(model, bounds, @cheapest_cut, @letter_count)
+    and (@last is not none or every node in @nodes { node.depth < @letter_count })
+}
+
+// Whether it's the same size as `was`, and is being built for the same message.
+spec fn Trellis.continues(self, was: Trellis) -> Bool {
+  @edges.size == was.edges.size
+    and @first_into.size == was.first_into.size
+    and @bits == was.bits
+    and @letter_count == was.letter_count
+    and @last == was.last
+    and @cheapest_cut <= was.cheapest_cut
+}
+
+// Whether the exits are the cheapest ways through a node.
+spec fn Exits.are_for(self, model: Model, graph: Graph, node: Node) -> Bool {
+  opaque
+
+  every letter in 0..=model.boundary {
+    @has_entry(model, graph, node, letter) and every id, other in graph.edges {
+      if graph.node(id) == node { @costs[letter] <= other.through(model, letter) }
+    }
+  }
+}
+
+spec fn Exits.has_entry(self, model: Model, graph: Graph, node: Node, letter: Int) -> Bool {
+  if not 0 <= letter <= max_letters { return false }
+  if @costs[letter] == impossible { return true }
+  entry = graph.edges.get(@entries[letter]) else return false
+  graph.node(@entries[letter]) == node
+    and @costs[letter] < impossible
+    and @costs[letter] == entry.through(model, letter)
+}
+
+// Whether there's room for one more edge, and the limit is one that a cost can meet.
+spec fn Trellis.has_room(self, layer: Layer, goal: Goal) -> Bool {
+  @nodes.size == layer.start
+    and layer.start <= @size < layer.full_at <= @edges.size
+    and layer.limit <= no_limit
+    and if goal.may_drop {
+      layer.full_at == layer.start + 2 * layer.width
+    } else {
+      layer.full_at == layer.start + layer.width + 1
+        and layer.limit == goal.limit
+        and @cheapest_cut > goal.limit
+    }
+}
+
+// Whether there's a place for the last edge, and for one in each layer if it may drop paths.
+spec fn Trellis.can_go_on(self, goal: Goal, letters: Int) -> Bool {
+  @nodes.size == @size < @edges.size
+    and if goal.may_drop { @edges.size - @size >= letters + 2 } else { @cheapest_cut > goal.limit }
+}
+
+// A layer as it's being built. The nodes at `depth` are expanded in the order of their first edges.
+spec data Draft { done: Graph, depth: Int, fresh: List<Edge>, cut: Int }
+
+spec fn Trellis.draft(self, layer: Layer) -> Draft {
+  Draft {
+    done: @graph(),
+    depth: @letter_count - layer.letters_left - 1,
+    fresh: @edges[min(layer.start, @size)..@size],
+    cut: @cheapest_cut,
+  }
+}
+
+// Whether the expansion is right so far, with the letter `next` of edge `id`'s node to come.
+spec fn Draft.is_right(self, model: Model, bounds: Bounds, id: Int, next: Int) -> Bool {
+  opaque
+
+  claim if result { @done.is_sound(model) }
+
+  @done.is_sound(model)
+    and 0 <= @depth < @done.letter_count
+    and @cut <= impossible
+    and bounds.bit_count == @done.bits.size
+    and (every from in 0..@done.edges.size { @done.node(from).depth <= @depth })
+    and @done.are_different(@fresh)
+    and (every edge in @fresh {
+      @may_have(model, edge) and @has_tried(@done.node(edge.previous), edge.letter, id, next)
+    })
+    and every from in 0..@done.edges.size {
+      every letter in 0..model.boundary {
+        if @has_tried(@done.node(from), letter, id, next) {
+          @covers(bounds, @done.node(from), letter, @done.estimate(model, bounds, from, letter))
+        }
+      }
+    }
+}
+
+spec fn Draft.may_have(self, model: Model, edge: Edge) -> Bool {
+  @done.leads_to(model, edge, @done.node_for(edge, @depth + 1))
+}
+
+spec fn Draft.has_tried(self, node: Node, letter: Int, id: Int, next: Int) -> Bool {
+  node.depth == @depth and (has_node(@done, node, id) or (letter < next and @done.node(id) == node))
+}
+
+spec fn has_node(graph: Graph, node: Node, count: Int) -> Bool {
+  any id in 0..count { graph.node(id) == node }
+}
+
+// Whether a way on from a node is either kept or counted in the cut.
+spec fn Draft.covers(self, bounds: Bounds, node: Node, letter: Int, estimate: Int) -> Bool {
+  estimate >= @cut or any edge in @fresh {
+    @done.leaves(edge, node, letter) and @estimate(bounds, edge) <= estimate
+  }
+}
+
+spec fn Draft.estimate(self, bounds: Bounds, edge: Edge) -> Int {
+  edge.cost + bounds.bound(edge.end, edge.alphabet, @done.letter_count - @depth - 1)
+}
+
+proof fn draft_begins(draft: Draft, model: Model, bounds: Bounds, start: Int) {
+  require draft.done.is_sound(model), draft.done.ends_with_layer(start, draft.depth)
+  require draft.fresh.size == 0, draft.cut <= impossible, 0 <= draft.depth < draft.done.letter_count
+  require bounds.bit_count == draft.done.bits.size
+  claim draft.is_right(model, bounds, start, 0)
+}
+
+// An edge is finished once its node has tried every letter, by this edge or by an earlier one.
+proof fn draft_moves_on(draft: Draft, model: Model, bounds: Bounds, id: Int, next: Int) {
+  require draft.is_right(model, bounds, id, next), 0 <= id < draft.done.edges.size
+  require next == model.boundary or draft.done.edges[id].sibling < id
+  claim draft.is_right(model, bounds, id + 1, 0)
+
+  about_edge(draft.done, model, id)
+  prove every node: Node {
+    has_node(draft.done, node, id + 1)
+      == (has_node(draft.done, node, id) or draft.done.node(id) == node)
+  }
+
+  prove next == model.boundary or has_node(draft.done, draft.done.node(id), id) by {
+    prove draft.done.node(draft.done.edges[id].sibling) == draft.done.node(id)
+  }
+}
+
+// What `expand` works out for a letter.
+spec fn Draft.best_estimate(
+  self,
+  model: Model,
+  bounds: Bounds,
+  entry: Edge,
+  cost: Int,
+  letter: Int,
+) -> Int {
+  move = model.codebook.move(entry.alphabet, letter)
+  cost
+    + flips_for(model, @done.bits, entry.end, entry.alphabet, letter)
+    + bounds.bound(entry.end + move.size, move.next, @done.letter_count - @depth - 1)
+}
+
+// Whether the node of edge `id` is being expanded, by these exits, and has got to this letter.
+spec fn Draft.is_at(
+  self,
+  model: Model,
+  bounds: Bounds,
+  exits: Exits,
+  id: Int,
+  letter: Int,
+) -> Bool {
+  @is_right(model, bounds, id, letter)
+    and 0 <= id < @done.edges.size
+    and 0 <= letter < model.boundary
+    and @done.node(id).depth == @depth
+    and exits.are_for(model, @done, @done.node(id))
+}
+
+proof fn estimate_is_best(
+  draft: Draft,
+  model: Model,
+  bounds: Bounds,
+  exits: Exits,
+  id: Int,
+  letter: Int,
+) {
+  require draft.is_at(model, bounds, exits, id, letter)
+
+  spec entry = draft.done.edges[id]
+  claim every from in 0..draft.done.edges.size {
+    if draft.done.node(from) == draft.done.node(id) {
+      draft.best_estimate(model, bounds, entry, exits.costs[letter], letter)
+        <= draft.done.estimate(model, bounds, from, letter)
+    }
+  }
+
+  prove draft.depth < draft.done.letter_count
+  prove every from, edge in draft.done.edges {
+    if draft.done.node(from) == draft.done.node(id) {
+      edge.end == entry.end and edge.alphabet == entry.alphabet
+    }
+  } by {
+    same_place(draft.done, model, id, from)
+  }
+}
+
+proof fn draft_cuts(
+  draft: Draft,
+  model: Model,
+  bounds: Bounds,
+  exits: Exits,
+  id: Int,
+  letter: Int,
+) {
+  require draft.is_at(model, bounds, exits, id, letter)
+
+  spec estimate =
+    draft.best_estimate(model, bounds, draft.done.edges[id], exits.costs[letter], letter)
+  claim Draft { ..draft, cut: min(draft.cut, estimate) }.is_right(model, bounds, id, letter + 1)
+
+  estimate_is_best(draft, model, bounds, exits, id, letter)
+}
+
+proof fn draft_grows(
+  draft: Draft,
+  model: Model,
+  bounds: Bounds,
+  exits: Exits,
+  id: Int,
+  edge: Edge,
+) {
+  spec letter = edge.letter
+
+  require draft.is_at(model, bounds, exits, id, letter)
+
+  spec entry = draft.done.edges[id]
+  spec node = draft.done.node(id)
+  spec move = model.codebook.move(entry.alphabet, letter)
+
+  require entry.sibling >= id, edge.previous == exits.entries[letter]
+  require edge.end == entry.end + move.size, edge.alphabet == move.next
+  require edge.cost
+    == exits.costs[letter] + flips_for(model, draft.done.bits, entry.end, entry.alphabet, letter)
+  require draft.estimate(bounds, edge) < impossible
+
+  spec grown = Draft { ..draft, fresh: draft.fresh + [edge] }
+  claim grown.is_right(model, bounds, id, letter + 1)
+
+  unfold draft.is_right(model, bounds, id, letter)
+  estimate_is_best(draft, model, bounds, exits, id, letter)
+  about_edge(draft.done, model, id)
+  prove exits.has_entry(model, draft.done, node, letter)
+  same_place(draft.done, model, id, edge.previous)
+  prove draft.may_have(model, edge)
+  prove not has_node(draft.done, node, id)
+  prove draft.done.are_different(grown.fresh)
+  prove every own in grown.fresh {
+    grown.may_have(model, own)
+      and grown.has_tried(draft.done.node(own.previous), own.letter, id, letter + 1)
+  }
+
+  prove every from in 0..draft.done.edges.size {
+    every other in 0..model.boundary {
+      if draft.has_tried(draft.done.node(from), other, id, letter + 1) {
+        grown.covers(
+          bounds,
+          draft.done.node(from),
+          other,
+          draft.done.estimate(model, bounds, from, other),
+        )
+      }
+    }
+  } by {
+    prove grown.fresh[draft.fresh.size] == edge
+    cases draft.done.node(from) == node and other == letter
+  }
+}
+
+// Whether `after` keeps some of the edges, and has counted the others in its cut.
+spec fn Draft.thins_to(self, after: Draft, bounds: Bounds) -> Bool {
+  after.done == @done
+    and after.depth == @depth
+    and after.cut <= @cut
+    and (if @done.are_different(@fresh) { @done.are_different(after.fresh) })
+    and (every edge in after.fresh { @fresh.has(edge) })
+    and every edge in @fresh {
+      after.fresh.has(edge) or @estimate(bounds, edge) >= after.cut
+    }
+}
+
+proof fn shuffle_thins(draft: Draft, bounds: Bounds, shuffled: [Edge], width: Int, cut: Int) {
+  require is_permutation(shuffled, draft.fresh), 0 <= width <= shuffled.size, cut <= draft.cut
+  require every i in width..shuffled.size { draft.estimate(bounds, shuffled[i]) >= cut }
+  claim draft.thins_to(Draft { ..draft, fresh: shuffled[..width], cut }, bounds)
+
+  permutation_has_same_items(shuffled, draft.fresh)
+  permutation_distinct(shuffled, draft.fresh, edge => (draft.done.node(edge.previous), edge.letter))
+}
+
+proof fn draft_thins(draft: Draft, after: Draft, model: Model, bounds: Bounds, id: Int, next: Int) {
+  require draft.is_right(model, bounds, id, next), draft.thins_to(after, bounds)
+  claim after.is_right(model, bounds, id, next)
+}
+
+spec fn Draft.nodes(self) -> [Node] {
+  claim result.size == @done.nodes.size + @fresh.size
+
+  @done.nodes + @fresh.map(edge => @done.node_for(edge, @depth + 1))
+}
+
+// Whether a graph has the draft's edges, with only their siblings changed, to make rings.
+spec fn Draft.links_to(self, grown: Graph) -> Bool {
+  start = @done.edges.size
+  grown.extends(@done)
+    and grown.edges.size == start + @fresh.size
+    and every id in start..grown.edges.size {
+      grown.edges[id] == Edge { ..@fresh[id - start], sibling: grown.edges[id].sibling }
+        and grown.node(id) == @done.node_for(@fresh[id - start], @depth + 1)
+        and is_in_ring(grown.edges, grown.nodes, id)
+    }
+}
+
+proof fn draft_can_link(draft: Draft, model: Model, bounds: Bounds) {
+  require draft.is_right(model, bounds, draft.done.edges.size, 0)
+  claim every edge in draft.fresh { edge.end <= draft.done.bits.size }
+}
+
+proof fn draft_ends(draft: Draft, model: Model, bounds: Bounds, grown: Graph, earlier_cut: Int) {
+  spec start = draft.done.edges.size
+  spec edges = grown.edges
+
+  require draft.is_right(model, bounds, start, 0), draft.links_to(grown)
+  require draft.done.is_closed(model, bounds, earlier_cut, draft.depth), draft.cut <= earlier_cut
+
+  claim grown.is_sound(model)
+  claim if draft.fresh.size == 0 {
+    grown.is_closed(model, bounds, draft.cut, grown.letter_count)
+      and every node in grown.nodes { node.depth < grown.letter_count }
+  } else {
+    grown.is_closed(model, bounds, draft.cut, draft.depth + 1)
+      and grown.ends_with_layer(start, draft.depth + 1)
+  }
+
+  unfold draft.is_right(model, bounds, start, 0)
+  prove every id in start..edges.size { draft.done.leads_to(model, edges[id], grown.node(id)) } by {
+    prove draft.may_have(model, draft.fresh[id - start])
+  }
+
+  prove draft.done.are_different(edges[start..])
+  stays_sound(draft.done, grown, model, draft.depth)
+  prove every id in 1..edges.size {
+    grown.node(edges[id].previous) == draft.done.node(edges[id].previous)
+  } by {
+    if id < start { about_edge(draft.done, model, id) }
+  }
+
+  prove every from in 0..start {
+    every letter in 0..model.boundary {
+      if grown.estimate(model, bounds, from, letter) < draft.cut {
+        any id in 1..edges.size { grown.leaves(edges[id], grown.node(from), letter) }
+      }
+    }
+  } by {
+    spec node = draft.done.node(from)
+    prove grown.estimate(model, bounds, from, letter)
+      == draft.done.estimate(model, bounds, from, letter)
+    prove has_node(draft.done, node, start)
+    if node.depth == draft.depth {
+      prove draft.covers(bounds, node, letter, draft.done.estimate(model, bounds, from, letter))
+      if draft.fresh.find_where(own => draft.done.leaves(own, node, letter)) is some(i) {
+        prove grown.leaves(edges[start + i], node, letter)
+      }
+    } else {
+      unfold draft.done.is_closed(model, bounds, earlier_cut, draft.depth)
+    }
+  }
+
+  prove every id, node in grown.nodes { node == grown.node(id) }
+}
+
+// The last edge finishes a graph whose last layer has been built.
+proof fn last_edge_ends(graph: Graph, grown: Graph, model: Model, bounds: Bounds, cut: Int) {
+  spec last = graph.edges.size
+
+  require graph.is_sound(model), grown.extends(graph), grown.edges.size == last + 1
+  require graph.is_closed(model, bounds, cut, graph.letter_count)
+  require every id in 0..last { graph.node(id).depth <= graph.letter_count }
+  require graph.leads_to(model, grown.edges[last], grown.node(last))
+  require grown.node(last).depth == graph.letter_count + 1, grown.edges[last].sibling == last
+
+  claim grown.is_sound(model) and grown.is_closed(model, bounds, cut, graph.letter_count)
+
+  prove every id in 0..last { grown.nodes[id] == graph.node(id) }
+  stays_sound(graph, grown, model, graph.letter_count)
+  prove every id in 1..last {
+    grown.node(graph.edges[id].previous) == graph.node(graph.edges[id].previous)
+  } by {
+    about_edge(graph, model, id)
+  }
+
+  unfold graph.is_closed(model, bounds, cut, graph.letter_count)
+}
+
+// A new edge goes between its ring's first edge and the one that was last.
+proof fn ring_grows(before: [Edge], after: [Edge], nodes: [Node], start: Int, first: Int) {
+  spec id = before.size
+
+  require after.size == id + 1, 0 <= start <= first <= id < nodes.size
+  require every k in start..id { is_in_ring(before, nodes, k) }
+  require every k in 0..id { k == first or after[k].sibling == before[k].sibling }
+  require nodes[first] == nodes[id], after[first].sibling == id
+  require every k in 0..first { nodes[k] != nodes[id] }
+  require first == id or after[id].sibling == before[first].sibling
+
+  claim every k in start..=id { is_in_ring(after, nodes, k) }
+
+  prove first == id or is_in_ring(before, nodes, first)
+  prove is_in_ring(after, nodes, first) and is_in_ring(after, nodes, id)
+  prove every k in start..id { is_in_ring(after, nodes, k) } by {
+    prove is_in_ring(before, nodes, k)
+  }
+}
