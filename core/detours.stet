@@ -4,8 +4,13 @@
 // edge, by taking another edge into the same node, and then follows that one's cheapest path. Each
 // edge has a sorted list of the detours on its path. A list is only worked out as far as it's read,
 // and is then kept, because many paths share it.
+part proofs/detours
+
+import ./checksum { Checksum }
+import ./graph { Graph, about_edge }
 import ./model { Cost, Model, impossible }
 import ./received { BitCount }
+import ./route { Route, Turn, edge_effect, passes, path_effect, previous }
 import ./trellis { EdgeId, Trellis, root }
 
 internal type DetourId = u32
@@ -37,13 +42,19 @@ internal type Detours {
 
   // What each bit of the message does to the checksum if it's a 1.
   effects: List<u16>,
+
+  // The edge whose list each detour is in.
+  internal readonly tails: ProofOnly<List<Int>> = proof_only([]),
 }
+  claim 1 <= @all.size < end_of_list
 
 // Returns how many bytes `Detours.new` allocates beside its detours and notes.
 internal fn detours_memory(max_bits: BitCount) -> Int { 2 * max_bits }
 
 internal fn Detours.new(capacity: DetourId, edge_capacity: EdgeId, max_bits: BitCount) -> Detours {
   require 1 <= capacity < end_of_list
+  claim result.all.size == capacity
+  claim result.max_edges() == edge_capacity and result.max_bits() == max_bits
 
   Detours {
     all: List.filled(capacity, Detour { at: root, via: root, extra: 0, effect: 0, next: 0 }),
@@ -54,28 +65,46 @@ internal fn Detours.new(capacity: DetourId, edge_capacity: EdgeId, max_bits: Bit
 
 // Starts on a new trellis. The `direct` detour's effect is the cheapest path's whole checksum.
 internal fn Detours.reset(edit self, model: Model, trellis: Trellis, last: EdgeId) {
+  spec graph = trellis.graph()
+  proved require trellis.is_sound(model) and trellis.last == last
+  proved require trellis.size <= @max_edges() and trellis.bits.size <= @max_bits()
+  claim never panics
+  claim terminates
+  claim @max_edges() == (old self).max_edges() and @max_bits() == (old self).max_bits()
+  claim @is_valid(model, graph) and @all[direct].via == last and @all[direct].extra == 0
+  claim @all[direct].effect == Route { from: last, turns: [] }.checksum(graph, model)
+
+  proof about_edge(graph, model, last)
   bit_count = trellis.edges[last].end
   checksum = model.codebook.checksum
   checksum.fill_effects(edit @effects[..bit_count])
   @notes[..trellis.size].fill(Note {})
 
-  var effect = checksum.of_zeros(bit_count), id = trellis.edges[last].previous
-  while id != root {
-    effect ^= @effect_of(model, trellis, id)
-    id = trellis.edges[id].previous
-  }
-
+  effect = @effect_between(model, trellis, trellis.edges[last].previous, root)
+    ^ checksum.of_zeros(bit_count)
   @all[direct] = Detour { at: last, via: last, extra: 0, effect, next: end_of_list }
   @size = 1
+  @tails = proof_only([last])
+  prove every at in 0..graph.edges.size { is_least(model, graph, at, 0) }
 }
 
 // Returns the cheapest detour on the path back from `tail`.
 internal fn Detours.first(edit self, model: Model, trellis: Trellis, tail: EdgeId) -> Lookup {
+  spec graph = trellis.graph()
+  proved require @is_valid(model, graph) and tail < graph.edges.size
+  claim never panics
+  claim terminates
+  claim @is_valid(model, graph) and @keeps(old self) and @answers(model, graph, result, tail, none)
+
+  proof unfold @is_valid(model, graph)
   if @notes[tail].first == not_found_yet {
     detour = @search(model, trellis, tail, after: none)
-    @notes[tail].first = @store(model, trellis, detour) catch NoRoom { extra } {
+    link = @store(model, trellis, detour, proof_only(tail)) catch NoRoom { extra } {
       return :no_room(extra)
     }
+
+    proof unfold @is_valid(model, graph)
+    @notes[tail].first = link
   }
 
   lookup_of(@notes[tail].first)
@@ -89,9 +118,27 @@ internal fn Detours.after(
   tail: EdgeId,
   id: DetourId,
 ) -> Lookup {
+  spec graph = trellis.graph()
+  proved require @is_valid(model, graph) and tail < graph.edges.size
+  proved require id == direct or (id < @tails.size and @tails[id] == tail)
+  claim never panics
+  claim terminates
+  claim @is_valid(model, graph) and @keeps(old self)
+  claim if id == direct {
+    result is :no_more
+  } else {
+    @answers(model, graph, result, tail, old @all[id].turn())
+  }
+
+  proof unfold @is_valid(model, graph)
   if @all[id].next == not_found_yet {
     detour = @search(model, trellis, tail, after: @all[id])
-    @all[id].next = @store(model, trellis, detour) catch NoRoom { extra } { return :no_room(extra) }
+    link = @store(model, trellis, detour, proof_only(tail)) catch NoRoom { extra } {
+      return :no_room(extra)
+    }
+
+    proof unfold @is_valid(model, graph)
+    @all[id].next = link
   }
 
   lookup_of(@all[id].next)
@@ -114,63 +161,214 @@ fn Detours.search(
   tail: EdgeId,
   after: Detour?,
 ) -> Detour? {
+  spec graph = trellis.graph()
+  spec earlier = after.map(detour => detour.turn())
+  proved require @is_valid(model, graph) and tail < graph.edges.size
+  proved require if after is some(detour) { detour.extra == detour.turn().extra(graph, model) }
+  claim never panics
+  claim terminates
+  claim @is_valid(model, graph) and @notes.size == old @notes.size
+  claim if result is none { is_next(model, graph, tail, earlier, none) }
+  claim if result is some(detour) {
+    is_next(model, graph, tail, earlier, detour.turn())
+      and detour.turn().is_legal(graph, model)
+      and detour.extra == detour.turn().extra(graph, model)
+  }
+
+  proof unfold @is_valid(model, graph)
   var best = Detour { at: root, via: root, extra: impossible, effect: 0, next: not_found_yet }
   var at = tail
   while at != root {
-    edge = trellis.edges[at]
-    if @notes[at].least_extra < best.extra {
-      usual_cost = trellis.cost_through(model, edge.previous, edge.letter)
-      var least: Cost = impossible, via = trellis.edges[edge.previous].sibling
-      while via != edge.previous {
-        cost = trellis.cost_through(model, via, edge.letter)
-        if cost < impossible {
-          detour = Detour { ..best, at, via, extra: cost - usual_cost }
-          least = min(least, detour.extra)
-          is_new = after.map(earlier => earlier.comes_before(detour)) else true
-          if is_new and detour.comes_before(best) { best = detour }
-        }
-
-        via = trellis.edges[via].sibling
-      }
-
-      @notes[at].least_extra = least
+    invariant at < graph.edges.size and (at == root or passes(graph, tail, at))
+    invariant is_best(model, graph, tail, earlier, best, at, 0, -1)
+    invariant best.extra == impossible or best.at > at
+    invariant @notes.size == old @notes.size and every id in 0..graph.edges.size {
+      @notes[id].first == old @notes[id].first
+        and is_least(model, graph, id, @notes[id].least_extra)
     }
 
-    at = edge.previous
+    decreases at
+
+    proof about_edge(graph, model, at)
+    proof passes_on(graph, tail, at)
+    if @notes[at].least_extra < best.extra {
+      @notes[at].least_extra = search_ring(model, trellis, at, after, edit best, proof_only(tail))
+    } else {
+      proof unfold is_least(model, graph, at, @notes[at].least_extra)
+    }
+
+    prove is_best(model, graph, tail, earlier, best, at - 1, 0, -1)
+    at = trellis.edges[at].previous
   }
 
   if best.extra == impossible { none } else { best }
 }
 
+// Tries each detour at one edge as the best, and returns the least that any of them adds.
+inline fn search_ring(
+  model: Model,
+  trellis: Trellis,
+  at: EdgeId,
+  after: Detour?,
+  edit best: Detour,
+  tail: ProofOnly<Int>,
+) -> Cost {
+  spec graph = trellis.graph()
+  spec earlier = after.map(detour => detour.turn())
+  proved require graph.is_sound(model) and at < graph.edges.size and passes(graph, tail, at)
+  proved require if after is some(detour) { detour.extra == detour.turn().extra(graph, model) }
+  proved require is_best(model, graph, tail, earlier, best, at, 0, -1)
+  claim never panics
+  claim terminates
+  claim is_best(model, graph, tail, earlier, best, at - 1, 0, -1)
+    and is_least(model, graph, at, result)
+  claim best == old best or best.at == at
+
+  edge = trellis.edges[at]
+  proof about_edge(graph, model, at)
+  proof about_edge(graph, model, edge.previous)
+  usual_cost = trellis.cost_through(model, edge.previous, edge.letter)
+  var least: Cost = impossible, via = trellis.edges[edge.previous].sibling
+  while via != edge.previous {
+    invariant best == old best or best.at == at
+    invariant via < graph.edges.size and graph.node(via) == graph.node(edge.previous)
+    invariant is_best(model, graph, tail, earlier, best, at, edge.previous, via)
+    invariant every turn: Turn {
+      if turn.at == at
+          and turn.is_legal(graph, model)
+          and is_between(edge.previous, via, turn.via) {
+        least <= turn.extra(graph, model)
+      }
+    }
+
+    decreases if via < edge.previous { via + graph.edges.size } else { Int(via) }
+
+    proof about_edge(graph, model, via)
+    cost = trellis.cost_through(model, via, edge.letter)
+    if cost < impossible {
+      detour = Detour { ..best, at, via, extra: cost - usual_cost }
+      prove detour.turn().is_open(graph, model, tail)
+        and detour.extra == detour.turn().extra(graph, model)
+      least = min(least, detour.extra)
+      is_new = after.map(other => other.comes_before(detour)) else true
+      prove is_new == is_later(model, graph, tail, earlier, detour.turn())
+      if is_new and detour.comes_before(best) { best = detour }
+    }
+
+    via = trellis.edges[via].sibling
+  }
+
+  least
+}
+
 data NoRoom { extra: Cost }
 
 // Stores what a search found, and returns the link to it.
-fn Detours.store(edit self, model: Model, trellis: Trellis, found: Detour?) -> DetourId {
+fn Detours.store(
+  edit self,
+  model: Model,
+  trellis: Trellis,
+  found: Detour?,
+  tail: ProofOnly<Int>,
+) -> DetourId fails NoRoom {
+  spec graph = trellis.graph()
+  proved require @is_valid(model, graph)
+  proved require if found is some(detour) {
+    detour.turn().is_legal(graph, model) and detour.extra == detour.turn().extra(graph, model)
+  }
+
+  claim never panics
+  claim terminates
+  claim @is_valid(model, graph) and @keeps(old self)
+  claim if fails NoRoom { extra } { found?.extra == extra }
+  claim if succeeds and found is none { result == end_of_list }
+  claim if succeeds and found is some(detour) {
+    0 < result < @tails.size and @tails[result] == tail and @all[result].turn() == detour.turn()
+  }
+
   detour = found else return end_of_list
   if @size == @all.size { fail NoRoom { extra: detour.extra } }
 
-  // The two paths are in the same layer, and usually meet again within a few letters.
-  var effect = u16(0), usual = trellis.edges[detour.at].previous, other = detour.via
-  while usual != other {
-    effect ^= @effect_of(model, trellis, usual) ^ @effect_of(model, trellis, other)
-    usual = trellis.edges[usual].previous
-    other = trellis.edges[other].previous
+  proof unfold @is_valid(model, graph)
+  proof about_edge(graph, model, detour.at)
+  proof about_edge(graph, model, detour.via)
+  effect = @effect_between(model, trellis, trellis.edges[detour.at].previous, detour.via)
+  @all[@size] = Detour { ..detour, effect, next: not_found_yet }
+  @size += 1
+  @tails = proof_only(@tails + [tail])
+  u32(@size - 1)
+}
+
+// Returns how the checksums of two edges' cheapest paths differ. It only goes back as far as where
+// they meet, which for a detour is usually within a few letters.
+fn Detours.effect_between(self, model: Model, trellis: Trellis, a: EdgeId, b: EdgeId) -> u16 {
+  spec graph = trellis.graph()
+  proved require graph.is_sound(model) and @has_effects(model, graph)
+  proved require a < graph.edges.size and graph.node(a).depth <= graph.letter_count
+  proved require b < graph.edges.size and graph.node(b).depth <= graph.letter_count
+  claim never panics
+  claim terminates
+  claim result == path_effect(graph, model, a) ^ path_effect(graph, model, b)
+
+  var effect = u16(0), later = max(a, b), earlier = min(a, b)
+  while later != earlier {
+    invariant earlier <= later < graph.edges.size
+    invariant graph.node(later).depth <= graph.letter_count
+      and graph.node(earlier).depth <= graph.letter_count
+    invariant effect ^ path_effect(graph, model, later) ^ path_effect(graph, model, earlier)
+      == path_effect(graph, model, a) ^ path_effect(graph, model, b)
+    decreases later + earlier
+
+    proof about_edge(graph, model, later)
+    back = trellis.edges[later].previous
+    proof xor_moves(
+      effect,
+      path_effect(graph, model, back),
+      edge_effect(graph, model, later),
+      path_effect(graph, model, earlier),
+    )
+    effect ^= @effect_of(model, trellis, later)
+    prove path_effect(graph, model, later)
+      == path_effect(graph, model, back) ^ edge_effect(graph, model, later)
+    (later, earlier) = (max(back, earlier), min(back, earlier))
   }
 
-  @all[@size] = Detour { ..detour, effect }
-  @size += 1
-  u32(@size - 1)
+  effect
 }
 
 // Returns what an edge's bits do to the checksum.
 fn Detours.effect_of(self, model: Model, trellis: Trellis, id: EdgeId) -> u16 {
+  spec graph = trellis.graph()
+  proved require graph.is_sound(model) and @has_effects(model, graph)
+  proved require 0 < id < graph.edges.size and graph.node(id).depth <= graph.letter_count
+  claim never panics
+  claim terminates
+  claim result == edge_effect(graph, model, id)
+
+  proof about_edge(graph, model, id)
   edge = trellis.edges[id]
   from = trellis.edges[edge.previous]
-  var ones = model.codebook.side(from.alphabet).moves[edge.letter].pattern, effect = u16(0)
+  move = model.codebook.side(from.alphabet).moves[edge.letter]
+  prove move == model.codebook.move(from.alphabet, edge.letter) and move.is_trim()
+
+  spec kind = model.codebook.checksum
+  spec room = graph.bits.size - from.end
+  spec var done = 0
+  var ones = move.pattern, effect = u16(0)
   while ones != 0 {
-    effect ^= @effects[Int(from.end) + ones.trailing_zeros()]
+    invariant 0 <= done <= move.size and effect == kind.effect_of(move.bits()[..done], room)
+    invariant every i in 0..64 { is_set(ones, i) == (i >= done and move.bit(i)) }
+    decreases 64 - done
+
+    lowest = ones.trailing_zeros()
+    proof lowest_one(ones)
+    proof skips_zeros(kind, move.bits(), room, done, lowest)
+    prove move.bits()[..lowest + 1][..lowest] == move.bits()[..lowest]
+    effect ^= @effects[Int(from.end) + lowest]
     ones &= ones - 1
+    spec done = lowest + 1
   }
 
+  proof skips_zeros(kind, move.bits(), room, done, move.size)
   effect
 }
