@@ -181,7 +181,7 @@ fn Decoder.collect(edit self, edit search: Search, limit: Int) {
   @paths.start(@model, @trellis, limit)
   while search.readings.size < search.wanted and @paths.next(@model, @trellis) is some(path) {
     if path.checksum != search.header.checksum or path.cost < search.settled { continue }
-    reading = reading_of(@model, search.header, search.bits, @paths.spell(@trellis, path))
+    reading = reading_of(@model, search.header, search.bits, @paths.spell(@model, @trellis, path))
     if reading.cost != path.cost { panic("the search prices a path as its reading is priced") }
     if search.readings.last() is some(last) and last.cost > reading.cost {
       panic("the search lists paths cheapest first")

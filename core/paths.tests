@@ -15,7 +15,7 @@ fn listing(problem: Problem, limit: Int, detour_room: u32, path_room: u32) -> Li
   var listed = List<(Int, Text, u16)>()
   paths.start(model, trellis, limit)
   while paths.next(model, trellis) is some(path) {
-    letters = paths.spell(trellis, path).map(letter => "{model.codebook.letters[letter]}")
+    letters = paths.spell(model, trellis, path).map(letter => "{model.codebook.letters[letter]}")
     listed.push((path.cost, letters.join(""), path.checksum))
   }
 

@@ -97,6 +97,8 @@ internal spec fn Route.tail_after(self, count: Int) -> Int {
   if 0 < count <= @turns.size { @turns[count - 1].via } else { @from }
 }
 
+internal spec fn Route.tail(self) -> Int { @tail_after(@turns.size) }
+
 internal spec fn Route.is_legal(self, graph: Graph, model: Model) -> Bool {
   0 <= @from < graph.edges.size
     and every i, turn in @turns { turn.is_open(graph, model, @tail_after(i)) }
@@ -137,8 +139,7 @@ internal spec fn Route.spelling(self, graph: Graph) -> [u8] {
 }
 
 internal proof fn one_more_turn(graph: Graph, model: Model, route: Route, turn: Turn) {
-  require route.is_legal(graph, model),
-    turn.is_open(graph, model, route.tail_after(route.turns.size))
+  require route.is_legal(graph, model), turn.is_open(graph, model, route.tail())
   claim route.then(turn).is_legal(graph, model)
   claim route.then(turn).cost(graph, model) == route.cost(graph, model) + turn.extra(graph, model)
   claim route.then(turn).checksum(graph, model)

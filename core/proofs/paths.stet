@@ -1,0 +1,333 @@
+// Why every path is listed once, in order.
+//
+// Each queued path *owns* itself and all the paths that it leads to. No path has two owners, and
+// one that has an owner is *pending*. Taking a path from the queue hands what it owned to two new
+// ones.
+part of paths
+
+// Whether there's room to list the paths of a trellis of this size.
+internal spec fn Paths.suits(self, max_edges: Int, max_bits: Int) -> Bool {
+  @detours.max_edges() == max_edges
+    and @detours.max_bits() == max_bits
+    and 1 <= @steps.size == @queue.capacity()
+}
+
+spec fn Paths.has_same_room(self, was: Paths) -> Bool {
+  @detours.max_edges() == was.detours.max_edges()
+    and @detours.max_bits() == was.detours.max_bits()
+    and @steps.size == was.steps.size
+    and @queue.capacity() == was.queue.capacity()
+}
+
+// Whether it has only gone further with the same list.
+internal spec fn Paths.continues(self, was: Paths) -> Bool {
+  @has_same_room(was) and @limit == was.limit and @horizon() <= was.horizon()
+}
+
+// No path that has been left out costs less than this.
+internal spec fn Paths.horizon(self) -> Int { min(@cheapest_cut, @cheapest_lost) }
+
+// At most this many more paths can be listed.
+internal spec fn Paths.most_left(self) -> Int { max(@steps.size - @size, 0) + @queue.costs.size() }
+
+internal spec fn Paths.is_valid(self, model: Model, graph: Graph) -> Bool {
+  opaque
+
+  claim if result {
+    @limit < @cheapest_cut and (@cheapest_lost <= @limit or @cheapest_lost == impossible)
+  }
+
+  @has_queue(model, graph)
+    and (@size == 0 or @detours.is_valid(model, graph))
+    and @has_steps(model, graph)
+}
+
+spec fn Paths.has_queue(self, model: Model, graph: Graph) -> Bool {
+  @queue.is_valid()
+    and @routes.size == @size
+    and @size <= @steps.size
+    and @steps.size == @queue.capacity()
+    and @limit < @cheapest_cut
+    and (@cheapest_lost <= @limit or @cheapest_lost == impossible)
+    and (every id, cost in @queue.costs {
+      id < @size and cost == @routes[id].cost(graph, model) and cost <= @limit
+    })
+    and every a in 0..@size {
+      every b in 0..@size {
+        if a != b and @is_queued(a) and @is_queued(b) {
+          are_apart(model, graph, @routes[a], @routes[b])
+        }
+      }
+    }
+}
+
+spec fn Paths.has_steps(self, model: Model, graph: Graph) -> Bool {
+  opaque
+
+  @routes.size <= @steps.size
+    and every id, route in @routes { @is_step(model, graph, id, @steps[id], route) }
+}
+
+// Whether a step, and those before it, describe this route.
+spec fn Paths.is_step(self, model: Model, graph: Graph, id: Int, step: Step, route: Route) -> Bool {
+  if not (id <= @routes.size and step.detour < min(@detours.tails.size, @detours.all.size)) {
+    return false
+  }
+
+  detour = @detours.all[step.detour]
+  is_linked = if step.detour == direct {
+    step.parent == 0 and route == Route { from: detour.via, turns: [] } and detour.extra == 0
+  } else {
+    step.parent < id
+      and route == @routes[step.parent].then(detour.turn())
+      and @detours.tails[step.detour] == @routes[step.parent].tail()
+  }
+
+  is_linked
+    and route.from == @detours.all[direct].via
+    and graph.node(route.from).depth == graph.letter_count + 1
+    and route.is_legal(graph, model)
+    and step.checksum == route.checksum(graph, model)
+}
+
+spec fn Paths.is_queued(self, id: Int) -> Bool {
+  0 <= id <= 0xffff_ffff and @queue.costs.has(u32(id))
+}
+
+internal spec fn Paths.is_pending(self, model: Model, graph: Graph, route: Route) -> Bool {
+  any id, own in @routes { @is_queued(id) and owns(model, graph, own, route) }
+}
+
+// Whether `route` has all of `own`'s turns but the last, and then that one or a later one.
+spec fn owns(model: Model, graph: Graph, own: Route, route: Route) -> Bool {
+  opaque
+
+  claim if result { route.from == own.from and route.is_legal(graph, model) }
+
+  last = own.turns.size - 1
+  route.from == own.from
+    and route.is_legal(graph, model)
+    and (last < 0
+      or (route.turns.size > last
+        and route.turns[..last] == own.turns[..last]
+        and not route.turns[last].comes_before(graph, model, own.turns[last])))
+}
+
+spec fn are_apart(model: Model, graph: Graph, a: Route, b: Route) -> Bool {
+  every route: Route {
+    not (owns(model, graph, a, route) and owns(model, graph, b, route))
+  }
+}
+
+// Whether `route` has all of `base`'s turns, and then one that's later than `after`.
+spec fn lies_after(model: Model, graph: Graph, base: Route, after: Turn?, route: Route) -> Bool {
+  opaque
+
+  size = base.turns.size
+  route.from == base.from
+    and route.is_legal(graph, model)
+    and route.turns.size > size
+    and route.turns[..size] == base.turns
+    and if after is some(turn) { turn.comes_before(graph, model, route.turns[size]) }
+}
+
+proof fn next_turn(model: Model, graph: Graph, base: Route, after: Turn?, route: Route) {
+  require lies_after(model, graph, base, after, route)
+
+  spec size = base.turns.size
+  claim size < route.turns.size and is_later(model, graph, base.tail(), after, route.turns[size])
+  claim route.cost(graph, model) >= base.cost(graph, model) + route.turns[size].extra(graph, model)
+
+  unfold lies_after(model, graph, base, after, route)
+  prove route.turns[size].is_open(graph, model, route.tail_after(size))
+  prove route.turns == base.turns + [route.turns[size]] + route.turns[size + 1..]
+}
+
+proof fn next_owns_the_rest(
+  model: Model,
+  graph: Graph,
+  base: Route,
+  after: Turn?,
+  turn: Turn,
+  route: Route,
+) {
+  require is_next(model, graph, base.tail(), after, turn)
+  claim lies_after(model, graph, base, after, route) == owns(model, graph, base.then(turn), route)
+
+  unfold is_next(model, graph, base.tail(), after, turn)
+  prove base.then(turn).turns[..base.turns.size] == base.turns
+  if lies_after(model, graph, base, after, route) { next_turn(model, graph, base, after, route) }
+}
+
+proof fn owner_is_cheapest(model: Model, graph: Graph, own: Route, route: Route) {
+  require owns(model, graph, own, route)
+  claim own.cost(graph, model) <= route.cost(graph, model)
+
+  unfold owns(model, graph, own, route)
+  spec last = own.turns.size - 1
+  if last >= 0 {
+    prove own.turns == own.turns[..last] + [own.turns[last]]
+    prove route.turns == own.turns[..last] + [route.turns[last]] + route.turns[last + 1..]
+  }
+}
+
+// Whether `route` swaps the last of `own`'s turns for a later one.
+spec fn lies_beside(model: Model, graph: Graph, own: Route, route: Route) -> Bool {
+  last = own.turns.size - 1
+  last >= 0
+    and lies_after(model, graph, Route { ..own, turns: own.turns[..last] }, own.turns[last], route)
+}
+
+// What a path owns is in three parts, which don't overlap.
+proof fn owned_splits(model: Model, graph: Graph, own: Route, route: Route) {
+  require own.is_legal(graph, model)
+
+  spec is_beyond = lies_after(model, graph, own, none, route)
+  spec is_beside = lies_beside(model, graph, own, route)
+  claim owns(model, graph, own, route) == (route == own or is_beyond or is_beside)
+  claim not (is_beyond and is_beside) and if route == own { not is_beyond and not is_beside }
+
+  spec size = own.turns.size
+  if size > 0 and route.turns.size >= size {
+    prove (route.turns[..size] == own.turns)
+      == (route.turns[..size - 1] == own.turns[..size - 1]
+        and route.turns[size - 1] == own.turns[size - 1])
+  }
+}
+
+// What a valid list says about one of its paths.
+proof fn about_step(paths: Paths, model: Model, graph: Graph, id: Int) {
+  require paths.is_valid(model, graph), 0 <= id < paths.routes.size
+  claim id < paths.steps.size and paths.detours.is_valid(model, graph)
+  claim paths.is_step(model, graph, id, paths.steps[id], paths.routes[id])
+  claim paths.detours.all[paths.steps[id].detour].via == paths.routes[id].tail()
+  claim 0 <= paths.routes[id].tail() < graph.edges.size
+
+  spec route = paths.routes[id]
+  prove paths.has_steps(model, graph)
+  prove paths.is_step(model, graph, id, paths.steps[id], route)
+  if route.turns.size > 0 {
+    prove route.turns[route.turns.size - 1].is_open(
+      graph,
+      model,
+      route.tail_after(route.turns.size - 1),
+    )
+  }
+}
+
+// Finding more detours, or adding a right step, leaves the steps right.
+proof fn steps_stay(was: Paths, paths: Paths, model: Model, graph: Graph) {
+  require was.has_steps(model, graph), paths.detours.keeps(was.detours)
+  require was.routes.size <= paths.routes.size <= paths.steps.size,
+    was.steps.size == paths.steps.size
+  require every id, route in was.routes {
+    paths.routes[id] == route and paths.steps[id] == was.steps[id]
+  }
+
+  require every id in was.routes.size..paths.routes.size {
+    id == was.routes.size and was.is_step(model, graph, id, paths.steps[id], paths.routes[id])
+  }
+
+  claim paths.has_steps(model, graph)
+
+  unfold was.has_steps(model, graph)
+  prove every id, route in paths.routes {
+    paths.is_step(model, graph, id, paths.steps[id], route)
+  } by {
+    prove was.is_step(model, graph, id, paths.steps[id], route)
+  }
+}
+
+// Whether they're the same but for more detours.
+spec fn Paths.has_more_detours(self, was: Paths) -> Bool {
+  identical(self, Paths { ..was, detours: @detours }) and @detours.keeps(was.detours)
+}
+
+proof fn stays_valid(was: Paths, paths: Paths, model: Model, graph: Graph) {
+  require was.is_valid(model, graph),
+    paths.has_more_detours(was),
+    paths.detours.is_valid(model, graph)
+  claim paths.is_valid(model, graph)
+
+  unfold was.is_valid(model, graph)
+  steps_stay(was, paths, model, graph)
+}
+
+// Whether it still has the paths that `was` had, and has taken none from the queue.
+spec fn Paths.adds_to(self, was: Paths) -> Bool {
+  @continues(was)
+    and @detours.keeps(was.detours)
+    and @queue.floor() == was.queue.floor()
+    and @most_left() == was.most_left()
+    and was.routes.size <= @routes.size
+    and every id, route in was.routes { @routes[id] == route }
+}
+
+// Whether `route` is pending if it was before, and otherwise only if it was offered. One that was
+// offered is only left out if it costs as much as the horizon.
+spec fn Paths.gains(
+  self,
+  was: Paths,
+  model: Model,
+  graph: Graph,
+  route: Route,
+  is_offered: Bool,
+) -> Bool {
+  if was.is_pending(model, graph, route) { return @is_pending(model, graph, route) }
+  if @is_pending(model, graph, route) {
+    is_offered
+  } else {
+    not is_offered or route.cost(graph, model) >= @horizon()
+  }
+}
+
+spec fn Paths.is_path(self, model: Model, graph: Graph, path: Found) -> Bool {
+  route = @routes.get(path.id) else return false
+  path.cost == route.cost(graph, model) and path.checksum == route.checksum(graph, model)
+}
+
+// Whether `own` was the cheapest pending route, and is the only one that has gone without a trace.
+internal spec fn Paths.has_given(
+  self,
+  was: Paths,
+  model: Model,
+  graph: Graph,
+  path: Found,
+  own: Route,
+) -> Bool {
+  path.cost == own.cost(graph, model)
+    and path.checksum == own.checksum(graph, model)
+    and was.is_pending(model, graph, own)
+    and not @is_pending(model, graph, own)
+    and every route: Route {
+      if was.is_pending(model, graph, route) {
+        path.cost <= route.cost(graph, model)
+          and (route == own
+            or @is_pending(model, graph, route)
+            or route.cost(graph, model) >= @horizon())
+      } else {
+        not @is_pending(model, graph, route)
+      }
+    }
+}
+
+internal proof fn pending_is_whole(paths: Paths, model: Model, graph: Graph, route: Route) {
+  require paths.is_valid(model, graph), paths.is_pending(model, graph, route)
+  claim route.is_legal(graph, model) and graph.node(route.from).depth == graph.letter_count + 1
+
+  prove every id, own in paths.routes { graph.node(own.from).depth == graph.letter_count + 1 } by {
+    about_step(paths, model, graph, id)
+  }
+}
+
+// Whether these are the detours for some turns, in the opposite order.
+spec fn Paths.lists(self, ids: [DetourId], turns: [Turn]) -> Bool {
+  ids.size == turns.size and every i, id in ids {
+    id < @detours.all.size and @detours.all[id].turn() == turns[turns.size - 1 - i]
+  }
+}
+
+proof fn last_turn(graph: Graph, model: Model, base: Route, turn: Turn) {
+  claim base.then(turn).cost(graph, model) == base.cost(graph, model) + turn.extra(graph, model)
+  claim base.then(turn).turns[..base.turns.size] == base.turns and base.cost(graph, model) >= 0
+}
