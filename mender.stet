@@ -17,6 +17,7 @@ import ./core/decoder
 import ./core/model
 import ./core/reading
 import ./core/received
+import ./core/rules
 
 // Packing a text.
 pub type Alphabet = codebook.Alphabet
@@ -37,6 +38,9 @@ pub type Model = model.Model
 pub type Outcome = decoder.Outcome
 pub type PairCount = model.PairCount
 pub type Reading = reading.Reading
+
+// A header and its bits, in the claims on `mend`.
+pub type Message = rules.Message
 
 // Failures.
 pub type BadTable = codebook.BadTable

@@ -1,15 +1,20 @@
 // The search as a whole: sharing out the memory, and widening the trellis until it has enough
 // readings.
-import ./bounds { Bounds, bounds_memory }
+part proofs/decoder
+
+import ./bounds { Bounds, bound_holds, bounds_memory }
 import ./checksum { Checksum }
 import ./codebook { Header }
 import ./detours { Detours, detour_bytes, detours_memory, note_bytes }
 import ./model { Model, impossible }
-import ./paths { Paths, path_bytes }
+import ./paths { Found, Paths, path_bytes, pending_is_whole }
 import ./queue { queue_memory }
 import ./reading { Reading, are_marked, mark_disputes, reading_of }
 import ./received { Bit, BitCount }
+import ./route { Route, fills, route_is_text, routes_differ, text_has_route, whole_route_for }
+import ./rules { Message }
 import ./trellis { Goal, Trellis, edge_bytes, no_limit, trellis_memory }
+import ./walk { cost_shows_legality, walk, walk_is_right }
 
 // The first round looks at paths that cost up to this much more than the bound on the best one.
 const first_slack = 64
@@ -52,6 +57,9 @@ pub type Decoder {
   trellis: Trellis,
   paths: Paths,
 }
+  claim @bounds.suits(@model) and @bounds.max_bits() == @max_bits
+  claim @trellis.max_bits() == @max_bits and @trellis.edges.size >= @max_bits + 3
+  claim @paths.suits(@trellis.edges.size, @max_bits)
 
 // How many of each item there's room for.
 data Layout { edges: u32, detours: u32, paths: u32 }
@@ -60,6 +68,9 @@ data Layout { edges: u32, detours: u32, paths: u32 }
 // the readings that are returned aren't counted.
 pub fn Decoder.new(take model: Model, memory: Size, max_bits: BitCount = 2048) -> Decoder
     fails TooLittleMemory {
+  claim never panics
+  claim terminates
+
   tables = bounds_memory(model, max_bits)
     + trellis_memory(max_bits)
     + detours_memory(max_bits)
@@ -83,6 +94,9 @@ fn Layout.bytes(self) -> Int {
 fn layout_for(memory: Size, tables: Size, max_bits: BitCount, checksum: Checksum) -> Layout
     fails TooLittleMemory {
   claim if succeeds { tables + result.bytes() <= memory }
+  claim if succeeds {
+    result.edges >= max_bits + 3 and 1 <= result.detours <= max_items + 1 and result.paths >= 1
+  }
 
   // This is enough for one path, if every bit is a letter.
   least = Layout { edges: u32(max_bits + 3), detours: 1, paths: 1 }
@@ -101,7 +115,13 @@ fn layout_for(memory: Size, tables: Size, max_bits: BitCount, checksum: Checksum
 
 // Returns the `wanted` cheapest readings of the bits that match the header.
 pub fn Decoder.mend(edit self, header: Header, bits: [Bit], wanted: Size) -> Outcome fails TooLong {
+  spec model = old @model
+  spec message = Message { header, bits }
+
+  claim never panics
+  claim terminates
   claim fails == (bits.size > old @max_bits)
+  claim identical(@model, model) and @max_bits == old @max_bits
   claim if succeeds {
     (result is :complete(readings) | :dropped_paths(readings, _))
       and readings.size <= wanted
@@ -109,11 +129,36 @@ pub fn Decoder.mend(edit self, header: Header, bits: [Bit], wanted: Size) -> Out
       and are_marked(readings)
   }
 
+  // Every reading could have been sent, and has its true cost. None comes twice.
+  claim if succeeds {
+    (result is :complete(readings) | :dropped_paths(readings, _))
+      and (every reading in readings { reading.is_true(model, message) })
+      and are_different(readings)
+  }
+
+  // A text that could have been sent is only missing if the list is full of ones that are as good,
+  // or if the caller is told that one which costs that much may be.
+  claim if succeeds {
+    every spelling: List<u8> {
+      if message.could_be(model, spelling) {
+        match result {
+          :complete(readings) => is_accounted_for(model, message, readings, wanted, spelling)
+          :dropped_paths(readings, cheapest_lost) => {
+            is_accounted_for(model, message, readings, wanted, spelling)
+              or message.cost_as(model, spelling) >= cheapest_lost
+          }
+        }
+      }
+    }
+  }
+
   if bits.size > @max_bits { fail TooLong { bit_count: bits.size, max_bits: @max_bits } }
 
   var search = Search { header, bits, wanted }
   lost = @run(edit search)
+  spec unmarked = search.readings
   mark_disputes(edit search.readings)
+  proof marks_change_nothing(model, message, unmarked, search.readings, wanted)
   if lost is some(cost) {
     :dropped_paths(search.readings, cost)
   } else {
@@ -125,6 +170,25 @@ pub fn Decoder.mend(edit self, header: Header, bits: [Bit], wanted: Size) -> Out
 pub spec fn are_sound(readings: [Reading], header: Header, bit_count: Int) -> Bool {
   (every reading in readings { reading.fits(header, bit_count) })
     and every i in 1..readings.size { readings[i - 1].cost <= readings[i].cost }
+}
+
+pub spec fn are_different(readings: [Reading]) -> Bool {
+  every j in 0..readings.size {
+    every i in 0..j { readings[i].text != readings[j].text }
+  }
+}
+
+// Whether a text is among the readings, or there are as many as were wanted and none costs more.
+pub spec fn is_accounted_for(
+  model: Model,
+  message: Message,
+  readings: [Reading],
+  wanted: Int,
+  spelling: [u8],
+) -> Bool {
+  readings.any(reading => model.codebook.spelling(reading.text) == spelling)
+    or (readings.size == wanted
+      and readings.all(reading => reading.cost <= message.cost_as(model, spelling)))
 }
 
 // One call's question, and its answer so far.
@@ -141,33 +205,72 @@ data Search {
 // Searches in rounds, each with a higher limit on the cost, so that an easy message takes little
 // time and memory. If paths had to be dropped, it returns the least that they could cost.
 fn Decoder.run(edit self, edit search: Search) -> Int? {
+  proved require search.bits.size <= @max_bits and search.readings.is_empty()
+  claim never panics
+  claim terminates
+  claim identical(@model, old @model)
+    and @max_bits == old @max_bits
+    and search.continues(old search)
+  claim search.is_right(@model)
+  claim if result is some(lost) {
+    search.has_all_below(@model, lost)
+  } else {
+    search.has_all(@model)
+  }
+
   // No text has such a header, and a search for one would only end when the memory did.
+  proof search_begins(search, @model)
   header = search.header
   if header.letter_count > search.bits.size { return none }
   if header.checksum > @model.codebook.checksum.largest() or search.wanted == 0 { return none }
 
   @bounds.fill(@model, search.bits)
   search.settled = @bounds.to_finish(0, @model.codebook.first, header.letter_count)
+  proof nothing_is_below_bound(search, @model, @bounds)
   var slack = first_slack
   while search.settled < impossible {
+    invariant identical(@model, old @model)
+      and @max_bits == old @max_bits
+      and search.continues(old search)
+    invariant @bounds.are_for(@model, search.bits) and search.is_settled(@model)
+    invariant 0 <= search.settled and first_slack <= slack
+    invariant search.settled >= impossible or slack <= first_slack + search.settled
+    decreases impossible - search.settled
+
     limit = min(search.settled + slack, no_limit)
     goal = Goal { bits: search.bits, letter_count: header.letter_count, limit }
     if not @trellis.build(@model, @bounds, goal) { return @run_last_round(edit search, goal) }
     @collect(edit search, limit)
 
     // Every path that's been cut costs more than the limit, and so more than any that was lost.
+    spec cut = min(@trellis.cheapest_cut, @paths.horizon())
     if @paths.cheapest_lost < impossible { return @paths.cheapest_lost }
-    if search.readings.size == search.wanted { break }
+    if search.readings.size == search.wanted {
+      proof full_list_has_all(search, @model, cut)
+      return none
+    }
+
     search.settled = min(@trellis.cheapest_cut, @paths.cheapest_cut)
     slack += slack / 4
   }
 
+  proof nothing_is_impossible(search, @model)
   none
 }
 
 // Fills the memory with the most promising paths, when there's no room for all that are needed.
 // Returns the least that a dropped one could cost.
 fn Decoder.run_last_round(edit self, edit search: Search, goal: Goal) -> Int {
+  proved require @bounds.are_for(@model, search.bits) and search.is_settled(@model)
+  proved require goal.bits == search.bits and goal.letter_count == search.header.letter_count
+  proved require goal.letter_count <= search.bits.size and search.settled <= no_limit
+  claim never panics
+  claim terminates
+  claim identical(@model, old @model)
+    and @max_bits == old @max_bits
+    and search.continues(old search)
+  claim search.is_right(@model) and search.has_all_below(@model, result)
+
   fits = @trellis.build(@model, @bounds, Goal { ..goal, limit: no_limit, may_drop: true })
   if not fits { panic("a trellis that may drop paths always fits") }
   @collect(edit search, no_limit)
@@ -178,9 +281,45 @@ fn Decoder.run_last_round(edit self, edit search: Search, goal: Goal) -> Int {
 
 // Adds the trellis's readings that earlier rounds didn't reach, until there are enough.
 fn Decoder.collect(edit self, edit search: Search, limit: Int) {
+  proved require @bounds.are_for(@model, search.bits) and search.is_settled(@model)
+  proved require @trellis.is_sound(@model)
+    and @trellis.is_closed(@model, @bounds)
+    and search.is_for(@trellis)
+  proved require search.settled <= limit <= no_limit
+  claim never panics
+  claim terminates
+  claim search.continues(old search) and search.settled == old search.settled
+  claim search.is_right(@model) and every reading in search.readings { reading.cost <= limit }
+  claim search.has_all_below(
+    @model,
+    max(search.settled, min(@trellis.cheapest_cut, @paths.horizon())),
+  )
+  claim limit < @paths.cheapest_cut
+    and (@paths.cheapest_lost <= limit or @paths.cheapest_lost == impossible)
+
   @paths.start(@model, @trellis, limit)
-  while search.readings.size < search.wanted and @paths.next(@model, @trellis) is some(path) {
-    if path.checksum != search.header.checksum or path.cost < search.settled { continue }
+  proof listing_begins(search, @model, @bounds, @trellis, @paths)
+  while search.readings.size < search.wanted {
+    invariant @paths.suits(@trellis.edges.size, @max_bits) and @paths.limit == limit
+    invariant @paths.is_valid(@model, @trellis.graph())
+    invariant search.continues(old search) and search.settled == old search.settled
+    invariant search.is_listing(@model, @trellis, @paths)
+    decreases @paths.most_left()
+
+    spec before = search
+    spec was = @paths
+    path = @paths.next(@model, @trellis) else {
+      proof listing_ends(search, @model, @trellis, was)
+      return
+    }
+
+    spec route = @paths.routes[path.id]
+    proof about_path(search, @model, @trellis, was, route)
+    if path.checksum != search.header.checksum or path.cost < search.settled {
+      proof listing_skips(search, @model, @trellis, was, @paths, path, route)
+      continue
+    }
+
     reading = reading_of(@model, search.header, search.bits, @paths.spell(@model, @trellis, path))
     if reading.cost != path.cost { panic("the search prices a path as its reading is priced") }
     if search.readings.last() is some(last) and last.cost > reading.cost {
@@ -188,5 +327,18 @@ fn Decoder.collect(edit self, edit search: Search, limit: Int) {
     }
 
     search.readings.push(reading)
+    proof listing_grows(
+      before,
+      search,
+      @model,
+      @trellis,
+      was,
+      @paths,
+      path,
+      route,
+      search.readings[before.readings.size],
+    )
   }
+
+  proof listing_ends(search, @model, @trellis, @paths)
 }

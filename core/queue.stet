@@ -64,6 +64,8 @@ internal fn Queue.push(edit self, item: u32, cost: u32) {
 
 // Puts an item at the head of the list for its cost.
 inline fn Queue.insert(edit self, item: u32, cost: u32) {
+  proved require item < @spots.size
+
   spec list = min(cost - @base, dearer_list)
   @spots = proof_only(
     @spots.with_item_at(item, Spot { list, height: @height_of(@head(list, no_item)) + 1 })

@@ -1,7 +1,9 @@
 // What the caller gets back: readings, and the letters that they disagree about.
-import ./codebook { Header }
+import ./codebook { Codebook, Header }
 import ./model { Model }
 import ./received { Bit, flip_cost }
+import ./rules { Message }
+import ./walk { walk, walk_grows, walk_is_right }
 
 // `start` is the position of the letter's first bit, or that of the switch before it.
 //
@@ -17,6 +19,31 @@ pub data Reading { text: Text, cost: Int, bits: List<Bool>, letters: List<Letter
 // Whether it has exactly the received number of bits and the declared number of characters.
 pub spec fn Reading.fits(self, header: Header, bit_count: Int) -> Bool {
   @bits.size == bit_count and @text.char_list().size == header.letter_count
+}
+
+// Whether its text could have been sent as the message, and its other fields are that text's.
+pub spec fn Reading.is_true(self, model: Model, message: Message) -> Bool {
+  codebook = model.codebook
+  spelling = codebook.spelling(@text)
+  message.could_be(model, spelling)
+    and @cost == message.cost_as(model, spelling)
+    and @bits == codebook.bits_of(spelling)
+    and @letters.size == spelling.size
+    and every i, letter in @letters {
+      codebook.letters.get(spelling[i]) == letter.character
+        and letter.start == codebook.bits_of(spelling[..i]).size
+    }
+}
+
+// Whether it's the same as another, apart from which letters are disputed.
+internal spec fn Reading.is_like(self, other: Reading) -> Bool {
+  @text == other.text
+    and @bits == other.bits
+    and @cost == other.cost
+    and @letters.size == other.letters.size
+    and every i, letter in @letters {
+      letter == Letter { ..other.letters[i], is_disputed: letter.is_disputed }
+    }
 }
 
 // Whether it has this character at this bit.
@@ -35,6 +62,8 @@ pub spec fn are_marked(readings: [Reading]) -> Bool {
 
 // Returns the text with each run of disputed letters between `open` and `close`.
 pub fn Reading.marked(self, open: Str = "[", close: Str = "]") -> Text {
+  claim never panics
+
   var text = ""
   for run in @letters.chunks_by(letter => letter.is_disputed) {
     if run[0].is_disputed { text.add(open) }
@@ -45,16 +74,19 @@ pub fn Reading.marked(self, open: Str = "[", close: Str = "]") -> Text {
   text
 }
 
-// Makes a reading from the letters that the search proposes. The text is packed and priced afresh,
-// so that a fault in the search would be a panic, and not a reading that breaks the rules.
+// Makes a reading from the letters that the search proposes. The text is packed and priced afresh.
+// Its checks are proved to pass, and are kept so that tests catch a fault in a change at once.
 internal fn reading_of(model: Model, header: Header, received: [Bit], numbers: [u8]) -> Reading {
-  require numbers.all(number => number < model.codebook.letters.size)
-  claim result.fits(header, received.size)
+  spec message = Message { header, bits: received }
+  proved require message.could_be(model, numbers) and received.size <= 0xffff
+  claim never panics
+  claim terminates
+  claim result.fits(header, received.size) and result.is_true(model, message)
+  claim model.codebook.spelling(result.text) == numbers
 
   codebook = model.codebook
-  var text = ""
-  for number in numbers { text.push_char(codebook.letters[number]) }
-
+  proof walk_is_right(model, received, numbers)
+  text = text_of(codebook, numbers)
   packed = codebook.pack(text) catch _ { panic("the search only takes legal moves") }
   if packed.header != header or packed.bits.size != received.size {
     panic("the search only proposes texts that fit the header and the bits")
@@ -62,8 +94,21 @@ internal fn reading_of(model: Model, header: Header, received: [Bit], numbers: [
 
   var letters = List<Letter>(), cost = 0
   var position: Size = 0, alphabet = codebook.first, before = model.boundary
-  for number in numbers {
+  for done, number in numbers {
+    spec so_far = walk(model, received, numbers[..done])
+
+    invariant position == so_far.position and alphabet == so_far.alphabet
+    invariant before == so_far.before and before <= model.boundary and cost == so_far.cost
+    invariant letters.size == done and every i, letter in letters {
+      letter.character == codebook.letters[numbers[i]]
+        and letter.start == codebook.bits_of(numbers[..i]).size
+    }
+
+    proof walk_is_right(model, received, numbers[..done])
+    proof walk_grows(model, received, numbers, done + 1)
+    prove numbers[..done + 1][..done] == numbers[..done]
     move = codebook.side(alphabet).moves[number]
+    prove move == codebook.move(alphabet, number)
     letters.push(Letter { character: codebook.letters[number], start: position })
     cost += model.costs_after(alphabet, before)[number] + flip_cost(received, position, move)
     position += move.size
@@ -74,15 +119,26 @@ internal fn reading_of(model: Model, header: Header, received: [Bit], numbers: [
   Reading { text, cost, bits: packed.bits, letters }
 }
 
+fn text_of(codebook: Codebook, numbers: [u8]) -> Text {
+  proved require numbers.size <= 0xffff and numbers.all(number => number < codebook.letters.size)
+  claim never panics
+  claim codebook.spelling(result) == numbers
+
+  var text = ""
+  for done, number in numbers {
+    invariant text.char_list() == numbers[..done].map(n => codebook.letters[n])
+
+    text.push_char(codebook.letters[number])
+  }
+
+  text
+}
+
 // Marks the letters that aren't in every one of the readings.
 internal fn mark_disputes(edit readings: List<Reading>) {
   claim are_marked(readings)
   claim readings.size == (old readings).size
-  claim every i, reading in readings {
-    reading.text == (old readings)[i].text
-      and reading.bits == (old readings)[i].bits
-      and reading.cost == (old readings)[i].cost
-  }
+  claim every i, reading in readings { reading.is_like((old readings)[i]) }
 
   if readings.is_empty() { return }
   agreed = agreed_letters(readings)
@@ -114,6 +170,8 @@ fn Reading.with_marks(self, agreed: Set<(Size, Char)>) -> Reading {
   claim every start: Size, character: Char {
     result.has(start, character) == @has(start, character)
   }
+
+  claim result.is_like(self)
 
   letters = @letters.map(letter => {
     Letter { ..letter, is_disputed: not agreed.has((letter.start, letter.character)) }

@@ -7,7 +7,8 @@ import ./received { Bit, cost_of_flips, flips_join }
 internal spec data Walk { position: Int, alphabet: Alphabet, before: Int, cost: Int }
 
 internal spec fn walk(model: Model, bits: [Bit], spelling: [u8]) -> Walk {
-  claim result.position >= spelling.size and result.cost >= 0
+  claim result.position >= spelling.size
+  claim 0 <= result.cost <= (impossible + 255 * 64) * spelling.size
 
   letter = spelling.last() else return Walk {
     position: 0,
@@ -72,4 +73,15 @@ internal proof fn cost_shows_legality(model: Model, spelling: [u8]) {
   }
 
   if spelling.size > 0 { cost_shows_legality(model, spelling[..spelling.size - 1]) }
+}
+
+// The start of a text is no longer and no dearer than all of it.
+internal proof fn walk_grows(model: Model, bits: [Bit], spelling: [u8], size: Int) {
+  require 0 <= size <= spelling.size
+
+  spec start = walk(model, bits, spelling[..size])
+  claim start.position <= walk(model, bits, spelling).position
+  claim start.cost <= walk(model, bits, spelling).cost
+
+  if size < spelling.size { walk_grows(model, bits, spelling[..spelling.size - 1], size) }
 }

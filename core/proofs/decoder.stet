@@ -1,0 +1,375 @@
+// Why the rounds of a search find the best readings.
+part of decoder
+
+spec fn Search.message(self) -> Message { Message { header: @header, bits: @bits } }
+
+spec fn Search.continues(self, was: Search) -> Bool {
+  @header == was.header and @bits == was.bits and @wanted == was.wanted
+}
+
+spec fn Search.is_for(self, trellis: Trellis) -> Bool {
+  trellis.bits == @bits and trellis.letter_count == @header.letter_count
+}
+
+spec fn Search.is_right(self, model: Model) -> Bool {
+  are_right(model, @message(), @readings, @wanted)
+}
+
+spec fn are_right(model: Model, message: Message, readings: [Reading], wanted: Int) -> Bool {
+  opaque
+
+  claim if result { readings.size <= wanted }
+
+  readings.size <= wanted
+    and are_sound(readings, message.header, message.bits.size)
+    and are_different(readings)
+    and every reading in readings { reading.is_true(model, message) }
+}
+
+spec fn Search.accounts_for(self, model: Model, spelling: [u8]) -> Bool {
+  is_accounted_for(model, @message(), @readings, @wanted, spelling)
+}
+
+spec fn Search.has_all(self, model: Model) -> Bool {
+  every spelling: List<u8> {
+    if @message().could_be(model, spelling) { @accounts_for(model, spelling) }
+  }
+}
+
+spec fn Search.has_all_below(self, model: Model, cost: Int) -> Bool {
+  every spelling: List<u8> {
+    if @message().could_be(model, spelling) and @message().cost_as(model, spelling) < cost {
+      @accounts_for(model, spelling)
+    }
+  }
+}
+
+// Between rounds, it has just the readings that cost less than `settled`, and wants more.
+spec fn Search.is_settled(self, model: Model) -> Bool {
+  @is_right(model)
+    and @readings.size < @wanted
+    and @has_all_below(model, @settled)
+    and every reading in @readings { reading.cost < @settled }
+}
+
+spec fn Search.lists(self, model: Model, spelling: [u8]) -> Bool {
+  @readings.any(reading => model.codebook.spelling(reading.text) == spelling)
+}
+
+// During a round, each reading is either listed, pending or too dear to matter. Those that are
+// pending are new, and no cheaper than the ones that are listed.
+spec fn Search.is_listing(self, model: Model, trellis: Trellis, paths: Paths) -> Bool {
+  opaque
+
+  claim if result {
+    @is_right(model) and every reading in @readings { reading.cost <= paths.limit }
+  }
+
+  graph = trellis.graph()
+  @is_right(model)
+    and (every reading in @readings { reading.cost <= paths.limit })
+    and (every spelling: List<u8> {
+      if @message().could_be(model, spelling) { @awaits(model, trellis, paths, spelling) }
+    })
+    and every route: Route {
+      if paths.is_pending(model, graph, route) and route.cost(graph, model) >= @settled {
+        @is_before(model, route.spelling(graph), route.cost(graph, model))
+      }
+    }
+}
+
+spec fn Search.awaits(self, model: Model, trellis: Trellis, paths: Paths, spelling: [u8]) -> Bool {
+  cost = @message().cost_as(model, spelling)
+  route = whole_route_for(trellis, spelling)
+  @lists(model, spelling)
+    or (cost >= @settled
+      and (cost >= min(trellis.cheapest_cut, paths.horizon())
+        or (paths.is_pending(model, trellis.graph(), route)
+          and route.spelling(trellis.graph()) == spelling)))
+}
+
+spec fn Search.is_before(self, model: Model, spelling: [u8], cost: Int) -> Bool {
+  every reading in @readings {
+    reading.cost <= cost and model.codebook.spelling(reading.text) != spelling
+  }
+}
+
+// What the search's walk says about a text that could have been sent.
+proof fn about_text(model: Model, message: Message, spelling: [u8]) {
+  require message.could_be(model, spelling), message.bits.size <= 0xffff
+
+  spec end = walk(model, message.bits, spelling)
+  claim end.position == message.bits.size and end.cost == message.cost_as(model, spelling)
+  claim spelling.size <= message.bits.size and end.cost < impossible
+
+  walk_is_right(model, message.bits, spelling)
+  cost_shows_legality(model, spelling)
+}
+
+proof fn search_begins(search: Search, model: Model) {
+  require search.readings.is_empty(), search.bits.size <= 0xffff
+  claim search.is_right(model)
+  claim if search.header.letter_count > search.bits.size { search.has_all(model) }
+
+  prove every spelling: List<u8> {
+    if search.message().could_be(model, spelling) { spelling.size <= search.bits.size }
+  } by {
+    about_text(model, search.message(), spelling)
+  }
+}
+
+proof fn nothing_is_below_bound(search: Search, model: Model, bounds: Bounds) {
+  require bounds.are_for(model, search.bits)
+
+  spec bound = bounds.bound(0, model.codebook.first, search.header.letter_count)
+  claim every spelling: List<u8> {
+    if search.message().could_be(model, spelling) {
+      search.message().cost_as(model, spelling) >= bound
+    }
+  } by {
+    about_text(model, search.message(), spelling)
+    bound_holds(bounds, model, search.bits, spelling, 0)
+  }
+}
+
+proof fn nothing_is_impossible(search: Search, model: Model) {
+  require search.bits.size <= 0xffff
+  claim every spelling: List<u8> {
+    if search.message().could_be(model, spelling) {
+      search.message().cost_as(model, spelling) < impossible
+    }
+  } by {
+    about_text(model, search.message(), spelling)
+  }
+}
+
+proof fn full_list_has_all(search: Search, model: Model, cut: Int) {
+  require search.has_all_below(model, cut), search.readings.size == search.wanted
+  require every reading in search.readings { reading.cost <= cut }
+  claim search.has_all(model)
+}
+
+// Whether a list of a trellis's paths can be trusted for this search.
+spec fn Search.can_use(self, model: Model, trellis: Trellis, paths: Paths) -> Bool {
+  @is_for(trellis) and trellis.is_sound(model) and paths.is_valid(model, trellis.graph())
+}
+
+// A pending route spells a text that has its cost, and is a reading if it has the right checksum.
+proof fn about_route(search: Search, model: Model, trellis: Trellis, paths: Paths, route: Route) {
+  spec graph = trellis.graph()
+
+  require search.can_use(model, trellis, paths), paths.is_pending(model, graph, route)
+
+  spec spelling = route.spelling(graph)
+  claim search.message().cost_as(model, spelling) == route.cost(graph, model)
+  claim if route.cost(graph, model) < impossible {
+    search.message().could_be(model, spelling)
+      == (route.checksum(graph, model) == search.header.checksum)
+  }
+
+  pending_is_whole(paths, model, graph, route)
+  route_is_text(graph, model, route)
+  walk_is_right(model, search.bits, spelling)
+  cost_shows_legality(model, spelling)
+}
+
+proof fn about_path(search: Search, model: Model, trellis: Trellis, paths: Paths, route: Route) {
+  spec graph = trellis.graph()
+
+  require search.can_use(model, trellis, paths), paths.is_pending(model, graph, route)
+  require search.is_listing(model, trellis, paths)
+
+  spec spelling = route.spelling(graph)
+  spec cost = route.cost(graph, model)
+  claim search.message().cost_as(model, spelling) == cost
+  claim if cost < impossible and route.checksum(graph, model) == search.header.checksum {
+    search.message().could_be(model, spelling)
+  }
+
+  claim if cost >= search.settled { search.is_before(model, spelling, cost) }
+
+  about_route(search, model, trellis, paths, route)
+}
+
+proof fn listing_begins(
+  search: Search,
+  model: Model,
+  bounds: Bounds,
+  trellis: Trellis,
+  paths: Paths,
+) {
+  spec graph = trellis.graph()
+
+  require search.can_use(model, trellis, paths),
+    search.is_settled(model),
+    search.settled <= paths.limit
+  require trellis.is_closed(model, bounds), bounds.are_for(model, search.bits)
+  require every route: Route {
+    if trellis.last is some(last) and route.from == last and route.is_legal(graph, model) {
+      paths.is_pending(model, graph, route) or route.cost(graph, model) >= paths.horizon()
+    }
+  }
+
+  claim search.is_listing(model, trellis, paths)
+
+  prove every spelling: List<u8> {
+    if search.message().could_be(model, spelling) { search.awaits(model, trellis, paths, spelling) }
+  } by {
+    about_text(model, search.message(), spelling)
+    if search.message().cost_as(model, spelling) < trellis.cheapest_cut {
+      prove fills(graph, model, spelling)
+      text_has_route(trellis, model, bounds, spelling)
+      route_is_text(graph, model, whole_route_for(trellis, spelling))
+    }
+  }
+
+  prove every reading in search.readings { reading.is_true(model, search.message()) }
+  prove every route: Route {
+    if paths.is_pending(model, graph, route) and route.cost(graph, model) >= search.settled {
+      search.is_before(model, route.spelling(graph), route.cost(graph, model))
+    }
+  } by {
+    about_route(search, model, trellis, paths, route)
+  }
+}
+
+// Taking a path leaves every other reading as well looked after as it was.
+proof fn others_still_wait(
+  search: Search,
+  model: Model,
+  trellis: Trellis,
+  was: Paths,
+  paths: Paths,
+  path: Found,
+  route: Route,
+) {
+  spec graph = trellis.graph()
+
+  require search.can_use(model, trellis, was), search.is_listing(model, trellis, was)
+  require paths.continues(was), paths.has_given(was, model, graph, path, route)
+
+  claim every spelling: List<u8> {
+    if search.message().could_be(model, spelling) {
+      search.awaits(model, trellis, paths, spelling)
+        or (spelling == route.spelling(graph) and path.cost >= search.settled)
+    }
+  } by {
+    prove search.awaits(model, trellis, was, spelling)
+    if was.is_pending(model, graph, whole_route_for(trellis, spelling)) {
+      about_route(search, model, trellis, was, whole_route_for(trellis, spelling))
+    }
+  }
+}
+
+proof fn listing_skips(
+  search: Search,
+  model: Model,
+  trellis: Trellis,
+  was: Paths,
+  paths: Paths,
+  path: Found,
+  route: Route,
+) {
+  require search.can_use(model, trellis, was), search.is_listing(model, trellis, was)
+  require paths.continues(was), paths.has_given(was, model, trellis.graph(), path, route)
+  require path.cost < impossible,
+    path.checksum != search.header.checksum or path.cost < search.settled
+  claim search.is_listing(model, trellis, paths)
+
+  about_route(search, model, trellis, was, route)
+  others_still_wait(search, model, trellis, was, paths, path, route)
+  unfold search.is_listing(model, trellis, was)
+}
+
+proof fn listing_grows(
+  before: Search,
+  search: Search,
+  model: Model,
+  trellis: Trellis,
+  was: Paths,
+  paths: Paths,
+  path: Found,
+  route: Route,
+  reading: Reading,
+) {
+  spec graph = trellis.graph()
+
+  require before.can_use(model, trellis, was), before.is_listing(model, trellis, was)
+  require paths.continues(was), paths.has_given(was, model, graph, path, route)
+  require search.continues(before), search.settled == before.settled
+  require search.readings == before.readings + [reading], before.readings.size < before.wanted
+  require reading.is_true(model, search.message()), reading.fits(search.header, search.bits.size)
+  require model.codebook.spelling(reading.text) == route.spelling(graph)
+  require reading.cost == path.cost, search.settled <= path.cost <= paths.limit
+
+  claim search.is_listing(model, trellis, paths)
+
+  about_path(before, model, trellis, was, route)
+  others_still_wait(before, model, trellis, was, paths, path, route)
+  unfold are_right(model, before.message(), before.readings, before.wanted)
+  prove search.is_right(model)
+  prove search.readings[before.readings.size] == reading
+  prove every spelling: List<u8> {
+    if search.message().could_be(model, spelling) { search.awaits(model, trellis, paths, spelling) }
+  } by {
+    prove if before.lists(model, spelling) { search.lists(model, spelling) }
+  }
+
+  prove every other: Route {
+    if paths.is_pending(model, graph, other) and other.cost(graph, model) >= search.settled {
+      search.is_before(model, other.spelling(graph), other.cost(graph, model))
+    }
+  } by {
+    about_path(before, model, trellis, was, other)
+    pending_is_whole(was, model, graph, other)
+    pending_is_whole(was, model, graph, route)
+    if other.spelling(graph) == route.spelling(graph) { routes_differ(graph, model, other, route) }
+  }
+}
+
+// A round ends when the list is full, or no path is pending.
+proof fn listing_ends(search: Search, model: Model, trellis: Trellis, paths: Paths) {
+  spec graph = trellis.graph()
+
+  require search.can_use(model, trellis, paths), search.is_listing(model, trellis, paths)
+  require search.readings.size == search.wanted
+    or every route: Route { not paths.is_pending(model, graph, route) }
+
+  spec cut = max(search.settled, min(trellis.cheapest_cut, paths.horizon()))
+  claim search.has_all_below(model, cut)
+
+  prove every spelling: List<u8> {
+    if search.message().could_be(model, spelling)
+        and search.message().cost_as(model, spelling) < cut {
+      search.accounts_for(model, spelling)
+    }
+  } by {
+    prove search.awaits(model, trellis, paths, spelling)
+    if not search.lists(model, spelling) {
+      about_path(search, model, trellis, paths, whole_route_for(trellis, spelling))
+    }
+  }
+}
+
+proof fn marks_change_nothing(
+  model: Model,
+  message: Message,
+  before: [Reading],
+  after: [Reading],
+  wanted: Int,
+) {
+  require are_right(model, message, before, wanted), after.size == before.size
+  require every i, reading in after { reading.is_like(before[i]) }
+  claim are_sound(after, message.header, message.bits.size) and are_different(after)
+  claim every reading in after { reading.is_true(model, message) }
+  claim every spelling: List<u8> {
+    if is_accounted_for(model, message, before, wanted, spelling) {
+      is_accounted_for(model, message, after, wanted, spelling)
+    }
+  }
+
+  unfold are_right(model, message, before, wanted)
+  prove every i, reading in after { reading.is_true(model, message) } by {
+    prove before[i].is_true(model, message)
+  }
+}

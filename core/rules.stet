@@ -1,0 +1,22 @@
+// For claims only: which texts are readings of a message, and what they cost. Nothing here knows
+// how the search works.
+import ./codebook { Header }
+import ./model { Model }
+import ./received { Bit, cost_of_flips }
+
+pub spec data Message { header: Header, bits: List<Bit> }
+
+// Whether a text could have been sent as this message. Its switches are legal, it has exactly the
+// declared number of characters and the received number of bits, and it passes the checksum.
+pub spec fn Message.could_be(self, model: Model, spelling: [u8]) -> Bool {
+  packed = model.codebook.bits_of(spelling)
+  model.codebook.is_legal(spelling)
+    and spelling.size == @header.letter_count
+    and packed.size == @bits.size
+    and model.codebook.checksum.value_for(packed) == @header.checksum
+}
+
+// The cost of a text's pairs of letters, plus the confidence of each bit that it flips.
+pub spec fn Message.cost_as(self, model: Model, spelling: [u8]) -> Int {
+  model.cost_of(spelling) + cost_of_flips(@bits, 0, model.codebook.bits_of(spelling))
+}
