@@ -11,6 +11,9 @@
 
 pub module
 
+// A panic would end the caller's program, so every index and sum has to be proved safe.
+must only panic explicitly
+
 import ./core/checksum
 import ./core/codebook
 import ./core/decoder

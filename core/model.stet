@@ -91,16 +91,21 @@ internal spec fn Model.pair_cost(self, alphabet: Alphabet, before: Int, letter: 
 // never seen is still possible. Counts of the same pair add up, and those with a letter that's in
 // neither table are left out, since it can't be sent.
 pub fn Model.new(take codebook: Codebook, counts: [PairCount]) -> Model {
+  claim never panics except [total_is_too_large]
+  claim terminates
+  claim identical(result.codebook, codebook)
+
   letter_count = codebook.letters.size
   boundary = u8(letter_count)
   var tallies = List.filled(letter_count + 1, List.filled(letter_count, 1))
   for pair in counts {
     invariant tallies.size == letter_count + 1
-    invariant every row in tallies { row.size == letter_count }
+    invariant every row in tallies { row.size == letter_count and row.all(tally => tally >= 1) }
 
     before = if pair.before is some(c) { codebook.number_of(c) else continue } else { boundary }
     letter = codebook.number_of(pair.letter) else continue
-    tallies[before][letter] += pair.count
+    edit tally = tallies[before][letter]
+    tally = tally.checked_add(pair.count) else total_is_too_large()
   }
 
   row_size = (letter_count + 1).round_up(lanes)
@@ -119,6 +124,11 @@ pub fn Model.new(take codebook: Codebook, counts: [PairCount]) -> Model {
   Model { codebook, boundary, row_size, pair_costs, flips }
 }
 
+// This takes over two billion PairCounts with the same letter before, and the largest counts.
+fn total_is_too_large() -> never {
+  panic("the counts after one letter add up to more than an Int")
+}
+
 fn row_of(
   codebook: Codebook,
   alphabet: Alphabet,
@@ -127,14 +137,23 @@ fn row_of(
   row_size: Size,
 ) -> List<Cost> {
   require tallies.size == codebook.letters.size, before <= tallies.size < row_size
+  proved require tallies.all(tally => tally >= 1)
+  claim never panics except [total_is_too_large]
   claim result.size == row_size and is_row(codebook, alphabet, before, result)
 
   side = codebook.side(alphabet)
   may_switch = before == tallies.size or side.may_switch_after[before]
-  total = tallies.sum()
+  var total = 0
+  for done, tally in tallies {
+    invariant total >= 0 and every i in 0..done { tallies[i] <= total }
+
+    total = total.checked_add(tally) else total_is_too_large()
+  }
+
   var row = List<Cost>.filled(row_size, impossible)
   for letter, tally in tallies {
     is_legal = may_switch or side.moves[letter].next == alphabet
+    proof log_grows(tally, total)
     if is_legal { row[letter] = u32(log(total) - log(tally)) }
   }
 
@@ -144,7 +163,7 @@ fn row_of(
 
 // Counts the pairs of letters in some typical messages.
 pub fn count_pairs(messages: [Str]) -> List<PairCount> {
-  var counts = Map<(Char?, Char), u32>()
+  var counts = Map<(Char?, Char), Int>()
   for message in messages {
     var before: Char? = none
     for letter in message.chars {
@@ -153,7 +172,21 @@ pub fn count_pairs(messages: [Str]) -> List<PairCount> {
     }
   }
 
-  counts.map(((before, letter), count) => PairCount { before, letter, count })
+  var pairs = List<PairCount>()
+  for (before, letter), count in counts { pairs.append(pair_counts(before, letter, count)) }
+  pairs
+}
+
+// A count that's too large for one PairCount is split among several, which add up again.
+fn pair_counts(before: Char?, letter: Char, count: Int) -> List<PairCount> {
+  var pairs = List<PairCount>(), left = count
+  while left > 0 {
+    part = u32(min(left, u32.max_value()))
+    pairs.push(PairCount { before, letter, count: part })
+    left -= part
+  }
+
+  pairs
 }
 
 // Returns the cost of each letter after `before`. It's `impossible` if the letter needs a switch
@@ -186,4 +219,9 @@ fn log(n: Int) -> Int {
   whole_bits = n.bit_width() - 1
   fraction = u64(n) << (63 - whole_bits)
   8 * whole_bits + eighth_roots.count(root => root <= fraction)
+}
+
+proof fn log_grows(small: Int, large: Int) {
+  require 1 <= small <= large <= Int.max_value()
+  claim log(small) <= log(large) by { cases small.bit_width() == large.bit_width() }
 }

@@ -57,3 +57,9 @@ test "pairs are counted within each message" {
     PairCount { before: 'ב', letter: 'a', count: 1 },
   ]
 }
+
+test "a count that's too large for one PairCount is split" {
+  expect pair_counts('a', 'b', 0xffff_ffff).map(pair => pair.count) == [0xffff_ffff]
+  expect pair_counts('a', 'b', (1 << 33) + 5).map(pair => pair.count)
+    == [0xffff_ffff, 0xffff_ffff, 7]
+}
