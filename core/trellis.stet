@@ -403,45 +403,49 @@ fn Trellis.thin(edit self, bounds: Bounds, edit layer: Layer) {
 }
 
 // Moves the `width` most promising edges to the front, and returns the best estimate of the rest.
-// Each pass halves the range that this could be in, so there are 32 at most, whatever the edges
+// Each pass halves the range that this could be in, so there are 31 at most, whatever the edges
 // are.
 fn put_best_first(edit edges: [Edge], width: Size, bounds: Bounds, letters_left: BitCount) -> Cost {
   require width < edges.size
   claim never panics
   claim terminates
   claim is_permutation(edges, old edges)
+  claim every i in 0..=width { edges[i].estimate(bounds, letters_left) <= result }
   claim every i in width..edges.size { result <= edges[i].estimate(bounds, letters_left) }
 
-  var low: Cost = impossible, high = u32(0)
+  var low: Cost = impossible, high: Cost = 0
   for i, edge in edges {
-    invariant every k in 0..i { low <= edges[k].estimate(bounds, letters_left) }
+    invariant every k in 0..i { low <= edges[k].estimate(bounds, letters_left) <= high }
 
     estimate = edge.estimate(bounds, letters_left)
     low = min(low, estimate)
-    high = max(high, min(estimate, impossible))
+    high = max(high, estimate)
   }
 
   var from: Size = 0, to = edges.size
   while low < high {
-    invariant is_permutation(edges, old edges)
-      and from <= width < to <= edges.size
-      and high <= impossible
+    invariant is_permutation(edges, old edges) and from <= width < to <= edges.size
+    invariant every k in 0..to { edges[k].estimate(bounds, letters_left) <= high }
     invariant every k in from..edges.size { low <= edges[k].estimate(bounds, letters_left) }
     invariant every k in to..edges.size { high < edges[k].estimate(bounds, letters_left) }
+    invariant every k in 0..from { edges[k].estimate(bounds, letters_left) < low }
     decreases high - low
 
     middle = (low + high) / 2
     var split = from
     for i in from..to {
       invariant is_permutation(edges, old edges) and from <= split <= i
+      invariant every k in 0..from { edges[k].estimate(bounds, letters_left) < low }
       invariant every k in from..edges.size { low <= edges[k].estimate(bounds, letters_left) }
+      invariant every k in 0..to { edges[k].estimate(bounds, letters_left) <= high }
+      invariant every k in 0..split { edges[k].estimate(bounds, letters_left) <= middle }
       invariant every k in split..i { middle < edges[k].estimate(bounds, letters_left) }
       invariant every k in to..edges.size { high < edges[k].estimate(bounds, letters_left) }
 
-      if edges[i].estimate(bounds, letters_left) <= middle {
-        edges.swap(i, split)
-        split += 1
-      }
+      // It swaps either way, since a branch here would be unpredictable.
+      is_better = edges[i].estimate(bounds, letters_left) <= middle
+      edges.swap(i, split)
+      split += Int(is_better)
     }
 
     if split > width { (to, high) = (split, middle) } else { (from, low) = (split, middle + 1) }
@@ -451,11 +455,11 @@ fn put_best_first(edit edges: [Edge], width: Size, bounds: Bounds, letters_left:
 }
 
 // Returns a cost that no whole path through this edge can beat.
-fn Edge.estimate(self, bounds: Bounds, letters_left: BitCount) -> u32 {
+fn Edge.estimate(self, bounds: Bounds, letters_left: BitCount) -> Cost {
   claim never panics
-  claim result == @cost + bounds.bound(@end, @alphabet, letters_left)
+  claim result == min(@cost + bounds.bound(@end, @alphabet, letters_left), impossible)
 
-  @cost + bounds.to_finish(@end, @alphabet, letters_left)
+  min(@cost + bounds.to_finish(@end, @alphabet, letters_left), impossible)
 }
 
 // Joins the newest layer's edges into rings. The last layer is a single ring, since a message may
