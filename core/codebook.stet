@@ -156,6 +156,15 @@ pub fn Codebook.new(
 ) -> Codebook fails BadTable {
   claim never panics
   claim terminates
+  claim if succeeds {
+    result.first == first
+      and result.checksum == checksum
+      and (every letter: Char {
+        result.letters.has(letter) == (hebrew.has(letter) or english.has(letter))
+      })
+      and result.side(:hebrew).follows(:hebrew, hebrew, english, result.letters)
+      and result.side(:english).follows(:english, english, hebrew, result.letters)
+  }
 
   check_table(:hebrew, hebrew)
   check_table(:english, english)
@@ -289,6 +298,8 @@ fn side_of(alphabet: Alphabet, own: Table, other: Table, letters: [Char]) -> Sid
     move.is_trim() and (move.next == alphabet) == own.has(letters[i])
   }
 
+  claim result.follows(alphabet, own, other, letters)
+
   moves = letters.map(letter => {
     if own.code_for(letter) is some(bits) { return move_of(bits, alphabet) }
     bits = other.code_for(letter) else panic("every letter comes from one of the tables")
@@ -303,23 +314,54 @@ fn side_of(alphabet: Alphabet, own: Table, other: Table, letters: [Char]) -> Sid
   Side { moves, may_switch_after }
 }
 
+// Whether each letter is sent by its own table's code, or else by a switch and the other table's,
+// and a switch may follow just the letters that the table says.
+spec fn Side.follows(self, alphabet: Alphabet, own: Table, other: Table, letters: [Char]) -> Bool {
+  @moves.size == letters.size
+    and @may_switch_after.size == letters.size
+    and every i, letter in letters {
+      move = @moves[i]
+      is_coded = if own.has(letter) {
+        move.next == alphabet
+          and any code in own.codes { code.letter == letter and move.spells(code.bits) }
+      } else {
+        move.next != alphabet and any code in other.codes {
+          code.letter == letter and move.spells(own.switch + code.bits)
+        }
+      }
+
+      is_coded
+        and @may_switch_after[i]
+          == (own.may_switch is :anywhere
+            or (own.may_switch is :only_after(allowed) and allowed.char_list().has(letter)))
+    }
+}
+
+spec fn Move.spells(self, digits: [u8]) -> Bool {
+  @size == digits.size and every i, digit in digits { @bit(i) == (digit == '1') }
+}
+
 spec fn Table.has(self, letter: Char) -> Bool {
   any code in @codes { code.letter == letter }
 }
 
 fn Table.code_for(self, letter: Char) -> Str? {
   claim (result is not none) == @has(letter)
+  claim if result is some(bits) {
+    any code in @codes { code.letter == letter and code.bits == bits }
+  }
 
   (try @codes.first_where(code => code.letter == letter)).bits
 }
 
 fn move_of(bits: Str, next: Alphabet) -> Move {
   require 1 <= bits.size <= 2 * max_code_size
-  claim result.next == next and result.is_trim()
+  claim result.next == next and result.is_trim() and result.spells(bits)
 
   var pattern = u64(0)
   for i, digit in bits.bytes {
     invariant every k in i..64 { ((pattern >> k) & 1) == 0 }
+    invariant every k in 0..i { (((pattern >> k) & 1) == 1) == (bits[k] == '1') }
 
     if digit == '1' { pattern |= u64(1) << i }
   }
