@@ -94,13 +94,28 @@ pub fn Model.new(take codebook: Codebook, counts: [PairCount]) -> Model {
   claim never panics except [total_is_too_large]
   claim terminates
   claim identical(result.codebook, codebook)
+  claim every alphabet: Alphabet {
+    every before in 0..=codebook.letters.size {
+      every letter in 0..codebook.letters.size {
+        if codebook.allows(alphabet, before, letter) {
+          result.pair_cost(alphabet, before, letter)
+            == price(tallies_after(codebook, counts, before), letter)
+        }
+      }
+    }
+  }
 
   letter_count = codebook.letters.size
   boundary = u8(letter_count)
   var tallies = List.filled(letter_count + 1, List.filled(letter_count, 1))
-  for pair in counts {
+  for done, pair in counts {
     invariant tallies.size == letter_count + 1
     invariant every row in tallies { row.size == letter_count and row.all(tally => tally >= 1) }
+    invariant every row in 0..=letter_count {
+      every column in 0..letter_count {
+        tallies[row][column] == tally_of(codebook, counts[..done], row, column)
+      }
+    }
 
     before = if pair.before is some(c) { codebook.number_of(c) else continue } else { boundary }
     letter = codebook.number_of(pair.letter) else continue
@@ -108,10 +123,14 @@ pub fn Model.new(take codebook: Codebook, counts: [PairCount]) -> Model {
     tally = tally.checked_add(pair.count) else total_is_too_large()
   }
 
+  prove every before, row in tallies { row == tallies_after(codebook, counts, before) }
   row_size = (letter_count + 1).round_up(lanes)
   var pair_costs = List<Cost>()
   for number in 0..2 * (letter_count + 1) {
     invariant has_rows(codebook, pair_costs, row_size, number)
+    invariant every k in 0..number {
+      is_priced(tallies[k / 2], pair_costs[k * row_size..(k + 1) * row_size])
+    }
 
     alphabet = if number % 2 == 0 { Alphabet.hebrew } else { :english }
     pair_costs.append(row_of(codebook, alphabet, number / 2, tallies[number / 2], row_size))
@@ -121,7 +140,49 @@ pub fn Model.new(take codebook: Codebook, counts: [PairCount]) -> Model {
     FlipTable.new(codebook.side(:hebrew).moves),
     FlipTable.new(codebook.side(:english).moves),
   ]
-  Model { codebook, boundary, row_size, pair_costs, flips }
+  model = Model { codebook, boundary, row_size, pair_costs, flips }
+  prove every alphabet: Alphabet {
+    every before in 0..=letter_count {
+      every letter in 0..letter_count {
+        cost = model.pair_cost(alphabet, before, letter)
+        cost == impossible or cost == price(tallies[before], letter)
+      }
+    }
+  } by {
+    spec k = place(before, alphabet)
+    prove k / 2 == before
+      and is_priced(tallies[before], model.pair_costs[k * row_size..(k + 1) * row_size])
+    unfold model.pair_cost(alphabet, before, letter)
+  }
+
+  model
+}
+
+// One more than the count of each letter after `before`.
+spec fn tallies_after(codebook: Codebook, counts: [PairCount], before: Int) -> [Int] {
+  range_list(0, codebook.letters.size).map(letter => tally_of(codebook, counts, before, letter))
+}
+
+spec fn tally_of(codebook: Codebook, counts: [PairCount], before: Int, letter: Int) -> Int {
+  1 + counts.sum(pair => {
+    is_same =
+      pair.before == codebook.letters.get(before) and pair.letter == codebook.letters.get(letter)
+    if is_same { Int(pair.count) } else { 0 }
+  })
+}
+
+spec fn price(tallies: [Int], letter: Int) -> Int {
+  tally = tallies.get(letter) else return impossible
+  total = tallies.sum()
+  if 1 <= tally <= total <= Int.max_value() { log(total) - log(tally) } else { impossible }
+}
+
+spec fn is_priced(tallies: [Int], row: [Cost]) -> Bool {
+  opaque
+
+  tallies.size <= row.size and every letter in 0..tallies.size {
+    row[letter] == impossible or row[letter] == price(tallies, letter)
+  }
 }
 
 // This takes over two billion PairCounts with the same letter before, and the largest counts.
@@ -140,11 +201,13 @@ fn row_of(
   proved require tallies.all(tally => tally >= 1)
   claim never panics except [total_is_too_large]
   claim result.size == row_size and is_row(codebook, alphabet, before, result)
+  claim is_priced(tallies, result)
 
   side = codebook.side(alphabet)
   may_switch = before == tallies.size or side.may_switch_after[before]
   var total = 0
   for done, tally in tallies {
+    invariant total == tallies[..done].sum()
     invariant total >= 0 and every i in 0..done { tallies[i] <= total }
 
     total = total.checked_add(tally) else total_is_too_large()
