@@ -368,3 +368,9 @@ fn move_of(bits: Str, next: Alphabet) -> Move {
 
   Move { pattern, size: u8(bits.size), next }
 }
+
+// A legal spelling stands for just one string of characters.
+pub proof fn spelling_is_faithful(codebook: Codebook, a: Str, b: Str) {
+  require codebook.is_legal(codebook.spelling(a)), codebook.spelling(a) == codebook.spelling(b)
+  claim a.char_list() == b.char_list()
+}

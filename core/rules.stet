@@ -20,3 +20,12 @@ pub spec fn Message.could_be(self, model: Model, spelling: [u8]) -> Bool {
 pub spec fn Message.cost_as(self, model: Model, spelling: [u8]) -> Int {
   model.cost_of(spelling) + cost_of_flips(@bits, 0, model.codebook.bits_of(spelling))
 }
+
+// Whatever the noise does to the bits, the text that was sent is one that the message could be. So
+// `mend` never loses it without a warning, unless it has enough readings that are as good.
+pub proof fn sent_text_is_covered(model: Model, text: Str, bits: [Bit]) {
+  claim if model.codebook.pack(text) returns packed {
+    bits.size != packed.bits.size
+      or Message { header: packed.header, bits }.could_be(model, model.codebook.spelling(text))
+  }
+}
