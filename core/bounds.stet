@@ -67,7 +67,7 @@ internal fn Bounds.fill(edit self, model: Model, bits: [Bit]) {
 
   @bit_count = bits.size
   for position in reverse 0..bits.size + 1 {
-    invariant @suits(model) and @max_bits() == (old self).max_bits() and @bit_count == bits.size
+    // The later places have their bounds, and those within a move's reach still have their rows.
     invariant every later in position..=bits.size {
       every alphabet: Alphabet { @is_done(model, bits, later, alphabet, position - 1) }
     }

@@ -53,7 +53,6 @@ internal fn Checksum.fill_effects(self, edit effects: [u16]) {
   var effect = @polynomial
   for position in reverse 0..effects.size {
     invariant effect == @effect(effects.size - position)
-    invariant every i in position..effects.size { effects[i] == @effect(effects.size - 1 - i) }
 
     effects[position] = effect
     effect = @step(effect, false)

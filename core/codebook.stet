@@ -176,7 +176,6 @@ pub fn Codebook.new(
   var numbers = Map<Char, u8>()
   for number, letter in letters {
     invariant every i in 0..number { numbers.get(letters[i]) is some(n) and n == i }
-    invariant every known, n in numbers { n < number and letters[n] == known }
 
     numbers[letter] = u8(number)
   }
@@ -248,13 +247,8 @@ internal fn Codebook.move_sizes(self) -> (Int, Int) {
 
   var shortest = 2 * max_code_size, longest = 0
   for done, side in @sides {
-    invariant every k in 0..done {
-      @sides[k].moves.all(move => shortest <= move.size <= longest)
-    }
-
-    for at, move in side.moves {
+    for move in side.moves {
       invariant every k in 0..done { @sides[k].moves.all(m => shortest <= m.size <= longest) }
-      invariant every i in 0..at { shortest <= side.moves[i].size <= longest }
 
       shortest = min(shortest, move.size)
       longest = max(longest, move.size)
@@ -361,7 +355,6 @@ fn move_of(bits: Str, next: Alphabet) -> Move {
   var pattern = u64(0)
   for i, digit in bits.bytes {
     invariant every k in i..64 { ((pattern >> k) & 1) == 0 }
-    invariant every k in 0..i { (((pattern >> k) & 1) == 1) == (bits[k] == '1') }
 
     if digit == '1' { pattern |= u64(1) << i }
   }

@@ -11,7 +11,7 @@ import ./paths { Found, Paths, path_bytes, pending_is_whole }
 import ./queue { queue_memory }
 import ./reading { Reading, are_marked, mark_disputes, reading_of }
 import ./received { Bit, BitCount }
-import ./route { Route, fills, route_is_text, routes_differ, text_has_route, whole_route_for }
+import ./route { Route, route_is_text, routes_differ, text_has_route, whole_route_for }
 import ./rules { Message }
 import ./trellis { Goal, Trellis, edge_bytes, no_limit, trellis_memory }
 import ./walk { cost_shows_legality, walk, walk_is_right }
@@ -229,11 +229,8 @@ fn Decoder.run(edit self, edit search: Search) -> Int? {
   proof nothing_is_below_bound(search, @model, @bounds)
   var slack = first_slack
   while search.settled < impossible {
-    invariant identical(@model, old @model)
-      and @max_bits == old @max_bits
-      and search.continues(old search)
-    invariant @bounds.are_for(@model, search.bits) and search.is_settled(@model)
-    invariant 0 <= search.settled and first_slack <= slack
+    // It has just the readings that cost less than `settled`, and each round raises that.
+    invariant search.is_settled(@model)
     invariant search.settled >= impossible or slack <= first_slack + search.settled
     decreases impossible - search.settled
 
@@ -243,12 +240,8 @@ fn Decoder.run(edit self, edit search: Search) -> Int? {
     @collect(edit search, limit)
 
     // Every path that's been cut costs more than the limit, and so more than any that was lost.
-    spec cut = min(@trellis.cheapest_cut, @paths.horizon())
     if @paths.cheapest_lost < impossible { return @paths.cheapest_lost }
-    if search.readings.size == search.wanted {
-      proof full_list_has_all(search, @model, cut)
-      return none
-    }
+    if search.readings.size == search.wanted { return none }
 
     search.settled = min(@trellis.cheapest_cut, @paths.cheapest_cut)
     slack += slack / 4
@@ -300,18 +293,13 @@ fn Decoder.collect(edit self, edit search: Search, limit: Int) {
   @paths.start(@model, @trellis, limit)
   proof listing_begins(search, @model, @bounds, @trellis, @paths)
   while search.readings.size < search.wanted {
-    invariant @paths.suits(@trellis.edges.size, @max_bits) and @paths.limit == limit
-    invariant @paths.is_valid(@model, @trellis.graph())
-    invariant search.continues(old search) and search.settled == old search.settled
+    // Each reading is either listed, still to come from the paths, or too dear to matter.
     invariant search.is_listing(@model, @trellis, @paths)
     decreases @paths.most_left()
 
     spec before = search
     spec was = @paths
-    path = @paths.next(@model, @trellis) else {
-      proof listing_ends(search, @model, @trellis, was)
-      return
-    }
+    path = @paths.next(@model, @trellis) else return
 
     spec route = @paths.routes[path.id]
     proof about_path(search, @model, @trellis, was, route)

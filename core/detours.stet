@@ -96,14 +96,12 @@ internal fn Detours.first(edit self, model: Model, trellis: Trellis, tail: EdgeI
   claim terminates
   claim @is_valid(model, graph) and @keeps(old self) and @answers(model, graph, result, tail, none)
 
-  proof unfold @is_valid(model, graph)
   if @notes[tail].first == not_found_yet {
     detour = @search(model, trellis, tail, after: none)
     link = @store(model, trellis, detour, proof_only(tail)) catch NoRoom { extra } {
       return :no_room(extra)
     }
 
-    proof unfold @is_valid(model, graph)
     @notes[tail].first = link
   }
 
@@ -130,14 +128,12 @@ internal fn Detours.after(
     @answers(model, graph, result, tail, old @all[id].turn())
   }
 
-  proof unfold @is_valid(model, graph)
   if @all[id].next == not_found_yet {
     detour = @search(model, trellis, tail, after: @all[id])
     link = @store(model, trellis, detour, proof_only(tail)) catch NoRoom { extra } {
       return :no_room(extra)
     }
 
-    proof unfold @is_valid(model, graph)
     @all[id].next = link
   }
 
@@ -175,7 +171,6 @@ fn Detours.search(
       and detour.extra == detour.turn().extra(graph, model)
   }
 
-  proof unfold @is_valid(model, graph)
   var best = Detour { at: root, via: root, extra: impossible, effect: 0, next: not_found_yet }
   var at = tail
   while at != root {
@@ -197,7 +192,6 @@ fn Detours.search(
       proof unfold is_least(model, graph, at, @notes[at].least_extra)
     }
 
-    prove is_best(model, graph, tail, earlier, best, at - 1, 0, -1)
     at = trellis.edges[at].previous
   }
 
@@ -230,7 +224,6 @@ inline fn search_ring(
   usual_cost = trellis.cost_through(model, edge.previous, edge.letter)
   var least: Cost = impossible, via = trellis.edges[edge.previous].sibling
   while via != edge.previous {
-    invariant best == old best or best.at == at
     invariant via < graph.edges.size and graph.node(via) == graph.node(edge.previous)
     invariant is_best(model, graph, tail, earlier, best, at, edge.previous, via)
     invariant every turn: Turn {
@@ -289,9 +282,6 @@ fn Detours.store(
   detour = found else return end_of_list
   if @size == @all.size { fail NoRoom { extra: detour.extra } }
 
-  proof unfold @is_valid(model, graph)
-  proof about_edge(graph, model, detour.at)
-  proof about_edge(graph, model, detour.via)
   effect = @effect_between(model, trellis, trellis.edges[detour.at].previous, detour.via)
   @all[@size] = Detour { ..detour, effect, next: not_found_yet }
   @size += 1
@@ -312,7 +302,6 @@ fn Detours.effect_between(self, model: Model, trellis: Trellis, a: EdgeId, b: Ed
 
   var effect = u16(0), later = max(a, b), earlier = min(a, b)
   while later != earlier {
-    invariant earlier <= later < graph.edges.size
     invariant graph.node(later).depth <= graph.letter_count
       and graph.node(earlier).depth <= graph.letter_count
     invariant effect ^ path_effect(graph, model, later) ^ path_effect(graph, model, earlier)

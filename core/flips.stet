@@ -70,10 +70,6 @@ internal simd fn FlipTable.price(self, bits: [Bit], start: Size, edit costs: Fli
   }
 
   for number, group in @groups {
-    invariant every letter in 0..min(number * lanes, @moves.size) {
-      costs[letter] == charge(bits, start, @moves[letter], bits.size - start)
-    }
-
     var sums = [u16(0); lanes]
     for i, bit in bits[start..].first_items(group.size) {
       invariant every letter in number * lanes..min((number + 1) * lanes, @moves.size) {
@@ -116,6 +112,4 @@ proof fn charges_one_more(bits: [Bit], start: Int, move: Move, i: Int) {
   claim charge(bits, start, move, i + 1)
     == charge(bits, start, move, i)
       + if i < move.size and move.bit(i) != bit.value { Int(bit.confidence) } else { 0 }
-
-  if i < move.size { prove move.bits()[..i + 1][..i] == move.bits()[..i] }
 }

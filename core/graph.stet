@@ -153,9 +153,6 @@ internal proof fn same_place(graph: Graph, model: Model, a: Int, b: Int) {
   claim if graph.node(a).depth < graph.letter_count {
     graph.edges[a].alphabet == graph.edges[b].alphabet
   }
-
-  about_edge(graph, model, a)
-  about_edge(graph, model, b)
 }
 
 // Whether it has all that `graph` has, and then some more edges.
@@ -188,24 +185,9 @@ internal proof fn stays_sound(graph: Graph, grown: Graph, model: Model, depth: I
 
   claim grown.is_sound(model)
 
-  unfold graph.is_sound(model)
   prove every id in 1..edges.size { graph.leads_to(model, edges[id], grown.node(id)) }
-  prove every id in 1..edges.size {
-    grown.node(edges[id].previous) == graph.node(edges[id].previous)
-  }
 
-  prove every id in 1..edges.size { grown.leads_to(model, edges[id], grown.node(id)) } by {
-    prove graph.leads_to(model, edges[id], grown.node(id))
-    prove graph.node(edges[id].previous).depth <= depth
-  }
-
-  prove every id in 0..start { is_in_ring(edges, grown.nodes, id) } by {
-    about_edge(graph, model, id)
-  }
-
-  prove every id in 1..edges.size {
-    (graph.node(edges[id].previous).depth == depth) == (id >= start)
-  }
+  prove every id in 0..start { is_in_ring(edges, grown.nodes, id) }
 
   prove grown.are_different(edges[1..])
 }

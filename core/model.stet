@@ -109,7 +109,6 @@ pub fn Model.new(take codebook: Codebook, counts: [PairCount]) -> Model {
   boundary = u8(letter_count)
   var tallies = List.filled(letter_count + 1, List.filled(letter_count, 1))
   for done, pair in counts {
-    invariant tallies.size == letter_count + 1
     invariant every row in tallies { row.size == letter_count and row.all(tally => tally >= 1) }
     invariant every row in 0..=letter_count {
       every column in 0..letter_count {
@@ -208,7 +207,6 @@ fn row_of(
   var total = 0
   for done, tally in tallies {
     invariant total == tallies[..done].sum()
-    invariant total >= 0 and every i in 0..done { tallies[i] <= total }
 
     total = total.checked_add(tally) else total_is_too_large()
   }

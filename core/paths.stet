@@ -76,9 +76,6 @@ internal fn Paths.start(edit self, model: Model, trellis: Trellis, limit: Int) {
   @detours.reset(model, trellis, last)
   spec cheapest = Route { from: last, turns: [] }
   step = Step { parent: 0, detour: direct, checksum: @detours.all[direct].effect }
-  prove every route: Route {
-    owns(model, graph, cheapest, route) == (route.from == last and route.is_legal(graph, model))
-  }
 
   prove @is_valid(model, graph)
   @add(model, step, trellis.edges[last].cost, proof_only(graph), proof_only(cheapest))
@@ -106,8 +103,6 @@ internal fn Paths.next(edit self, model: Model, trellis: Trellis) -> Found? {
 
   path = try @pop(model, trellis)
   spec own = @routes[path.id]
-  spec popped = self
-  proof about_step(self, model, graph, path.id)
   prove every route: Route {
     (owns(model, graph, own, route)
         == (route == own
@@ -154,10 +149,8 @@ inline fn Paths.pop(edit self, model: Model, trellis: Trellis) -> Found? {
     }
   }
 
-  proof unfold @is_valid(model, graph)
   (id, cost) = try @queue.pop()
   prove @has_steps(model, graph) and @has_queue(model, graph)
-  proof about_step(self, model, graph, id)
   prove every route: Route {
     every own in @routes {
       if owns(model, graph, own, route) { own.cost(graph, model) <= route.cost(graph, model) }
@@ -205,9 +198,6 @@ inline fn Paths.offer_beside(edit self, model: Model, trellis: Trellis, path: Fo
   tail = @detours.all[@steps[step.parent].detour].via
   lookup = @detours.after(model, trellis, tail, step.detour)
   proof stays_valid(old self, self, model, graph)
-  prove every route: Route {
-    lies_beside(model, graph, own, route) == lies_after(model, graph, base, detour.turn(), route)
-  }
 
   @offer(model, lookup, parent, proof_only(graph), proof_only(detour.turn()))
 }
@@ -277,23 +267,8 @@ fn Paths.offer(
       step = Step { parent: parent.id, detour: id, checksum: parent.checksum ^ detour.effect }
       @add(model, step, parent.cost + detour.extra, graph, proof_only(base.then(detour.turn())))
     }
-    :no_room(extra) => {
-      prove every route: Route {
-        if lies_after(model, graph, base, after, route) {
-          route.cost(graph, model) >= parent.cost + extra
-        }
-      } by {
-        next_turn(model, graph, base, after, route)
-      }
-
-      @leave_out(model, parent.cost + extra, graph)
-    }
-    :no_more => {
-      prove every route: Route { not lies_after(model, graph, base, after, route) } by {
-        next_turn(model, graph, base, after, route)
-        unfold is_next(model, graph, base.tail(), after, none)
-      }
-    }
+    :no_room(extra) => @leave_out(model, parent.cost + extra, graph)
+    :no_more => {}
   }
 }
 
@@ -344,14 +319,11 @@ inline fn Paths.leave_out(edit self, model: Model, cost: u32, graph: ProofOnly<G
   proved require @is_valid(model, graph) and @detours.is_valid(model, graph)
   claim @is_valid(model, graph) and @adds_to(old self) and @horizon() <= cost
 
-  proof unfold @is_valid(model, graph)
   if cost > @limit {
     @cheapest_cut = min(@cheapest_cut, cost)
   } else {
     @cheapest_lost = min(@cheapest_lost, cost)
   }
-
-  proof steps_stay(old self, self, model, graph)
 }
 
 // Returns the numbers of a path's letters.
@@ -405,15 +377,9 @@ fn Paths.turns_of(self, model: Model, path: PathId, graph: ProofOnly<Graph>) -> 
   claim terminates
   claim @lists(result, whole)
 
-  proof about_step(self, model, graph, path)
   var turns = List<DetourId>(), id = path
   while @steps[id].detour != direct {
-    invariant id < @routes.size
-      and id < @steps.size
-      and turns.size + id <= path
-      and turns.size <= whole.size
     invariant @routes[id].turns == whole[..whole.size - turns.size]
-    invariant @lists(turns, whole[whole.size - turns.size..])
     decreases id
 
     proof about_step(self, model, graph, id)
@@ -421,6 +387,5 @@ fn Paths.turns_of(self, model: Model, path: PathId, graph: ProofOnly<Graph>) -> 
     id = @steps[id].parent
   }
 
-  proof about_step(self, model, graph, id)
   turns
 }

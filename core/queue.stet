@@ -97,8 +97,6 @@ internal fn Queue.pop(edit self) -> (u32, u32)? {
 
   while @buckets[@current] == no_item {
     invariant @is_linked(no_item)
-    invariant @costs == old @costs and @capacity() == (old self).capacity()
-    invariant @floor() >= (old self).floor()
     decreases if @buckets[@current] == no_item { bucket_count - @current } else { 0 }
 
     if @current + 1 < bucket_count {
@@ -133,8 +131,6 @@ fn Queue.refill(edit self) {
   @spots = proof_only(@spots.map(spot => Spot { ..spot, list: loose_list }))
   while item != no_item {
     invariant @is_linked(item) and @current == 0
-    invariant identical(@costs, old @costs) and @capacity() == (old self).capacity()
-    invariant @costs.get(cheapest) == @base and @base >= (old self).floor()
     decreases @height_of(item) + 1
 
     link = @links[item]

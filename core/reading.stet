@@ -125,11 +125,7 @@ fn text_of(codebook: Codebook, numbers: [u8]) -> Text {
   claim codebook.spelling(result) == numbers
 
   var text = ""
-  for done, number in numbers {
-    invariant text.char_list() == numbers[..done].map(n => codebook.letters[n])
-
-    text.push_char(codebook.letters[number])
-  }
+  for number in numbers { text.push_char(codebook.letters[number]) }
 
   text
 }

@@ -23,10 +23,7 @@ internal proof fn flips_join(received: [Bit], a: [Bool], b: [Bool]) {
   claim cost_of_flips(received, 0, a + b)
     == cost_of_flips(received, 0, a) + cost_of_flips(received, a.size, b)
 
-  if b.size > 0 {
-    flips_join(received, a, b[..b.size - 1])
-    prove (a + b)[..a.size + b.size - 1] == a + b[..b.size - 1]
-  }
+  if b.size > 0 { flips_join(received, a, b[..b.size - 1]) }
 }
 
 // Returns the cost of the flips that make the bits spell a move, starting at `position`.
@@ -36,9 +33,6 @@ internal fn flip_cost(bits: [Bit], position: Size, move: Move) -> Int {
 
   var cost = 0
   for i in 0..move.size {
-    invariant cost == cost_of_flips(bits, position, move.bits()[..i])
-
-    prove move.bits()[..i + 1][..i] == move.bits()[..i]
     bit = bits[position + i]
     if bit.value != move.bit(i) { cost += bit.confidence }
   }

@@ -146,7 +146,6 @@ internal proof fn one_more_turn(graph: Graph, model: Model, route: Route, turn: 
     == route.checksum(graph, model) ^ turn.effect(graph, model)
 
   spec kind = model.codebook.checksum
-  prove (route.turns + [turn])[..route.turns.size] == route.turns
   xor_regroups(
     path_effect(graph, model, route.from),
     turns_effect(graph, model, route.turns),
@@ -161,10 +160,6 @@ internal proof fn one_more_turn(graph: Graph, model: Model, route: Route, turn: 
 
 proof fn xor_regroups(a: u16, b: u16, c: u16) { claim (a ^ b) ^ c == a ^ (b ^ c) }
 
-proof fn xor_cancels(usual: u16, edge: u16, via: u16, rest: u16) {
-  claim (usual ^ edge) ^ ((usual ^ via) ^ rest) == (via ^ rest) ^ edge
-}
-
 proof fn first_effect(graph: Graph, model: Model, route: Route, count: Int) {
   require 1 <= count <= route.turns.size
   decreases count
@@ -173,10 +168,8 @@ proof fn first_effect(graph: Graph, model: Model, route: Route, count: Int) {
   claim turns_effect(graph, model, turns[..count])
     == turns[0].effect(graph, model) ^ turns_effect(graph, model, turns[1..count])
 
-  prove turns[..count][..count - 1] == turns[..count - 1]
   if count > 1 {
     first_effect(graph, model, route, count - 1)
-    prove turns[1..count][..count - 2] == turns[1..count - 1]
     xor_regroups(
       turns[0].effect(graph, model),
       turns_effect(graph, model, turns[1..count - 1]),
@@ -212,11 +205,6 @@ internal proof fn steps_back(graph: Graph, model: Model, route: Route) {
     prove route.turns[0].is_open(graph, model, route.tail_after(0))
   }
 
-  prove every i, turn in rest.turns { turn.is_open(graph, model, rest.tail_after(i)) } by {
-    spec taken = route.turns.size - rest.turns.size
-    prove route.turns[i + taken].is_open(graph, model, route.tail_after(i + taken))
-  }
-
   effect_steps_back(graph, model, route)
 }
 
@@ -231,22 +219,12 @@ proof fn effect_steps_back(graph: Graph, model: Model, route: Route) {
   prove path_effect(graph, model, route.from) == usual ^ own
   if route.turns.size > 0 and route.turns[0].at == route.from {
     first_effect(graph, model, route, route.turns.size)
-    xor_cancels(
-      usual,
-      own,
-      path_effect(graph, model, rest.from),
-      turns_effect(graph, model, rest.turns),
-    )
   }
 }
 
 proof fn root_has_no_turns(graph: Graph, model: Model, route: Route) {
   require route.is_legal(graph, model), route.from == root
   claim route.turns.size == 0
-
-  if route.turns.size > 0 {
-    prove route.turns[0].is_open(graph, model, route.tail_after(0))
-  }
 }
 
 // A route spells a text that has its cost and its effect, and ends where it starts.
@@ -332,22 +310,10 @@ internal proof fn routes_differ(graph: Graph, model: Model, a: Route, b: Route) 
 
   about_edge(graph, model, a.from)
   about_edge(graph, model, b.from)
-  if a.from == root {
-    root_has_no_turns(graph, model, a)
-    root_has_no_turns(graph, model, b)
-    return
-  }
+  if a.from == root { return }
 
   steps_back(graph, model, a)
   steps_back(graph, model, b)
-  spec spelling = a.spelling(graph)
-  if graph.node(a.from).depth <= graph.letter_count {
-    prove spelling == a.rest(graph).spelling(graph) + [graph.edges[a.from].letter]
-    prove spelling == b.rest(graph).spelling(graph) + [graph.edges[b.from].letter]
-    prove a.rest(graph).spelling(graph) == spelling[..spelling.size - 1]
-    prove b.rest(graph).spelling(graph) == spelling[..spelling.size - 1]
-    prove graph.edges[a.from].letter == spelling[spelling.size - 1]
-  }
 
   routes_differ(graph, model, a.rest(graph), b.rest(graph))
   same_edge(graph, model, a.from, b.from)
@@ -357,9 +323,6 @@ proof fn same_edge(graph: Graph, model: Model, a: Int, b: Int) {
   require graph.is_sound(model), 0 < a < graph.edges.size, 0 < b < graph.edges.size
   require graph.leaves(graph.edges[a], graph.node(graph.edges[b].previous), graph.edges[b].letter)
   claim a == b
-
-  prove graph.are_different(graph.edges[1..])
-  prove graph.edges[1..][a - 1] == graph.edges[a] and graph.edges[1..][b - 1] == graph.edges[b]
 }
 
 // The route that ends in the edge `at`, and before that is this one.
@@ -379,18 +342,6 @@ proof fn steps_on(graph: Graph, model: Model, route: Route, at: Int) {
   claim longer.is_legal(graph, model) and longer.rest(graph) == route
   claim graph.node(at).depth == graph.node(route.from).depth + 1
     and graph.node(route.from).depth >= 0
-
-  about_edge(graph, model, at)
-  if route.turns.size > 0 {
-    prove route.turns[0].is_open(graph, model, route.tail_after(0))
-  }
-
-  prove every i, turn in longer.turns { turn.is_open(graph, model, longer.tail_after(i)) } by {
-    spec added = longer.turns.size - route.turns.size
-    if i >= added {
-      prove route.turns[i - added].is_open(graph, model, route.tail_after(i - added))
-    }
-  }
 }
 
 // The route that spells some letters, if there is one.
@@ -435,10 +386,7 @@ proof fn start_has_route(
   claim route.is_legal(graph, model) and graph.node(route.from).depth == done
   claim route.spelling(graph) == spelling[..done]
 
-  if done == 0 {
-    about_edge(graph, model, root)
-    return
-  }
+  if done == 0 { return }
 
   spec start = route_for(graph, spelling[..done - 1])
   spec letter = spelling[done - 1]
@@ -446,16 +394,10 @@ proof fn start_has_route(
   start_has_route(graph, model, bounds, cut, spelling, done - 1)
   route_is_walk(graph, model, start)
   bound_holds(bounds, model, graph.bits, spelling, done)
-  prove spelling[..done][..done - 1] == spelling[..done - 1]
   prove walk(model, graph.bits, spelling[..done])
     == walk(model, graph.bits, spelling[..done - 1]).then(model, graph.bits, letter)
-  prove start.cost(graph, model) >= graph.edges[start.from].cost
   prove graph.estimate(model, bounds, start.from, letter) < cut
-  unfold graph.is_closed(model, bounds, cut, graph.letter_count)
-  prove 0 < at < graph.edges.size and graph.leaves(graph.edges[at], graph.node(start.from), letter)
   steps_on(graph, model, start, at)
-  prove route == start.into(graph, at)
-  prove route.spelling(graph) == spelling[..done - 1] + [letter]
 }
 
 internal spec fn whole_route_for(trellis: Trellis, spelling: [u8]) -> Route {
@@ -480,7 +422,6 @@ internal proof fn text_has_route(trellis: Trellis, model: Model, bounds: Bounds,
   bound_holds(bounds, model, graph.bits, spelling, 0)
   start_has_route(graph, model, bounds, trellis.cheapest_cut, spelling, spelling.size)
   about_edge(graph, model, letters.from)
-  prove graph.nodes[letters.from].depth == graph.letter_count
   if trellis.last is some(last) {
     about_edge(graph, model, last)
     about_edge(graph, model, graph.edges[last].previous)

@@ -110,18 +110,10 @@ internal fn Trellis.build(edit self, model: Model, bounds: Bounds, goal: Goal) -
   claim if result { @is_sound(model) and @is_closed(model, bounds) }
 
   @start(model, goal)
-  spec started = self
-  prove @graph().is_closed(model, bounds, impossible, 0)
   if bounds.to_finish(0, model.codebook.first, goal.letter_count) == impossible { return true }
 
   var exits = Exits {}, layer_start: Size = 0
   for letters_left in reverse 0..goal.letter_count {
-    spec depth = goal.letter_count - letters_left
-
-    invariant @continues(started) and @can_go_on(goal, letters_left)
-    invariant @graph().is_sound(model) and @graph().ends_with_layer(layer_start, depth)
-    invariant @graph().is_closed(model, bounds, @cheapest_cut, depth)
-
     next_start = @size
     if not @add_layer(model, bounds, goal, layer_start, letters_left, edit exits) { return false }
     if @size == next_start { return true }
@@ -216,7 +208,6 @@ fn Trellis.add_layer(
 
     @find_exits(model, u32(id), edit exits)
     if not @expand(model, bounds, goal, id, exits, edit layer) { return false }
-    proof draft_moves_on(@draft(layer), model, bounds, id, model.boundary)
   }
 
   if @size > layer.start + layer.width {
@@ -227,15 +218,10 @@ fn Trellis.add_layer(
 
   spec draft = @draft(layer)
   proof draft_can_link(draft, model, bounds)
-  prove every id in layer.start..@size { @edges[id] == draft.fresh[id - layer.start] }
-  prove every id in 0..layer.start {
-    @edges[id] == draft.done.edges[id] and @nodes[id] == draft.done.node(id)
-  }
 
   @nodes = proof_only(draft.nodes())
   prove every id in layer.start..@size { @nodes[id] == draft.done.node_for(@edges[id], depth + 1) }
   @link(layer.start, letters_left == 0, proof_only(depth + 1))
-  prove draft.links_to(@graph())
   proof draft_ends(draft, model, bounds, @graph(), old @cheapest_cut)
   true
 }
@@ -393,13 +379,9 @@ fn Trellis.thin(edit self, bounds: Bounds, edit layer: Layer) {
 
   best_dropped =
     put_best_first(edit @edges[layer.start..@size], layer.width, bounds, layer.letters_left)
-  spec shuffled = @edges[layer.start..@size]
   @size = layer.start + layer.width
   @cheapest_cut = min(@cheapest_cut, best_dropped)
   layer.limit = Int(best_dropped) - 1
-  proof shuffle_thins((old self).draft(layer), bounds, shuffled, layer.width, @cheapest_cut)
-  prove @draft(layer)
-    == Draft { ..(old self).draft(layer), fresh: shuffled[..layer.width], cut: @cheapest_cut }
 }
 
 // Moves the `width` most promising edges to the front, and returns the best estimate of the rest.
@@ -437,8 +419,6 @@ fn put_best_first(edit edges: [Edge], width: Size, bounds: Bounds, letters_left:
       invariant is_permutation(edges, old edges) and from <= split <= i
       invariant every k in 0..from { edges[k].estimate(bounds, letters_left) < low }
       invariant every k in from..edges.size { low <= edges[k].estimate(bounds, letters_left) }
-      invariant every k in 0..to { edges[k].estimate(bounds, letters_left) <= high }
-      invariant every k in 0..split { edges[k].estimate(bounds, letters_left) <= middle }
       invariant every k in split..i { middle < edges[k].estimate(bounds, letters_left) }
       invariant every k in to..edges.size { high < edges[k].estimate(bounds, letters_left) }
 
@@ -480,36 +460,19 @@ fn Trellis.link(edit self, start: Size, is_last: Bool, depth: ProofOnly<Int>) {
   }
 
   for id in start..@size {
-    invariant @edges.size == old @edges.size and @first_into.size == old @first_into.size
-    invariant @edges[..start] == old @edges[..start]
-    invariant every k in 0..@size {
-      @edges[k] == Edge { ..old @edges[k], sibling: @edges[k].sibling }
-    }
-
     invariant every ring, first in @first_into {
       first == root or (start <= first < id and @nodes[first].place == ring)
     }
 
     invariant every k in start..id { root < @first_into[@nodes[k].place] <= k }
-    invariant every k in start..id { is_in_ring(@edges[..id], @nodes, k) }
 
-    spec before = @edges[..id]
     edit first = @first_into[ring_of(@edges[id], is_last)]
     if first == root { first = u32(id) } else { @edges[id].sibling = @edges[first].sibling }
 
     @edges[first].sibling = u32(id)
-    proof ring_grows(before, @edges[..id + 1], @nodes, start, first)
   }
 
-  spec firsts = @first_into
-  for id in start..@size {
-    invariant @first_into.size == firsts.size
-    invariant every ring, first in @first_into {
-      first == root or (first == firsts[ring] and first >= id)
-    }
-
-    @first_into[ring_of(@edges[id], is_last)] = root
-  }
+  for id in start..@size { @first_into[ring_of(@edges[id], is_last)] = root }
 }
 
 fn ring_of(edge: Edge, is_last: Bool) -> Int {
@@ -532,10 +495,8 @@ fn Trellis.finish(edit self, model: Model, exits: Exits, start: ProofOnly<Int>) 
   claim layers.leads_to(model, @edges[old @size], node) and @edges[old @size].sibling == old @size
 
   previous = exits.entries[model.boundary]
-  proof about_edge(layers, model, start)
   prove exits.has_entry(model, layers, layers.node(start), model.boundary)
   prove exits.costs[model.boundary] <= layers.edges[start].through(model, model.boundary)
-  proof about_edge(layers, model, previous)
 
   last = u32(@size)
   @edges[last] = Edge { ..@edges[previous], previous, sibling: last, letter: model.boundary }

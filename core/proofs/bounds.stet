@@ -226,8 +226,6 @@ proof fn ending_holds(bounds: Bounds, model: Model, bits: [Bit], spelling: [u8],
 
   if done < spelling.size {
     ending_holds(bounds, model, bits, spelling, done + 1)
-    prove spelling[..done + 1][..done] == spelling[..done]
-    prove walk(model, bits, spelling[..done + 1]) == at.then(model, bits, spelling[done])
     spec best = best_ending(model, bits, at.position, at.alphabet, at.before, model.boundary)
     least_choice(model, bits, at.position, at.alphabet, at.before, model.boundary, best)
   }

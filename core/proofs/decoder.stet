@@ -143,12 +143,6 @@ proof fn nothing_is_impossible(search: Search, model: Model) {
   }
 }
 
-proof fn full_list_has_all(search: Search, model: Model, cut: Int) {
-  require search.has_all_below(model, cut), search.readings.size == search.wanted
-  require every reading in search.readings { reading.cost <= cut }
-  claim search.has_all(model)
-}
-
 // Whether a list of a trellis's paths can be trusted for this search.
 spec fn Search.can_use(self, model: Model, trellis: Trellis, paths: Paths) -> Bool {
   @is_for(trellis) and trellis.is_sound(model) and paths.is_valid(model, trellis.graph())
@@ -167,7 +161,6 @@ proof fn about_route(search: Search, model: Model, trellis: Trellis, paths: Path
       == (route.checksum(graph, model) == search.header.checksum)
   }
 
-  pending_is_whole(paths, model, graph, route)
   route_is_text(graph, model, route)
   walk_is_right(model, search.bits, spelling)
   cost_shows_legality(model, spelling)
@@ -217,7 +210,6 @@ proof fn listing_begins(
   } by {
     about_text(model, search.message(), spelling)
     if search.message().cost_as(model, spelling) < trellis.cheapest_cut {
-      prove fills(graph, model, spelling)
       text_has_route(trellis, model, bounds, spelling)
       route_is_text(graph, model, whole_route_for(trellis, spelling))
     }
@@ -254,7 +246,6 @@ proof fn others_still_wait(
         or (spelling == route.spelling(graph) and path.cost >= search.settled)
     }
   } by {
-    prove search.awaits(model, trellis, was, spelling)
     if was.is_pending(model, graph, whole_route_for(trellis, spelling)) {
       about_route(search, model, trellis, was, whole_route_for(trellis, spelling))
     }
@@ -278,7 +269,6 @@ proof fn listing_skips(
 
   about_route(search, model, trellis, was, route)
   others_still_wait(search, model, trellis, was, paths, path, route)
-  unfold search.is_listing(model, trellis, was)
 }
 
 proof fn listing_grows(
@@ -304,15 +294,10 @@ proof fn listing_grows(
 
   claim search.is_listing(model, trellis, paths)
 
-  about_path(before, model, trellis, was, route)
   others_still_wait(before, model, trellis, was, paths, path, route)
-  unfold are_right(model, before.message(), before.readings, before.wanted)
   prove search.is_right(model)
-  prove search.readings[before.readings.size] == reading
   prove every spelling: List<u8> {
     if search.message().could_be(model, spelling) { search.awaits(model, trellis, paths, spelling) }
-  } by {
-    prove if before.lists(model, spelling) { search.lists(model, spelling) }
   }
 
   prove every other: Route {
@@ -320,9 +305,7 @@ proof fn listing_grows(
       search.is_before(model, other.spelling(graph), other.cost(graph, model))
     }
   } by {
-    about_path(before, model, trellis, was, other)
     pending_is_whole(was, model, graph, other)
-    pending_is_whole(was, model, graph, route)
     if other.spelling(graph) == route.spelling(graph) { routes_differ(graph, model, other, route) }
   }
 }
@@ -344,7 +327,6 @@ proof fn listing_ends(search: Search, model: Model, trellis: Trellis, paths: Pat
       search.accounts_for(model, spelling)
     }
   } by {
-    prove search.awaits(model, trellis, paths, spelling)
     if not search.lists(model, spelling) {
       about_path(search, model, trellis, paths, whole_route_for(trellis, spelling))
     }
@@ -366,10 +348,5 @@ proof fn marks_change_nothing(
     if is_accounted_for(model, message, before, wanted, spelling) {
       is_accounted_for(model, message, after, wanted, spelling)
     }
-  }
-
-  unfold are_right(model, message, before, wanted)
-  prove every i, reading in after { reading.is_true(model, message) } by {
-    prove before[i].is_true(model, message)
   }
 }

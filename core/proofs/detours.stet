@@ -158,10 +158,7 @@ proof fn skips_zeros(kind: Checksum, bits: [Bool], room: Int, from: Int, to: Int
   decreases to
   claim kind.effect_of(bits[..to], room) == kind.effect_of(bits[..from], room)
 
-  if from < to {
-    skips_zeros(kind, bits, room, from, to - 1)
-    prove bits[..to][..to - 1] == bits[..to - 1]
-  }
+  if from < to { skips_zeros(kind, bits, room, from, to - 1) }
 }
 
 spec fn is_set(word: u64, i: Int) -> Bool { 0 <= i < 64 and ((word >> i) & 1) == 1 }

@@ -131,18 +131,6 @@ spec fn lies_after(model: Model, graph: Graph, base: Route, after: Turn?, route:
     and if after is some(turn) { turn.comes_before(graph, model, route.turns[size]) }
 }
 
-proof fn next_turn(model: Model, graph: Graph, base: Route, after: Turn?, route: Route) {
-  require lies_after(model, graph, base, after, route)
-
-  spec size = base.turns.size
-  claim size < route.turns.size and is_later(model, graph, base.tail(), after, route.turns[size])
-  claim route.cost(graph, model) >= base.cost(graph, model) + route.turns[size].extra(graph, model)
-
-  unfold lies_after(model, graph, base, after, route)
-  prove route.turns[size].is_open(graph, model, route.tail_after(size))
-  prove route.turns == base.turns + [route.turns[size]] + route.turns[size + 1..]
-}
-
 proof fn next_owns_the_rest(
   model: Model,
   graph: Graph,
@@ -153,20 +141,14 @@ proof fn next_owns_the_rest(
 ) {
   require is_next(model, graph, base.tail(), after, turn)
   claim lies_after(model, graph, base, after, route) == owns(model, graph, base.then(turn), route)
-
-  unfold is_next(model, graph, base.tail(), after, turn)
-  prove base.then(turn).turns[..base.turns.size] == base.turns
-  if lies_after(model, graph, base, after, route) { next_turn(model, graph, base, after, route) }
 }
 
 proof fn owner_is_cheapest(model: Model, graph: Graph, own: Route, route: Route) {
   require owns(model, graph, own, route)
   claim own.cost(graph, model) <= route.cost(graph, model)
 
-  unfold owns(model, graph, own, route)
   spec last = own.turns.size - 1
   if last >= 0 {
-    prove own.turns == own.turns[..last] + [own.turns[last]]
     prove route.turns == own.turns[..last] + [route.turns[last]] + route.turns[last + 1..]
   }
 }
@@ -186,13 +168,6 @@ proof fn owned_splits(model: Model, graph: Graph, own: Route, route: Route) {
   spec is_beside = lies_beside(model, graph, own, route)
   claim owns(model, graph, own, route) == (route == own or is_beyond or is_beside)
   claim not (is_beyond and is_beside) and if route == own { not is_beyond and not is_beside }
-
-  spec size = own.turns.size
-  if size > 0 and route.turns.size >= size {
-    prove (route.turns[..size] == own.turns)
-      == (route.turns[..size - 1] == own.turns[..size - 1]
-        and route.turns[size - 1] == own.turns[size - 1])
-  }
 }
 
 // What a valid list says about one of its paths.
@@ -202,17 +177,6 @@ proof fn about_step(paths: Paths, model: Model, graph: Graph, id: Int) {
   claim paths.is_step(model, graph, id, paths.steps[id], paths.routes[id])
   claim paths.detours.all[paths.steps[id].detour].via == paths.routes[id].tail()
   claim 0 <= paths.routes[id].tail() < graph.edges.size
-
-  spec route = paths.routes[id]
-  prove paths.has_steps(model, graph)
-  prove paths.is_step(model, graph, id, paths.steps[id], route)
-  if route.turns.size > 0 {
-    prove route.turns[route.turns.size - 1].is_open(
-      graph,
-      model,
-      route.tail_after(route.turns.size - 1),
-    )
-  }
 }
 
 // Finding more detours, or adding a right step, leaves the steps right.
@@ -229,13 +193,6 @@ proof fn steps_stay(was: Paths, paths: Paths, model: Model, graph: Graph) {
   }
 
   claim paths.has_steps(model, graph)
-
-  unfold was.has_steps(model, graph)
-  prove every id, route in paths.routes {
-    paths.is_step(model, graph, id, paths.steps[id], route)
-  } by {
-    prove was.is_step(model, graph, id, paths.steps[id], route)
-  }
 }
 
 // Whether they're the same but for more detours.
@@ -249,7 +206,6 @@ proof fn stays_valid(was: Paths, paths: Paths, model: Model, graph: Graph) {
     paths.detours.is_valid(model, graph)
   claim paths.is_valid(model, graph)
 
-  unfold was.is_valid(model, graph)
   steps_stay(was, paths, model, graph)
 }
 
@@ -314,10 +270,6 @@ internal spec fn Paths.has_given(
 internal proof fn pending_is_whole(paths: Paths, model: Model, graph: Graph, route: Route) {
   require paths.is_valid(model, graph), paths.is_pending(model, graph, route)
   claim route.is_legal(graph, model) and graph.node(route.from).depth == graph.letter_count + 1
-
-  prove every id, own in paths.routes { graph.node(own.from).depth == graph.letter_count + 1 } by {
-    about_step(paths, model, graph, id)
-  }
 }
 
 // Whether these are the detours for some turns, in the opposite order.

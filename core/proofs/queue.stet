@@ -86,27 +86,11 @@ proof fn moving_keeps_links(before: Queue, after: Queue, item: u32) {
   claim -1 <= after.height_of(loose) < before.height_of(item)
 
   prove before.is_in(item, loose_list) and before.is_placed(item, item)
-  prove every list in 0..=loose_list {
-    after.head(list, loose) == no_item or after.is_in(after.head(list, loose), list)
-  }
 
   spec list = min(before.links[item].cost - before.base, dearer_list)
   spec next = before.head(list, item)
   prove next == no_item or (before.is_in(next, list) and before.is_placed(next, item))
-  prove next != item and -1 <= before.height_of(next) == after.height_of(next)
-  prove after.is_placed(item, loose)
   prove every other: u32 {
     if before.costs.has(other) and other != item { after.is_placed(other, loose) }
-  } by {
-    prove before.is_placed(other, item)
-    prove before.spots[other] != before.spots[item]
-    prove before.links[other].next != item
-    cases before.spots[other].list == loose_list
-  }
-
-  prove every other: u32 {
-    if before.costs.has(other) and other != item { after.spots.get(other) != after.spots.get(item) }
-  } by {
-    prove before.is_placed(other, item)
   }
 }

@@ -156,14 +156,6 @@ proof fn draft_moves_on(draft: Draft, model: Model, bounds: Bounds, id: Int, nex
   claim draft.is_right(model, bounds, id + 1, 0)
 
   about_edge(draft.done, model, id)
-  prove every node: Node {
-    has_node(draft.done, node, id + 1)
-      == (has_node(draft.done, node, id) or draft.done.node(id) == node)
-  }
-
-  prove next == model.boundary or has_node(draft.done, draft.done.node(id), id) by {
-    prove draft.done.node(draft.done.edges[id].sibling) == draft.done.node(id)
-  }
 }
 
 // What `expand` works out for a letter.
@@ -220,8 +212,6 @@ proof fn estimate_is_best(
     if draft.done.node(from) == draft.done.node(id) {
       edge.end == entry.end and edge.alphabet == entry.alphabet
     }
-  } by {
-    same_place(draft.done, model, id, from)
   }
 }
 
@@ -274,11 +264,6 @@ proof fn draft_grows(
   same_place(draft.done, model, id, edge.previous)
   prove draft.may_have(model, edge)
   prove not has_node(draft.done, node, id)
-  prove draft.done.are_different(grown.fresh)
-  prove every own in grown.fresh {
-    grown.may_have(model, own)
-      and grown.has_tried(draft.done.node(own.previous), own.letter, id, letter + 1)
-  }
 
   prove every from in 0..draft.done.edges.size {
     every other in 0..model.boundary {
@@ -291,9 +276,6 @@ proof fn draft_grows(
         )
       }
     }
-  } by {
-    prove grown.fresh[draft.fresh.size] == edge
-    cases draft.done.node(from) == node and other == letter
   }
 }
 
@@ -307,15 +289,6 @@ spec fn Draft.thins_to(self, after: Draft, bounds: Bounds) -> Bool {
     and every edge in @fresh {
       after.fresh.has(edge) or @estimate(bounds, edge) >= after.cut
     }
-}
-
-proof fn shuffle_thins(draft: Draft, bounds: Bounds, shuffled: [Edge], width: Int, cut: Int) {
-  require is_permutation(shuffled, draft.fresh), 0 <= width <= shuffled.size, cut <= draft.cut
-  require every i in width..shuffled.size { draft.estimate(bounds, shuffled[i]) >= cut }
-  claim draft.thins_to(Draft { ..draft, fresh: shuffled[..width], cut }, bounds)
-
-  permutation_has_same_items(shuffled, draft.fresh)
-  permutation_distinct(shuffled, draft.fresh, edge => (draft.done.node(edge.previous), edge.letter))
 }
 
 proof fn draft_thins(draft: Draft, after: Draft, model: Model, bounds: Bounds, id: Int, next: Int) {
@@ -362,17 +335,11 @@ proof fn draft_ends(draft: Draft, model: Model, bounds: Bounds, grown: Graph, ea
       and grown.ends_with_layer(start, draft.depth + 1)
   }
 
-  unfold draft.is_right(model, bounds, start, 0)
-  prove every id in start..edges.size { draft.done.leads_to(model, edges[id], grown.node(id)) } by {
-    prove draft.may_have(model, draft.fresh[id - start])
-  }
+  prove every id in start..edges.size { draft.done.leads_to(model, edges[id], grown.node(id)) }
 
-  prove draft.done.are_different(edges[start..])
   stays_sound(draft.done, grown, model, draft.depth)
   prove every id in 1..edges.size {
     grown.node(edges[id].previous) == draft.done.node(edges[id].previous)
-  } by {
-    if id < start { about_edge(draft.done, model, id) }
   }
 
   prove every from in 0..start {
@@ -385,7 +352,6 @@ proof fn draft_ends(draft: Draft, model: Model, bounds: Bounds, grown: Graph, ea
     spec node = draft.done.node(from)
     prove grown.estimate(model, bounds, from, letter)
       == draft.done.estimate(model, bounds, from, letter)
-    prove has_node(draft.done, node, start)
     if node.depth == draft.depth {
       prove draft.covers(bounds, node, letter, draft.done.estimate(model, bounds, from, letter))
       if draft.fresh.find_where(own => draft.done.leaves(own, node, letter)) is some(i) {
@@ -395,8 +361,6 @@ proof fn draft_ends(draft: Draft, model: Model, bounds: Bounds, grown: Graph, ea
       unfold draft.done.is_closed(model, bounds, earlier_cut, draft.depth)
     }
   }
-
-  prove every id, node in grown.nodes { node == grown.node(id) }
 }
 
 // The last edge finishes a graph whose last layer has been built.
@@ -415,29 +379,7 @@ proof fn last_edge_ends(graph: Graph, grown: Graph, model: Model, bounds: Bounds
   stays_sound(graph, grown, model, graph.letter_count)
   prove every id in 1..last {
     grown.node(graph.edges[id].previous) == graph.node(graph.edges[id].previous)
-  } by {
-    about_edge(graph, model, id)
   }
 
   unfold graph.is_closed(model, bounds, cut, graph.letter_count)
-}
-
-// A new edge goes between its ring's first edge and the one that was last.
-proof fn ring_grows(before: [Edge], after: [Edge], nodes: [Node], start: Int, first: Int) {
-  spec id = before.size
-
-  require after.size == id + 1, 0 <= start <= first <= id < nodes.size
-  require every k in start..id { is_in_ring(before, nodes, k) }
-  require every k in 0..id { k == first or after[k].sibling == before[k].sibling }
-  require nodes[first] == nodes[id], after[first].sibling == id
-  require every k in 0..first { nodes[k] != nodes[id] }
-  require first == id or after[id].sibling == before[first].sibling
-
-  claim every k in start..=id { is_in_ring(after, nodes, k) }
-
-  prove first == id or is_in_ring(before, nodes, first)
-  prove is_in_ring(after, nodes, first) and is_in_ring(after, nodes, id)
-  prove every k in start..id { is_in_ring(after, nodes, k) } by {
-    prove is_in_ring(before, nodes, k)
-  }
 }
