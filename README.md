@@ -52,7 +52,7 @@ That prints:
 - **Costs** are integers, in eighths of a bit, so a reading that costs 8 more is half as likely. A reading pays for each pair of letters, and pays the confidence of each bit that it flips. If a bit is wrong with probability p, its confidence is 8 log2((1 - p) / p), which is 53 for one in a hundred. Give a lost bit 0.
 - **Outcomes.** `:complete` means that there are no better readings. `:dropped_paths` means that the memory ran short, and has the least that a lost reading could cost. Readings that cost no more than that are still the best ones.
 - **A reading can be wrong.** The search goes on until it has enough texts that pass the checksum, and about one in 256 passes `:crc8` by chance. Trust the best reading when the second costs much more.
-- **Limits.** The tables can have 255 different characters between them, with codes of up to 32 bits. `max_bits` is 2,048 unless you set it, and can be up to 65,535. A decoder needs some 42 bytes for each of those bits, and `TooLittleMemory` gives the exact figure. The allowance doesn't count the model, the readings or a few KB of stack.
+- **Limits.** The tables can have 255 different characters between them, with codes of up to 32 bits. `max_bits` is 2,048 unless you set it, and can be up to 65,535. A decoder needs some 42 bytes for each of those bits, and `TooLittleMemory` gives the exact figure. The allowance doesn't count the model, a few KB of stack, or the readings and the scratch space for making them, which come to some 200 bytes for each letter of each reading.
 
 ## Speed and accuracy
 These are from bench/main.stet, which `stet build bench/main.stet -o tmp/bench` builds. Its messages have 54 to 92 characters, its statistics come from just 90 others, and it ran on one x86-64 core with 4 MB of memory.
@@ -69,16 +69,32 @@ These are from bench/main.stet, which `stet build bench/main.stet -o tmp/bench` 
 With `:crc16`, each reading after the right one takes about 65,000 paths, and so some 4 MB and 4 ms more.
 
 ## What's proved, checked and tested
-**Proved**
+**Proved,** for all tables, counts, messages and allowances. The claims are at the top of `Decoder.mend`, and core/rules.stet says what a reading is.
+- Every reading could have been sent. It uses exactly the received number of bits and the declared number of characters, its switches are legal, and it passes the checksum. Its `bits` and `letters` are those of its text.
+- Readings come cheapest first, each with its true cost. None comes twice, and there are no more than were wanted.
+- No better reading is lost without a warning. A text that could have been sent is only missing if the list is full of readings that cost no more, or if the outcome is `:dropped_paths` and the text costs at least its number.
 - A letter is flagged as disputed exactly when some other returned reading doesn't have that character at that bit.
-- `mend` refuses a message only if it's longer than `max_bits`, and never returns more readings than were wanted.
-- Building the trellis and listing its paths never allocate, and the shares of the memory add up to no more than the allowance. The size of each table and record that goes into that sum was only measured.
+- `mend` always ends and never panics, and refuses a message only if it's longer than `max_bits`. No other call panics either, unless the counts after one letter add up to 2^63 or more. None of this covers running out of heap.
+- A codebook sends each letter by the codes and switching rules in its tables, and `pack` accepts just the legal texts. A model's costs are worked out from its counts as NOTES.md says.
+- Working out the bounds, building the trellis and listing its paths never allocate, and the shares of the memory add up to no more than the allowance.
 
-**Checked on every call**, where a fault in the search would be a panic and not a wrong answer
-- Every reading uses exactly the received number of bits and the declared number of characters, and the readings are in order of cost. It's proved that no reading gets past these checks.
-- Every reading's text is packed and priced again, to see that its switches are legal, that it passes the checksum and that its cost is right.
+**Where the proofs stop,** and what's only tested
+- **Real memory.** That the shares are what's really allocated is tested by counting the bytes asked of the heap, for the smallest and largest tables and `max_bits`. A search that finds nothing is tested to allocate nothing, and any other to allocate only in proportion to its readings.
+- **Needless warnings.** A `mend` that always returned `:dropped_paths([], 0)` would meet the claims, so it's tested that ample memory gives `:complete`.
+- **One step of a CRC, and the logarithm.** The claims use the code's own. They're tested against published check values and long division, and against exact powers.
+- **Which tables are refused,** such as those that aren't prefix codes, and also `count_pairs` and the brackets of `marked`.
+- **Time.** The proof that a search ends doesn't say how soon. A script runs messages of 65,535 bits.
 
-**Only tested**
-- That the readings are the best ones, that none comes twice, and that none is lost without a warning. On messages of up to 12 bits, these are compared with a plain decoder that tries every string of bits, with ample memory and with very little. Longer ones are compared with the message that was sent, and with a search that has more memory.
-- Packing, the checksums, the costs and the bit at which each letter starts, against that same decoder, and the brackets of `marked`.
-- That a search ends and doesn't panic, on messages of up to 65,535 bits.
+The tests also compare whole answers with two decoders that share no code with the package, with ample memory and with very little. One tries every string of up to 12 bits. The other finds the exact answer for messages of some 200 bits with up to 94 different letters, and of 60 bits with up to 255.
+
+Nothing rests on a check at run time. `mend` still packs and prices each reading again, and those checks are proved to pass.
+
+### Finding your way in the proofs
+Each stage of the search has its claims beside its code, and most have their lemmas in core/proofs/. Four modules in core/ are only for proofs:
+
+| Module | What it describes |
+|-|-|
+| rules | Which texts are readings of a message, and what they cost |
+| walk | A text as the search sees it, a letter at a time |
+| graph | What's true of a trellis's finished layers |
+| route | How the paths through a trellis and the texts match, one to one |
