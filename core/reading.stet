@@ -78,6 +78,7 @@ pub fn Reading.marked(self, open: Str = "[", close: Str = "]") -> Text {
 // Its checks are proved to pass, and are kept so that tests catch a fault in a change at once.
 internal fn reading_of(model: Model, header: Header, received: [Bit], numbers: [u8]) -> Reading {
   spec message = Message { header, bits: received }
+  require numbers.all(number => number < model.codebook.letters.size)
   proved require message.could_be(model, numbers) and received.size <= 0xffff
   claim never panics
   claim terminates
