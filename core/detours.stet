@@ -29,8 +29,10 @@ internal const note_bytes = 8
 // the checksum by `effect`.
 internal data Detour { at: EdgeId, via: EdgeId, extra: Cost, effect: u16, next: DetourId }
 
-// What's known about an edge: the head of its list, and a cost that no detour at it is below.
-data Note { first: DetourId = not_found_yet, least_extra: Cost = 0 }
+// What's known about an edge: the head of its list, and a cost that no detour in its stretch is
+// below. The stretch is the edge itself, and those on its path that are less than `reach` ids
+// before it. A walk that has no use for such a cost skips all of that in one step.
+data Note { first: DetourId = not_found_yet, least_extra: u16 = 0, reach: u16 = 0 }
 
 // `no_room` has the extra cost of a detour that couldn't be stored.
 internal type Lookup = found(DetourId) | no_more | no_room(Cost)
@@ -85,7 +87,7 @@ internal fn Detours.reset(edit self, model: Model, trellis: Trellis, last: EdgeI
   @all[direct] = Detour { at: last, via: last, extra: 0, effect, next: end_of_list }
   @size = 1
   @tails = proof_only([last])
-  prove every at in 0..graph.edges.size { is_least(model, graph, at, 0) }
+  prove every at in 0..graph.edges.size { is_least(model, graph, at, 0, 0) }
 }
 
 // Returns the cheapest detour on the path back from `tail`.
@@ -149,7 +151,7 @@ fn Detour.comes_before(self, other: Detour) -> Bool {
   (@extra, other.at, @via) < (other.extra, @at, other.via)
 }
 
-// Walks back from `tail` to find the first detour that comes after another. Its effect isn't set.
+// Finds the detour that comes after another in the list for `tail`. Its effect isn't set.
 fn Detours.search(
   edit self,
   model: Model,
@@ -160,42 +162,107 @@ fn Detours.search(
   spec graph = trellis.graph()
   spec earlier = after.map(detour => detour.turn())
   proved require @is_valid(model, graph) and tail < graph.edges.size
-  proved require if after is some(detour) { detour.extra == detour.turn().extra(graph, model) }
+  proved require if after is some(detour) { detour.is_listed(model, graph, tail) }
   claim never panics
   claim terminates
   claim @is_valid(model, graph) and @notes.size == old @notes.size
   claim if result is none { is_next(model, graph, tail, earlier, none) }
   claim if result is some(detour) {
-    is_next(model, graph, tail, earlier, detour.turn())
-      and detour.turn().is_legal(graph, model)
-      and detour.extra == detour.turn().extra(graph, model)
+    is_next(model, graph, tail, earlier, detour.turn()) and detour.is_listed(model, graph, tail)
   }
 
-  var best = Detour { at: root, via: root, extra: impossible, effect: 0, next: not_found_yet }
+  // A tie can only be further on, so there's no need to pass all the earlier ties again.
+  if after is some(last) and @walk(model, trellis, last.at, after, last.extra + 1) is some(tie) {
+    proof tie_is_next(model, graph, tail, last.turn(), tie.turn())
+    return tie
+  }
+
+  @walk(model, trellis, tail, after, impossible)
+}
+
+// Walks back from `tail` to the first detour that comes after another and adds less than `ceiling`.
+fn Detours.walk(
+  edit self,
+  model: Model,
+  trellis: Trellis,
+  tail: EdgeId,
+  after: Detour?,
+  ceiling: Cost,
+) -> Detour? {
+  spec graph = trellis.graph()
+  spec earlier = after.map(detour => detour.turn())
+  proved require @is_valid(model, graph) and tail < graph.edges.size
+  proved require if after is some(detour) { detour.extra == detour.turn().extra(graph, model) }
+  claim never panics
+  claim terminates
+  claim @is_valid(model, graph) and @notes.size == old @notes.size
+  claim if result is none and ceiling == impossible { is_next(model, graph, tail, earlier, none) }
+  claim if result is some(detour) {
+    is_next(model, graph, tail, earlier, detour.turn())
+      and detour.is_listed(model, graph, tail)
+      and detour.extra < ceiling
+  }
+
+  floor = after?.extra else 0
+  var best = Detour { at: tail, via: root, extra: ceiling, effect: 0, next: not_found_yet }
   var at = tail
-  while at != root {
+  while at != root and best.extra > floor {
     invariant at < graph.edges.size and (at == root or passes(graph, tail, at))
-    invariant is_best(model, graph, tail, earlier, best, at, 0, -1)
-    invariant best.extra == impossible or best.at > at
+    invariant is_best(model, graph, tail, earlier, ceiling, best, at, 0, -1)
+    invariant best.extra == ceiling or best.at > at
     invariant @notes.size == old @notes.size and every id in 0..graph.edges.size {
-      @notes[id].first == old @notes[id].first
-        and is_least(model, graph, id, @notes[id].least_extra)
+      @notes[id].first == old @notes[id].first and @notes[id].is_right(model, graph, id)
     }
 
     decreases at
 
     proof about_edge(graph, model, at)
     proof passes_on(graph, tail, at)
+    proof same_path(graph, tail, at)
     if @notes[at].least_extra < best.extra {
-      @notes[at].least_extra = search_ring(model, trellis, at, after, edit best, proof_only(tail))
-    } else {
-      proof unfold is_least(model, graph, at, @notes[at].least_extra)
-    }
+      least =
+        search_ring(model, trellis, at, after, edit best, proof_only(tail), proof_only(ceiling))
 
-    at = trellis.edges[at].previous
+      // A ring's cost never changes, so a note that has a reach has it already.
+      if @notes[at].reach == 0 { @notes[at].least_extra = u16(min(least, u16.max_value())) }
+      at = trellis.edges[at].previous
+    } else {
+      @notes[at] = @lengthened(model, trellis, at)
+      proof unfold is_least(model, graph, at, @notes[at].reach, @notes[at].least_extra)
+      at = @notes[at].beyond(trellis, at)
+    }
   }
 
-  if best.extra == impossible { none } else { best }
+  if best.extra == ceiling { none } else { best }
+}
+
+// Returns the edge that a walk back comes to after the stretch of the edge `at`.
+fn Note.beyond(self, trellis: Trellis, at: EdgeId) -> EdgeId {
+  proved require @reach <= at < trellis.edges.size
+
+  if @reach == 0 { trellis.edges[at].previous } else { at - @reach }
+}
+
+// Returns an edge's note, with the next stretch joined to its own if that has nothing cheaper. So
+// the more often a path is walked, the fewer steps it takes.
+fn Detours.lengthened(self, model: Model, trellis: Trellis, at: EdgeId) -> Note {
+  spec graph = trellis.graph()
+  proved require graph.is_sound(model) and 0 < at < graph.edges.size <= @notes.size
+  proved require every id in 0..graph.edges.size { @notes[id].is_right(model, graph, id) }
+  claim never panics
+  claim result == Note { ..@notes[at], reach: result.reach } and result.is_right(model, graph, at)
+
+  note = @notes[at]
+  proof about_edge(graph, model, at)
+  next = note.beyond(trellis, at)
+  if next == root or @notes[next].least_extra < note.least_extra { return note }
+
+  proof about_edge(graph, model, next)
+  reach = u16.of(at - @notes[next].beyond(trellis, next)) else return note
+  proof passes_on(graph, at, at)
+  proof passes_on(graph, at, next)
+  proof same_path(graph, at, next)
+  Note { ..note, reach }
 }
 
 // Tries each detour at one edge as the best, and returns the least that any of them adds.
@@ -206,16 +273,17 @@ inline fn search_ring(
   after: Detour?,
   edit best: Detour,
   tail: ProofOnly<Int>,
+  ceiling: ProofOnly<Int>,
 ) -> Cost {
   spec graph = trellis.graph()
   spec earlier = after.map(detour => detour.turn())
   proved require graph.is_sound(model) and at < graph.edges.size and passes(graph, tail, at)
   proved require if after is some(detour) { detour.extra == detour.turn().extra(graph, model) }
-  proved require is_best(model, graph, tail, earlier, best, at, 0, -1)
+  proved require is_best(model, graph, tail, earlier, ceiling, best, at, 0, -1)
   claim never panics
   claim terminates
-  claim is_best(model, graph, tail, earlier, best, at - 1, 0, -1)
-    and is_least(model, graph, at, result)
+  claim is_best(model, graph, tail, earlier, ceiling, best, at - 1, 0, -1)
+    and is_least(model, graph, at, 0, result)
   claim best == old best or best.at == at
 
   edge = trellis.edges[at]
@@ -225,7 +293,7 @@ inline fn search_ring(
   var least: Cost = impossible, via = trellis.edges[edge.previous].sibling
   while via != edge.previous {
     invariant via < graph.edges.size and graph.node(via) == graph.node(edge.previous)
-    invariant is_best(model, graph, tail, earlier, best, at, edge.previous, via)
+    invariant is_best(model, graph, tail, earlier, ceiling, best, at, edge.previous, via)
     invariant every turn: Turn {
       if turn.at == at
           and turn.is_legal(graph, model)
@@ -266,10 +334,7 @@ fn Detours.store(
 ) -> DetourId fails NoRoom {
   spec graph = trellis.graph()
   proved require @is_valid(model, graph)
-  proved require if found is some(detour) {
-    detour.turn().is_legal(graph, model) and detour.extra == detour.turn().extra(graph, model)
-  }
-
+  proved require if found is some(detour) { detour.is_listed(model, graph, tail) }
   claim never panics
   claim terminates
   claim @is_valid(model, graph) and @keeps(old self)

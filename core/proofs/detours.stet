@@ -21,12 +21,12 @@ internal spec fn Detours.is_valid(self, model: Model, graph: Graph) -> Bool {
     and @all[direct].next == end_of_list
     and (every id in 1..@size {
       @all[id].is_right(model, graph)
+        and @all[id].is_listed(model, graph, @tails[id])
         and @is_link(model, graph, @all[id].next, @tails[id], @all[id].turn())
     })
     and graph.edges.size <= @notes.size
     and every at in 0..graph.edges.size {
-      @is_link(model, graph, @notes[at].first, at, none)
-        and is_least(model, graph, at, @notes[at].least_extra)
+      @is_link(model, graph, @notes[at].first, at, none) and @notes[at].is_right(model, graph, at)
     }
 }
 
@@ -40,11 +40,24 @@ internal spec fn Detour.is_right(self, model: Model, graph: Graph) -> Bool {
   @extra == @turn().extra(graph, model) and @effect == @turn().effect(graph, model)
 }
 
-spec fn is_least(model: Model, graph: Graph, at: Int, extra: Int) -> Bool {
+// Whether it's in the list for `tail`, and has its true cost.
+spec fn Detour.is_listed(self, model: Model, graph: Graph, tail: Int) -> Bool {
+  @turn().is_open(graph, model, tail) and @extra == @turn().extra(graph, model)
+}
+
+// Whether its stretch ends on the path back from `at`, and has no cheaper detour than it says.
+spec fn Note.is_right(self, model: Model, graph: Graph, at: Int) -> Bool {
+  (@reach == 0 or @reach == at or passes(graph, at, at - @reach))
+    and is_least(model, graph, at, @reach, @least_extra)
+}
+
+spec fn is_least(model: Model, graph: Graph, at: Int, reach: Int, extra: Int) -> Bool {
   opaque
 
   every turn: Turn {
-    if turn.at == at and turn.is_legal(graph, model) { extra <= turn.extra(graph, model) }
+    if turn.is_open(graph, model, at) and (turn.at == at or turn.at > at - reach) {
+      extra <= turn.extra(graph, model)
+    }
   }
 }
 
@@ -114,24 +127,27 @@ internal proof fn about_detour(detours: Detours, model: Model, graph: Graph, id:
   claim detours.all[id].is_right(model, graph)
 }
 
-// Whether `best` is the first turn so far. Its extra cost is `impossible` if there's been none.
+// Whether `best` is the first turn so far. Its extra cost is `ceiling` if there's been none.
 spec fn is_best(
   model: Model,
   graph: Graph,
   tail: Int,
   after: Turn?,
+  ceiling: Int,
   best: Detour,
   at: Int,
   from: Int,
   to: Int,
 ) -> Bool {
-  (best.extra == impossible
-      or (is_later(model, graph, tail, after, best.turn())
+  ((best.extra == ceiling and best.at == tail and best.via == root)
+      or (best.extra < ceiling
+        and is_later(model, graph, tail, after, best.turn())
         and best.extra == best.turn().extra(graph, model)))
     and every turn: Turn {
       is_seen = turn.at > at or (turn.at == at and is_between(from, to, turn.via))
-      if is_seen and is_later(model, graph, tail, after, turn) {
-        best.extra < impossible and not turn.comes_before(graph, model, best.turn())
+      is_wanted = is_later(model, graph, tail, after, turn) and turn.extra(graph, model) < ceiling
+      if is_seen and is_wanted {
+        best.extra < ceiling and not turn.comes_before(graph, model, best.turn())
       }
     }
 }
@@ -149,6 +165,26 @@ proof fn passes_on(graph: Graph, tail: Int, at: Int) {
   claim every id in previous(graph, at) + 1..at { not passes(graph, tail, id) }
 
   if tail != at { passes_on(graph, previous(graph, tail), at) }
+}
+
+// Once a path has come to an edge, it goes on as that edge's own path does.
+proof fn same_path(graph: Graph, tail: Int, at: Int) {
+  require passes(graph, tail, at)
+  decreases max(tail, 0)
+  claim every id: Int {
+    passes(graph, at, id) == (id <= at and passes(graph, tail, id))
+  }
+
+  if tail != at { same_path(graph, previous(graph, tail), at) }
+}
+
+// Nothing between `tail` and a turn can come between that turn and one that adds no more.
+proof fn tie_is_next(model: Model, graph: Graph, tail: Int, last: Turn, tie: Turn) {
+  require passes(graph, tail, last.at), is_next(model, graph, last.at, last, tie)
+  require tie.extra(graph, model) <= last.extra(graph, model)
+  claim is_next(model, graph, tail, last, tie) and tie.is_open(graph, model, tail)
+
+  same_path(graph, tail, last.at)
 }
 
 // The 0s between two 1s have no effect.
