@@ -4,6 +4,8 @@
 // A switch comes only directly before a letter that the current table lacks. So from either
 // alphabet there's exactly one way to send each letter, which is called a move, and two different
 // strings of bits never spell the same text.
+part proofs/codebook
+
 import ./checksum { Checksum }
 
 // A move is a switch and a letter at most, so it fits in 64 bits.
@@ -156,6 +158,13 @@ pub fn Codebook.new(
 ) -> Codebook fails BadTable {
   claim never panics
   claim terminates
+
+  // A table is refused just if its bits could be misread, or it passes a limit.
+  claim (succeeds or fails :too_many_letters(_)) == (hebrew.is_valid() and english.is_valid())
+  claim if fails :too_many_letters(count) {
+    count > max_letters and have_letters(hebrew, english, count)
+  }
+
   claim if succeeds {
     result.first == first
       and result.checksum == checksum
@@ -171,6 +180,7 @@ pub fn Codebook.new(
 
   var letters = (hebrew.codes + english.codes).map(code => code.letter).sorted()
   letters.dedup()
+  prove are_letters_of(hebrew, english, letters)
   if letters.size > max_letters { fail :too_many_letters(letters.size) }
 
   var numbers = Map<Char, u8>()
@@ -263,24 +273,69 @@ spec fn Table.has_short_codes(self) -> Bool {
     and every code in @codes { 1 <= code.bits.size <= max_code_size }
 }
 
+// Whether no letter comes twice, and the codes and the switch are a prefix code of 0s and 1s.
+spec fn Table.is_valid(self) -> Bool {
+  codes = @codes.map(code => code.bits) + [@switch]
+  @codes.all_distinct(code => code.letter)
+    and codes.all(bits => is_code(bits))
+    and is_prefix_free(codes)
+}
+
+spec fn is_code(bits: [u8]) -> Bool {
+  1 <= bits.size <= max_code_size and every digit in bits { digit is '0' | '1' }
+}
+
+spec fn is_prefix_free(codes: [Text]) -> Bool {
+  every i in 0..codes.size {
+    every j in 0..codes.size { i == j or not codes[i].starts_with(codes[j]) }
+  }
+}
+
+// Whether the tables have that many different letters between them.
+spec fn have_letters(hebrew: Table, english: Table, count: Int) -> Bool {
+  any letters: List<Char> {
+    letters.size == count and are_letters_of(hebrew, english, letters)
+  }
+}
+
+spec fn are_letters_of(hebrew: Table, english: Table, letters: [Char]) -> Bool {
+  letters.all_distinct(letter => letter) and every letter: Char {
+    letters.has(letter) == (hebrew.has(letter) or english.has(letter))
+  }
+}
+
 fn check_table(alphabet: Alphabet, table: Table) fails BadTable {
+  claim succeeds == table.is_valid()
   claim if succeeds { table.has_short_codes() }
+  claim never fails :too_many_letters(_)
 
   var seen = Set<Char>()
-  for code in table.codes {
+  for done, code in table.codes {
+    invariant table.codes[..done].all_distinct(own => own.letter)
+    invariant every letter: Char {
+      seen.has(letter) == any i in 0..done { table.codes[i].letter == letter }
+    }
+
     if seen.has(code.letter) { fail :repeated_letter(alphabet, code.letter) }
     seen.add(code.letter)
   }
 
   // Once they're sorted, a code that starts any other starts the next one.
   codes = (table.codes.map(code => code.bits) + [table.switch]).sorted()
+  proof order_is_ignored(table.codes.map(code => code.bits) + [table.switch], codes)
   for i, bits in codes {
+    invariant every k in 0..i {
+      is_code(codes[k]) and (k == 0 or not codes[k].starts_with(codes[k - 1]))
+    }
+
     is_binary = bits.bytes.all(digit => digit is '0' | '1')
     if not is_binary or not 1 <= bits.size <= max_code_size { fail :bad_code(alphabet, bits) }
     if i > 0 and bits.starts_with(codes[i - 1]) {
       fail :not_prefix_free(alphabet, codes[i - 1], bits)
     }
   }
+
+  proof neighbors_suffice(codes)
 }
 
 fn side_of(alphabet: Alphabet, own: Table, other: Table, letters: [Char]) -> Side {
