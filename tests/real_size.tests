@@ -70,3 +70,14 @@ test "a message of nothing but lost bits ends, with a warning" {
   bits = List.filled(packed.bits.size, Bit { value: false, confidence: 0 })
   expect decoder.mend(packed.header, bits, 1000) is :dropped_paths(_, _)
 }
+
+test "a reading that's known to be among the best isn't doubted when more are wanted" {
+  var decoder = Decoder.new(language.model(), 300_000, max_bits: 200)
+  packed = decoder.model.codebook.pack(text)
+  var rng = random.new(47)
+  bits = radio.transmit(packed.bits, 0.6, edit rng)
+
+  :complete(best) = decoder.mend(packed.header, bits, 4) else panic("there's room for four")
+  :dropped_paths(_, lost) = decoder.mend(packed.header, bits, 1000) else panic("but not for 1,000")
+  expect lost >= best[3].cost
+}
