@@ -218,6 +218,9 @@ fn Decoder.run(edit self, edit search: Search) -> Int? {
     search.has_all(@model)
   }
 
+  // A warning never casts doubt on what an earlier round has settled.
+  claim if result is some(lost) { lost >= search.settled }
+
   // No text has such a header, and a search for one would only end when the memory did.
   proof search_begins(search, @model)
   header = search.header
@@ -263,6 +266,7 @@ fn Decoder.run_last_round(edit self, edit search: Search, goal: Goal) -> Int {
     and @max_bits == old @max_bits
     and search.continues(old search)
   claim search.is_right(@model) and search.has_all_below(@model, result)
+  claim result >= search.settled
 
   fits = @trellis.build(@model, @bounds, Goal { ..goal, limit: no_limit, may_drop: true })
   if not fits { panic("a trellis that may drop paths always fits") }

@@ -81,3 +81,22 @@ test "a reading that's known to be among the best isn't doubted when more are wa
   :dropped_paths(_, lost) = decoder.mend(packed.header, bits, 1000) else panic("but not for 1,000")
   expect lost >= best[3].cost
 }
+
+test "a warning vouches for every reading that a shorter search would" (seed: Int) {
+  set_time_limit(120s)
+  var rng = random.new(seed)
+  model = language.model(if rng.chance(0.5) { :crc4 } else { :crc8 })
+  packed = model.codebook.pack(text)
+  bits = radio.transmit(packed.bits, 0.4 + 0.3 * rng.float(), edit rng)
+  var decoder = Decoder.new(model, 40_000 + rng.below(400_000), max_bits: 200)
+
+  // A search for just one more reading than the warning vouches for can't vouch for that one.
+  vouched = vouched_count(decoder.mend(packed.header, bits, 10_000))
+  expect vouched_count(decoder.mend(packed.header, bits, vouched + 1)) <= vouched
+}
+
+// Returns how many of the readings are certain to be the best.
+fn vouched_count(outcome: Outcome) -> Size {
+  (readings, lost) = parts(outcome)
+  readings.count(reading => reading.cost <= lost)
+}
