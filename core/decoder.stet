@@ -202,6 +202,10 @@ data Search {
   settled: Int = 0,
 }
 
+// Returns the least that a lost reading could cost, given the cheapest path that this round
+// dropped. That may cost less than `settled`, but then an earlier round had it.
+fn Search.least_lost(self, cheapest_dropped: Int) -> Int { max(@settled, cheapest_dropped) }
+
 // Searches in rounds, each with a higher limit on the cost, so that an easy message takes little
 // time and memory. If paths had to be dropped, it returns the least that they could cost.
 fn Decoder.run(edit self, edit search: Search) -> Int? {
@@ -243,7 +247,7 @@ fn Decoder.run(edit self, edit search: Search) -> Int? {
     @collect(edit search, limit)
 
     // Every path that's been cut costs more than the limit, and so more than any that was lost.
-    if @paths.cheapest_lost < impossible { return @paths.cheapest_lost }
+    if @paths.cheapest_lost < impossible { return search.least_lost(@paths.cheapest_lost) }
     if search.readings.size == search.wanted { return none }
 
     search.settled = min(@trellis.cheapest_cut, @paths.cheapest_cut)
@@ -271,9 +275,7 @@ fn Decoder.run_last_round(edit self, edit search: Search, goal: Goal) -> Int {
   fits = @trellis.build(@model, @bounds, Goal { ..goal, limit: no_limit, may_drop: true })
   if not fits { panic("a trellis that may drop paths always fits") }
   @collect(edit search, no_limit)
-
-  // A cheaper path than `settled` may have been dropped here, but an earlier round had it.
-  max(search.settled, Int(min(@trellis.cheapest_cut, @paths.cheapest_lost)))
+  search.least_lost(min(@trellis.cheapest_cut, @paths.cheapest_lost))
 }
 
 // Adds the trellis's readings that earlier rounds didn't reach, until there are enough.
