@@ -100,3 +100,14 @@ fn vouched_count(outcome: Outcome) -> Size {
   (readings, lost) = parts(outcome)
   readings.count(reading => reading.cost <= lost)
 }
+
+test "an odd text is still found and vouched for when its trellis doesn't fit" {
+  // So many likelier texts are near it that only the last round, which drops paths, gets to it.
+  odd = "Flight LY 027, gate B9, seat 41C, code XK7Q2Z, call 054 8812 7730"
+  var decoder = Decoder.new(language.model(:crc16), each(80_000, 150_000), max_bits: 500)
+  packed = decoder.model.codebook.pack(odd)
+  bits = packed.bits.map(value => Bit { value, confidence: 25 })
+
+  :dropped_paths([reading], lost) = decoder.mend(packed.header, bits, 1) else panic("one reading")
+  expect reading.text == odd and reading.cost <= lost
+}
