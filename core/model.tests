@@ -1,9 +1,28 @@
+import big { Integer }
 import ./toys { toy_english, toy_hebrew }
 
 test "log is exact for small numbers" {
   for n in 1..50_000 {
     power = i128(n) * n * n * n * n * n * n * n
     expect i128(1) << log(n) <= power and power >> log(n) == 1
+  }
+}
+
+test "log steps up at just the right numbers, however large" {
+  for eighths in 1..=dearest_pair {
+    // Finds the first number whose eighth power is at least 2^eighths.
+    power = Integer.from_int(2).pow(eighths)
+    var low = 1, high = Int.max_value()
+    while low < high {
+      middle = low + (high - low) / 2
+      if Integer.from_int(middle).pow(8).compare(power) < 0 {
+        low = middle + 1
+      } else {
+        high = middle
+      }
+    }
+
+    expect log(low - 1) < eighths <= log(low)
   }
 }
 
@@ -56,6 +75,22 @@ test "pairs are counted within each message" {
     PairCount { before: 'a', letter: 'ב', count: 2 },
     PairCount { before: 'ב', letter: 'a', count: 1 },
   ]
+}
+
+test "each pair is counted as often as it comes" (messages: List<Text>) {
+  var expected = List<(Char?, Char)>()
+  for message in messages {
+    letters = message.char_list()
+    for i, letter in letters {
+      expected.push((if i == 0 { none } else { letters[i - 1] }, letter))
+    }
+  }
+
+  counts = count_pairs(messages)
+  expect counts.sum(pair => Int(pair.count)) == expected.size
+  for pair in counts {
+    expect pair.count == expected.count(own => own == (pair.before, pair.letter))
+  }
 }
 
 test "a count that's too large for one PairCount is split" {

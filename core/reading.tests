@@ -39,3 +39,10 @@ test "readings are marked where any of them differs" {
 test "letters that only move to another place in the text aren't disputed" {
   expect marked(["אא ב ב", "ב ב אא"]) == ["[אא] ב [ב]", "[ב] ב [אא]"]
 }
+
+test "the caller's brackets go round each run of disputed letters" (marks: List<Bool>) {
+  letters = marks.map(is_disputed => Letter { character: 'א', start: 0, is_disputed })
+  reading = Reading { text: "א".repeat(marks.size), cost: 0, bits: [], letters }
+  one_by_one = marks.map(is_disputed => if is_disputed { "<b>א</b>" } else { "א" }).join("")
+  expect reading.marked("<b>", "</b>") == one_by_one.replace("</b><b>", "")
+}
