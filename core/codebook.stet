@@ -184,11 +184,7 @@ pub fn Codebook.new(
   if letters.size > max_letters { fail :too_many_letters(letters.size) }
 
   var numbers = Map<Char, u8>()
-  for number, letter in letters {
-    invariant every i in 0..number { numbers.get(letters[i]) is some(n) and n == i }
-
-    numbers[letter] = u8(number)
-  }
+  for number, letter in letters { numbers[letter] = u8(number) }
 
   sides = [side_of(:hebrew, hebrew, english, letters), side_of(:english, english, hebrew, letters)]
   Codebook { letters, numbers, sides, first, checksum }

@@ -87,7 +87,6 @@ internal fn Detours.reset(edit self, model: Model, trellis: Trellis, last: EdgeI
   @all[direct] = Detour { at: last, via: last, extra: 0, effect, next: end_of_list }
   @size = 1
   @tails = proof_only([last])
-  prove every at in 0..graph.edges.size { is_least(model, graph, at, 0, 0) }
 }
 
 // Returns the cheapest detour on the path back from `tail`.
@@ -216,7 +215,6 @@ fn Detours.walk(
 
     decreases at
 
-    proof about_edge(graph, model, at)
     proof passes_on(graph, tail, at)
     proof same_path(graph, tail, at)
     if @notes[at].least_extra < best.extra {
@@ -228,7 +226,6 @@ fn Detours.walk(
       at = trellis.edges[at].previous
     } else {
       @notes[at] = @lengthened(model, trellis, at)
-      proof unfold is_least(model, graph, at, @notes[at].reach, @notes[at].least_extra)
       at = @notes[at].beyond(trellis, at)
     }
   }
@@ -253,11 +250,9 @@ fn Detours.lengthened(self, model: Model, trellis: Trellis, at: EdgeId) -> Note 
   claim result == Note { ..@notes[at], reach: result.reach } and result.is_right(model, graph, at)
 
   note = @notes[at]
-  proof about_edge(graph, model, at)
   next = note.beyond(trellis, at)
   if next == root or @notes[next].least_extra < note.least_extra { return note }
 
-  proof about_edge(graph, model, next)
   reach = u16.of(at - @notes[next].beyond(trellis, next)) else return note
   proof passes_on(graph, at, at)
   proof passes_on(graph, at, next)

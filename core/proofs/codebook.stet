@@ -4,8 +4,6 @@ part of codebook
 proof fn order_is_ignored(a: [Text], b: [Text]) {
   require is_permutation(a, b)
   claim is_prefix_free(a) == is_prefix_free(b)
-
-  permutation_all_pairs(a, b, (x, y) => not x.starts_with(y) and not y.starts_with(x))
 }
 
 proof fn neighbors_suffice(codes: [Text]) {
@@ -21,6 +19,7 @@ proof fn neighbors_suffice(codes: [Text]) {
       not codes[j].starts_with(codes[i]) and not codes[i].starts_with(codes[j])
     }
   } by {
+    // If a code started any later one, it would start the very next.
     start_is_shared(codes[i], codes[i + 1], codes[j])
   }
 }

@@ -184,6 +184,7 @@ proof fn tie_is_next(model: Model, graph: Graph, tail: Int, last: Turn, tie: Tur
   require tie.extra(graph, model) <= last.extra(graph, model)
   claim is_next(model, graph, tail, last, tie) and tie.is_open(graph, model, tail)
 
+  // From `last` on, the two lists have the same turns.
   same_path(graph, tail, last.at)
 }
 
