@@ -1,11 +1,12 @@
 # Notes
 
 ## Open questions
-SPEC.md is a brief, so these were decided here. Each would change what a sender has to do.
+SPEC.md is a brief, so these were decided here. The first three would change what a sender has to do.
 
 - **Which switches are legal?** Each table has one switch code, which changes the alphabet until the next switch. A switch comes only directly before a letter that the current table lacks, so there's never one at the end or two in a row, and a text can be packed in just one way. Each table also says which letters its switch may follow. A switch at the very start is always allowed.
 - **Which checksum, and of what?** A CRC of 4, 8 or 16 bits, over the packed bits.
 - **Can the letter count or the checksum be damaged?** They're taken to be right, as if they came in a better protected header. If one is wrong, the message that was sent isn't among the readings.
+- **Where do readings disagree?** A letter is marked unless every returned reading has that character at that bit. The alternative is to compare places in the text, which would mark every letter that a misreading has only moved. Readings that aren't returned don't count, so with `wanted: 1` nothing is marked, even if another reading costs the same.
 
 ## Rules that must always hold
 1. Every reading uses exactly the bits that I received, and has exactly the number of characters that was declared.

@@ -44,7 +44,7 @@ That prints:
 | `codebook.pack(text)` | Returns the bits to send, and a header with the number of characters and the checksum. The header has to reach the receiver undamaged. |
 | `count_pairs(messages)` | Counts the letter pairs in typical messages. You can also list `PairCount`s yourself. |
 | `Model.new(codebook, counts)` | Turns the counts into costs. |
-| `Decoder.new(model, memory, max_bits)` | Allocates all that a search will use, which is at most `memory` bytes. Keep it for many messages. |
+| `Decoder.new(model, memory, max_bits)` | Allocates all that a search will use, which is at most `memory` bytes. It takes them at once, however easy the messages are, so keep it for many. |
 | `decoder.mend(header, bits, wanted)` | Returns up to `wanted` readings, cheapest first. Each has its `text`, `cost`, repaired `bits` and `letters`. |
 | `reading.marked()` | Returns the text with brackets around the letters that some other reading doesn't have at the same bit. |
 
@@ -52,7 +52,7 @@ That prints:
 - **Costs** are integers, in eighths of a bit, so a reading that costs 8 more is half as likely. A reading pays for each pair of letters, and pays the confidence of each bit that it flips. If a bit is wrong with probability p, its confidence is 8 log2((1 - p) / p), which is 53 for one in a hundred. Give a lost bit 0.
 - **Outcomes.** `:complete` means that there are no better readings. `:dropped_paths` means that the memory ran short, and has the least that a lost reading could cost. Readings that cost no more than that are still the best ones.
 - **A reading can be wrong.** The search goes on until it has enough texts that pass the checksum, and about one in 256 passes `:crc8` by chance. Trust the best reading when the second costs much more.
-- **Limits.** The tables can have 255 different characters between them, with codes of up to 32 bits. `max_bits` is 2,048 unless you set it, and can be up to 65,535. A decoder needs some 42 bytes for each of those bits, and `TooLittleMemory` gives the exact figure. The allowance doesn't count the model, a few KB of stack, or the readings and the scratch space for making them, which come to some 200 bytes for each letter of each reading.
+- **Limits.** The tables can have 255 different characters between them, with codes of up to 32 bits. `max_bits` is 2,048 unless you set it, and can be up to 65,535. A decoder needs some 42 bytes for each of those bits, and `TooLittleMemory` gives the exact figure. The allowance doesn't count the model, a few KB of stack, or the readings and the scratch space for making them, which come to about 300 bytes for each letter of each reading, and 4 for each of its bits.
 
 ## Speed and accuracy
 These are from bench/main.stet, which `stet build bench/main.stet -o tmp/bench` builds. Its messages have 54 to 92 characters, its statistics come from just 90 others, and it ran on one x86-64 core with 4 MB of memory.
@@ -66,7 +66,9 @@ These are from bench/main.stet, which `stet build bench/main.stet -o tmp/bench` 
 | crc16 | 1 | 2% | 90% | 3% | 0.8 ms |
 | crc16 | 1 | 5% | 38% | 24% | 2.9 ms |
 
-With `:crc16`, each reading after the right one takes about 65,000 paths, and so some 4 MB and 4 ms more.
+With `:crc16`, each reading after the right one takes about 65,000 paths, and so some 4 MB and 4 ms more. That's with varied confidences. If every bit has the same one, three readings of 60 characters take about 40 ms.
+
+Messages of 60,000 bits take up to about half a second with 32 MB. The slowest that's known is one that's lost from end to end, at 6 s.
 
 ## What's proved, checked and tested
 **Proved,** for all tables, counts, messages and allowances. The claims are at the top of `Decoder.mend`, and core/rules.stet says what a reading is.
@@ -75,15 +77,15 @@ With `:crc16`, each reading after the right one takes about 65,000 paths, and so
 - No better reading is lost without a warning. A text that could have been sent is only missing if the list is full of readings that cost no more, or if the outcome is `:dropped_paths` and the text costs at least its number.
 - A letter is flagged as disputed exactly when some other returned reading doesn't have that character at that bit.
 - `mend` always ends and never panics, and refuses a message only if it's longer than `max_bits`. No other call panics either, unless the counts after one letter add up to 2^63 or more. None of this covers running out of heap.
-- A codebook sends each letter by the codes and switching rules in its tables, and `pack` accepts just the legal texts. A model's costs are worked out from its counts as NOTES.md says.
+- Tables are accepted exactly when each is a prefix code of 1 to 32 bits with no letter twice, and they have no more than 255 letters between them. A codebook sends each letter by the codes and switching rules in its tables, and `pack` accepts just the legal texts. A model's costs are worked out from its counts as NOTES.md says.
 - Working out the bounds, building the trellis and listing its paths never allocate, and the shares of the memory add up to no more than the allowance.
 
 **Where the proofs stop,** and what's only tested
 - **Real memory.** That the shares are what's really allocated is tested by counting the bytes asked of the heap, for the smallest and largest tables and `max_bits`. A search that finds nothing is tested to allocate nothing, and any other to allocate only in proportion to its readings.
-- **Needless warnings.** A `mend` that always returned `:dropped_paths([], 0)` would meet the claims, so it's tested that ample memory gives `:complete`.
-- **One step of a CRC, and the logarithm.** The claims use the code's own. They're tested against published check values and long division, and against exact powers.
-- **Which tables are refused,** such as those that aren't prefix codes, and also `count_pairs` and the brackets of `marked`.
-- **Time.** The proof that a search ends doesn't say how soon. A script runs messages of 65,535 bits.
+- **Needless warnings.** A `mend` that always returned `:dropped_paths([], 0)` would meet the claims, so it's tested that ample memory gives `:complete`, that a trellis which doesn't fit can still give the right reading, and that wanting more readings never casts doubt on the best ones.
+- **One step of a CRC, and the logarithm.** The claims use the code's own. They're tested against published check values and long division, and at every number where the logarithm steps up.
+- **What a failure says,** such as which code is at fault, and when `Decoder.new` finds the memory too little. So too `count_pairs` and the brackets of `marked`.
+- **Time.** The proof that a search ends doesn't say how soon. One script runs messages of 65,535 bits, and another allows 5 s for each long message, over four kinds of table and seven kinds of channel.
 
 The tests also compare whole answers with two decoders that share no code with the package, with ample memory and with very little. One tries every string of up to 12 bits. The other finds the exact answer for messages of some 200 bits with up to 94 different letters, and of 60 bits with up to 255.
 
