@@ -7,6 +7,7 @@
 part proofs/codebook
 
 import ./checksum { Checksum }
+import ./frame { frame_of, framed }
 
 // A move is a switch and a letter at most, so it fits in 64 bits.
 const max_code_size = 32
@@ -132,6 +133,10 @@ pub spec fn Codebook.bits_of(self, spelling: [u8]) -> [Bool] {
   @bits_of(start) + @move(@alphabet_after(start), letter).bits()
 }
 
+pub spec fn Codebook.frame_for(self, spelling: [u8]) -> [Bool] {
+  frame_of(@checksum, spelling.size, @bits_of(spelling))
+}
+
 internal spec fn Codebook.alphabet_after(self, spelling: [u8]) -> Alphabet {
   letter = spelling.last() else return @first
   @move(@alphabet_after(spelling[..spelling.size - 1]), letter).next
@@ -228,6 +233,20 @@ pub fn Codebook.pack(self, text: Str) -> Packed fails Unsendable {
   }
 
   Packed { header: Header { letter_count: characters.size, checksum: @checksum.of(bits) }, bits }
+}
+
+// Returns one string of bits that sends a text and its header: the header, the packed bits, and the
+// header again.
+pub fn Codebook.pack_frame(self, text: Str) -> List<Bool> fails Unsendable {
+  spec spelling = @spelling(text)
+
+  claim never panics
+  claim terminates
+  claim succeeds == @is_legal(spelling)
+  claim if succeeds { result == @frame_for(spelling) }
+
+  packed = @pack(text)
+  framed(@checksum, packed.header, packed.bits)
 }
 
 proof fn starts_legally(codebook: Codebook, spelling: [u8], size: Int) {

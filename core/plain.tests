@@ -126,6 +126,15 @@ pub fn crc(kind: Checksum, bits: [Bool]) -> u16 {
   remainder
 }
 
+// Returns the frame that sends a text.
+pub fn Problem.frame_of(self, text: Candidate) -> List<Bool> {
+  count_digits = if text.bits.is_empty() { 0 } else { text.bits.size.to_radix(2, 0).size }
+  count = if count_digits == 0 { "" } else { text.starts.size.to_radix(2, count_digits) }
+  checksum = Int(text.checksum).to_radix(2, @checksum.width)
+  header = "{count}{checksum}".bytes.map(digit => digit == '1')
+  header + text.bits + header
+}
+
 pub fn Problem.model(self) -> Model {
   Model.new(Codebook.new(@hebrew, @english, @first, @checksum), @counts)
 }
@@ -191,5 +200,6 @@ test "packing a text gives back the bits that it was parsed from" (seed: Int) {
     expect packed.bits == candidate.bits
     expect packed.header.letter_count == candidate.starts.size
     expect packed.header.checksum == candidate.checksum
+    expect codebook.pack_frame(candidate.text) == problem.frame_of(candidate)
   }
 }
