@@ -19,11 +19,19 @@ pub spec fn cost_of_flips(received: [Bit], start: Int, bits: [Bool]) -> Int {
   if bit.value == value { before } else { before + bit.confidence }
 }
 
-internal proof fn flips_join(received: [Bit], a: [Bool], b: [Bool]) {
-  claim cost_of_flips(received, 0, a + b)
-    == cost_of_flips(received, 0, a) + cost_of_flips(received, a.size, b)
+internal proof fn flips_join(received: [Bit], start: Int, a: [Bool], b: [Bool]) {
+  claim cost_of_flips(received, start, a + b)
+    == cost_of_flips(received, start, a) + cost_of_flips(received, start + a.size, b)
 
-  if b.size > 0 { flips_join(received, a, b[..b.size - 1]) }
+  if b.size > 0 { flips_join(received, start, a, b[..b.size - 1]) }
+}
+
+// Only the received bits in their own places matter.
+internal proof fn flips_shift(received: [Bit], from: Int, to: Int, bits: [Bool]) {
+  require 0 <= from, from + bits.size <= to <= received.size
+  claim cost_of_flips(received, from, bits) == cost_of_flips(received[from..to], 0, bits)
+
+  if bits.size > 0 { flips_shift(received, from, to, bits[..bits.size - 1]) }
 }
 
 // Returns the cost of the flips that make the bits spell a move, starting at `position`.

@@ -56,6 +56,7 @@ internal proof fn walk_is_right(model: Model, bits: [Bit], spelling: [u8]) {
     walk_is_right(model, bits, start)
     flips_join(
       bits,
+      0,
       codebook.bits_of(start),
       codebook.move(codebook.alphabet_after(start), letter).bits(),
     )
