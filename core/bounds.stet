@@ -11,6 +11,9 @@ import ./model { Cost, Model, impossible }
 import ./received { Bit, BitCount, cost_of_flips }
 import ./walk { flips_for, walk }
 
+// How many letters an ending may have.
+internal data Letters { fewest: BitCount, most: BitCount }
+
 internal type Bounds {
   // For each place, the cost of the cheapest ending after whichever letter suits it best.
   least: List<Cost>,
@@ -24,7 +27,7 @@ internal type Bounds {
   longest_move: u8,
   internal readonly bit_count: BitCount = 0,
 }
-  claim 2 * @bit_count + 1 < @least.size
+  claim 2 * @bit_count + 1 < @least.size and @shortest_move >= 1
 
 // Returns how many bytes `Bounds.new` allocates.
 internal fn bounds_memory(model: Model, max_bits: BitCount) -> Size {
@@ -44,7 +47,7 @@ internal fn Bounds.new(model: Model, max_bits: BitCount) -> Bounds {
     least: List.filled(2 * (max_bits + 1), impossible),
     endings: List.filled(2 * window * model.row_size, impossible),
     window,
-    shortest_move: u8(shortest_move),
+    shortest_move: u8(max(shortest_move, 1)),
     longest_move: u8(longest_move),
   }
 }
@@ -224,11 +227,14 @@ inline fn least_sum(a: [Cost], b: [Cost]) -> Cost {
 
 // Returns a cost that no ending can beat, if it starts at this place and has this many letters. If
 // it's `impossible`, there's no such ending.
-internal fn Bounds.to_finish(self, position: Size, alphabet: Alphabet, letters: BitCount) -> Cost {
+internal fn Bounds.to_finish(self, position: Size, alphabet: Alphabet, letters: Letters) -> Cost {
   claim never panics
-  claim result == @bound(position, alphabet, letters)
+  claim result == @bound(position, alphabet, letters.fewest, letters.most)
 
   bits_left = @bit_count - position
-  if not letters * @shortest_move <= bits_left <= letters * @longest_move { return impossible }
+  if not letters.fewest * @shortest_move <= bits_left <= letters.most * @longest_move {
+    return impossible
+  }
+
   @least[place(position, alphabet)]
 }

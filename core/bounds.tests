@@ -12,7 +12,8 @@ test "no text costs less than its start and the bound on its ending" (seed: Int)
     for done, start in candidate.starts {
       var so_far = copy problem
       so_far.bits.truncate(start)
-      bound = bounds.to_finish(start, alphabet, letters.size - done)
+      left = letters.size - done
+      bound = bounds.to_finish(start, alphabet, Letters { fewest: left, most: left })
       expect so_far.cost(letters[..done], candidate.bits) + bound <= candidate.cost
 
       letter = model.codebook.number_of(letters[done]) else panic("a letter of the tables")

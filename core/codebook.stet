@@ -11,6 +11,7 @@ import ./frame { frame_of, framed }
 
 // A move is a switch and a letter at most, so it fits in 64 bits.
 const max_code_size = 32
+internal const max_move_size = 2 * max_code_size
 
 // Letters are numbered by a u8, and one more number stands for the edge of the message.
 internal const max_letters = 255

@@ -6,6 +6,7 @@ import ./bounds { Bounds, bound_holds, bounds_memory }
 import ./checksum { Checksum }
 import ./codebook { Header }
 import ./detours { Detours, detour_bytes, detours_memory, note_bytes }
+import ./header { HeaderCosts }
 import ./model { Model, impossible }
 import ./paths { Found, Paths, path_bytes, pending_is_whole }
 import ./queue { queue_memory }
@@ -232,7 +233,8 @@ fn Decoder.run(edit self, edit search: Search) -> Int? {
   if header.checksum > @model.codebook.checksum.largest() or search.wanted == 0 { return none }
 
   @bounds.fill(@model, search.bits)
-  search.settled = @bounds.to_finish(0, @model.codebook.first, header.letter_count)
+  costs = HeaderCosts.given(header)
+  search.settled = @bounds.to_finish(0, @model.codebook.first, costs.letters())
   proof nothing_is_below_bound(search, @model, @bounds)
   var slack = first_slack
   while search.settled < impossible {
@@ -242,7 +244,7 @@ fn Decoder.run(edit self, edit search: Search) -> Int? {
     decreases impossible - search.settled
 
     limit = min(search.settled + slack, no_limit)
-    goal = Goal { bits: search.bits, letter_count: header.letter_count, limit }
+    goal = Goal { bits: search.bits, header: costs, limit }
     if not @trellis.build(@model, @bounds, goal) { return @run_last_round(edit search, goal) }
     @collect(edit search, limit)
 
@@ -262,8 +264,9 @@ fn Decoder.run(edit self, edit search: Search) -> Int? {
 // Returns the least that a dropped one could cost.
 fn Decoder.run_last_round(edit self, edit search: Search, goal: Goal) -> Int {
   proved require @bounds.are_for(@model, search.bits) and search.is_settled(@model)
-  proved require goal.bits == search.bits and goal.letter_count == search.header.letter_count
-  proved require goal.letter_count <= search.bits.size and search.settled <= no_limit
+  proved require goal.bits == search.bits
+    and goal.header.count.highest == search.header.letter_count
+  proved require goal.header.count.highest <= search.bits.size and search.settled <= no_limit
   claim never panics
   claim terminates
   claim identical(@model, old @model)

@@ -354,16 +354,16 @@ fn Detours.store(
 fn Detours.effect_between(self, model: Model, trellis: Trellis, a: EdgeId, b: EdgeId) -> u16 {
   spec graph = trellis.graph()
   proved require graph.is_sound(model) and @has_effects(model, graph)
-  proved require a < graph.edges.size and graph.node(a).depth <= graph.letter_count
-  proved require b < graph.edges.size and graph.node(b).depth <= graph.letter_count
+  proved require a < graph.edges.size and graph.node(a).depth <= graph.last_depth()
+  proved require b < graph.edges.size and graph.node(b).depth <= graph.last_depth()
   claim never panics
   claim terminates
   claim result == path_effect(graph, model, a) ^ path_effect(graph, model, b)
 
   var effect = u16(0), later = max(a, b), earlier = min(a, b)
   while later != earlier {
-    invariant graph.node(later).depth <= graph.letter_count
-      and graph.node(earlier).depth <= graph.letter_count
+    invariant graph.node(later).depth <= graph.last_depth()
+      and graph.node(earlier).depth <= graph.last_depth()
     invariant effect ^ path_effect(graph, model, later) ^ path_effect(graph, model, earlier)
       == path_effect(graph, model, a) ^ path_effect(graph, model, b)
     decreases later + earlier
@@ -389,7 +389,7 @@ fn Detours.effect_between(self, model: Model, trellis: Trellis, a: EdgeId, b: Ed
 fn Detours.effect_of(self, model: Model, trellis: Trellis, id: EdgeId) -> u16 {
   spec graph = trellis.graph()
   proved require graph.is_sound(model) and @has_effects(model, graph)
-  proved require 0 < id < graph.edges.size and graph.node(id).depth <= graph.letter_count
+  proved require 0 < id < graph.edges.size and graph.node(id).depth <= graph.last_depth()
   claim never panics
   claim terminates
   claim result == edge_effect(graph, model, id)

@@ -3,6 +3,7 @@
 // flips that make both copies say so.
 part proofs/header
 
+import ./bounds { Letters }
 import ./checksum { Checksum }
 import ./codebook { Header }
 import ./frame { digit_count, digits, frame_of }
@@ -76,6 +77,10 @@ internal fn HeaderCosts.received(
 
 // Returns a cost that no header is below. Each adds its two fields' extras to that.
 internal fn HeaderCosts.least(self) -> Cost { @count.least + @checksum.least }
+
+internal fn HeaderCosts.letters(self) -> Letters {
+  Letters { fewest: @count.lowest, most: @count.highest }
+}
 
 // Returns what the value costs beyond `least`, or `impossible` if the field can't have it.
 internal inline fn Field.extra(self, value: Size) -> Cost {

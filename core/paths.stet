@@ -345,7 +345,7 @@ internal fn Paths.spell(self, model: Model, trellis: Trellis, path: Found) -> Li
       and rest.is_legal(graph, model)
       and @lists(turns, rest.turns)
     invariant whole.spelling(graph) == rest.rest(graph).spelling(graph) + letters.reversed()
-    invariant letters.size + graph.node(at).depth == graph.letter_count + 1
+    invariant letters.size + graph.node(at).depth <= graph.last_depth() + 1
     decreases graph.node(at).depth
 
     proof steps_back(graph, model, rest)

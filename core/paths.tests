@@ -1,4 +1,5 @@
 import ./bounds { Bounds }
+import ./header { HeaderCosts }
 import ./plain { Problem, random_problem }
 import ./trellis { Goal, no_limit }
 
@@ -8,7 +9,7 @@ fn listing(problem: Problem, limit: Int, detour_room: u32, path_room: u32) -> Li
   model = problem.model()
   var bounds = Bounds.new(model, 12), trellis = Trellis.new(2000, 12)
   bounds.fill(model, problem.bits)
-  goal = Goal { bits: problem.bits, letter_count: problem.header.letter_count, limit: no_limit }
+  goal = Goal { bits: problem.bits, header: HeaderCosts.given(problem.header), limit: no_limit }
   expect trellis.build(model, bounds, goal)
 
   var paths = Paths.new(Detours.new(detour_room, 2000, 12), path_room)

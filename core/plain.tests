@@ -3,6 +3,7 @@
 import random
 import ./checksum { Checksum }
 import ./codebook { Alphabet, Code, Codebook, Header, Table }
+import ./header { HeaderCosts }
 import ./model { Model, PairCount }
 import ./received { Bit }
 
@@ -126,13 +127,51 @@ pub fn crc(kind: Checksum, bits: [Bool]) -> u16 {
   remainder
 }
 
+// Returns the bits of a header, in a frame with that many packed bits.
+pub fn Problem.header_bits(self, packed: Size, letter_count: Size, checksum: u16) -> List<Bool> {
+  count = if packed == 0 { "" } else { letter_count.to_radix(2, packed.to_radix(2, 0).size) }
+  "{count}{Int(checksum).to_radix(2, @checksum.width)}".bytes.map(digit => digit == '1')
+}
+
 // Returns the frame that sends a text.
 pub fn Problem.frame_of(self, text: Candidate) -> List<Bool> {
-  count_digits = if text.bits.is_empty() { 0 } else { text.bits.size.to_radix(2, 0).size }
-  count = if count_digits == 0 { "" } else { text.starts.size.to_radix(2, count_digits) }
-  checksum = Int(text.checksum).to_radix(2, @checksum.width)
-  header = "{count}{checksum}".bytes.map(digit => digit == '1')
+  header = @header_bits(text.bits.size, text.starts.size, text.checksum)
   header + text.bits + header
+}
+
+// Returns a text as a reading of a frame, whose packed bits are the problem's.
+pub fn Problem.in_frame(self, frame: [Bit], text: Candidate) -> Candidate {
+  bits = @frame_of(text)
+  start = (bits.size - text.bits.size) / 2
+  cost = Problem { ..self, bits: frame }.cost(text.text.char_list(), bits)
+  Candidate { ..text, cost, bits, starts: text.starts.map(at => start + at) }
+}
+
+// Returns every legal text whose frame has the received length, cheapest first.
+pub fn Problem.frame_readings(self, frame: [Bit]) -> List<Candidate> {
+  @texts_of_any_length().map(text => @in_frame(frame, text)).sorted_by(text => text.cost)
+}
+
+// Puts the bits between two copies of the header, each of which may be sound, damaged, lost or
+// junk.
+pub fn Problem.random_frame(self, seed: Int) -> List<Bit> {
+  var rng = random.new(seed)
+  header = @header_bits(@bits.size, min(@header.letter_count, @bits.size), @header.checksum)
+  copies = List.filled_by(2, _ => {
+    flip_chance = [0.0, 0.1, 0.5][rng.below(3)]
+    confidence_limit = [1, 4, 60, 256][rng.below(4)]
+    header.map(bit => Bit {
+      value: bit != rng.chance(flip_chance),
+      confidence: u8(rng.below(confidence_limit)),
+    })
+  })
+
+  copies[0] + @bits + copies[1]
+}
+
+// For tests of the search's parts: what the package makes of a frame's headers.
+pub fn Problem.header_costs(self, frame: [Bit]) -> HeaderCosts {
+  HeaderCosts.received(@checksum, frame, @bits.size, min(1, @bits.size), @bits.size)
 }
 
 pub fn Problem.model(self) -> Model {

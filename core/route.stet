@@ -4,7 +4,7 @@
 // turns.
 import ./bounds { Bounds, bound_holds }
 import ./checksum { effects_join, is_sum_of_effects }
-import ./graph { Graph, about_edge, same_place }
+import ./graph { Graph, about_edge, fewest_left, same_place }
 import ./model { Model, impossible }
 import ./trellis { Trellis, root }
 import ./walk { walk, walk_is_right }
@@ -66,7 +66,7 @@ internal spec fn Turn.comes_before(self, graph: Graph, model: Model, other: Turn
 
 // What an edge's bits do to the checksum.
 internal spec fn edge_effect(graph: Graph, model: Model, id: Int) -> u16 {
-  if not 0 < id < graph.edges.size or graph.node(id).depth > graph.letter_count { return 0 }
+  if not 0 < id < graph.edges.size or graph.node(id).depth > graph.last_depth() { return 0 }
   from = graph.edges[previous(graph, id)]
   move = model.codebook.move(from.alphabet, graph.edges[id].letter)
   model.codebook.checksum.effect_of(move.bits(), graph.bits.size - from.end)
@@ -135,7 +135,7 @@ internal spec fn Route.spelling(self, graph: Graph) -> [u8] {
   edge = graph.edges.get(@from) else return []
   if not 0 <= graph.node(@rest(graph).from).depth < depth { return [] }
   start = @rest(graph).spelling(graph)
-  if depth > graph.letter_count { start } else { start + [edge.letter] }
+  if depth > graph.last_depth() { start } else { start + [edge.letter] }
 }
 
 internal proof fn one_more_turn(graph: Graph, model: Model, route: Route, turn: Turn) {
@@ -185,7 +185,7 @@ internal proof fn steps_back(graph: Graph, model: Model, route: Route) {
   spec rest = route.rest(graph)
   spec usual = graph.edges[route.from].previous
   claim rest.is_legal(graph, model) and graph.node(rest.from) == graph.node(usual)
-  claim 0 <= graph.node(rest.from).depth == graph.node(route.from).depth - 1
+  claim 0 <= graph.node(rest.from).depth < graph.node(route.from).depth
   claim route.cost(graph, model) - graph.edges[route.from].cost
     == rest.cost(graph, model)
       - graph.edges[rest.from].cost
@@ -236,10 +236,17 @@ proof fn route_is_walk(graph: Graph, model: Model, route: Route) {
   spec edge = graph.edges[route.from]
   spec depth = graph.node(route.from).depth
   spec end = walk(model, graph.bits, spelling)
-  claim spelling.size == min(depth, graph.letter_count)
-    and spelling.all(letter => letter < model.boundary)
-  claim end.position == edge.end and end.cost == route.cost(graph, model)
-  claim if depth <= graph.letter_count {
+  spec extra = if depth >= graph.last_depth() {
+    graph.header.count.extra_for(spelling.size)
+  } else {
+    0
+  }
+
+  claim spelling.all(letter => letter < model.boundary)
+  claim if depth < graph.last_depth() { spelling.size == depth } else { extra < impossible }
+  claim end.position == edge.end
+    and end.cost + graph.header.least() + extra == route.cost(graph, model)
+  claim if depth <= graph.last_depth() {
     end.alphabet == edge.alphabet and end.before == edge.letter
   }
 
@@ -259,7 +266,7 @@ proof fn route_is_walk(graph: Graph, model: Model, route: Route) {
   about_edge(graph, model, rest.from)
   about_edge(graph, model, edge.previous)
   same_place(graph, model, rest.from, edge.previous)
-  if depth <= graph.letter_count {
+  if depth <= graph.last_depth() {
     prove spelling == start + [edge.letter] and spelling[..spelling.size - 1] == start
     prove end == walk(model, graph.bits, start).then(model, graph.bits, edge.letter)
     walk_is_right(model, graph.bits, start)
@@ -278,19 +285,26 @@ proof fn route_is_walk(graph: Graph, model: Model, route: Route) {
 
 // Whether it has the right numbers of letters and bits.
 internal spec fn fills(graph: Graph, model: Model, spelling: [u8]) -> Bool {
-  spelling.size == graph.letter_count
+  graph.header.count.lowest <= spelling.size <= graph.header.count.highest
     and spelling.all(letter => letter < model.boundary)
     and walk(model, graph.bits, spelling).position == graph.bits.size
+}
+
+// What a whole text costs, but for the extra for its checksum.
+internal spec fn text_cost(graph: Graph, model: Model, spelling: [u8]) -> Int {
+  walk(model, graph.bits, spelling).cost
+    + graph.header.least()
+    + graph.header.count.extra_for(spelling.size)
 }
 
 // A route from the last edge spells a whole text, and has its cost and its checksum.
 internal proof fn route_is_text(graph: Graph, model: Model, route: Route) {
   require graph.is_sound(model), route.is_legal(graph, model)
-  require graph.node(route.from).depth == graph.letter_count + 1
+  require graph.node(route.from).depth == graph.last_depth() + 1
 
   spec spelling = route.spelling(graph)
   claim fills(graph, model, spelling)
-  claim walk(model, graph.bits, spelling).cost == route.cost(graph, model)
+  claim text_cost(graph, model, spelling) == route.cost(graph, model)
   claim model.codebook.checksum.value_for(model.codebook.bits_of(spelling))
     == route.checksum(graph, model)
 
@@ -315,6 +329,8 @@ internal proof fn routes_differ(graph: Graph, model: Model, a: Route, b: Route) 
   steps_back(graph, model, a)
   steps_back(graph, model, b)
 
+  route_is_walk(graph, model, a.rest(graph))
+  route_is_walk(graph, model, b.rest(graph))
   routes_differ(graph, model, a.rest(graph), b.rest(graph))
   same_edge(graph, model, a.from, b.from)
 }
@@ -340,8 +356,7 @@ proof fn steps_on(graph: Graph, model: Model, route: Route, at: Int) {
 
   spec longer = route.into(graph, at)
   claim longer.is_legal(graph, model) and longer.rest(graph) == route
-  claim graph.node(at).depth == graph.node(route.from).depth + 1
-    and graph.node(route.from).depth >= 0
+  claim 0 <= graph.node(route.from).depth < graph.node(at).depth
 }
 
 // The route that spells some letters, if there is one.
@@ -375,15 +390,17 @@ proof fn start_has_route(
   spelling: [u8],
   done: Int,
 ) {
-  require graph.is_sound(model), graph.is_closed(model, bounds, cut, graph.letter_count)
+  require graph.is_sound(model), graph.is_whole(model, bounds, cut)
   require bounds.are_for(model, graph.bits),
     fills(graph, model, spelling),
     0 <= done <= spelling.size
-  require walk(model, graph.bits, spelling).cost < cut <= impossible
+  require text_cost(graph, model, spelling) < cut <= impossible
   decreases done
 
   spec route = route_for(graph, spelling[..done])
-  claim route.is_legal(graph, model) and graph.node(route.from).depth == done
+  claim route.is_legal(graph, model)
+  claim graph.node(route.from).depth
+    == if 0 < done == spelling.size { graph.last_depth() } else { done }
   claim route.spelling(graph) == spelling[..done]
 
   if done == 0 { return }
@@ -393,11 +410,14 @@ proof fn start_has_route(
   spec at = edge_from(graph, start.from, letter)
   start_has_route(graph, model, bounds, cut, spelling, done - 1)
   route_is_walk(graph, model, start)
-  bound_holds(bounds, model, graph.bits, spelling, done)
+  spec most = if done == spelling.size { 0 } else { graph.last_depth() - done }
+  bound_holds(bounds, model, graph.bits, spelling, done, fewest_left(graph.header, most), most)
   prove walk(model, graph.bits, spelling[..done])
     == walk(model, graph.bits, spelling[..done - 1]).then(model, graph.bits, letter)
-  prove graph.estimate(model, bounds, start.from, letter) < cut
+  prove graph.estimate(model, bounds, start.from, letter, done == spelling.size) < cut
   steps_on(graph, model, start, at)
+  about_edge(graph, model, at)
+  same_place(graph, model, start.from, graph.edges[at].previous)
 }
 
 internal spec fn whole_route_for(trellis: Trellis, spelling: [u8]) -> Route {
@@ -411,15 +431,14 @@ internal proof fn text_has_route(trellis: Trellis, model: Model, bounds: Bounds,
   require trellis.is_sound(model),
     trellis.is_closed(model, bounds),
     bounds.are_for(model, graph.bits)
-  require fills(graph, model, spelling),
-    walk(model, graph.bits, spelling).cost < trellis.cheapest_cut
+  require fills(graph, model, spelling), text_cost(graph, model, spelling) < trellis.cheapest_cut
 
   spec route = whole_route_for(trellis, spelling)
   claim trellis.last is some(last) and route.from == last
   claim route.is_legal(graph, model) and route.spelling(graph) == spelling
 
   spec letters = route_for(graph, spelling)
-  bound_holds(bounds, model, graph.bits, spelling, 0)
+  bound_holds(bounds, model, graph.bits, spelling, 0, graph.header.count.lowest, graph.last_depth())
   start_has_route(graph, model, bounds, trellis.cheapest_cut, spelling, spelling.size)
   about_edge(graph, model, letters.from)
   if trellis.last is some(last) {

@@ -4,12 +4,18 @@
 // edge is one letter. What a letter costs depends on the letter before, so it's the edges that are
 // stored, each with the cheapest path that ends in it. A node is just the ring of edges that enter
 // it.
+//
+// A frame's texts may have any number of letters, so the last layer is different: it has the letter
+// that ends each text, whichever layer that leaves from, and its edges pay for their counts.
 part proofs/trellis
 
-import ./bounds { Bounds }
-import ./codebook { Alphabet, max_letters, place }
+import ./bounds { Bounds, Letters }
+import ./codebook { Alphabet, Header, max_letters, max_move_size, place }
 import ./flips { FlipCosts }
-import ./graph { Graph, Node, about_edge, is_in_ring, same_place, stays_sound }
+import ./graph {
+  Graph, Node, about_edge, depth_is_next, fewest_left, is_in_ring, same_place, stays_sound,
+}
+import ./header { HeaderCosts }
 import ./model { Cost, Model, impossible }
 import ./received { Bit, BitCount }
 import ./walk { Walk, flips_for }
@@ -23,6 +29,7 @@ internal const edge_bytes = 16
 
 internal data Edge {
   // The cost of the cheapest path up to the end of this edge, and the edge before it on that path.
+  // Every path starts with the least that a header costs.
   cost: Cost,
   previous: EdgeId,
 
@@ -53,7 +60,8 @@ internal type Trellis {
   // The message that it was built for, and the node that each edge of a finished layer enters. That
   // isn't kept in the edge, because a proof-only field takes up room in a development build.
   internal readonly bits: ProofOnly<List<Bit>> = proof_only([]),
-  internal readonly letter_count: ProofOnly<Int> = proof_only(0),
+  internal readonly header: ProofOnly<HeaderCosts> =
+    proof_only(HeaderCosts.given(Header { letter_count: 0, checksum: 0 })),
   internal readonly nodes: ProofOnly<List<Node>> = proof_only([]),
 }
   claim 2 <= @edges.size <= 0xffff_ffff and @size <= @edges.size
@@ -63,12 +71,15 @@ internal const no_limit = Int(impossible) - 1
 
 // What a trellis is built for. Paths that cost more than `limit` aren't needed. With `may_drop`,
 // each layer gets an equal share of the room that's left, and keeps its most promising edges.
-internal data Goal { bits: [Bit], letter_count: BitCount, limit: Int, may_drop: Bool = false }
+internal data Goal { bits: [Bit], header: HeaderCosts, limit: Int, may_drop: Bool = false }
 
 // The layer that's being built. It's full when the trellis's size is `full_at`, and is then thinned
 // to `width` edges if the goal allows. That lowers `limit`, since later edges have to do better
 // than those that were dropped.
-data Layer { start: Size, letters_left: BitCount, limit: Int, width: Size, full_at: Size }
+data Layer { start: Size, letters_left: Letters, limit: Int, width: Size, full_at: Size }
+
+// A finished layer: its first edge, and how many letters its paths have.
+data Source { start: Size, depth: BitCount }
 
 // The cheapest way through one node to each next letter: its cost, and the edge that it enters by.
 data Exits {
@@ -91,16 +102,16 @@ internal fn Trellis.new(capacity: EdgeId, max_bits: BitCount) -> Trellis {
 }
 
 // Builds a trellis that has every path within the goal's limit, or returns false if it won't fit.
-// One that may drop paths always fits, given room for three more edges than it has letters.
+// One that may drop paths always fits, given room for three more edges than the most letters.
 internal fn Trellis.build(edit self, model: Model, bounds: Bounds, goal: Goal) -> Bool {
   proved require bounds.bit_count == goal.bits.size and goal.bits.size <= @max_bits()
   proved require goal.limit <= no_limit
-  proved require if goal.may_drop { @edges.size >= goal.letter_count + 3 }
+  proved require if goal.may_drop { @edges.size >= goal.header.count.highest + 3 }
   claim never allocates
   claim never panics
   claim terminates
   claim @edges.size == old @edges.size and @max_bits() == (old self).max_bits()
-  claim @bits == goal.bits and @letter_count == goal.letter_count
+  claim @bits == goal.bits and @header == goal.header
   claim if goal.may_drop {
     result
   } else {
@@ -110,19 +121,40 @@ internal fn Trellis.build(edit self, model: Model, bounds: Bounds, goal: Goal) -
   claim if result { @is_sound(model) and @is_closed(model, bounds) }
 
   @start(model, goal)
-  if bounds.to_finish(0, model.codebook.first, goal.letter_count) == impossible { return true }
+  spec started = self
+  letters = goal.header.letters()
+  if bounds.to_finish(0, model.codebook.first, letters) == impossible { return true }
 
-  var exits = Exits {}, layer_start: Size = 0
-  for letters_left in reverse 0..goal.letter_count {
-    next_start = @size
-    if not @add_layer(model, bounds, goal, layer_start, letters_left, edit exits) { return false }
-    if @size == next_start { return true }
-    layer_start = next_start
+  // A text's last letter can leave from `earliest`, or any later layer.
+  var newest = Source { start: 0, depth: 0 }, earliest = newest, exits = Exits {}
+  while newest.depth + 1 < letters.most {
+    invariant @can_extend(model, bounds, goal, newest.depth)
+    invariant @graph().ends_with_layer(newest.start, newest.depth)
+    invariant @graph().has_layer(earliest.start, earliest.depth)
+    invariant earliest.depth == 0 or earliest.depth < letters.fewest
+    invariant @continues(started)
+    decreases letters.most - newest.depth
+
+    next = Source { start: @size, depth: newest.depth + 1 }
+    if not @add_layer(model, bounds, goal, newest, letters.most - next.depth, edit exits) {
+      return false
+    }
+
+    if @size == next.start { break }
+    newest = next
+    if newest.depth < letters.fewest { earliest = newest }
+  }
+
+  var layer_start: Size = 0
+  if letters.most > 0 {
+    layer_start = @size
+    if not @add_layer(model, bounds, goal, earliest, 0, edit exits) { return false }
+    if @size == layer_start { return true }
   }
 
   spec layers = @graph()
   proof about_edge(layers, model, layer_start)
-  prove layers.node(@edges[layer_start].sibling).depth == goal.letter_count
+  prove layers.node(@edges[layer_start].sibling).depth == letters.most
   @find_exits(model, u32(layer_start), edit exits)
   @finish(model, exits, proof_only(layer_start))
   proof last_edge_ends(layers, @graph(), model, bounds, @cheapest_cut)
@@ -145,12 +177,12 @@ internal fn Trellis.cost_through(self, model: Model, id: EdgeId, letter: u8) -> 
 fn Trellis.start(edit self, model: Model, goal: Goal) {
   proved require goal.bits.size <= 0xffff
   claim @edges.size == old @edges.size and @max_bits() == (old self).max_bits()
-  claim @bits == goal.bits and @letter_count == goal.letter_count
+  claim @bits == goal.bits and @header == goal.header
   claim @size == 1 and @last is none and @cheapest_cut == impossible
   claim @graph().is_sound(model) and @nodes == [Node { depth: 0, place: 0 }]
 
   @edges[root] = Edge {
-    cost: 0,
+    cost: goal.header.least(),
     previous: root,
     sibling: root,
     end: 0,
@@ -162,52 +194,72 @@ fn Trellis.start(edit self, model: Model, goal: Goal) {
   @last = none
   @cheapest_cut = impossible
   @bits = proof_only(goal.bits)
-  @letter_count = proof_only(goal.letter_count)
+  @header = proof_only(goal.header)
   @nodes = proof_only([Node { depth: 0, place: 0 }])
 }
 
-// Adds the edges that leave the layer at `start`. Returns false if there's no room.
+// Adds the edges that leave the layer `from` and any later ones, and that at most `letters_left`
+// letters will follow. Returns false if there's no room.
 fn Trellis.add_layer(
   edit self,
   model: Model,
   bounds: Bounds,
   goal: Goal,
-  start: Size,
+  from: Source,
   letters_left: BitCount,
   edit exits: Exits,
 ) -> Bool {
-  spec depth = goal.letter_count - letters_left - 1
-  proved require @bits == goal.bits and @letter_count == goal.letter_count and depth >= 0
-  proved require bounds.bit_count == goal.bits.size and goal.bits.size <= @max_bits()
-  proved require @graph().is_sound(model) and @graph().ends_with_layer(start, depth)
-  proved require @graph().is_closed(model, bounds, @cheapest_cut, depth)
-  proved require @can_go_on(goal, letters_left + 1) and goal.limit <= no_limit
+  spec depth = goal.header.count.highest - letters_left - 1
+  proved require depth >= 0 and @can_extend(model, bounds, goal, depth)
+  proved require if letters_left > 0 {
+    from.depth == depth and @graph().ends_with_layer(from.start, depth)
+  } else {
+    @graph().has_layer(from.start, from.depth)
+      and (from.depth == 0 or from.depth < goal.header.count.lowest)
+  }
+
   claim never panics
   claim terminates
   claim @continues(old self) and (result or not goal.may_drop)
-  claim if result { @can_go_on(goal, letters_left) and @graph().is_sound(model) }
-  claim if result and @size == old @size { @is_closed(model, bounds) }
-  claim if result and @size != old @size {
-    @graph().is_closed(model, bounds, @cheapest_cut, depth + 1)
-      and @graph().ends_with_layer(old @size, depth + 1)
+  claim if result {
+    @can_go_on(goal, letters_left)
+      and @graph().is_sound(model)
+      and @graph().extends((old self).graph())
+      and @graph().has_layers()
   }
 
-  var layer = @next_layer(goal, letters_left)
+  claim if result and @size != old @size { @graph().ends_with_layer(old @size, depth + 1) }
+  claim if result {
+    @graph().is_closed(model, bounds, @cheapest_cut, depth + 1, letters_left == 0)
+      and @graph().is_closed(model, bounds, @cheapest_cut, depth, false)
+  }
+
+  var layer = @next_layer(goal, letters_left), source = from
   spec planned = layer
-  proof draft_begins(@draft(layer), model, bounds, start)
-  for id in start..layer.start {
+  proof draft_begins(@draft(layer), model, bounds, from.start, from.depth)
+  for id in from.start..layer.start {
     invariant layer == Layer { ..planned, limit: layer.limit } and @has_room(layer, goal)
     invariant @continues(old self) and @graph() == (old self).graph()
     invariant @draft(layer).is_right(model, bounds, id, 0)
+    invariant source.start <= id and @graph().has_layer(source.start, source.depth)
+    invariant id == source.start or @graph().node(id - 1).depth == source.depth
 
-    // Each node is expanded once, by its first edge.
-    if @edges[id].sibling < id {
+    proof depth_is_next(@graph(), model, source.start, source.depth, id)
+    if id > source.start and @edges[id].previous >= source.start {
+      source = Source { start: id, depth: source.depth + 1 }
+    }
+
+    // Each node is expanded once, by its first edge. Most are too far from the end to finish a
+    // text.
+    is_too_far = letters_left == 0 and goal.bits.size - @edges[id].end > max_move_size
+    if @edges[id].sibling < id or is_too_far {
       proof draft_moves_on(@draft(layer), model, bounds, id, 0)
       continue
     }
 
+    extra = if letters_left == 0 { goal.header.count.extra(source.depth + 1) } else { 0 }
     @find_exits(model, u32(id), edit exits)
-    if not @expand(model, bounds, goal, id, exits, edit layer) { return false }
+    if not @expand(model, bounds, goal, id, exits, extra, edit layer) { return false }
   }
 
   if @size > layer.start + layer.width {
@@ -229,14 +281,26 @@ fn Trellis.add_layer(
 fn Trellis.next_layer(self, goal: Goal, letters_left: BitCount) -> Layer {
   proved require @can_go_on(goal, letters_left + 1) and goal.limit <= no_limit
   claim never panics
-  claim result.start == @size and result.letters_left == letters_left and @has_room(result, goal)
+  claim result.start == @size and @has_room(result, goal)
+  claim result.letters_left.most == letters_left
+    and result.letters_left.fewest == fewest_left(goal.header, letters_left)
   claim if goal.may_drop { @edges.size - @size - result.width >= letters_left + 2 }
 
   // One place is kept for the last edge, and one share so that a layer can grow to twice its width.
   free = @edges.size - 1 - @size
   width = if goal.may_drop { free / (letters_left + 2) } else { free }
   full_at = @size + if goal.may_drop { 2 * width } else { width + 1 }
-  Layer { start: @size, letters_left, limit: goal.limit, width, full_at }
+
+  // Only the last layer ends a text.
+  spread = goal.header.count.highest - goal.header.count.lowest
+  fewest = if letters_left == 0 { 0 } else { max(letters_left - spread, 1) }
+  Layer {
+    start: @size,
+    letters_left: Letters { fewest, most: letters_left },
+    limit: goal.limit,
+    width,
+    full_at,
+  }
 }
 
 simd fn Trellis.find_exits(self, model: Model, first: EdgeId, edit exits: Exits) {
@@ -289,7 +353,8 @@ inline fn Exits.lower(edit self, id: EdgeId, cost: Cost, pair_costs: [Cost]) {
   }
 }
 
-// Adds the edges that leave the node whose first edge is `id`. Returns false if there's no room.
+// Adds the edges that leave the node whose first edge is `id`, and charges each of them `extra`.
+// Returns false if there's no room.
 fn Trellis.expand(
   edit self,
   model: Model,
@@ -297,11 +362,14 @@ fn Trellis.expand(
   goal: Goal,
   id: Size,
   exits: Exits,
+  extra: Cost,
   edit layer: Layer,
 ) -> Bool {
   proved require @bits == goal.bits and @has_room(layer, goal) and id < layer.start
+  proved require layer.letters_left.fewest == fewest_left(@header, layer.letters_left.most)
   proved require @draft(layer).is_right(model, bounds, id, 0) and bounds.bit_count == goal.bits.size
-  proved require @edges[id].sibling >= id and @graph().node(id).depth == @draft(layer).depth
+  proved require @edges[id].sibling >= id and @draft(layer).leaves_from(@graph().node(id))
+  proved require extra == @draft(layer).extra(id)
   proved require exits.are_for(model, @graph(), @graph().node(id))
   claim never panics
   claim terminates
@@ -330,10 +398,10 @@ fn Trellis.expand(
     end = Int(entry.end) + move.size
     prove end > goal.bits.size
       or flips[letter] == flips_for(model, goal.bits, entry.end, entry.alphabet, letter)
-    cost = exits.costs[letter] + flips[letter]
+    cost = exits.costs[letter] + flips[letter] + extra
     estimate = cost + bounds.to_finish(end, move.next, layer.letters_left)
     prove min(estimate, impossible)
-      == min(draft.best_estimate(model, bounds, entry, exits.costs[letter], letter), impossible)
+      == min(draft.best_estimate(model, bounds, id, exits.costs[letter], letter), impossible)
     if estimate > layer.limit {
       proof draft_cuts(draft, model, bounds, exits, id, letter)
       @cheapest_cut = min(@cheapest_cut, estimate)
@@ -369,6 +437,7 @@ fn Trellis.expand(
 // Drops all but the layer's most promising edges. Nothing refers to them yet, so they can be moved.
 fn Trellis.thin(edit self, bounds: Bounds, edit layer: Layer) {
   proved require @nodes.size == layer.start and layer.start + layer.width < @size
+  proved require layer.letters_left.fewest == fewest_left(@header, layer.letters_left.most)
   claim never panics
   claim terminates
   claim layer == Layer { ..old layer, limit: layer.limit } and layer.limit <= no_limit
@@ -387,7 +456,7 @@ fn Trellis.thin(edit self, bounds: Bounds, edit layer: Layer) {
 // Moves the `width` most promising edges to the front, and returns the best estimate of the rest.
 // Each pass halves the range that this could be in, so there are 31 at most, whatever the edges
 // are.
-fn put_best_first(edit edges: [Edge], width: Size, bounds: Bounds, letters_left: BitCount) -> Cost {
+fn put_best_first(edit edges: [Edge], width: Size, bounds: Bounds, letters_left: Letters) -> Cost {
   require width < edges.size
   claim never panics
   claim terminates
@@ -435,9 +504,12 @@ fn put_best_first(edit edges: [Edge], width: Size, bounds: Bounds, letters_left:
 }
 
 // Returns a cost that no whole path through this edge can beat.
-fn Edge.estimate(self, bounds: Bounds, letters_left: BitCount) -> Cost {
+fn Edge.estimate(self, bounds: Bounds, letters_left: Letters) -> Cost {
   claim never panics
-  claim result == min(@cost + bounds.bound(@end, @alphabet, letters_left), impossible)
+  claim result == min(
+    @cost + bounds.bound(@end, @alphabet, letters_left.fewest, letters_left.most),
+    impossible,
+  )
 
   min(@cost + bounds.to_finish(@end, @alphabet, letters_left), impossible)
 }
@@ -482,10 +554,10 @@ fn ring_of(edge: Edge, is_last: Bool) -> Int {
 // Adds the last edge, after the layer at `start`.
 fn Trellis.finish(edit self, model: Model, exits: Exits, start: ProofOnly<Int>) {
   spec layers = (old self).graph()
-  spec node = Node { depth: old @letter_count + 1, place: 0 }
+  spec node = Node { depth: layers.last_depth() + 1, place: 0 }
   proved require @nodes.size == @size < @edges.size and layers.is_sound(model)
-  proved require layers.ends_with_layer(start, @letter_count)
-    and (@letter_count > 0 or @bits.size == 0)
+  proved require layers.ends_with_layer(start, layers.last_depth())
+    and (layers.last_depth() > 0 or @bits.size == 0)
   proved require exits.are_for(model, layers, layers.node(start))
   claim never panics
   claim @edges.size == old @edges.size

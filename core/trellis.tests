@@ -5,11 +5,13 @@ fn built(
   limit: Int,
   capacity: EdgeId = 2000,
   may_drop: Bool = false,
+  frame_costs: HeaderCosts? = none,
 ) -> Trellis? {
   model = problem.model()
   var bounds = Bounds.new(model, 12), trellis = Trellis.new(capacity, 12)
   bounds.fill(model, problem.bits)
-  goal = Goal { bits: problem.bits, letter_count: problem.header.letter_count, limit, may_drop }
+  header = frame_costs else HeaderCosts.given(problem.header)
+  goal = Goal { bits: problem.bits, header, limit, may_drop }
   if trellis.build(model, bounds, goal) { trellis } else { none }
 }
 
@@ -67,4 +69,33 @@ test "one that may drop paths always fits, and knows what they could cost" (seed
   best = problem.candidates().first() else return
   found = trellis.last.map(last => trellis.edges[last].cost) else impossible
   expect found == best.cost or trellis.cheapest_cut <= best.cost < found
+}
+
+test "a frame's trellis has one path for each text of any count" (seed: Int) {
+  var problem = random_problem(seed)
+  problem.hebrew.may_switch = :anywhere
+  problem.english.may_switch = :anywhere
+  costs = problem.header_costs(problem.random_frame(seed))
+  trellis = built(problem, no_limit, frame_costs: costs) else panic("it fits")
+  expect (trellis.last.map(last => trellis.paths_to(last)) else 0)
+    == problem.texts_of_any_length().size
+}
+
+test "a frame's paths pay for their counts, and so do those that are dropped" (
+  seed: Int,
+  spare: u8,
+) {
+  problem = random_problem(seed)
+  costs = problem.header_costs(problem.random_frame(seed))
+  texts = problem.texts_of_any_length()
+  best = texts.map(text => text.cost + costs.least() + costs.count.extra(text.starts.size)).min()
+    else return
+
+  whole = built(problem, no_limit, frame_costs: costs) else panic("it fits")
+  expect whole.last.map(last => Int(whole.edges[last].cost)) == best
+
+  capacity = u32(problem.bits.size + 3 + spare % 30)
+  thin = built(problem, no_limit, capacity, true, costs) else panic("it always fits")
+  found = thin.last.map(last => thin.edges[last].cost) else impossible
+  expect found == best or thin.cheapest_cut <= best < found
 }

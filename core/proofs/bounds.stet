@@ -34,15 +34,22 @@ internal spec fn Bounds.are_for(self, model: Model, bits: [Bit]) -> Bool {
 }
 
 // What `to_finish` returns.
-internal spec fn Bounds.bound(self, position: Int, alphabet: Alphabet, letters: Int) -> Int {
+internal spec fn Bounds.bound(
+  self,
+  position: Int,
+  alphabet: Alphabet,
+  fewest: Int,
+  most: Int,
+) -> Int {
   opaque
 
   claim 0 <= result <= impossible
-  claim if result < impossible and letters >= 0 { position <= @bit_count }
-  claim if result < impossible and letters == 0 { position == @bit_count }
+  claim if result < impossible and fewest >= 0 { position <= @bit_count }
+  claim if result < impossible and fewest >= 1 { position < @bit_count }
+  claim if result < impossible and most <= 0 { position >= @bit_count }
 
   bits_left = @bit_count - position
-  if not letters * @shortest_move <= bits_left <= letters * @longest_move { return impossible }
+  if not fewest * @shortest_move <= bits_left <= most * @longest_move { return impossible }
   @least.get(2 * position + Int(alphabet)) else impossible
 }
 
@@ -190,13 +197,16 @@ internal proof fn bound_holds(
   bits: [Bit],
   spelling: [u8],
   done: Int,
+  fewest: Int,
+  most: Int,
 ) {
   require bounds.are_for(model, bits), 0 <= done <= spelling.size
+  require fewest <= spelling.size - done <= most
   require spelling.all(letter => letter < model.boundary)
   require walk(model, bits, spelling).position == bits.size
 
   spec at = walk(model, bits, spelling[..done])
-  claim at.cost + bounds.bound(at.position, at.alphabet, spelling.size - done)
+  claim at.cost + bounds.bound(at.position, at.alphabet, fewest, most)
     <= walk(model, bits, spelling).cost
 
   ending_holds(bounds, model, bits, spelling, done)

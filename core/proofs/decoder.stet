@@ -8,7 +8,7 @@ spec fn Search.continues(self, was: Search) -> Bool {
 }
 
 spec fn Search.is_for(self, trellis: Trellis) -> Bool {
-  trellis.bits == @bits and trellis.letter_count == @header.letter_count
+  trellis.bits == @bits and trellis.header.count.highest == @header.letter_count
 }
 
 spec fn Search.is_right(self, model: Model) -> Bool {
@@ -121,14 +121,15 @@ proof fn search_begins(search: Search, model: Model) {
 proof fn nothing_is_below_bound(search: Search, model: Model, bounds: Bounds) {
   require bounds.are_for(model, search.bits)
 
-  spec bound = bounds.bound(0, model.codebook.first, search.header.letter_count)
+  spec bound =
+    bounds.bound(0, model.codebook.first, search.header.letter_count, search.header.letter_count)
   claim every spelling: List<u8> {
     if search.message().could_be(model, spelling) {
       search.message().cost_as(model, spelling) >= bound
     }
   } by {
     about_text(model, search.message(), spelling)
-    bound_holds(bounds, model, search.bits, spelling, 0)
+    bound_holds(bounds, model, search.bits, spelling, 0, spelling.size, spelling.size)
   }
 }
 

@@ -85,7 +85,7 @@ spec fn Paths.is_step(self, model: Model, graph: Graph, id: Int, step: Step, rou
 
   is_linked
     and route.from == @detours.all[direct].via
-    and graph.node(route.from).depth == graph.letter_count + 1
+    and graph.node(route.from).depth == graph.last_depth() + 1
     and route.is_legal(graph, model)
     and step.checksum == route.checksum(graph, model)
 }
@@ -269,7 +269,7 @@ internal spec fn Paths.has_given(
 
 internal proof fn pending_is_whole(paths: Paths, model: Model, graph: Graph, route: Route) {
   require paths.is_valid(model, graph), paths.is_pending(model, graph, route)
-  claim route.is_legal(graph, model) and graph.node(route.from).depth == graph.letter_count + 1
+  claim route.is_legal(graph, model) and graph.node(route.from).depth == graph.last_depth() + 1
 }
 
 // Whether these are the detours for some turns, in the opposite order.

@@ -13,7 +13,7 @@ internal spec fn Edge.through(self, model: Model, letter: Int) -> Int {
 // Its finished layers.
 internal spec fn Trellis.graph(self) -> Graph {
   edges = @edges[..min(@nodes.size, @edges.size)]
-  Graph { bits: @bits, letter_count: @letter_count, edges, nodes: @nodes }
+  Graph { bits: @bits, header: @header, edges, nodes: @nodes }
 }
 
 // The longest message that there's room for.
@@ -23,14 +23,18 @@ internal spec fn Trellis.max_bits(self) -> Int { @first_into.size / 2 - 1 }
 internal spec fn Trellis.is_sound(self, model: Model) -> Bool {
   @graph().is_sound(model)
     and @nodes.size == @size
-    and if @last is some(last) { @graph().node(last).depth == @letter_count + 1 }
+    and if @last is some(last) { @graph().node(last).depth == @graph().last_depth() + 1 }
 }
 
 // Whether it has every path that costs less than its cheapest cut.
 internal spec fn Trellis.is_closed(self, model: Model, bounds: Bounds) -> Bool {
-  if bounds.bound(0, model.codebook.first, @letter_count) == impossible { return true }
-  @graph().is_closed(model, bounds, @cheapest_cut, @letter_count)
-    and (@last is not none or every node in @nodes { node.depth < @letter_count })
+  count = @header.count
+  if bounds.bound(0, model.codebook.first, count.lowest, count.highest) == impossible {
+    return true
+  }
+
+  @graph().is_whole(model, bounds, @cheapest_cut)
+    and (@last is not none or every node in @nodes { node.depth < count.highest })
 }
 
 // Whether it's the same size as `was`, and is being built for the same message.
@@ -38,7 +42,7 @@ spec fn Trellis.continues(self, was: Trellis) -> Bool {
   @edges.size == was.edges.size
     and @first_into.size == was.first_into.size
     and @bits == was.bits
-    and @letter_count == was.letter_count
+    and @header == was.header
     and @last == was.last
     and @cheapest_cut <= was.cheapest_cut
 }
@@ -83,13 +87,42 @@ spec fn Trellis.can_go_on(self, goal: Goal, letters: Int) -> Bool {
     and if goal.may_drop { @edges.size - @size >= letters + 2 } else { @cheapest_cut > goal.limit }
 }
 
-// A layer as it's being built. The nodes at `depth` are expanded in the order of their first edges.
+// Whether it's ready for the layer after `depth`.
+spec fn Trellis.can_extend(self, model: Model, bounds: Bounds, goal: Goal, depth: Int) -> Bool {
+  @bits == goal.bits
+    and @header == goal.header
+    and bounds.bit_count == goal.bits.size
+    and goal.bits.size <= @max_bits()
+    and goal.limit <= no_limit
+    and @can_go_on(goal, goal.header.count.highest - depth)
+    and @graph().is_sound(model)
+    and @graph().has_layers()
+    and (every id in 0..@size { @graph().node(id).depth <= depth })
+    and @graph().is_closed(model, bounds, @cheapest_cut, depth, false)
+}
+
+// The layer after `depth`, as it's being built. Nodes are expanded in the order of their first
+// edges.
 spec data Draft { done: Graph, depth: Int, fresh: List<Edge>, cut: Int }
+
+spec fn Draft.is_last(self) -> Bool { @depth + 1 == @done.last_depth() }
+
+spec fn Draft.leaves_from(self, node: Node) -> Bool { @is_last() or node.depth == @depth }
+
+// What a letter after the edge `id` pays for its count.
+spec fn Draft.extra(self, id: Int) -> Int {
+  if @is_last() { @done.header.count.extra_for(@done.node(id).depth + 1) } else { 0 }
+}
+
+spec fn Draft.bound(self, bounds: Bounds, position: Int, alphabet: Alphabet) -> Int {
+  most = @done.last_depth() - @depth - 1
+  bounds.bound(position, alphabet, fewest_left(@done.header, most), most)
+}
 
 spec fn Trellis.draft(self, layer: Layer) -> Draft {
   Draft {
     done: @graph(),
-    depth: @letter_count - layer.letters_left - 1,
+    depth: @header.count.highest - layer.letters_left.most - 1,
     fresh: @edges[min(layer.start, @size)..@size],
     cut: @cheapest_cut,
   }
@@ -102,7 +135,7 @@ spec fn Draft.is_right(self, model: Model, bounds: Bounds, id: Int, next: Int) -
   claim if result { @done.is_sound(model) }
 
   @done.is_sound(model)
-    and 0 <= @depth < @done.letter_count
+    and 0 <= @depth < @done.last_depth()
     and @cut <= impossible
     and bounds.bit_count == @done.bits.size
     and (every from in 0..@done.edges.size { @done.node(from).depth <= @depth })
@@ -113,7 +146,12 @@ spec fn Draft.is_right(self, model: Model, bounds: Bounds, id: Int, next: Int) -
     and every from in 0..@done.edges.size {
       every letter in 0..model.boundary {
         if @has_tried(@done.node(from), letter, id, next) {
-          @covers(bounds, @done.node(from), letter, @done.estimate(model, bounds, from, letter))
+          @covers(
+            bounds,
+            @done.node(from),
+            letter,
+            @done.estimate(model, bounds, from, letter, @is_last()),
+          )
         }
       }
     }
@@ -121,10 +159,11 @@ spec fn Draft.is_right(self, model: Model, bounds: Bounds, id: Int, next: Int) -
 
 spec fn Draft.may_have(self, model: Model, edge: Edge) -> Bool {
   @done.leads_to(model, edge, @done.node_for(edge, @depth + 1))
+    and @is_last() == (edge.end == @done.bits.size)
 }
 
 spec fn Draft.has_tried(self, node: Node, letter: Int, id: Int, next: Int) -> Bool {
-  node.depth == @depth and (has_node(@done, node, id) or (letter < next and @done.node(id) == node))
+  @leaves_from(node) and (has_node(@done, node, id) or (letter < next and @done.node(id) == node))
 }
 
 spec fn has_node(graph: Graph, node: Node, count: Int) -> Bool {
@@ -139,20 +178,30 @@ spec fn Draft.covers(self, bounds: Bounds, node: Node, letter: Int, estimate: In
 }
 
 spec fn Draft.estimate(self, bounds: Bounds, edge: Edge) -> Int {
-  edge.cost + bounds.bound(edge.end, edge.alphabet, @done.letter_count - @depth - 1)
+  edge.cost + @bound(bounds, edge.end, edge.alphabet)
 }
 
-proof fn draft_begins(draft: Draft, model: Model, bounds: Bounds, start: Int) {
-  require draft.done.is_sound(model), draft.done.ends_with_layer(start, draft.depth)
-  require draft.fresh.size == 0, draft.cut <= impossible, 0 <= draft.depth < draft.done.letter_count
+proof fn draft_begins(draft: Draft, model: Model, bounds: Bounds, start: Int, depth: Int) {
+  require draft.done.is_sound(model), draft.done.has_layer(start, depth)
+  require every id in 0..draft.done.edges.size { draft.done.node(id).depth <= draft.depth }
+  require if draft.is_last() {
+    depth == 0 or depth < draft.done.header.count.lowest
+  } else {
+    depth == draft.depth
+  }
+
+  require draft.fresh.size == 0, draft.cut <= impossible, 0 <= draft.depth < draft.done.last_depth()
   require bounds.bit_count == draft.done.bits.size
   claim draft.is_right(model, bounds, start, 0)
 }
 
-// An edge is finished once its node has tried every letter, by this edge or by an earlier one.
+// An edge is finished once its node has tried every letter, by this edge or by an earlier one, or
+// if none of them could reach the end.
 proof fn draft_moves_on(draft: Draft, model: Model, bounds: Bounds, id: Int, next: Int) {
   require draft.is_right(model, bounds, id, next), 0 <= id < draft.done.edges.size
-  require next == model.boundary or draft.done.edges[id].sibling < id
+  require next == model.boundary
+    or draft.done.edges[id].sibling < id
+    or (draft.is_last() and draft.done.bits.size - draft.done.edges[id].end > max_move_size)
   claim draft.is_right(model, bounds, id + 1, 0)
 
   about_edge(draft.done, model, id)
@@ -163,14 +212,16 @@ spec fn Draft.best_estimate(
   self,
   model: Model,
   bounds: Bounds,
-  entry: Edge,
+  id: Int,
   cost: Int,
   letter: Int,
 ) -> Int {
+  entry = @done.edges.get(id) else return impossible
   move = model.codebook.move(entry.alphabet, letter)
   cost
     + flips_for(model, @done.bits, entry.end, entry.alphabet, letter)
-    + bounds.bound(entry.end + move.size, move.next, @done.letter_count - @depth - 1)
+    + @extra(id)
+    + @bound(bounds, entry.end + move.size, move.next)
 }
 
 // Whether the node of edge `id` is being expanded, by these exits, and has got to this letter.
@@ -185,7 +236,7 @@ spec fn Draft.is_at(
   @is_right(model, bounds, id, letter)
     and 0 <= id < @done.edges.size
     and 0 <= letter < model.boundary
-    and @done.node(id).depth == @depth
+    and @leaves_from(@done.node(id))
     and exits.are_for(model, @done, @done.node(id))
 }
 
@@ -202,12 +253,12 @@ proof fn estimate_is_best(
   spec entry = draft.done.edges[id]
   claim every from in 0..draft.done.edges.size {
     if draft.done.node(from) == draft.done.node(id) {
-      draft.best_estimate(model, bounds, entry, exits.costs[letter], letter)
-        <= draft.done.estimate(model, bounds, from, letter)
+      draft.best_estimate(model, bounds, id, exits.costs[letter], letter)
+        <= draft.done.estimate(model, bounds, from, letter, draft.is_last())
     }
   }
 
-  prove draft.depth < draft.done.letter_count
+  prove draft.depth < draft.done.last_depth()
   prove every from, edge in draft.done.edges {
     if draft.done.node(from) == draft.done.node(id) {
       edge.end == entry.end and edge.alphabet == entry.alphabet
@@ -225,8 +276,7 @@ proof fn draft_cuts(
 ) {
   require draft.is_at(model, bounds, exits, id, letter)
 
-  spec estimate =
-    draft.best_estimate(model, bounds, draft.done.edges[id], exits.costs[letter], letter)
+  spec estimate = draft.best_estimate(model, bounds, id, exits.costs[letter], letter)
   claim Draft { ..draft, cut: min(draft.cut, estimate) }.is_right(model, bounds, id, letter + 1)
 
   estimate_is_best(draft, model, bounds, exits, id, letter)
@@ -251,7 +301,9 @@ proof fn draft_grows(
   require entry.sibling >= id, edge.previous == exits.entries[letter]
   require edge.end == entry.end + move.size, edge.alphabet == move.next
   require edge.cost
-    == exits.costs[letter] + flips_for(model, draft.done.bits, entry.end, entry.alphabet, letter)
+    == exits.costs[letter]
+      + flips_for(model, draft.done.bits, entry.end, entry.alphabet, letter)
+      + draft.extra(id)
   require draft.estimate(bounds, edge) < impossible
 
   spec grown = Draft { ..draft, fresh: draft.fresh + [edge] }
@@ -272,7 +324,7 @@ proof fn draft_grows(
           bounds,
           draft.done.node(from),
           other,
-          draft.done.estimate(model, bounds, from, other),
+          draft.done.estimate(model, bounds, from, other, draft.is_last()),
         )
       }
     }
@@ -324,16 +376,14 @@ proof fn draft_ends(draft: Draft, model: Model, bounds: Bounds, grown: Graph, ea
   spec edges = grown.edges
 
   require draft.is_right(model, bounds, start, 0), draft.links_to(grown)
-  require draft.done.is_closed(model, bounds, earlier_cut, draft.depth), draft.cut <= earlier_cut
+  require draft.done.is_closed(model, bounds, earlier_cut, draft.depth, false),
+    draft.cut <= earlier_cut
+  require draft.done.has_layers()
 
-  claim grown.is_sound(model)
-  claim if draft.fresh.size == 0 {
-    grown.is_closed(model, bounds, draft.cut, grown.letter_count)
-      and every node in grown.nodes { node.depth < grown.letter_count }
-  } else {
-    grown.is_closed(model, bounds, draft.cut, draft.depth + 1)
-      and grown.ends_with_layer(start, draft.depth + 1)
-  }
+  claim grown.is_sound(model) and grown.has_layers()
+  claim grown.is_closed(model, bounds, draft.cut, draft.depth, false)
+  claim grown.is_closed(model, bounds, draft.cut, draft.depth + 1, draft.is_last())
+  claim if draft.fresh.size > 0 { grown.ends_with_layer(start, draft.depth + 1) }
 
   prove every id in start..edges.size { draft.done.leads_to(model, edges[id], grown.node(id)) }
 
@@ -342,23 +392,24 @@ proof fn draft_ends(draft: Draft, model: Model, bounds: Bounds, grown: Graph, ea
     grown.node(edges[id].previous) == draft.done.node(edges[id].previous)
   }
 
+  stays_closed(draft.done, grown, model, bounds, earlier_cut, draft.cut, draft.depth, false)
   prove every from in 0..start {
     every letter in 0..model.boundary {
-      if grown.estimate(model, bounds, from, letter) < draft.cut {
+      if grown.estimate(model, bounds, from, letter, draft.is_last()) < draft.cut {
         any id in 1..edges.size { grown.leaves(edges[id], grown.node(from), letter) }
       }
     }
   } by {
     spec node = draft.done.node(from)
-    prove grown.estimate(model, bounds, from, letter)
-      == draft.done.estimate(model, bounds, from, letter)
-    if node.depth == draft.depth {
-      prove draft.covers(bounds, node, letter, draft.done.estimate(model, bounds, from, letter))
+    spec estimate = draft.done.estimate(model, bounds, from, letter, draft.is_last())
+    prove grown.estimate(model, bounds, from, letter, draft.is_last()) == estimate
+    if draft.leaves_from(node) {
+      prove draft.covers(bounds, node, letter, estimate)
       if draft.fresh.find_where(own => draft.done.leaves(own, node, letter)) is some(i) {
         prove grown.leaves(edges[start + i], node, letter)
       }
     } else {
-      unfold draft.done.is_closed(model, bounds, earlier_cut, draft.depth)
+      unfold grown.is_closed(model, bounds, draft.cut, draft.depth, false)
     }
   }
 }
@@ -368,18 +419,38 @@ proof fn last_edge_ends(graph: Graph, grown: Graph, model: Model, bounds: Bounds
   spec last = graph.edges.size
 
   require graph.is_sound(model), grown.extends(graph), grown.edges.size == last + 1
-  require graph.is_closed(model, bounds, cut, graph.letter_count)
-  require every id in 0..last { graph.node(id).depth <= graph.letter_count }
+  require graph.is_whole(model, bounds, cut)
+  require every id in 0..last { graph.node(id).depth <= graph.last_depth() }
   require graph.leads_to(model, grown.edges[last], grown.node(last))
-  require grown.node(last).depth == graph.letter_count + 1, grown.edges[last].sibling == last
+  require grown.node(last).depth == graph.last_depth() + 1, grown.edges[last].sibling == last
 
-  claim grown.is_sound(model) and grown.is_closed(model, bounds, cut, graph.letter_count)
+  claim grown.is_sound(model) and grown.is_whole(model, bounds, cut)
 
   prove every id in 0..last { grown.nodes[id] == graph.node(id) }
-  stays_sound(graph, grown, model, graph.letter_count)
-  prove every id in 1..last {
+  stays_sound(graph, grown, model, graph.last_depth())
+  stays_closed(graph, grown, model, bounds, cut, cut, graph.last_depth() - 1, false)
+  stays_closed(graph, grown, model, bounds, cut, cut, graph.last_depth(), true)
+}
+
+// Deeper edges, and a lower cut, leave the first layers closed.
+proof fn stays_closed(
+  graph: Graph,
+  grown: Graph,
+  model: Model,
+  bounds: Bounds,
+  cut: Int,
+  lower: Int,
+  depth: Int,
+  is_last: Bool,
+) {
+  require graph.is_sound(model), grown.extends(graph), lower <= cut
+  require graph.is_closed(model, bounds, cut, depth, is_last)
+  require every id in graph.edges.size..grown.edges.size { grown.node(id).depth >= depth }
+  claim grown.is_closed(model, bounds, lower, depth, is_last)
+
+  prove every id in 1..graph.edges.size {
     grown.node(graph.edges[id].previous) == graph.node(graph.edges[id].previous)
   }
 
-  unfold graph.is_closed(model, bounds, cut, graph.letter_count)
+  unfold graph.is_closed(model, bounds, cut, depth, is_last)
 }
