@@ -299,6 +299,7 @@ fn Decoder.collect(edit self, edit search: Search, limit: Int) {
   claim limit < @paths.cheapest_cut
     and (@paths.cheapest_lost <= limit or @paths.cheapest_lost == impossible)
 
+  costs = HeaderCosts.given(search.header)
   @paths.start(@model, @trellis, limit)
   proof listing_begins(search, @model, @bounds, @trellis, @paths)
   while search.readings.size < search.wanted {
@@ -308,11 +309,11 @@ fn Decoder.collect(edit self, edit search: Search, limit: Int) {
 
     spec before = search
     spec was = @paths
-    path = @paths.next(@model, @trellis) else return
+    path = @paths.next(@model, @trellis, costs) else return
 
     spec route = @paths.routes[path.id]
     proof about_path(search, @model, @trellis, was, route)
-    if path.checksum != search.header.checksum or path.cost < search.settled {
+    if path.cost < search.settled {
       proof listing_skips(search, @model, @trellis, was, @paths, path, route)
       continue
     }

@@ -4,10 +4,15 @@
 // a path is given out, only two others can newly be next: the one that adds the cheapest detour to
 // it, and the one that swaps its own detour for the next in the list. A path takes 20 bytes, and
 // isn't spelled out unless it's wanted.
+//
+// The trellis can't know what a path's checksum will cost. So a path that has to pay extra for its
+// checksum is *held*: it goes back in the queue at its total cost, and is given out when that's
+// due.
 part proofs/paths
 
 import ./detours { DetourId, Detours, Lookup, about_detour, direct, is_later, is_next }
 import ./graph { Graph, about_edge }
+import ./header { HeaderCosts }
 import ./model { Cost, Model, impossible }
 import ./queue { Queue, link_bytes }
 import ./route { Route, Turn, one_more_turn, steps_back }
@@ -18,7 +23,7 @@ type PathId = u32
 const step_bytes = 12
 internal const path_bytes = step_bytes + link_bytes
 
-data Step { parent: PathId, detour: DetourId, checksum: u16 }
+data Step { parent: PathId, detour: DetourId, checksum: u16, is_held: Bool = false }
 
 internal data Found { id: PathId, cost: Cost, checksum: u16 }
 
@@ -81,28 +86,86 @@ internal fn Paths.start(edit self, model: Model, trellis: Trellis, limit: Int) {
   @add(model, step, trellis.edges[last].cost, proof_only(graph), proof_only(cheapest))
 }
 
-// Returns the cheapest path that hasn't been returned yet, apart from those that were left out.
-internal fn Paths.next(edit self, model: Model, trellis: Trellis) -> Found? {
+// Returns the path with the least total cost that hasn't been returned yet, apart from those that
+// were left out. That only passes the limit if paths were lost, since a higher limit can't help
+// then.
+internal fn Paths.next(edit self, model: Model, trellis: Trellis, header: HeaderCosts) -> Found? {
   spec graph = trellis.graph()
-  proved require @is_valid(model, graph)
+  proved require @is_valid(model, graph) and header == graph.header
   claim never allocates
   claim never panics
   claim terminates
   claim @is_valid(model, graph) and @continues(old self)
   claim if result is none {
-    @horizon() == (old self).horizon()
-      and every route: Route { not (old self).is_pending(model, graph, route) }
+    every route: Route {
+      if (old self).is_pending(model, graph, route) { route.total(graph, model) >= @horizon() }
+    }
   }
 
   claim if result is some(path) {
     path.id < @routes.size
       and @most_left() < (old self).most_left()
-      and path.cost <= @limit
+      and path.cost < impossible
+      and @admits(path.cost)
       and @has_given(old self, model, graph, path, @routes[path.id])
   }
 
-  path = try @pop(model, trellis)
-  spec own = @routes[path.id]
+  loop {
+    invariant @is_valid(model, graph) and @continues(old self) and @follows(old self, model, graph)
+    invariant @most_left() <= (old self).most_left()
+    decreases @most_left()
+
+    path = try @pop(model, trellis)
+    if @steps[path.id].is_held {
+      if path.cost <= @limit or @cheapest_lost < impossible { return path }
+      @cheapest_cut = min(@cheapest_cut, path.cost)
+      return none
+    }
+
+    @offer_successors(model, trellis, path)
+    total = path.cost + header.checksum.extra(path.checksum)
+    if total == path.cost { return path }
+    if total < impossible { @hold(model, path, total, proof_only(graph)) }
+  }
+}
+
+// Puts a path back in the queue, in the room that it had.
+inline fn Paths.hold(edit self, model: Model, path: Found, total: Cost, graph: ProofOnly<Graph>) {
+  proved require @is_valid(model, graph) and @is_path(model, graph, path)
+  spec own = (old @routes)[path.id]
+  proved require not @is_queued(path.id) and not @steps[path.id].is_held
+  proved require not @is_pending(model, graph, own)
+  proved require @queue.floor() <= total == own.total(graph, model) and total < impossible
+  claim never panics
+  claim @is_valid(model, graph) and @continues(old self) and @horizon() == (old self).horizon()
+  claim @most_left() == (old self).most_left()
+  claim every route: Route {
+    @is_pending(model, graph, route) == (route == own or (old self).is_pending(model, graph, route))
+  }
+
+  @steps[path.id].is_held = true
+  @queue.push(path.id, total)
+}
+
+// Queues the two paths that can newly be next, after one that has just left the queue.
+inline fn Paths.offer_successors(edit self, model: Model, trellis: Trellis, path: Found) {
+  spec graph = trellis.graph()
+  proved require @is_valid(model, graph)
+    and @is_path(model, graph, path)
+    and @queue.floor() == path.cost
+  spec own = (old @routes)[path.id]
+  proved require every route: Route {
+    not (owns(model, graph, own, route) and @is_pending(model, graph, route))
+  }
+
+  claim never panics
+  claim terminates
+  claim @is_valid(model, graph) and @adds_to(old self)
+  claim every route: Route {
+    @gains(old self, model, graph, route, route != own and owns(model, graph, own, route))
+  }
+
+  proof about_step(self, model, graph, path.id)
   prove every route: Route {
     (owns(model, graph, own, route)
         == (route == own
@@ -118,7 +181,6 @@ internal fn Paths.next(edit self, model: Model, trellis: Trellis) -> Found? {
 
   @offer_beside(model, trellis, path)
   @offer_beyond(model, trellis, path)
-  path
 }
 
 // Takes the cheapest path from the queue, which leaves what it owned with no owner.
@@ -133,19 +195,21 @@ inline fn Paths.pop(edit self, model: Model, trellis: Trellis) -> Found? {
   }
 
   claim if result is some(path) {
-    @is_path(model, graph, path)
+    path.id < @routes.size
+      and @is_price(model, graph, path.id, path.cost)
+      and path.checksum == @routes[path.id].checksum(graph, model)
+      and not @is_queued(path.id)
       and @queue.floor() == path.cost
-      and path.cost <= @limit
       and @most_left() < (old self).most_left()
   }
 
   claim if result is some(path) and path.id < @routes.size {
     every route: Route {
-      is_owned = owns(model, graph, @routes[path.id], route)
+      is_owned = @stands_for(model, graph, path.id, route)
       is_pending = @is_pending(model, graph, route)
       (old self).is_pending(model, graph, route) == (is_owned or is_pending)
         and not (is_owned and is_pending)
-        and if is_owned or is_pending { path.cost <= route.cost(graph, model) }
+        and if is_owned or is_pending { path.cost <= route.total(graph, model) }
     }
   }
 

@@ -1,21 +1,39 @@
 import ./bounds { Bounds }
 import ./header { HeaderCosts }
 import ./plain { Problem, random_problem }
+import ./received { Bit }
 import ./trellis { Goal, no_limit }
 
 data Listing { paths: List<(Int, Text, u16)>, cheapest_cut: Int, cheapest_lost: Int }
 
+// Lists the paths with the right count, as if the checksum were lost.
 fn listing(problem: Problem, limit: Int, detour_room: u32, path_room: u32) -> Listing {
+  lost = problem.random_frame(0).map(bit => Bit { ..bit, confidence: 0 })
+  header = HeaderCosts {
+    ..problem.header_costs(lost),
+    count: HeaderCosts.given(problem.header).count,
+  }
+
+  listing_for(problem, header, limit, detour_room, path_room)
+}
+
+fn listing_for(
+  problem: Problem,
+  header: HeaderCosts,
+  limit: Int,
+  detour_room: u32,
+  path_room: u32,
+) -> Listing {
   model = problem.model()
   var bounds = Bounds.new(model, 12), trellis = Trellis.new(2000, 12)
   bounds.fill(model, problem.bits)
-  goal = Goal { bits: problem.bits, header: HeaderCosts.given(problem.header), limit: no_limit }
+  goal = Goal { bits: problem.bits, header, limit: no_limit }
   expect trellis.build(model, bounds, goal)
 
   var paths = Paths.new(Detours.new(detour_room, 2000, 12), path_room)
   var listed = List<(Int, Text, u16)>()
   paths.start(model, trellis, limit)
-  while paths.next(model, trellis) is some(path) {
+  while paths.next(model, trellis, header) is some(path) {
     letters = paths.spell(model, trellis, path).map(letter => "{model.codebook.letters[letter]}")
     listed.push((path.cost, letters.join(""), path.checksum))
   }
@@ -61,4 +79,37 @@ test "with too little room, the cost of the cheapest lost path is known" (seed: 
   lost = all.filter(path => not listed.paths.has(path))
   expect listed.paths.size + lost.size == all.size
   expect listed.cheapest_lost == (lost.first()?.0 else impossible)
+}
+
+test "a separate header's checksum rules out the other paths" (seed: Int) {
+  problem = random_problem(seed)
+  listed = listing_for(problem, HeaderCosts.given(problem.header), no_limit, 5000, 5000)
+  expect listed.paths == every_path(problem).filter(path => path.2 == problem.header.checksum)
+}
+
+test "a frame's paths are listed by their total costs, up to the limit" (seed: Int, pick: u8) {
+  problem = random_problem(seed)
+  frame = problem.random_frame(seed)
+  all = problem.frame_readings(frame).map(text => (text.cost, text.text, text.checksum)).sorted()
+  limit = all.get(pick)?.0 else no_limit
+  listed = listing_for(problem, problem.header_costs(frame), limit, 5000, 5000)
+  expect listed.paths == all.filter(path => path.0 <= limit)
+  expect limit < listed.cheapest_cut <= (all.get(listed.paths.size)?.0 else impossible)
+  expect listed.cheapest_lost == impossible
+}
+
+test "once a path is lost, those that were held are listed though they pass the limit" (seed: Int) {
+  problem = random_problem(seed)
+  frame = problem.random_frame(seed)
+  costs = problem.header_costs(frame)
+  texts = problem.texts_of_any_length()
+  sorted =
+    texts.map(text => text.cost + costs.least() + costs.count.extra(text.starts.size)).sorted()
+  limit = sorted.get(1) else return
+
+  // There's room for the cheapest path alone, and the second is just within the limit.
+  listed = listing_for(problem, costs, limit, 5000, 1)
+  expect listed.paths.size == 1 and listed.cheapest_lost == limit
+  expect problem.frame_readings(frame)
+    .any(text => (text.cost, text.text, text.checksum) == listed.paths[0])
 }

@@ -113,6 +113,13 @@ internal spec fn Route.checksum(self, graph: Graph, model: Model) -> u16 {
   kind.after_zeros(kind.largest(), graph.bits.size) ^ @effect(graph, model)
 }
 
+// Its cost, with the extra for its checksum.
+internal spec fn Route.total(self, graph: Graph, model: Model) -> Int {
+  claim result >= @cost(graph, model)
+
+  @cost(graph, model) + graph.header.checksum.extra_for(@checksum(graph, model))
+}
+
 spec fn Route.effect(self, graph: Graph, model: Model) -> u16 {
   path_effect(graph, model, @from) ^ turns_effect(graph, model, @turns)
 }

@@ -2,7 +2,7 @@
 //
 // Each queued path *owns* itself and all the paths that it leads to. No path has two owners, and
 // one that has an owner is *pending*. Taking a path from the queue hands what it owned to two new
-// ones.
+// ones. A path that's held has done that already, and so stands for itself alone.
 part of paths
 
 // Whether there's room to list the paths of a trellis of this size.
@@ -21,14 +21,25 @@ spec fn Paths.has_same_room(self, was: Paths) -> Bool {
 
 // Whether it has only gone further with the same list.
 internal spec fn Paths.continues(self, was: Paths) -> Bool {
-  @has_same_room(was) and @limit == was.limit and @horizon() <= was.horizon()
+  @has_same_room(was)
+    and @limit == was.limit
+    and @cheapest_cut <= was.cheapest_cut
+    and @cheapest_lost <= was.cheapest_lost
 }
 
 // No path that has been left out costs less than this.
 internal spec fn Paths.horizon(self) -> Int { min(@cheapest_cut, @cheapest_lost) }
 
-// At most this many more paths can be listed.
-internal spec fn Paths.most_left(self) -> Int { max(@steps.size - @size, 0) + @queue.costs.size() }
+// Whether a path that costs this much may be listed.
+internal spec fn Paths.admits(self, cost: Int) -> Bool {
+  cost <= @limit or @cheapest_lost < impossible
+}
+
+// At most this many more paths can leave the queue. Each may do so again after it's held.
+internal spec fn Paths.most_left(self) -> Int {
+  used = min(@size, @steps.size)
+  2 * (@steps.size - used) + @queue.costs.size() + @steps[..used].count(step => not step.is_held)
+}
 
 internal spec fn Paths.is_valid(self, model: Model, graph: Graph) -> Bool {
   opaque
@@ -49,17 +60,25 @@ spec fn Paths.has_queue(self, model: Model, graph: Graph) -> Bool {
     and @steps.size == @queue.capacity()
     and @limit < @cheapest_cut
     and (@cheapest_lost <= @limit or @cheapest_lost == impossible)
-    and (every id, cost in @queue.costs {
-      id < @size and cost == @routes[id].cost(graph, model) and cost <= @limit
-    })
+    and (every id, cost in @queue.costs { @is_price(model, graph, id, cost) })
     and every a in 0..@size {
       every b in 0..@size {
-        if a != b and @is_queued(a) and @is_queued(b) {
-          are_apart(model, graph, @routes[a], @routes[b])
-        }
+        if a != b and @is_queued(a) and @is_queued(b) { @are_apart(model, graph, a, b) }
       }
     }
 }
+
+// Whether a path belongs in the queue at this cost.
+spec fn Paths.is_price(self, model: Model, graph: Graph, id: Int, cost: Int) -> Bool {
+  route = @routes.get(id) else return false
+  if @is_held(id) {
+    cost == route.total(graph, model) and cost < impossible
+  } else {
+    cost == route.cost(graph, model) and cost <= @limit
+  }
+}
+
+spec fn Paths.is_held(self, id: Int) -> Bool { @steps.get(id)?.is_held else false }
 
 spec fn Paths.has_steps(self, model: Model, graph: Graph) -> Bool {
   opaque
@@ -95,7 +114,12 @@ spec fn Paths.is_queued(self, id: Int) -> Bool {
 }
 
 internal spec fn Paths.is_pending(self, model: Model, graph: Graph, route: Route) -> Bool {
-  any id, own in @routes { @is_queued(id) and owns(model, graph, own, route) }
+  any id in 0..@routes.size { @is_queued(id) and @stands_for(model, graph, id, route) }
+}
+
+spec fn Paths.stands_for(self, model: Model, graph: Graph, id: Int, route: Route) -> Bool {
+  own = @routes.get(id) else return false
+  owns(model, graph, own, route) and (route == own or not @is_held(id))
 }
 
 // Whether `route` has all of `own`'s turns but the last, and then that one or a later one.
@@ -113,9 +137,9 @@ spec fn owns(model: Model, graph: Graph, own: Route, route: Route) -> Bool {
         and not route.turns[last].comes_before(graph, model, own.turns[last])))
 }
 
-spec fn are_apart(model: Model, graph: Graph, a: Route, b: Route) -> Bool {
+spec fn Paths.are_apart(self, model: Model, graph: Graph, a: Int, b: Int) -> Bool {
   every route: Route {
-    not (owns(model, graph, a, route) and owns(model, graph, b, route))
+    not (@stands_for(model, graph, a, route) and @stands_for(model, graph, b, route))
   }
 }
 
@@ -185,7 +209,8 @@ proof fn steps_stay(was: Paths, paths: Paths, model: Model, graph: Graph) {
   require was.routes.size <= paths.routes.size <= paths.steps.size,
     was.steps.size == paths.steps.size
   require every id, route in was.routes {
-    paths.routes[id] == route and paths.steps[id] == was.steps[id]
+    paths.routes[id] == route
+      and paths.steps[id] == Step { ..was.steps[id], is_held: paths.steps[id].is_held }
   }
 
   require every id in was.routes.size..paths.routes.size {
@@ -216,7 +241,11 @@ spec fn Paths.adds_to(self, was: Paths) -> Bool {
     and @queue.floor() == was.queue.floor()
     and @most_left() == was.most_left()
     and was.routes.size <= @routes.size
-    and every id, route in was.routes { @routes[id] == route }
+    and every id, route in was.routes {
+      @routes[id] == route
+        and @is_held(id) == was.is_held(id)
+        and @is_queued(id) == was.is_queued(id)
+    }
 }
 
 // Whether `route` is pending if it was before, and otherwise only if it was offered. One that was
@@ -242,6 +271,17 @@ spec fn Paths.is_path(self, model: Model, graph: Graph, path: Found) -> Bool {
   path.cost == route.cost(graph, model) and path.checksum == route.checksum(graph, model)
 }
 
+// Whether it has no new pending routes, and those that have gone cost as much as the horizon.
+spec fn Paths.follows(self, was: Paths, model: Model, graph: Graph) -> Bool {
+  every route: Route {
+    if was.is_pending(model, graph, route) {
+      @is_pending(model, graph, route) or route.total(graph, model) >= @horizon()
+    } else {
+      not @is_pending(model, graph, route)
+    }
+  }
+}
+
 // Whether `own` was the cheapest pending route, and is the only one that has gone without a trace.
 internal spec fn Paths.has_given(
   self,
@@ -251,18 +291,16 @@ internal spec fn Paths.has_given(
   path: Found,
   own: Route,
 ) -> Bool {
-  path.cost == own.cost(graph, model)
-    and path.checksum == own.checksum(graph, model)
+  path.cost == own.total(graph, model)
     and was.is_pending(model, graph, own)
     and not @is_pending(model, graph, own)
     and every route: Route {
-      if was.is_pending(model, graph, route) {
-        path.cost <= route.cost(graph, model)
-          and (route == own
-            or @is_pending(model, graph, route)
-            or route.cost(graph, model) >= @horizon())
+      if @is_pending(model, graph, route) {
+        was.is_pending(model, graph, route) and path.cost <= route.total(graph, model)
       } else {
-        not @is_pending(model, graph, route)
+        not was.is_pending(model, graph, route)
+          or route == own
+          or route.total(graph, model) >= @horizon()
       }
     }
 }
