@@ -15,7 +15,7 @@ import ./received { Bit, BitCount }
 import ./route { Route, route_is_text, routes_differ, text_has_route, whole_route_for }
 import ./rules { Message }
 import ./trellis { Goal, Trellis, edge_bytes, no_limit, trellis_memory }
-import ./walk { cost_shows_legality, walk, walk_is_right }
+import ./walk { Question, cost_shows_legality, walk, walk_is_right }
 
 // The first round looks at paths that cost up to this much more than the bound on the best one.
 const first_slack = 64
@@ -142,35 +142,38 @@ pub fn Decoder.mend(edit self, header: Header, bits: [Bit], wanted: Size) -> Out
   claim if succeeds {
     every spelling: List<u8> {
       if message.could_be(model, spelling) {
-        match result {
-          :complete(readings) => is_accounted_for(model, message, readings, wanted, spelling)
-          :dropped_paths(readings, cheapest_lost) => {
-            is_accounted_for(model, message, readings, wanted, spelling)
-              or message.cost_as(model, spelling) >= cheapest_lost
-          }
-        }
+        accounts_for(result, model, wanted, spelling, message.cost_as(model, spelling))
       }
     }
   }
 
   if bits.size > @max_bits { fail TooLong { bit_count: bits.size, max_bits: @max_bits } }
 
-  var search = Search { header, bits, wanted }
+  // No text has such a header, and a search for one would only end when the memory did.
+  proof letters_take_bits(model, bits)
+  if header.letter_count > bits.size or header.checksum > @model.codebook.checksum.largest() {
+    return :complete([])
+  }
+
+  var search = Search { header: HeaderCosts.given(header), bits, wanted }
   lost = @run(edit search)
   spec unmarked = search.readings
   mark_disputes(edit search.readings)
-  proof marks_change_nothing(model, message, unmarked, search.readings, wanted)
-  if lost is some(cost) {
-    :dropped_paths(search.readings, cost)
-  } else {
-    :complete(search.readings)
-  }
+  proof message_is_mended(model, message, search.question(), unmarked, search.readings, wanted)
+  outcome_of(search.readings, lost)
+}
+
+fn outcome_of(take readings: List<Reading>, cheapest_lost: Int?) -> Outcome {
+  if cheapest_lost is some(cost) { :dropped_paths(readings, cost) } else { :complete(readings) }
 }
 
 // Whether each reading has the right numbers of bits and characters, and they're cheapest first.
 pub spec fn are_sound(readings: [Reading], header: Header, bit_count: Int) -> Bool {
-  (every reading in readings { reading.fits(header, bit_count) })
-    and every i in 1..readings.size { readings[i - 1].cost <= readings[i].cost }
+  (every reading in readings { reading.fits(header, bit_count) }) and are_in_order(readings)
+}
+
+pub spec fn are_in_order(readings: [Reading]) -> Bool {
+  every i in 1..readings.size { readings[i - 1].cost <= readings[i].cost }
 }
 
 pub spec fn are_different(readings: [Reading]) -> Bool {
@@ -179,22 +182,37 @@ pub spec fn are_different(readings: [Reading]) -> Bool {
   }
 }
 
+// Whether a text that has this cost is accounted for, or the caller is warned that it may not be.
+pub spec fn accounts_for(
+  outcome: Outcome,
+  model: Model,
+  wanted: Int,
+  spelling: [u8],
+  cost: Int,
+) -> Bool {
+  match outcome {
+    :complete(readings) => is_accounted_for(model, readings, wanted, spelling, cost)
+    :dropped_paths(readings, cheapest_lost) => {
+      is_accounted_for(model, readings, wanted, spelling, cost) or cost >= cheapest_lost
+    }
+  }
+}
+
 // Whether a text is among the readings, or there are as many as were wanted and none costs more.
 pub spec fn is_accounted_for(
   model: Model,
-  message: Message,
   readings: [Reading],
   wanted: Int,
   spelling: [u8],
+  cost: Int,
 ) -> Bool {
   readings.any(reading => model.codebook.spelling(reading.text) == spelling)
-    or (readings.size == wanted
-      and readings.all(reading => reading.cost <= message.cost_as(model, spelling)))
+    or (readings.size == wanted and readings.all(reading => reading.cost <= cost))
 }
 
 // One call's question, and its answer so far.
 data Search {
-  header: Header,
+  header: HeaderCosts,
   bits: [Bit],
   wanted: Size,
   readings: List<Reading> = [],
@@ -211,6 +229,7 @@ fn Search.least_lost(self, cheapest_dropped: Int) -> Int { max(@settled, cheapes
 // time and memory. If paths had to be dropped, it returns the least that they could cost.
 fn Decoder.run(edit self, edit search: Search) -> Int? {
   proved require search.bits.size <= @max_bits and search.readings.is_empty()
+  proved require search.header.count.highest <= search.bits.size
   claim never panics
   claim terminates
   claim identical(@model, old @model)
@@ -226,15 +245,12 @@ fn Decoder.run(edit self, edit search: Search) -> Int? {
   // A warning never casts doubt on what an earlier round has settled.
   claim if result is some(lost) { lost >= search.settled }
 
-  // No text has such a header, and a search for one would only end when the memory did.
   proof search_begins(search, @model)
-  header = search.header
-  if header.letter_count > search.bits.size { return none }
-  if header.checksum > @model.codebook.checksum.largest() or search.wanted == 0 { return none }
+  if search.wanted == 0 { return none }
 
+  header = search.header
   @bounds.fill(@model, search.bits)
-  costs = HeaderCosts.given(header)
-  search.settled = @bounds.to_finish(0, @model.codebook.first, costs.letters())
+  search.settled = header.least() + @bounds.to_finish(0, @model.codebook.first, header.letters())
   proof nothing_is_below_bound(search, @model, @bounds)
   var slack = first_slack
   while search.settled < impossible {
@@ -244,7 +260,7 @@ fn Decoder.run(edit self, edit search: Search) -> Int? {
     decreases impossible - search.settled
 
     limit = min(search.settled + slack, no_limit)
-    goal = Goal { bits: search.bits, header: costs, limit }
+    goal = Goal { bits: search.bits, header, limit }
     if not @trellis.build(@model, @bounds, goal) { return @run_last_round(edit search, goal) }
     @collect(edit search, limit)
 
@@ -264,8 +280,7 @@ fn Decoder.run(edit self, edit search: Search) -> Int? {
 // Returns the least that a dropped one could cost.
 fn Decoder.run_last_round(edit self, edit search: Search, goal: Goal) -> Int {
   proved require @bounds.are_for(@model, search.bits) and search.is_settled(@model)
-  proved require goal.bits == search.bits
-    and goal.header.count.highest == search.header.letter_count
+  proved require goal.bits == search.bits and goal.header == search.header
   proved require goal.header.count.highest <= search.bits.size and search.settled <= no_limit
   claim never panics
   claim terminates
@@ -291,7 +306,8 @@ fn Decoder.collect(edit self, edit search: Search, limit: Int) {
   claim never panics
   claim terminates
   claim search.continues(old search) and search.settled == old search.settled
-  claim search.is_right(@model) and every reading in search.readings { reading.cost <= limit }
+  claim search.is_right(@model) and every reading in search.readings { @paths.admits(reading.cost) }
+  claim @paths.limit == limit
   claim search.has_all_below(
     @model,
     max(search.settled, min(@trellis.cheapest_cut, @paths.horizon())),
@@ -299,7 +315,6 @@ fn Decoder.collect(edit self, edit search: Search, limit: Int) {
   claim limit < @paths.cheapest_cut
     and (@paths.cheapest_lost <= limit or @paths.cheapest_lost == impossible)
 
-  costs = HeaderCosts.given(search.header)
   @paths.start(@model, @trellis, limit)
   proof listing_begins(search, @model, @bounds, @trellis, @paths)
   while search.readings.size < search.wanted {
@@ -309,7 +324,10 @@ fn Decoder.collect(edit self, edit search: Search, limit: Int) {
 
     spec before = search
     spec was = @paths
-    path = @paths.next(@model, @trellis, costs) else return
+    path = @paths.next(@model, @trellis, search.header) else {
+      proof listing_runs_out(search, @model, @trellis, was, @paths)
+      return
+    }
 
     spec route = @paths.routes[path.id]
     proof about_path(search, @model, @trellis, was, route)

@@ -39,14 +39,7 @@ internal data HeaderCosts { count: Field, checksum: Field }
 internal fn HeaderCosts.given(header: Header) -> HeaderCosts {
   proved require header.letter_count <= 0xffff
   claim never panics
-  claim result.count.highest == header.letter_count and result.least() == 0
-  claim every count: Int {
-    result.count.extra_for(count) == if count == header.letter_count { 0 } else { impossible }
-  }
-
-  claim every checksum: Int {
-    result.checksum.extra_for(checksum) == if checksum == header.checksum { 0 } else { impossible }
-  }
+  claim result.count.highest == header.letter_count and result.are_just(header)
 
   HeaderCosts {
     count: Field { lowest: header.letter_count, highest: header.letter_count },

@@ -1,9 +1,10 @@
 // What the caller gets back: readings, and the letters that they disagree about.
 import ./codebook { Codebook, Header }
-import ./model { Model }
+import ./header { HeaderCosts }
+import ./model { Model, impossible }
 import ./received { Bit, flip_cost }
 import ./rules { Message }
-import ./walk { walk, walk_grows, walk_is_right }
+import ./walk { Question, walk, walk_grows, walk_is_right }
 
 // `start` is the position of the letter's first bit, or that of the switch before it.
 //
@@ -28,11 +29,26 @@ pub spec fn Reading.is_true(self, model: Model, message: Message) -> Bool {
   message.could_be(model, spelling)
     and @cost == message.cost_as(model, spelling)
     and @bits == codebook.bits_of(spelling)
-    and @letters.size == spelling.size
-    and every i, letter in @letters {
-      codebook.letters.get(spelling[i]) == letter.character
-        and letter.start == codebook.bits_of(spelling[..i]).size
-    }
+    and @has_letters(codebook, spelling, 0)
+}
+
+// The same for what the search is asked.
+internal spec fn Reading.answers(self, model: Model, question: Question) -> Bool {
+  codebook = model.codebook
+  spelling = codebook.spelling(@text)
+  question.could_be(model, spelling)
+    and @cost == question.cost_as(model, spelling)
+    and @bits == codebook.bits_of(spelling)
+    and @has_letters(codebook, spelling, 0)
+    and every letter in @letters { letter.start <= 0xffff }
+}
+
+// Whether its letters are those of a text whose packed bits begin at `first`.
+pub spec fn Reading.has_letters(self, codebook: Codebook, spelling: [u8], first: Int) -> Bool {
+  @letters.size == spelling.size and every i, letter in @letters {
+    codebook.letters.get(spelling[i]) == letter.character
+      and letter.start == first + codebook.bits_of(spelling[..i]).size
+  }
 }
 
 // Whether it's the same as another, apart from which letters are disputed.
@@ -76,20 +92,27 @@ pub fn Reading.marked(self, open: Str = "[", close: Str = "]") -> Text {
 
 // Makes a reading from the letters that the search proposes. The text is packed and priced afresh.
 // Its checks are proved to pass, and are kept so that tests catch a fault in a change at once.
-internal fn reading_of(model: Model, header: Header, received: [Bit], numbers: [u8]) -> Reading {
-  spec message = Message { header, bits: received }
+internal fn reading_of(
+  model: Model,
+  header: HeaderCosts,
+  received: [Bit],
+  numbers: [u8],
+) -> Reading {
+  spec question = Question { header, bits: received }
   require numbers.all(number => number < model.codebook.letters.size)
-  proved require message.could_be(model, numbers) and received.size <= 0xffff
+  proved require question.could_be(model, numbers) and received.size <= 0xffff
   claim never panics
   claim terminates
-  claim result.fits(header, received.size) and result.is_true(model, message)
+  claim result.answers(model, question)
   claim model.codebook.spelling(result.text) == numbers
 
   codebook = model.codebook
   proof walk_is_right(model, received, numbers)
   text = text_of(codebook, numbers)
   packed = codebook.pack(text) catch _ { panic("the search only takes legal moves") }
-  if packed.header != header or packed.bits.size != received.size {
+  count_extra = header.count.extra(packed.header.letter_count)
+  checksum_extra = header.checksum.extra(packed.header.checksum)
+  if max(count_extra, checksum_extra) == impossible or packed.bits.size != received.size {
     panic("the search only proposes texts that fit the header and the bits")
   }
 
@@ -103,6 +126,7 @@ internal fn reading_of(model: Model, header: Header, received: [Bit], numbers: [
     invariant letters.size == done and every i, letter in letters {
       letter.character == codebook.letters[numbers[i]]
         and letter.start == codebook.bits_of(numbers[..i]).size
+        and letter.start <= 0xffff
     }
 
     proof walk_is_right(model, received, numbers[..done])
@@ -117,6 +141,7 @@ internal fn reading_of(model: Model, header: Header, received: [Bit], numbers: [
     before = number
   }
 
+  cost += header.least() + count_extra + checksum_extra
   Reading { text, cost, bits: packed.bits, letters }
 }
 

@@ -4,7 +4,7 @@ import ./toys { toy_english, toy_hebrew }
 
 fn reading_for(model: Model, received: [Bit], text: Str) -> Reading {
   numbers = text.char_list().filter_map(character => model.codebook.number_of(character))
-  reading_of(model, model.codebook.pack(text).header, received, numbers)
+  reading_of(model, HeaderCosts.given(model.codebook.pack(text).header), received, numbers)
 }
 
 test "a reading has its text's cost, bits and starts" (seed: Int) {

@@ -1,7 +1,25 @@
 // For proofs only: a text as the search sees it, one letter at a time.
 import ./codebook { Alphabet }
+import ./header { HeaderCosts }
 import ./model { Model, dearest_pair, impossible }
 import ./received { Bit, cost_of_flips, flips_join }
+
+// What the search is asked, of a message or a frame: the packed bits, and what each header costs.
+internal spec data Question { header: HeaderCosts, bits: List<Bit> }
+
+internal spec fn Question.could_be(self, model: Model, spelling: [u8]) -> Bool {
+  packed = model.codebook.bits_of(spelling)
+  model.codebook.is_legal(spelling)
+    and packed.size == @bits.size
+    and @header.allows(spelling.size, model.codebook.checksum.value_for(packed))
+}
+
+internal spec fn Question.cost_as(self, model: Model, spelling: [u8]) -> Int {
+  packed = model.codebook.bits_of(spelling)
+  model.cost_of(spelling)
+    + cost_of_flips(@bits, 0, packed)
+    + @header.cost_for(spelling.size, model.codebook.checksum.value_for(packed))
+}
 
 // Where some letters lead, and what they cost.
 internal spec data Walk { position: Int, alphabet: Alphabet, before: Int, cost: Int }

@@ -1,44 +1,44 @@
 // Why the rounds of a search find the best readings.
 part of decoder
 
-spec fn Search.message(self) -> Message { Message { header: @header, bits: @bits } }
+spec fn Search.question(self) -> Question { Question { header: @header, bits: @bits } }
 
 spec fn Search.continues(self, was: Search) -> Bool {
   @header == was.header and @bits == was.bits and @wanted == was.wanted
 }
 
 spec fn Search.is_for(self, trellis: Trellis) -> Bool {
-  trellis.bits == @bits and trellis.header.count.highest == @header.letter_count
+  trellis.bits == @bits and trellis.header == @header
 }
 
 spec fn Search.is_right(self, model: Model) -> Bool {
-  are_right(model, @message(), @readings, @wanted)
+  are_right(model, @question(), @readings, @wanted)
 }
 
-spec fn are_right(model: Model, message: Message, readings: [Reading], wanted: Int) -> Bool {
+spec fn are_right(model: Model, question: Question, readings: [Reading], wanted: Int) -> Bool {
   opaque
 
   claim if result { readings.size <= wanted }
 
   readings.size <= wanted
-    and are_sound(readings, message.header, message.bits.size)
+    and are_in_order(readings)
     and are_different(readings)
-    and every reading in readings { reading.is_true(model, message) }
+    and every reading in readings { reading.answers(model, question) }
 }
 
 spec fn Search.accounts_for(self, model: Model, spelling: [u8]) -> Bool {
-  is_accounted_for(model, @message(), @readings, @wanted, spelling)
+  is_accounted_for(model, @readings, @wanted, spelling, @question().cost_as(model, spelling))
 }
 
 spec fn Search.has_all(self, model: Model) -> Bool {
   every spelling: List<u8> {
-    if @message().could_be(model, spelling) { @accounts_for(model, spelling) }
+    if @question().could_be(model, spelling) { @accounts_for(model, spelling) }
   }
 }
 
 spec fn Search.has_all_below(self, model: Model, cost: Int) -> Bool {
   every spelling: List<u8> {
-    if @message().could_be(model, spelling) and @message().cost_as(model, spelling) < cost {
+    if @question().could_be(model, spelling) and @question().cost_as(model, spelling) < cost {
       @accounts_for(model, spelling)
     }
   }
@@ -62,24 +62,24 @@ spec fn Search.is_listing(self, model: Model, trellis: Trellis, paths: Paths) ->
   opaque
 
   claim if result {
-    @is_right(model) and every reading in @readings { reading.cost <= paths.limit }
+    @is_right(model) and every reading in @readings { paths.admits(reading.cost) }
   }
 
   graph = trellis.graph()
   @is_right(model)
-    and (every reading in @readings { reading.cost <= paths.limit })
+    and (every reading in @readings { paths.admits(reading.cost) })
     and (every spelling: List<u8> {
-      if @message().could_be(model, spelling) { @awaits(model, trellis, paths, spelling) }
+      if @question().could_be(model, spelling) { @awaits(model, trellis, paths, spelling) }
     })
     and every route: Route {
-      if paths.is_pending(model, graph, route) and route.cost(graph, model) >= @settled {
-        @is_before(model, route.spelling(graph), route.cost(graph, model))
+      if paths.is_pending(model, graph, route) and route.total(graph, model) >= @settled {
+        @is_before(model, route.spelling(graph), route.total(graph, model))
       }
     }
 }
 
 spec fn Search.awaits(self, model: Model, trellis: Trellis, paths: Paths, spelling: [u8]) -> Bool {
-  cost = @message().cost_as(model, spelling)
+  cost = @question().cost_as(model, spelling)
   route = whole_route_for(trellis, spelling)
   @lists(model, spelling)
     or (cost >= @settled
@@ -95,52 +95,54 @@ spec fn Search.is_before(self, model: Model, spelling: [u8], cost: Int) -> Bool 
 }
 
 // What the search's walk says about a text that could have been sent.
-proof fn about_text(model: Model, message: Message, spelling: [u8]) {
-  require message.could_be(model, spelling), message.bits.size <= 0xffff
+proof fn about_text(model: Model, question: Question, spelling: [u8]) {
+  require question.could_be(model, spelling), question.bits.size <= 0xffff
 
-  spec end = walk(model, message.bits, spelling)
-  claim end.position == message.bits.size and end.cost == message.cost_as(model, spelling)
-  claim spelling.size <= message.bits.size and end.cost < impossible
+  spec end = walk(model, question.bits, spelling)
+  spec checksum = model.codebook.checksum.value_for(model.codebook.bits_of(spelling))
+  claim end.position == question.bits.size and question.cost_as(model, spelling) < impossible
+  claim question.cost_as(model, spelling)
+    == end.cost + question.header.cost_for(spelling.size, checksum)
 
-  walk_is_right(model, message.bits, spelling)
+  walk_is_right(model, question.bits, spelling)
   cost_shows_legality(model, spelling)
 }
 
-proof fn search_begins(search: Search, model: Model) {
-  require search.readings.is_empty(), search.bits.size <= 0xffff
-  claim search.is_right(model)
-  claim if search.header.letter_count > search.bits.size { search.has_all(model) }
-
-  prove every spelling: List<u8> {
-    if search.message().could_be(model, spelling) { spelling.size <= search.bits.size }
-  } by {
-    about_text(model, search.message(), spelling)
+proof fn letters_take_bits(model: Model, bits: [Bit]) {
+  claim every spelling: List<u8> { spelling.size <= model.codebook.bits_of(spelling).size } by {
+    walk_is_right(model, bits, spelling)
   }
+}
+
+proof fn search_begins(search: Search, model: Model) {
+  require search.readings.is_empty()
+  claim search.is_right(model)
 }
 
 proof fn nothing_is_below_bound(search: Search, model: Model, bounds: Bounds) {
   require bounds.are_for(model, search.bits)
 
+  spec count = search.header.count
   spec bound =
-    bounds.bound(0, model.codebook.first, search.header.letter_count, search.header.letter_count)
+    search.header.least() + bounds.bound(0, model.codebook.first, count.lowest, count.highest)
   claim every spelling: List<u8> {
-    if search.message().could_be(model, spelling) {
-      search.message().cost_as(model, spelling) >= bound
+    if search.question().could_be(model, spelling) {
+      search.question().cost_as(model, spelling) >= bound
     }
   } by {
-    about_text(model, search.message(), spelling)
-    bound_holds(bounds, model, search.bits, spelling, 0, spelling.size, spelling.size)
+    about_text(model, search.question(), spelling)
+    bound_holds(bounds, model, search.bits, spelling, 0, count.lowest, count.highest)
   }
 }
 
 proof fn nothing_is_impossible(search: Search, model: Model) {
   require search.bits.size <= 0xffff
   claim every spelling: List<u8> {
-    if search.message().could_be(model, spelling) {
-      search.message().cost_as(model, spelling) < impossible
+    if search.question().could_be(model, spelling) {
+      search.question().cost_as(model, spelling) < impossible
     }
   } by {
-    about_text(model, search.message(), spelling)
+    about_text(model, search.question(), spelling)
   }
 }
 
@@ -149,18 +151,15 @@ spec fn Search.can_use(self, model: Model, trellis: Trellis, paths: Paths) -> Bo
   @is_for(trellis) and trellis.is_sound(model) and paths.is_valid(model, trellis.graph())
 }
 
-// A pending route spells a text that has its cost, and is a reading if it has the right checksum.
+// A pending route spells a text that has its cost, and is a reading if that's possible.
 proof fn about_route(search: Search, model: Model, trellis: Trellis, paths: Paths, route: Route) {
   spec graph = trellis.graph()
 
   require search.can_use(model, trellis, paths), paths.is_pending(model, graph, route)
 
   spec spelling = route.spelling(graph)
-  claim search.message().cost_as(model, spelling) == route.cost(graph, model)
-  claim if route.cost(graph, model) < impossible {
-    search.message().could_be(model, spelling)
-      == (route.checksum(graph, model) == search.header.checksum)
-  }
+  claim search.question().cost_as(model, spelling) == route.total(graph, model)
+  claim if route.total(graph, model) < impossible { search.question().could_be(model, spelling) }
 
   route_is_text(graph, model, route)
   walk_is_right(model, search.bits, spelling)
@@ -174,11 +173,9 @@ proof fn about_path(search: Search, model: Model, trellis: Trellis, paths: Paths
   require search.is_listing(model, trellis, paths)
 
   spec spelling = route.spelling(graph)
-  spec cost = route.cost(graph, model)
-  claim search.message().cost_as(model, spelling) == cost
-  claim if cost < impossible and route.checksum(graph, model) == search.header.checksum {
-    search.message().could_be(model, spelling)
-  }
+  spec cost = route.total(graph, model)
+  claim search.question().cost_as(model, spelling) == cost
+  claim if cost < impossible { search.question().could_be(model, spelling) }
 
   claim if cost >= search.settled { search.is_before(model, spelling, cost) }
 
@@ -200,26 +197,28 @@ proof fn listing_begins(
   require trellis.is_closed(model, bounds), bounds.are_for(model, search.bits)
   require every route: Route {
     if trellis.last is some(last) and route.from == last and route.is_legal(graph, model) {
-      paths.is_pending(model, graph, route) or route.cost(graph, model) >= paths.horizon()
+      paths.is_pending(model, graph, route) or route.total(graph, model) >= paths.horizon()
     }
   }
 
   claim search.is_listing(model, trellis, paths)
 
   prove every spelling: List<u8> {
-    if search.message().could_be(model, spelling) { search.awaits(model, trellis, paths, spelling) }
+    if search.question().could_be(model, spelling) {
+      search.awaits(model, trellis, paths, spelling)
+    }
   } by {
-    about_text(model, search.message(), spelling)
-    if search.message().cost_as(model, spelling) < trellis.cheapest_cut {
+    about_text(model, search.question(), spelling)
+    if search.question().cost_as(model, spelling) < trellis.cheapest_cut {
       text_has_route(trellis, model, bounds, spelling)
       route_is_text(graph, model, whole_route_for(trellis, spelling))
     }
   }
 
-  prove every reading in search.readings { reading.is_true(model, search.message()) }
+  prove every reading in search.readings { reading.answers(model, search.question()) }
   prove every route: Route {
-    if paths.is_pending(model, graph, route) and route.cost(graph, model) >= search.settled {
-      search.is_before(model, route.spelling(graph), route.cost(graph, model))
+    if paths.is_pending(model, graph, route) and route.total(graph, model) >= search.settled {
+      search.is_before(model, route.spelling(graph), route.total(graph, model))
     }
   } by {
     about_route(search, model, trellis, paths, route)
@@ -242,7 +241,7 @@ proof fn others_still_wait(
   require paths.continues(was), paths.has_given(was, model, graph, path, route)
 
   claim every spelling: List<u8> {
-    if search.message().could_be(model, spelling) {
+    if search.question().could_be(model, spelling) {
       search.awaits(model, trellis, paths, spelling)
         or (spelling == route.spelling(graph) and path.cost >= search.settled)
     }
@@ -264,8 +263,7 @@ proof fn listing_skips(
 ) {
   require search.can_use(model, trellis, was), search.is_listing(model, trellis, was)
   require paths.continues(was), paths.has_given(was, model, trellis.graph(), path, route)
-  require path.cost < impossible,
-    path.checksum != search.header.checksum or path.cost < search.settled
+  require path.cost < search.settled
   claim search.is_listing(model, trellis, paths)
 
   about_route(search, model, trellis, was, route)
@@ -289,21 +287,23 @@ proof fn listing_grows(
   require paths.continues(was), paths.has_given(was, model, graph, path, route)
   require search.continues(before), search.settled == before.settled
   require search.readings == before.readings + [reading], before.readings.size < before.wanted
-  require reading.is_true(model, search.message()), reading.fits(search.header, search.bits.size)
+  require reading.answers(model, search.question())
   require model.codebook.spelling(reading.text) == route.spelling(graph)
-  require reading.cost == path.cost, search.settled <= path.cost <= paths.limit
+  require reading.cost == path.cost, search.settled <= path.cost, paths.admits(path.cost)
 
   claim search.is_listing(model, trellis, paths)
 
   others_still_wait(before, model, trellis, was, paths, path, route)
   prove search.is_right(model)
   prove every spelling: List<u8> {
-    if search.message().could_be(model, spelling) { search.awaits(model, trellis, paths, spelling) }
+    if search.question().could_be(model, spelling) {
+      search.awaits(model, trellis, paths, spelling)
+    }
   }
 
   prove every other: Route {
-    if paths.is_pending(model, graph, other) and other.cost(graph, model) >= search.settled {
-      search.is_before(model, other.spelling(graph), other.cost(graph, model))
+    if paths.is_pending(model, graph, other) and other.total(graph, model) >= search.settled {
+      search.is_before(model, other.spelling(graph), other.total(graph, model))
     }
   } by {
     pending_is_whole(was, model, graph, other)
@@ -311,20 +311,48 @@ proof fn listing_grows(
   }
 }
 
-// A round ends when the list is full, or no path is pending.
-proof fn listing_ends(search: Search, model: Model, trellis: Trellis, paths: Paths) {
+// A round ends when no pending path is below the horizon.
+proof fn listing_runs_out(
+  search: Search,
+  model: Model,
+  trellis: Trellis,
+  was: Paths,
+  paths: Paths,
+) {
   spec graph = trellis.graph()
 
-  require search.can_use(model, trellis, paths), search.is_listing(model, trellis, paths)
-  require search.readings.size == search.wanted
-    or every route: Route { not paths.is_pending(model, graph, route) }
+  require search.can_use(model, trellis, was), search.is_listing(model, trellis, was)
+  require paths.continues(was)
+  require every route: Route {
+    if was.is_pending(model, graph, route) { route.total(graph, model) >= paths.horizon() }
+  }
 
   spec cut = max(search.settled, min(trellis.cheapest_cut, paths.horizon()))
   claim search.has_all_below(model, cut)
 
   prove every spelling: List<u8> {
-    if search.message().could_be(model, spelling)
-        and search.message().cost_as(model, spelling) < cut {
+    if search.question().could_be(model, spelling)
+        and search.question().cost_as(model, spelling) < cut {
+      search.lists(model, spelling)
+    }
+  } by {
+    if not search.lists(model, spelling) {
+      about_path(search, model, trellis, was, whole_route_for(trellis, spelling))
+    }
+  }
+}
+
+// Or it ends when the list is full.
+proof fn listing_ends(search: Search, model: Model, trellis: Trellis, paths: Paths) {
+  require search.can_use(model, trellis, paths), search.is_listing(model, trellis, paths)
+  require search.readings.size == search.wanted
+
+  spec cut = max(search.settled, min(trellis.cheapest_cut, paths.horizon()))
+  claim search.has_all_below(model, cut)
+
+  prove every spelling: List<u8> {
+    if search.question().could_be(model, spelling)
+        and search.question().cost_as(model, spelling) < cut {
       search.accounts_for(model, spelling)
     }
   } by {
@@ -334,20 +362,47 @@ proof fn listing_ends(search: Search, model: Model, trellis: Trellis, paths: Pat
   }
 }
 
-proof fn marks_change_nothing(
+// Whether they have the same texts at the same costs.
+spec fn are_alike(before: [Reading], after: [Reading]) -> Bool {
+  after.size == before.size and every i, reading in after {
+    reading.text == before[i].text and reading.cost == before[i].cost
+  }
+}
+
+proof fn ranks_stay(model: Model, before: [Reading], after: [Reading], wanted: Int) {
+  require are_alike(before, after), are_in_order(before), are_different(before)
+  claim are_in_order(after) and are_different(after)
+  claim every spelling: List<u8>, cost: Int {
+    if is_accounted_for(model, before, wanted, spelling, cost) {
+      is_accounted_for(model, after, wanted, spelling, cost)
+    }
+  }
+}
+
+// With a separate header, the search's question is the message.
+proof fn message_is_mended(
   model: Model,
   message: Message,
+  question: Question,
   before: [Reading],
   after: [Reading],
   wanted: Int,
 ) {
-  require are_right(model, message, before, wanted), after.size == before.size
+  require question.bits == message.bits, question.header.are_just(message.header)
+  require are_right(model, question, before, wanted), after.size == before.size
   require every i, reading in after { reading.is_like(before[i]) }
   claim are_sound(after, message.header, message.bits.size) and are_different(after)
   claim every reading in after { reading.is_true(model, message) }
   claim every spelling: List<u8> {
-    if is_accounted_for(model, message, before, wanted, spelling) {
-      is_accounted_for(model, message, after, wanted, spelling)
+    if message.could_be(model, spelling) {
+      cost = message.cost_as(model, spelling)
+      question.could_be(model, spelling)
+        and question.cost_as(model, spelling) == cost
+        and if is_accounted_for(model, before, wanted, spelling, cost) {
+          is_accounted_for(model, after, wanted, spelling, cost)
+        }
     }
   }
+
+  ranks_stay(model, before, after, wanted)
 }

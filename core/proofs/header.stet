@@ -24,6 +24,13 @@ internal spec fn HeaderCosts.cost_for(self, count: Int, checksum: Int) -> Int {
   @least() + @count.extra_for(count) + @checksum.extra_for(checksum)
 }
 
+// Whether this header is free, and any other is impossible.
+internal spec fn HeaderCosts.are_just(self, header: Header) -> Bool {
+  @least() == 0
+    and @count.lowest == header.letter_count == @count.highest
+    and @checksum.lowest == header.checksum == @checksum.highest
+}
+
 // Whether they're the costs of a frame's headers.
 internal spec fn HeaderCosts.are_for(
   self,
