@@ -8,6 +8,8 @@
 //       :complete(readings) => …
 //       :dropped_paths(readings, cheapest_lost) => …
 //     }
+//
+// If the header has to cross the same link, use `pack_frame` and `mend_frame` in their place.
 
 pub module
 
@@ -42,7 +44,8 @@ pub type Outcome = decoder.Outcome
 pub type PairCount = model.PairCount
 pub type Reading = reading.Reading
 
-// A header and its bits, in the claims on `mend`.
+// What was received, in the claims on `mend` and `mend_frame`.
+pub type Frame = rules.Frame
 pub type Message = rules.Message
 
 // Failures.

@@ -225,6 +225,15 @@ inline fn least_sum(a: [Cost], b: [Cost]) -> Cost {
   least
 }
 
+// Returns how many letters could fill that many bits, going by the shortest and longest moves.
+internal fn Bounds.letters_in(self, bit_count: BitCount) -> Letters {
+  claim never panics
+  claim result.fewest <= result.most <= bit_count and @are_letters_in(bit_count, result)
+
+  most = bit_count / @shortest_move
+  Letters { fewest: min(bit_count.ceil_div(max(@longest_move, 1)), most), most }
+}
+
 // Returns a cost that no ending can beat, if it starts at this place and has this many letters. If
 // it's `impossible`, there's no such ending.
 internal fn Bounds.to_finish(self, position: Size, alphabet: Alphabet, letters: Letters) -> Cost {

@@ -2,18 +2,19 @@
 // readings.
 part proofs/decoder
 
-import ./bounds { Bounds, bound_holds, bounds_memory }
+import ./bounds { Bounds, Letters, bound_holds, bounds_memory, letters_hold }
 import ./checksum { Checksum }
 import ./codebook { Header }
 import ./detours { Detours, detour_bytes, detours_memory, note_bytes }
-import ./header { HeaderCosts }
+import ./frame { digit_count, frame_size, frame_size_for, header_size, packed_size }
+import ./header { HeaderCosts, frame_adds_header }
 import ./model { Model, impossible }
 import ./paths { Found, Paths, path_bytes, pending_is_whole }
 import ./queue { queue_memory }
 import ./reading { Reading, are_marked, mark_disputes, reading_of }
 import ./received { Bit, BitCount }
 import ./route { Route, route_is_text, routes_differ, text_has_route, whole_route_for }
-import ./rules { Message }
+import ./rules { Frame, Message }
 import ./trellis { Goal, Trellis, edge_bytes, no_limit, trellis_memory }
 import ./walk { Question, cost_shows_legality, walk, walk_is_right }
 
@@ -42,6 +43,7 @@ TooLittleMemory is Shown {
   }
 }
 
+// For a frame, `bit_count` includes the headers, though `max_bits` doesn't.
 pub data TooLong { bit_count: Size, max_bits: BitCount }
 
 TooLong is Shown {
@@ -161,6 +163,64 @@ pub fn Decoder.mend(edit self, header: Header, bits: [Bit], wanted: Size) -> Out
   mark_disputes(edit search.readings)
   proof message_is_mended(model, message, search.question(), unmarked, search.readings, wanted)
   outcome_of(search.readings, lost)
+}
+
+// Returns the `wanted` cheapest readings of a frame, whose headers may be as damaged as the rest.
+pub fn Decoder.mend_frame(edit self, bits: [Bit], wanted: Size) -> Outcome fails TooLong {
+  spec model = old @model
+  spec frame = Frame { bits }
+
+  claim never panics
+  claim terminates
+  claim fails == (bits.size > frame_size_for(model.codebook.checksum, old @max_bits))
+  claim identical(@model, model) and @max_bits == old @max_bits
+
+  // Every reading is a legal text whose own frame has the received length, and has its true cost.
+  claim if succeeds {
+    (result is :complete(readings) | :dropped_paths(readings, _))
+      and readings.size <= wanted
+      and (every reading in readings { reading.is_true_of(model, frame) })
+      and are_in_order(readings)
+      and are_different(readings)
+      and are_marked(readings)
+  }
+
+  // Such a text, of any count, is only missing if the list is full of ones that are as good, or if
+  // the caller is told that one which costs that much may be.
+  claim if succeeds {
+    every spelling: List<u8> {
+      if frame.could_be(model, spelling) {
+        accounts_for(result, model, wanted, spelling, frame.cost_as(model, spelling))
+      }
+    }
+  }
+
+  kind = @model.codebook.checksum
+  if bits.size > frame_size(kind, @max_bits) {
+    fail TooLong { bit_count: bits.size, max_bits: @max_bits }
+  }
+
+  packed = packed_size(kind, bits.size, @max_bits) else return :complete([])
+  first = header_size(kind, packed)
+  letters = @bounds.letters_in(packed)
+  header = HeaderCosts.received(kind, bits, packed, letters.fewest, letters.most)
+
+  var search = Search { header, bits: bits[first..first + packed], wanted }
+  proof frame_is_asked(model, @bounds, letters, frame, search.question())
+  lost = @run(edit search)
+  var readings = search.readings.map(reading => reading.in_frame(kind))
+  spec unmarked = readings
+  mark_disputes(edit readings)
+  proof frame_is_mended(
+    model,
+    frame,
+    search.question(),
+    search.readings,
+    unmarked,
+    readings,
+    wanted,
+  )
+  outcome_of(readings, lost)
 }
 
 fn outcome_of(take readings: List<Reading>, cheapest_lost: Int?) -> Outcome {

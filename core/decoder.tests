@@ -1,8 +1,11 @@
-import ./plain { Problem, random_problem }
+import ./plain { Candidate, Problem, random_problem }
 
 // Checks an outcome against the plain decoder, which may break ties another way.
 fn expect_right(problem: Problem, wanted: Size, outcome: Outcome) {
-  all = problem.readings()
+  expect_among(problem.readings(), wanted, outcome)
+}
+
+fn expect_among(all: [Candidate], wanted: Size, outcome: Outcome) {
   (readings, lost) = match outcome {
     :complete(readings) => (readings, Int.max_value())
     :dropped_paths(readings, lost) => (readings, lost)
@@ -11,7 +14,9 @@ fn expect_right(problem: Problem, wanted: Size, outcome: Outcome) {
   expect readings.size <= wanted and readings.is_sorted_by(reading => reading.cost)
   expect Set.of(readings.map(reading => reading.text)).size == readings.size
   for reading in readings {
-    expect all.any(real => (real.text, real.cost) == (reading.text, reading.cost))
+    real = all.first_where(real => real.text == reading.text) else panic("a real text")
+    expect reading.cost == real.cost and reading.bits == real.bits
+    expect reading.letters.map(letter => Int(letter.start)) == real.starts
     for letter in reading.letters {
       is_agreed = readings.all(other => {
         other.letters.any(own => own.start == letter.start and own.character == letter.character)
@@ -73,4 +78,30 @@ test "any header gets the right answer" (seed: Int, header: Header) {
   problem = Problem { ..random_problem(seed), header }
   var decoder = Decoder.new(problem.model(), 400_000, max_bits: 12)
   expect_right(problem, 3, decoder.mend(header, problem.bits, 3))
+}
+
+test "with enough memory, a frame's readings are the best that there are" (seed: Int, wanted: u8) {
+  problem = random_problem(seed)
+  frame = problem.random_frame(seed)
+  var decoder = Decoder.new(problem.model(), 400_000, max_bits: 12)
+  outcome = decoder.mend_frame(frame, wanted)
+  expect outcome is :complete(_)
+  expect_among(problem.frame_readings(frame), wanted, outcome)
+}
+
+test "with little memory, no reading of a frame is lost without a warning" (seed: Int) {
+  problem = random_problem(seed)
+  frame = problem.random_frame(seed)
+  all = problem.frame_readings(frame)
+  model = problem.model()
+  for spare in [0, 200, 500, 1000, 2000] {
+    var decoder =
+      Decoder.new(model, least_memory(model, problem.bits.size) + spare, problem.bits.size)
+
+    // One decoder takes turns at frames and messages, and neither leaves anything behind.
+    for wanted in [30, 2] {
+      expect_among(all, wanted, decoder.mend_frame(frame, wanted))
+      expect_right(problem, wanted, decoder.mend(problem.header, problem.bits, wanted))
+    }
+  }
 }

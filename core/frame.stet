@@ -3,12 +3,18 @@
 // tells where its parts lie.
 import ./checksum { Checksum }
 import ./codebook { Header }
+import ./received { BitCount }
 
 // The layout, for claims. The count takes as many bits as the number of packed bits has digits.
 pub spec fn frame_of(kind: Checksum, letter_count: Int, packed: [Bool]) -> [Bool] {
   header =
     digits(letter_count, digit_count(packed.size)) + digits(kind.value_for(packed), kind.width)
   header + packed + header
+}
+
+// The size of a frame that has that many packed bits.
+pub spec fn frame_size_for(kind: Checksum, packed: Int) -> Int {
+  packed + 2 * (digit_count(packed) + kind.width)
 }
 
 // A number's lowest `width` binary digits, highest first.
@@ -38,6 +44,47 @@ internal fn framed(kind: Checksum, header: Header, packed: [Bool]) -> List<Bool>
   frame.extend(packed)
   frame.extend(around)
   frame
+}
+
+// Returns the size of one copy of the header, in a frame that has that many packed bits.
+internal fn header_size(kind: Checksum, packed: Size) -> Size { packed.bit_width() + kind.width }
+
+internal fn frame_size(kind: Checksum, packed: BitCount) -> Size {
+  claim result == frame_size_for(kind, packed)
+
+  packed + 2 * header_size(kind, packed)
+}
+
+// Returns how many packed bits a frame of this size has, if any frame with up to `most` has it.
+internal fn packed_size(kind: Checksum, size: Size, most: BitCount) -> BitCount? {
+  proved require size <= frame_size_for(kind, most)
+  claim never panics
+  claim terminates
+  claim if result is some(packed) { packed <= most and frame_size_for(kind, packed) == size }
+  claim every packed: Int {
+    if packed >= 0 and frame_size_for(kind, packed) == size {
+      result is some(own) and own == packed
+    }
+  }
+
+  proof headers_grow()
+  for count_size in 0..most.bit_width() + 1 {
+    invariant every other: Int {
+      if other >= 0 and frame_size_for(kind, other) == size { digit_count(other) >= count_size }
+    }
+
+    packed = size - 2 * (count_size + kind.width)
+    if packed >= 0 and packed.bit_width() == count_size { return packed }
+  }
+
+  none
+}
+
+// More packed bits never take a shorter header, so no two sizes of them have frames of one length.
+proof fn headers_grow() {
+  claim every small: Int, large: Int {
+    if 0 <= small <= large { digit_count(small) <= digit_count(large) }
+  }
 }
 
 fn digits_of(number: Size, width: Size) -> List<Bool> {

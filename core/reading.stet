@@ -1,9 +1,11 @@
 // What the caller gets back: readings, and the letters that they disagree about.
+import ./checksum { Checksum }
 import ./codebook { Codebook, Header }
+import ./frame { digit_count, frame_of, framed, header_size }
 import ./header { HeaderCosts }
 import ./model { Model, impossible }
 import ./received { Bit, flip_cost }
-import ./rules { Message }
+import ./rules { Frame, Message }
 import ./walk { Question, walk, walk_grows, walk_is_right }
 
 // `start` is the position of the letter's first bit, or that of the switch before it.
@@ -13,8 +15,9 @@ import ./walk { Question, walk, walk_grows, walk_is_right }
 // letters between by a place in the text, though nobody doubts them.
 pub data Letter { character: Char, start: Size, is_disputed: Bool = false }
 
-// One way to read a message. `bits` are the repaired bits, which are what `text` is packed as.
-// `cost` is that of its pairs of letters, plus the confidence of each bit that it flips.
+// One way to read a message. `bits` are the repaired bits, which are what `text` is packed as, or
+// for a frame its whole frame. `cost` is that of its pairs of letters, plus the confidence of each
+// bit that it flips.
 pub data Reading { text: Text, cost: Int, bits: List<Bool>, letters: List<Letter> }
 
 // Whether it has exactly the received number of bits and the declared number of characters.
@@ -32,6 +35,16 @@ pub spec fn Reading.is_true(self, model: Model, message: Message) -> Bool {
     and @has_letters(codebook, spelling, 0)
 }
 
+// The same for a frame, whose packed bits begin after the first header.
+pub spec fn Reading.is_true_of(self, model: Model, frame: Frame) -> Bool {
+  codebook = model.codebook
+  spelling = codebook.spelling(@text)
+  frame.could_be(model, spelling)
+    and @cost == frame.cost_as(model, spelling)
+    and @bits == codebook.frame_for(spelling)
+    and @has_letters(codebook, spelling, (@bits.size - codebook.bits_of(spelling).size) / 2)
+}
+
 // The same for what the search is asked.
 internal spec fn Reading.answers(self, model: Model, question: Question) -> Bool {
   codebook = model.codebook
@@ -40,7 +53,7 @@ internal spec fn Reading.answers(self, model: Model, question: Question) -> Bool
     and @cost == question.cost_as(model, spelling)
     and @bits == codebook.bits_of(spelling)
     and @has_letters(codebook, spelling, 0)
-    and every letter in @letters { letter.start <= 0xffff }
+    and @is_short()
 }
 
 // Whether its letters are those of a text whose packed bits begin at `first`.
@@ -154,6 +167,37 @@ fn text_of(codebook: Codebook, numbers: [u8]) -> Text {
   for number in numbers { text.push_char(codebook.letters[number]) }
 
   text
+}
+
+// Puts a reading of a frame's packed bits between two copies of its own header.
+internal fn Reading.in_frame(self, kind: Checksum) -> Reading {
+  proved require @is_short()
+  claim never panics
+  claim terminates
+  claim result.frames(self, kind)
+
+  first = header_size(kind, @bits.size)
+  Reading {
+    ..self,
+    bits: framed(kind, Header { letter_count: @letters.size, checksum: kind.of(@bits) }, @bits),
+    letters: @letters.map(letter => Letter { ..letter, start: first + letter.start }),
+  }
+}
+
+internal spec fn Reading.is_short(self) -> Bool {
+  every letter in @letters { letter.start <= 0xffff }
+}
+
+// Whether it's another reading, put in a frame.
+internal spec fn Reading.frames(self, other: Reading, kind: Checksum) -> Bool {
+  @text == other.text
+    and @cost == other.cost
+    and @bits == frame_of(kind, other.letters.size, other.bits)
+    and @letters.size == other.letters.size
+    and every i, letter in @letters {
+      letter.character == other.letters[i].character
+        and letter.start == digit_count(other.bits.size) + kind.width + other.letters[i].start
+    }
 }
 
 // Marks the letters that aren't in every one of the readings.

@@ -1,5 +1,5 @@
-// For claims only: which texts are readings of a message, and what they cost. Nothing here knows
-// how the search works.
+// For claims only: which texts are readings of a message or a frame, and what they cost. Nothing
+// here knows how the search works.
 import ./codebook { Header }
 import ./model { Model }
 import ./received { Bit, cost_of_flips }
@@ -27,5 +27,26 @@ pub proof fn sent_text_is_covered(model: Model, text: Str, bits: [Bit]) {
   claim if model.codebook.pack(text) returns packed {
     bits.size != packed.bits.size
       or Message { header: packed.header, bits }.could_be(model, model.codebook.spelling(text))
+  }
+}
+
+pub spec data Frame { bits: List<Bit> }
+
+// Whether a text could have been sent as this frame. Its switches are legal and its own frame has
+// exactly the received length, whatever the received headers say.
+pub spec fn Frame.could_be(self, model: Model, spelling: [u8]) -> Bool {
+  model.codebook.is_legal(spelling) and model.codebook.frame_for(spelling).size == @bits.size
+}
+
+// The cost of a text's pairs of letters, plus the confidence of each bit that differs from its
+// frame.
+pub spec fn Frame.cost_as(self, model: Model, spelling: [u8]) -> Int {
+  model.cost_of(spelling) + cost_of_flips(@bits, 0, model.codebook.frame_for(spelling))
+}
+
+// No damage to a frame's headers, or to the bits between them, rules out the text that was sent.
+pub proof fn sent_frame_is_covered(model: Model, text: Str, bits: [Bit]) {
+  claim if model.codebook.pack_frame(text) returns sent {
+    bits.size != sent.size or Frame { bits }.could_be(model, model.codebook.spelling(text))
   }
 }

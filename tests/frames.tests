@@ -1,5 +1,7 @@
 // Frames, with the tables and samples of README.md's example, through the public interface.
-import mender { Checksum, Codebook }
+import mender {
+  Bit, BitCount, Checksum, Codebook, Decoder, Model, Reading, TooLittleMemory, TooLong,
+}
 import ../core/toys { bits_of, table_of }
 
 fn codebook(checksum: Checksum = :crc8) -> Codebook {
@@ -26,4 +28,90 @@ test "the count takes as many bits as the number of packed bits has digits" {
 
 test "a text that can't be packed can't be framed" {
   expect codebook().pack_frame("abc") fails :unknown_letter(2)
+}
+
+fn decoder(max_bits: BitCount = 2048, memory: Size = 1 << 20) -> Decoder {
+  Decoder.new(Model.new(codebook(), mender.count_pairs(["אבא בא", "abba baba"])), memory, max_bits)
+}
+
+// The bits before `lost_until` are lost, and so are those from `lost_from` on.
+fn received(
+  bits: [Bool],
+  flipped: [Int] = [],
+  lost_until: Int = 0,
+  lost_from: Int = 99,
+) -> List<Bit> {
+  List.filled_by(bits.size, at => {
+    if flipped.has(at) { return Bit { value: not bits[at], confidence: 10 } }
+    if not lost_until <= at < lost_from { return Bit { value: false, confidence: 0 } }
+    Bit { value: bits[at], confidence: 40 }
+  })
+}
+
+fn mended(bits: [Bit], wanted: Size, max_bits: BitCount = 2048) -> List<Reading> {
+  var own = decoder(max_bits)
+  :complete(readings) = own.mend_frame(bits, wanted) else panic("1 MB is plenty")
+  readings
+}
+
+fn ranked(readings: [Reading]) -> Text {
+  readings.map(reading => "{reading.cost}: {reading.text}").join(", ")
+}
+
+test "a reading has its whole frame, and its letters' positions count from the frame's start" {
+  readings = mended(received(frame()), 2, max_bits: each(16, 2048))
+  expect ranked(readings) == "112: אבא abba, 275: a bbaaba"
+  expect readings[0].bits == frame() and readings[1].bits == codebook().pack_frame("a bbaaba")
+  expect readings[0].letters.map(letter => letter.start) == [13, 14, 16, 17, 20, 24, 26, 28]
+  expect readings[1].marked() == "[a] [bbaa]ba"
+}
+
+test "a count that's wrong in both headers is mended" {
+  readings = mended(received(frame(), flipped: [4, 33]), 2)
+  expect ranked(readings) == "132: אבא abba, 295: a bbaaba" and readings[0].bits == frame()
+}
+
+test "one header is lost, and the other and the text are damaged" {
+  expect ranked(mended(received(frame(), flipped: [24, 41], lost_until: 13), 2))
+    == "132: אבא abba, 245: a bbaaba"
+}
+
+test "with both headers lost, readings differ in their number of characters" {
+  readings = mended(received(frame(), lost_until: 13, lost_from: 29), 3)
+  expect readings.map(reading => (reading.cost, reading.letters.size, reading.marked()))
+    == [(112, 8, "א[בא] ab[ba]"), (150, 7, "א[ ] ab[ba]"), (151, 7, "א[בא] ab[ ]")]
+}
+
+test "every text whose frame has the received length is a candidate" {
+  expect ranked(mended(received(bits_of("10 01101011 010 10 01101011")), 10))
+    == "28: אב, 432: בא, 578: אאא, 622:  "
+}
+
+test "a length that no frame has gives no readings, and so does wanting none" {
+  expect mended(received(List.filled(each(0, 15, 17, 41), each(false, true))), 3).is_empty()
+  expect mended(received(frame()), 0).is_empty()
+}
+
+test "the shortest frame can only be the empty text" {
+  expect ranked(mended(received(List.filled(16, true)), 3, max_bits: each(0, 2048))) == "0: "
+  expect ranked(mended(received(List.filled(16, false)), 3)) == "640: "
+}
+
+test "the limit on bits counts packed bits" {
+  (max_bits, too_many) = each((16, 43), (15, 40), (0, 17))
+  var small = decoder(max_bits)
+  bits = received(List.filled(too_many, true))
+  expect small.mend_frame(bits, each(0, 2)) fails e
+    and e == TooLong { bit_count: too_many, max_bits }
+  expect small.mend_frame(bits[1..], 2) succeeds
+}
+
+test "the least memory has the text that was sent, or warns of it" {
+  var least = 0
+  _ = decoder(16, 0) catch TooLittleMemory { needed } { least = needed }
+  var small = decoder(16, least)
+  expect match small.mend_frame(received(frame(), flipped: [4, 33]), 2) {
+    :dropped_paths(_, lost) if lost <= 132 => true
+    :complete(readings) | :dropped_paths(readings, _) => ranked(readings[..1]) == "132: אבא abba"
+  }
 }

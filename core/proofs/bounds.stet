@@ -33,6 +33,30 @@ internal spec fn Bounds.are_for(self, model: Model, bits: [Bit]) -> Bool {
     }
 }
 
+// Whether no other number of moves adds up to that many bits.
+internal spec fn Bounds.are_letters_in(self, bit_count: Int, letters: Letters) -> Bool {
+  every count: Int {
+    if count >= 0 and count * @shortest_move <= bit_count <= count * @longest_move {
+      letters.fewest <= count <= letters.most
+    }
+  }
+}
+
+internal proof fn letters_hold(
+  bounds: Bounds,
+  model: Model,
+  bits: [Bit],
+  letters: Letters,
+  spelling: [u8],
+) {
+  require bounds.suits(model), bounds.are_letters_in(bits.size, letters)
+  require spelling.all(letter => letter < model.boundary)
+  require walk(model, bits, spelling).position == bits.size
+  claim letters.fewest <= spelling.size <= letters.most
+
+  ending_holds(bounds, model, bits, spelling, 0)
+}
+
 // What `to_finish` returns.
 internal spec fn Bounds.bound(
   self,

@@ -406,3 +406,80 @@ proof fn message_is_mended(
 
   ranks_stay(model, before, after, wanted)
 }
+
+// Whether a frame and a question have the same texts, at the same costs.
+spec fn is_same_question(model: Model, frame: Frame, question: Question) -> Bool {
+  every spelling: List<u8> {
+    frame.could_be(model, spelling) == question.could_be(model, spelling)
+      and if frame.could_be(model, spelling) {
+        frame.cost_as(model, spelling) == question.cost_as(model, spelling)
+      }
+  }
+}
+
+proof fn frame_is_asked(
+  model: Model,
+  bounds: Bounds,
+  letters: Letters,
+  frame: Frame,
+  question: Question,
+) {
+  spec kind = model.codebook.checksum
+  spec packed = question.bits.size
+  spec first = digit_count(packed) + kind.width
+
+  require bounds.suits(model), bounds.are_letters_in(packed, letters)
+  require question.header.are_for(kind, frame.bits, packed, letters.fewest, letters.most)
+  require question.bits == frame.bits[first..first + packed]
+  require every other: Int {
+    if other >= 0 and frame_size_for(kind, other) == frame.bits.size { other == packed }
+  }
+
+  claim is_same_question(model, frame, question)
+
+  prove every spelling: List<u8> {
+    if model.codebook.is_legal(spelling) and model.codebook.bits_of(spelling).size == packed {
+      question.could_be(model, spelling)
+        and frame.cost_as(model, spelling) == question.cost_as(model, spelling)
+    }
+  } by {
+    walk_is_right(model, question.bits, spelling)
+    letters_hold(bounds, model, question.bits, letters, spelling)
+    frame_adds_header(
+      question.header,
+      kind,
+      frame.bits,
+      spelling.size,
+      model.codebook.bits_of(spelling),
+    )
+  }
+
+  prove every spelling: List<u8> {
+    model.codebook.frame_for(spelling).size
+      == frame_size_for(kind, model.codebook.bits_of(spelling).size)
+  }
+}
+
+proof fn frame_is_mended(
+  model: Model,
+  frame: Frame,
+  question: Question,
+  before: [Reading],
+  unmarked: [Reading],
+  after: [Reading],
+  wanted: Int,
+) {
+  require is_same_question(model, frame, question), are_right(model, question, before, wanted)
+  require unmarked.size == before.size, after.size == before.size
+  require every i, reading in unmarked { reading.frames(before[i], model.codebook.checksum) }
+  require every i, reading in after { reading.is_like(unmarked[i]) }
+  claim are_in_order(after) and are_different(after)
+  claim every reading in after { reading.is_true_of(model, frame) }
+  claim every spelling: List<u8>, cost: Int {
+    if is_accounted_for(model, before, wanted, spelling, cost) {
+      is_accounted_for(model, after, wanted, spelling, cost)
+    }
+  }
+
+  ranks_stay(model, before, after, wanted)
+}
