@@ -21,6 +21,9 @@ import ./walk { Question, cost_shows_legality, walk, walk_is_right }
 // The first round looks at paths that cost up to this much more than the bound on the best one.
 const first_slack = 64
 
+// If a frame's checksum was lost, any path is a reading, so it needs far fewer of them.
+const least_slack = 4
+
 // Edges, detours and paths have 32-bit ids, so memory for more of them than this isn't used.
 const max_items = 1 << 30
 
@@ -312,7 +315,7 @@ fn Decoder.run(edit self, edit search: Search) -> Int? {
   @bounds.fill(@model, search.bits)
   search.settled = header.least() + @bounds.to_finish(0, @model.codebook.first, header.letters())
   proof nothing_is_below_bound(search, @model, @bounds)
-  var slack = first_slack
+  var slack = Int(header.checksum.certainty()).clamp(least_slack, first_slack)
   while search.settled < impossible {
     // It has just the readings that cost less than `settled`, and each round raises that.
     invariant search.is_settled(@model)

@@ -85,6 +85,10 @@ internal inline fn Field.extra(self, value: Size) -> Cost {
   price(@digits[..@size], value) - @least
 }
 
+// Returns what it would cost to change every digit of a checksum. That's 0 if they were all lost,
+// and at least `impossible` if it was given.
+internal fn Field.certainty(self) -> Int { Int(@extra(0)) + @extra(0xffff) }
+
 // Reads a number that was sent twice, from the bits `first` and `second` on.
 fn Field.received(frame: [Bit], first: Size, second: Size, size: DigitCount) -> Field {
   proved require first + size <= frame.size and second + size <= frame.size

@@ -1,6 +1,6 @@
 // Messages of a real size, through the public interface. They're too long for the plain decoder, so
 // these compare with the message that was sent, and with a search that has more memory.
-import mender { Bit, Decoder, Outcome, Packed, Reading }
+import mender { Bit, Checksum, Decoder, Outcome, Packed, Reading }
 import random
 import ../demo/language
 import ../demo/radio
@@ -110,4 +110,11 @@ test "an odd text is still found and vouched for when its trellis doesn't fit" {
 
   :dropped_paths([reading], lost) = decoder.mend(packed.header, bits, 1) else panic("one reading")
   expect reading.text == odd and reading.cost <= lost
+}
+
+test "an everyday frame needs no warning though all its bits are lost" {
+  var decoder = Decoder.new(language.model(each(Checksum.all)), 4 << 20)
+  sent = decoder.model.codebook.pack_frame("{text} and then we will all go out for lunch")
+  bits = sent.map(_ => Bit { value: false, confidence: 0 })
+  expect decoder.mend_frame(bits, 3) is :complete([_, _, _])
 }
