@@ -1,5 +1,5 @@
-// Rules 1 to 4 at a real size, against an exact answer. The messages have hundreds of bits, and the
-// tables have enough letters for several groups of lanes.
+// Rules 1 to 4 and 7 at a real size, against an exact answer. The messages have hundreds of bits,
+// and the tables have enough letters for several groups of lanes.
 import mender { Alphabet, Bit, Checksum, Code, Decoder, Header, PairCount, Table }
 import random
 import ../core/exact { Exact }
@@ -7,9 +7,15 @@ import ../core/plain { Problem }
 import ../demo/language
 import ../demo/radio
 
-// Mends a message, expects the exact answer up to any warning, and returns whether there was none.
+// Mends a message or a frame, expects the exact answer up to any warning, and returns whether there
+// was none.
 fn is_mended_fully(problem: Problem, exact: Exact, edit decoder: Decoder, wanted: Size) -> Bool {
-  outcome = decoder.mend(problem.header, problem.bits, wanted)
+  outcome = if exact.frame is some(frame) {
+    decoder.mend_frame(frame, wanted)
+  } else {
+    decoder.mend(problem.header, problem.bits, wanted)
+  }
+
   (readings, lost) = match outcome {
     :complete(readings) => (readings, Int.max_value())
     :dropped_paths(readings, lost) => (readings, lost)
@@ -18,11 +24,9 @@ fn is_mended_fully(problem: Problem, exact: Exact, edit decoder: Decoder, wanted
   expect readings.size <= wanted and readings.is_sorted_by(reading => reading.cost)
   expect Set.of(readings.map(reading => reading.text)).size == readings.size
   for reading in readings {
-    digits = reading.bits.map(bit => if bit { "1" } else { "0" }).join("")
-    real = problem.parse(digits) else panic("a reading's bits spell a legal text")
-    expect (reading.text, reading.cost) == (real.text, real.cost)
-    expect reading.bits.size == problem.bits.size
-    expect Header { letter_count: real.starts.size, checksum: real.checksum } == problem.header
+    real =
+      exact.reading(reading.bits) else panic("a reading's bits spell a text that could be sent")
+    expect (reading.text, reading.cost) == (real.text, real.cost) and reading.bits == real.bits
     expect reading.letters.map(letter => Int(letter.start)) == real.starts
   }
 
@@ -36,9 +40,9 @@ fn is_mended_fully(problem: Problem, exact: Exact, edit decoder: Decoder, wanted
 }
 
 // Tries each allowance. The last has to be enough, so a decoder that always warned would fail.
-fn expect_exact(problem: Problem, wanted: Size) {
+fn expect_exact(problem: Problem, wanted: Size, take frame: List<Bit>? = none) {
   model = problem.model()
-  exact = Exact.new(problem)
+  exact = Exact.new(problem, frame)
   var least = 0
   _ = Decoder.new(model, 0, problem.bits.size) catch e { least = e.needed }
 
@@ -58,10 +62,8 @@ fn Problem.sending(self, text: Str, noise: F64, edit rng: random.Rng) -> Problem
 
 const no_header = Header { letter_count: 0, checksum: 0 }
 
-test "the demo's tables give the best readings of a message of 217 bits" {
-  set_time_limit(120s)
-  (checksum, wanted, noise) = each((Checksum.crc4, 40, 0.7), (:crc8, 3, 0.55), (:crc16, 1, 0.45))
-  tables = Problem {
+fn demo_tables(checksum: Checksum) -> Problem {
+  Problem {
     hebrew: language.hebrew(),
     english: language.english(),
     first: :hebrew,
@@ -70,10 +72,30 @@ test "the demo's tables give the best readings of a message of 217 bits" {
     header: no_header,
     bits: [],
   }
+}
 
+test "the demo's tables give the best readings of a message of 217 bits" {
+  set_time_limit(120s)
+  (checksum, wanted, noise) = each((Checksum.crc4, 40, 0.7), (:crc8, 3, 0.55), (:crc16, 1, 0.45))
   var rng = random.new(1)
   text = "We are at the hotel in ירושלים and will call you"
-  expect_exact(tables.sending(text, noise, edit rng), wanted)
+  expect_exact(demo_tables(checksum).sending(text, noise, edit rng), wanted)
+}
+
+test "the demo's tables give the best readings of a frame, with noisy or lost headers" {
+  set_time_limit(120s)
+  (checksum, wanted, noise, header_noise) = each(
+    (Checksum.crc4, 40, 0.7, 0.7),
+    (:crc8, 3, 0.55, 1.0),
+    (:crc8, 9, 0.5, 1e9),
+    (:crc16, 1, 0.45, 0.8),
+  )
+  var rng = random.new(1)
+  problem = demo_tables(checksum).sending("The hotel in ירושלים will call you", noise, edit rng)
+  header =
+    problem.header_bits(problem.bits.size, problem.header.letter_count, problem.header.checksum)
+  copies = List.filled_by(2, _ => radio.transmit(header, header_noise, edit rng))
+  expect_exact(problem, wanted, copies[0] + problem.bits + copies[1])
 }
 
 fn letter(number: Int) -> Char { Char.of(u32(0x100 + number)) else panic("a letter") }
@@ -135,6 +157,13 @@ test "random tables of 15 to 50 letters give the best readings of 200 bits" (see
   var rng = random.new(seed)
   problem = random_problem(rng.between(15, 50), 200, edit rng)
   expect_exact(problem, rng.between(1, 6))
+}
+
+test "random tables give the best readings of a frame, whatever its headers say" (seed: Int) {
+  set_time_limit(120s)
+  var rng = random.new(seed)
+  problem = random_problem(rng.between(15, 30), 100, edit rng)
+  expect_exact(problem, rng.between(1, 6), problem.random_frame(seed))
 }
 
 test "tables that just fill their last group of lanes, or just start one, give the best readings" {

@@ -24,6 +24,13 @@ test "255 letters, with moves of up to 64 bits and the largest counts" {
 
   :complete([reading]) = decoder.mend(packed.header, bits, 1) else panic("one reading")
   expect reading.text == text
+
+  // The same bits in a frame, whose first header is lost.
+  sent = codebook.pack_frame(text)
+  header = sent[..(sent.size - bits.size) / 2]
+  lost = header.map(_ => Bit { value: false, confidence: 0 })
+  frame = lost + bits + header.map(value => Bit { value, confidence: 255 })
+  expect decoder.mend_frame(frame, 1) is :complete([framed]) and framed.bits == sent
 }
 
 test "tables with no letters can only send an empty text" {
@@ -37,6 +44,11 @@ test "tables with no letters can only send an empty text" {
   bits = [Bit { value: true, confidence: 1 }]
   expect decoder.mend(header, bits, 5) == :complete([])
   expect decoder.mend(Header { ..header, letter_count: 1 }, bits, 5) == :complete([])
+
+  for size in 0..=32 {
+    outcome = decoder.mend_frame(List.filled(size, bits[0]), 5)
+    expect outcome is :complete(readings) and readings.size == Int(size == 16)
+  }
 }
 
 test "a checksum that no text can have ends the search when the memory does" {

@@ -81,3 +81,20 @@ test "beyond the allowance, a search only allocates for the readings that it ret
   // This counts all that's asked for, including what's freed again as the readings are marked.
   expect allocated <= found * (300 * packed.header.letter_count + 4 * bits.size)
 }
+
+test "beyond the allowance, mending a frame only allocates for the readings that it returns" {
+  var decoder =
+    Decoder.new(language.model(each(:crc8, :crc16)), each(150_000, 2 << 20), max_bits: 400)
+  sent = decoder.model.codebook.pack_frame("We are at the hotel in ירושלים and will call you")
+  var rng = random.new(1)
+  bits = radio.transmit(sent, each(0.3, 0.6, 2.0, 1e9), edit rng)
+
+  var outcome: Outcome? = none
+  wanted = each(0, 1, 5)
+  allocated = sim.bytes_allocated(() => outcome = decoder.mend_frame(bits, wanted))
+  readings = match outcome else panic("it has run") {
+    :complete(readings) | :dropped_paths(readings, _) => readings
+  }
+
+  expect allocated <= readings.sum(reading => 300 * reading.letters.size + 4 * bits.size)
+}

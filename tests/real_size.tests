@@ -118,3 +118,42 @@ test "an everyday frame needs no warning though all its bits are lost" {
   bits = sent.map(_ => Bit { value: false, confidence: 0 })
   expect decoder.mend_frame(bits, 3) is :complete([_, _, _])
 }
+
+test "a frame is mended though any one header bit is wrong in both copies" {
+  var decoder = Decoder.new(language.model(:crc16), 4 << 20, max_bits: 200)
+  sent = decoder.model.codebook.pack_frame(text)
+  header_size = (sent.size - decoder.model.codebook.pack(text).bits.size) / 2
+  for position in 0..header_size {
+    var bits = sent.map(value => Bit { value, confidence: 60 })
+    for at in [position, sent.size - header_size + position] {
+      bits[at] = Bit { value: not sent[at], confidence: 25 }
+    }
+
+    :complete([reading]) = decoder.mend_frame(bits, 1) else panic("one reading")
+    expect reading.text == text and reading.bits == sent
+  }
+}
+
+test "a count that no text could have costs no search, however sure both headers are of it" {
+  var decoder = Decoder.new(language.model(), 200_000, max_bits: 200)
+  sent = decoder.model.codebook.pack_frame(text)
+  var bits = sent.map(value => Bit { value, confidence: 255 })
+  header_size = (sent.size - decoder.model.codebook.pack(text).bits.size) / 2
+  for at in [0, sent.size - header_size] { bits[at].value = not sent[at] }
+
+  :complete([reading]) = decoder.mend_frame(bits, 1) else panic("one reading")
+  expect reading.text == text
+}
+
+test "a frame's best text is still returned when its checksum is too dear for the memory" {
+  var decoder = Decoder.new(language.model(:crc16), 400_000, max_bits: 200)
+  sent = decoder.model.codebook.pack_frame(text)
+  var bits = sent.map(value => Bit { value, confidence: 60 })
+  header_size = (sent.size - decoder.model.codebook.pack(text).bits.size) / 2
+  for end in [header_size, sent.size] {
+    for edit bit in bits[end - 2..end] { bit.value = not bit.value }
+  }
+
+  :dropped_paths(readings, _) = decoder.mend_frame(bits, 3) else panic("it runs short")
+  expect readings.any(reading => reading.text == text)
+}
