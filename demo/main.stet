@@ -1,4 +1,4 @@
-// Sends a message over a noisy link, and mends it. The message may be given as an argument.
+// Sends a frame over a noisy link, and mends it. The message may be given as an argument.
 import mender { Decoder, Reading }
 import random
 import ./language
@@ -11,16 +11,16 @@ fn main() {
   }
 
   var decoder = Decoder.new(language.model(), memory: 4 << 20)
-  packed = decoder.model.codebook.pack(text)
+  frame = decoder.model.codebook.pack_frame(text)
 
   var rng = random.new(1)
-  received = radio.transmit(packed.bits, 0.6, edit rng)
+  received = radio.transmit(frame, 0.6, edit rng)
   var flipped = 0
-  for i, bit in received { flipped += Int(bit.value != packed.bits[i]) }
+  for i, bit in received { flipped += Int(bit.value != frame[i]) }
   Console.print("sent: {text}")
   Console.print("{flipped} of {received.size} bits were flipped")
 
-  match decoder.mend(packed.header, received, wanted: 3) {
+  match decoder.mend_frame(received, wanted: 3) {
     :complete(readings) => print_readings(readings)
     :dropped_paths(readings, cheapest_lost) => {
       print_readings(readings)
@@ -32,6 +32,6 @@ fn main() {
 }
 
 fn print_readings(readings: [Reading]) {
-  if readings.is_empty() { Console.print("no reading passes the checksum") }
+  if readings.is_empty() { Console.print("no reading was found") }
   for reading in readings { Console.print("cost {reading.cost}: {reading.marked()}") }
 }
