@@ -1,6 +1,6 @@
-// Mends messages of about 60,000 bits, for each kind of table and of channel, with memory for a
-// million paths. A search whose time grew with the length times the memory would take minutes, so
-// it exits with 1 as soon as one is slow.
+// Mends messages and frames of about 60,000 bits, for each kind of table and of channel, with
+// memory for a million paths. A search whose time grew with the length times the memory would take
+// minutes, so it exits with 1 as soon as one is slow.
 import mender { Bit, Code, Codebook, Decoder, Model, Table }
 import random
 import ../demo/language
@@ -12,7 +12,7 @@ const time_limit = 5s
 type Channel = soft_quiet | soft_noisy | hard_clean | hard_certain | hard_noisy | bursts | junk
 
 fn main() -> u8 {
-  var rng = random.new(1)
+  var rng = random.new(1), frame_rng = random.new(2)
   demo = language.model(:crc16)
   sentences = "see you at the station אני מגיע בעוד עשר דקות ".repeat(300)
 
@@ -30,6 +30,15 @@ fn main() -> u8 {
       _ = decoder.mend(packed.header, bits, 3)
       time = Clock.monotonic() - start
       Console.print("{name}, {channel}: {time}")
+      if time > time_limit { return 1 }
+    }
+
+    for channel in Channel.all {
+      bits = channel.transmit(model.codebook.pack_frame(text), edit frame_rng)
+      start = Clock.monotonic()
+      _ = decoder.mend_frame(bits, 3)
+      time = Clock.monotonic() - start
+      Console.print("{name}, {channel}, framed: {time}")
       if time > time_limit { return 1 }
     }
   }

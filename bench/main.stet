@@ -1,5 +1,6 @@
 // Mends messages that aren't in the sample, at several levels of noise and sizes of memory, and
-// prints how often the best reading is the message, and how long it takes.
+// prints how often the best reading is the message, and how long it takes. Each is sent with a
+// separate header that arrives undamaged, and then as a frame.
 import mender { Checksum, Decoder }
 import random
 import ../demo/language
@@ -14,8 +15,10 @@ const messages: List<Text> = [
 
 const trials = 200
 
+type Way = separate | framed
+
 fn main() {
-  Console.print("checksum wanted noise   memory  right  listed  dropped     time")
+  Console.print("checksum wanted noise   memory   header  right  listed  dropped     time")
   for noise in [0.4, 0.5, 0.6, 0.7] { measure(:crc8, 3, noise, 4 << 20) }
   for memory in [256 << 10, 1 << 20, 32 << 20] { measure(:crc8, 3, 0.6, memory) }
   for noise in [0.4, 0.5, 0.6] { measure(:crc16, 1, noise, 4 << 20) }
@@ -23,15 +26,26 @@ fn main() {
 }
 
 fn measure(checksum: Checksum, wanted: Size, noise: F64, memory: Size) {
+  for way in Way.all { way.measure(checksum, wanted, noise, memory) }
+}
+
+fn Way.measure(self, checksum: Checksum, wanted: Size, noise: F64, memory: Size) {
   var decoder = Decoder.new(language.model(checksum), memory), rng = random.new(1)
+  var header_rng = random.new(2)
   var right = 0, listed = 0, dropped = 0, time = 0s
   for trial in 0..trials {
     text = messages[trial % messages.size]
     packed = decoder.model.codebook.pack(text)
     received = radio.transmit(packed.bits, noise, edit rng)
+    frame =
+      radio.add_headers(decoder.model.codebook.pack_frame(text), received, noise, edit header_rng)
 
     start = Clock.monotonic()
-    outcome = decoder.mend(packed.header, received, wanted)
+    outcome = match self {
+      :separate => decoder.mend(packed.header, received, wanted)
+      :framed => decoder.mend_frame(frame, wanted)
+    }
+
     time += Clock.monotonic() - start
 
     readings = match outcome {
@@ -49,6 +63,7 @@ fn measure(checksum: Checksum, wanted: Size, noise: F64, memory: Size) {
       "{wanted}".pad_start(6),
       "{noise}".pad_start(5),
       "{memory >> 10} KB".pad_start(8),
+      "{self}".pad_start(8),
       percent(right).pad_start(6),
       percent(listed).pad_start(7),
       percent(dropped).pad_start(8),

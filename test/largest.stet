@@ -1,15 +1,16 @@
-// Mends the longest message that the package allows, from nearly clean to entirely lost. It exits
-// with 1 if an answer is wrong.
+// Mends the longest message and frame that the package allows, from nearly clean to entirely lost.
+// It exits with 1 if an answer is wrong.
 import mender { Bit, Decoder, Model }
 import random
 import ../demo/language
 import ../demo/radio
 
 const max_bits = 65_535
+const sentence = "see you at the station אני מגיע בעוד עשר דקות "
 
 fn main() -> u8 {
   model = language.model(:crc16)
-  text = longest_text(model)
+  text = language.text_of_size(model, sentence.repeat(319), max_bits)
   packed = model.codebook.pack(text)
   if packed.bits.size != max_bits { return 1 }
 
@@ -34,14 +35,17 @@ fn main() -> u8 {
     Console.print("{name}: {bits.size} bits, {readings.size} readings in {time}")
     if name == "quiet" and readings.first()?.text != text { return 1 }
     if name != "quiet" and outcome is :complete(_) { return 1 }
+
+    // The frame's headers are lost.
+    frame = radio.add_headers(model.codebook.pack_frame(text), bits, 1e9, edit rng)
+    framed = match decoder.mend_frame(frame, 2) {
+      :complete(found) | :dropped_paths(found, _) => found
+    }
+
+    Console.print("{name}, framed: {frame.size} bits, {framed.size} readings")
+    if framed.size != 2 or framed.any(reading => reading.bits.size != frame.size) { return 1 }
+    if name == "quiet" and framed[0].cost > readings[0].cost { return 1 }
   }
 
   0
-}
-
-// Repeats a sentence, and then fills up with spaces of 3 bits and letters of 4.
-fn longest_text(model: Model) -> Text {
-  text = "see you at the station אני מגיע בעוד עשר דקות ".repeat(319)
-  left = max_bits - model.codebook.pack(text).bits.size
-  text + "א".repeat(left % 3) + " ".repeat(left / 3 - left % 3)
 }

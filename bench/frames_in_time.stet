@@ -1,0 +1,80 @@
+// Times frames with the demo's tables and 4 MB, and exits with 1 if they're slower than NOTES.md
+// allows.
+import mender { Bit, Checksum, Decoder, Model }
+import random
+import ../demo/language
+import ../demo/radio
+
+const sentence = "see you at the station אני מגיע בעוד עשר דקות "
+
+type Damage = undamaged | noisy_bits | lost_headers | wrong_headers | lost_text | lost_bits | junk
+
+fn main() -> u8 {
+  for checksum in Checksum.all {
+    model = language.model(checksum)
+    if not everyday_frames_keep_up(model, checksum) { return 1 }
+    if not long_frames_are_in_time(model, "{checksum}") { return 1 }
+    if not long_frames_are_in_time(Model.new(model.codebook, []), "{checksum}, no statistics") {
+      return 1
+    }
+  }
+
+  0
+}
+
+// A frame and its message take turns, so that a busy machine slows both alike.
+fn everyday_frames_keep_up(model: Model, checksum: Checksum) -> Bool {
+  var decoder = Decoder.new(model, 4 << 20), rng = random.new(1)
+  packed = model.codebook.pack(sentence)
+  sent = model.codebook.pack_frame(sentence)
+  wanted = if checksum == :crc16 { 1 } else { 3 }
+
+  var separate = 0s, framed = 0s
+  for _ in 0..1000 {
+    bits = radio.transmit(packed.bits, 0.5, edit rng)
+    frame = radio.add_headers(sent, bits, 0.5, edit rng)
+    start = Clock.monotonic()
+    _ = decoder.mend(packed.header, bits, wanted)
+    middle = Clock.monotonic()
+    _ = decoder.mend_frame(frame, wanted)
+    separate += middle - start
+    framed += Clock.monotonic() - middle
+  }
+
+  Console.print("{checksum}: 1,000 messages in {separate}, and their frames in {framed}")
+  framed <= separate * 3
+}
+
+fn long_frames_are_in_time(model: Model, name: Str) -> Bool {
+  var decoder = Decoder.new(model, 4 << 20), rng = random.new(1)
+  text = language.text_of_size(model, sentence.repeat(9), 2048)
+  sent = model.codebook.pack_frame(text)
+  for damage in Damage.all {
+    bits = damage.apply(sent, (sent.size - 2048) / 2, edit rng)
+    start = Clock.monotonic()
+    outcome = decoder.mend_frame(bits, 3)
+    time = Clock.monotonic() - start
+    Console.print("{name}, {damage}: {time}")
+    if time >= 2s or outcome is not (:complete([_, _, _]) | :dropped_paths([_, _, _], _)) {
+      return false
+    }
+  }
+
+  true
+}
+
+fn Damage.apply(self, sent: [Bool], header_size: Size, edit rng: random.Rng) -> List<Bit> {
+  if self == :noisy_bits { return radio.transmit(sent, 0.6, edit rng) }
+  List.filled_by(sent.size, at => {
+    is_header = at < header_size or at >= sent.size - header_size
+    match (self, is_header) {
+      (:lost_bits, _) | (:lost_headers, true) | (:lost_text, false) => Bit {
+        value: false,
+        confidence: 0,
+      }
+      (:wrong_headers, true) => Bit { value: not sent[at], confidence: 255 }
+      (:junk, _) => Bit { value: rng.chance(0.5), confidence: 255 }
+      else => Bit { value: sent[at], confidence: 40 }
+    }
+  })
+}
