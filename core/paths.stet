@@ -347,6 +347,7 @@ inline fn Paths.add(
 ) {
   proved require @is_valid(model, graph) and @detours.is_valid(model, graph)
   proved require @is_step(model, graph, @routes.size, step, own)
+  proved require not step.is_held
   proved require @queue.floor() <= cost == own.cost(graph, model)
   proved require every route: Route {
     not (owns(model, graph, own, route) and @is_pending(model, graph, route))
@@ -375,6 +376,19 @@ inline fn Paths.add(
   @size += 1
   @routes = proof_only(@routes + [own])
   proof steps_stay(old self, self, model, graph)
+  prove every id in 0..old @size { @is_held(id) == (old self).is_held(id) }
+  prove not @is_held(@size - 1) and @steps[..@size] == old @steps[..old @size] + [step]
+  prove every id in 0..old @size {
+    every route: Route {
+      @stands_for(model, graph, id, route) == (old self).stands_for(model, graph, id, route)
+    }
+  }
+
+  prove every route: Route {
+    @stands_for(model, graph, @size - 1, route) == owns(model, graph, own, route)
+  }
+
+  prove every id, price in @queue.costs { @is_price(model, graph, id, price) }
   prove @has_queue(model, graph)
   prove @routes[@size - 1] == own and @is_queued(@size - 1)
 }

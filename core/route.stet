@@ -438,6 +438,7 @@ internal proof fn text_has_route(trellis: Trellis, model: Model, bounds: Bounds,
   require trellis.is_sound(model),
     trellis.is_closed(model, bounds),
     bounds.are_for(model, graph.bits)
+  require graph.last_depth() <= graph.bits.size
   require fills(graph, model, spelling), text_cost(graph, model, spelling) < trellis.cheapest_cut
 
   spec route = whole_route_for(trellis, spelling)

@@ -33,12 +33,16 @@ internal spec fn Bounds.are_for(self, model: Model, bits: [Bit]) -> Bool {
     }
 }
 
+spec fn Bounds.could_fill(self, count: Int, bit_count: Int) -> Bool {
+  opaque
+
+  count >= 0 and count * @shortest_move <= bit_count <= count * @longest_move
+}
+
 // Whether no other number of moves adds up to that many bits.
 internal spec fn Bounds.are_letters_in(self, bit_count: Int, letters: Letters) -> Bool {
   every count: Int {
-    if count >= 0 and count * @shortest_move <= bit_count <= count * @longest_move {
-      letters.fewest <= count <= letters.most
-    }
+    if @could_fill(count, bit_count) { letters.fewest <= count <= letters.most }
   }
 }
 
@@ -55,6 +59,9 @@ internal proof fn letters_hold(
   claim letters.fewest <= spelling.size <= letters.most
 
   ending_holds(bounds, model, bits, spelling, 0)
+  prove walk(model, bits, spelling[..0]).position == 0
+  prove spelling.size * bounds.shortest_move <= bits.size <= spelling.size * bounds.longest_move
+  prove bounds.could_fill(spelling.size, bits.size)
 }
 
 // What `to_finish` returns.

@@ -8,7 +8,7 @@ spec fn Search.continues(self, was: Search) -> Bool {
 }
 
 spec fn Search.is_for(self, trellis: Trellis) -> Bool {
-  trellis.bits == @bits and trellis.header == @header
+  trellis.bits == @bits and trellis.header == @header and @header.count.highest <= @bits.size
 }
 
 spec fn Search.is_right(self, model: Model) -> Bool {
