@@ -346,6 +346,17 @@ spec fn Draft.thins_to(self, after: Draft, bounds: Bounds) -> Bool {
 proof fn draft_thins(draft: Draft, after: Draft, model: Model, bounds: Bounds, id: Int, next: Int) {
   require draft.is_right(model, bounds, id, next), draft.thins_to(after, bounds)
   claim after.is_right(model, bounds, id, next)
+
+  // Whatever covered a way on is either still kept, or is now counted in the cut.
+  prove every node: Node, letter: Int, estimate: Int {
+    if draft.covers(bounds, node, letter, estimate) { after.covers(bounds, node, letter, estimate) }
+  }
+
+  // The edges that are kept are as right as they were.
+  prove every edge in after.fresh {
+    after.may_have(model, edge)
+      and after.has_tried(after.done.node(edge.previous), edge.letter, id, next)
+  }
 }
 
 spec fn Draft.nodes(self) -> [Node] {
