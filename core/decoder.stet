@@ -308,7 +308,6 @@ fn Decoder.run(edit self, edit search: Search) -> Int? {
   // A warning never casts doubt on what an earlier round has settled.
   claim if result is some(lost) { lost >= search.settled }
 
-  proof search_begins(search, @model)
   if search.wanted == 0 { return none }
 
   header = search.header

@@ -67,7 +67,6 @@ internal fn packed_size(kind: Checksum, size: Size, most: BitCount) -> BitCount?
     }
   }
 
-  proof headers_grow()
   for count_size in 0..most.bit_width() + 1 {
     invariant every other: Int {
       if other >= 0 and frame_size_for(kind, other) == size { digit_count(other) >= count_size }
@@ -78,13 +77,6 @@ internal fn packed_size(kind: Checksum, size: Size, most: BitCount) -> BitCount?
   }
 
   none
-}
-
-// More packed bits never take a shorter header, so no two sizes of them have frames of one length.
-proof fn headers_grow() {
-  claim every small: Int, large: Int {
-    if 0 <= small <= large { digit_count(small) <= digit_count(large) }
-  }
 }
 
 fn digits_of(number: Size, width: Size) -> List<Bool> {

@@ -186,8 +186,6 @@ internal proof fn depth_is_next(graph: Graph, model: Model, start: Int, depth: I
   } else {
     graph.node(id).depth == depth
   }
-
-  about_edge(graph, model, id)
 }
 
 // Whether the edges from `start` on are the deepest layer, and there's at least one.

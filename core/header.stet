@@ -100,16 +100,12 @@ fn Field.received(frame: [Bit], first: Size, second: Size, size: DigitCount) -> 
   var costs: [Digit; max_digits] = [[0; 2]; max_digits], least = 0
   for at in 0..size {
     invariant 0 <= least <= 2 * 255 * at and least == least_of(costs[..at])
-    invariant every done in 0..at {
-      is_digit(costs[done], frame[first + done], frame[second + done])
-    }
 
     costs[at] = digit_of(frame[first + at], frame[second + at])
     least += min(costs[at][0], costs[at][1])
   }
 
   proof digits_are_flips(costs[..size], frame, first, second)
-  proof none_is_cheaper(costs[..size])
   Field { lowest: 0, highest: 0xffff, least: u32(least), digits: costs, size }
 }
 
@@ -149,9 +145,7 @@ inline fn price(costs: [Digit], value: Size) -> FieldCost {
   claim result == cost_in(costs, value)
 
   var cost = u32(0), rest = value
-  for at, digit in reverse costs {
-    invariant cost + cost_in(costs[..at], rest) == cost_in(costs, value)
-
+  for digit in reverse costs {
     cost += digit[rest % 2]
     rest /= 2
   }

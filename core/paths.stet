@@ -112,7 +112,6 @@ internal fn Paths.next(edit self, model: Model, trellis: Trellis, header: Header
 
   loop {
     invariant @is_valid(model, graph) and @continues(old self) and @follows(old self, model, graph)
-    invariant @most_left() <= (old self).most_left()
     decreases @most_left()
 
     path = try @pop(model, trellis)
@@ -370,27 +369,12 @@ inline fn Paths.add(
     return
   }
 
-  proof unfold @is_valid(model, graph)
   @steps[@size] = step
   @queue.push(u32(@size), cost)
   @size += 1
   @routes = proof_only(@routes + [own])
   proof steps_stay(old self, self, model, graph)
-  prove every id in 0..old @size { @is_held(id) == (old self).is_held(id) }
-  prove not @is_held(@size - 1) and @steps[..@size] == old @steps[..old @size] + [step]
-  prove every id in 0..old @size {
-    every route: Route {
-      @stands_for(model, graph, id, route) == (old self).stands_for(model, graph, id, route)
-    }
-  }
-
-  prove every route: Route {
-    @stands_for(model, graph, @size - 1, route) == owns(model, graph, own, route)
-  }
-
   prove every id, price in @queue.costs { @is_price(model, graph, id, price) }
-  prove @has_queue(model, graph)
-  prove @routes[@size - 1] == own and @is_queued(@size - 1)
 }
 
 inline fn Paths.leave_out(edit self, model: Model, cost: u32, graph: ProofOnly<Graph>) {

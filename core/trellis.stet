@@ -121,18 +121,17 @@ internal fn Trellis.build(edit self, model: Model, bounds: Bounds, goal: Goal) -
   claim if result { @is_sound(model) and @is_closed(model, bounds) }
 
   @start(model, goal)
-  spec started = self
   letters = goal.header.letters()
   if bounds.to_finish(0, model.codebook.first, letters) == impossible { return true }
 
   // A text's last letter can leave from `earliest`, or any later layer.
   var newest = Source { start: 0, depth: 0 }, earliest = newest, exits = Exits {}
   while newest.depth + 1 < letters.most {
+    // The layers so far have every letter that a cheap enough text doesn't end with.
     invariant @can_extend(model, bounds, goal, newest.depth)
     invariant @graph().ends_with_layer(newest.start, newest.depth)
     invariant @graph().has_layer(earliest.start, earliest.depth)
     invariant earliest.depth == 0 or earliest.depth < letters.fewest
-    invariant @continues(started)
     decreases letters.most - newest.depth
 
     next = Source { start: @size, depth: newest.depth + 1 }
@@ -241,8 +240,9 @@ fn Trellis.add_layer(
     invariant layer == Layer { ..planned, limit: layer.limit } and @has_room(layer, goal)
     invariant @continues(old self) and @graph() == (old self).graph()
     invariant @draft(layer).is_right(model, bounds, id, 0)
+
+    // An edge doesn't store its depth, so `source` follows the layers as they're passed.
     invariant source.start <= id and @graph().has_layer(source.start, source.depth)
-    invariant id == source.start or @graph().node(id - 1).depth == source.depth
 
     proof depth_is_next(@graph(), model, source.start, source.depth, id)
     if id > source.start and @edges[id].previous >= source.start {
@@ -567,9 +567,6 @@ fn Trellis.finish(edit self, model: Model, exits: Exits, start: ProofOnly<Int>) 
   claim layers.leads_to(model, @edges[old @size], node) and @edges[old @size].sibling == old @size
 
   previous = exits.entries[model.boundary]
-  prove exits.has_entry(model, layers, layers.node(start), model.boundary)
-  prove exits.costs[model.boundary] <= layers.edges[start].through(model, model.boundary)
-
   last = u32(@size)
   @edges[last] = Edge { ..@edges[previous], previous, sibling: last, letter: model.boundary }
   @nodes = proof_only(@nodes + [node])

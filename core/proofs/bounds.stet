@@ -59,8 +59,6 @@ internal proof fn letters_hold(
   claim letters.fewest <= spelling.size <= letters.most
 
   ending_holds(bounds, model, bits, spelling, 0)
-  prove walk(model, bits, spelling[..0]).position == 0
-  prove spelling.size * bounds.shortest_move <= bits.size <= spelling.size * bounds.longest_move
   prove bounds.could_fill(spelling.size, bits.size)
 }
 

@@ -114,11 +114,6 @@ proof fn letters_take_bits(model: Model, bits: [Bit]) {
   }
 }
 
-proof fn search_begins(search: Search, model: Model) {
-  require search.readings.is_empty()
-  claim search.is_right(model)
-}
-
 proof fn nothing_is_below_bound(search: Search, model: Model, bounds: Bounds) {
   require bounds.are_for(model, search.bits)
 
@@ -266,7 +261,6 @@ proof fn listing_skips(
   require path.cost < search.settled
   claim search.is_listing(model, trellis, paths)
 
-  about_route(search, model, trellis, was, route)
   others_still_wait(search, model, trellis, was, paths, path, route)
 }
 
@@ -295,11 +289,6 @@ proof fn listing_grows(
 
   others_still_wait(before, model, trellis, was, paths, path, route)
   prove search.is_right(model)
-  prove every spelling: List<u8> {
-    if search.question().could_be(model, spelling) {
-      search.awaits(model, trellis, paths, spelling)
-    }
-  }
 
   prove every other: Route {
     if paths.is_pending(model, graph, other) and other.total(graph, model) >= search.settled {
@@ -403,8 +392,6 @@ proof fn message_is_mended(
         }
     }
   }
-
-  ranks_stay(model, before, after, wanted)
 }
 
 // Whether a frame and a question have the same texts, at the same costs.
@@ -452,11 +439,6 @@ proof fn frame_is_asked(
       spelling.size,
       model.codebook.bits_of(spelling),
     )
-  }
-
-  prove every spelling: List<u8> {
-    model.codebook.frame_for(spelling).size
-      == frame_size_for(kind, model.codebook.bits_of(spelling).size)
   }
 }
 

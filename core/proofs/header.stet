@@ -74,8 +74,6 @@ internal proof fn frame_adds_header(
   flips_join(frame, 0, a, b)
   flips_join(frame, start + packed.size, a, b)
   flips_shift(frame, start, start + packed.size, packed)
-  unfold header.count.extra_for(count)
-  unfold header.checksum.extra_for(kind.value_for(packed))
 }
 
 spec fn cost_in(costs: [Digit], value: Int) -> Int {
@@ -127,10 +125,4 @@ proof fn digits_are_flips(costs: [Digit], frame: [Bit], first: Int, second: Int)
   if costs.size > 0 {
     digits_are_flips(costs[..costs.size - 1], frame, first, second)
   }
-}
-
-proof fn none_is_cheaper(costs: [Digit]) {
-  claim every value: Int { least_of(costs) <= cost_in(costs, value) }
-
-  if costs.size > 0 { none_is_cheaper(costs[..costs.size - 1]) }
 }

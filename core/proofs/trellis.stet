@@ -311,7 +311,6 @@ proof fn draft_grows(
 
   unfold draft.is_right(model, bounds, id, letter)
   estimate_is_best(draft, model, bounds, exits, id, letter)
-  about_edge(draft.done, model, id)
   prove exits.has_entry(model, draft.done, node, letter)
   same_place(draft.done, model, id, edge.previous)
   prove draft.may_have(model, edge)
@@ -396,13 +395,7 @@ proof fn draft_ends(draft: Draft, model: Model, bounds: Bounds, grown: Graph, ea
   claim grown.is_closed(model, bounds, draft.cut, draft.depth + 1, draft.is_last())
   claim if draft.fresh.size > 0 { grown.ends_with_layer(start, draft.depth + 1) }
 
-  prove every id in start..edges.size { draft.done.leads_to(model, edges[id], grown.node(id)) }
-
   stays_sound(draft.done, grown, model, draft.depth)
-  prove every id in 1..edges.size {
-    grown.node(edges[id].previous) == draft.done.node(edges[id].previous)
-  }
-
   stays_closed(draft.done, grown, model, bounds, earlier_cut, draft.cut, draft.depth, false)
   prove every from in 0..start {
     every letter in 0..model.boundary {
@@ -413,15 +406,7 @@ proof fn draft_ends(draft: Draft, model: Model, bounds: Bounds, grown: Graph, ea
   } by {
     spec node = draft.done.node(from)
     spec estimate = draft.done.estimate(model, bounds, from, letter, draft.is_last())
-    prove grown.estimate(model, bounds, from, letter, draft.is_last()) == estimate
-    if draft.leaves_from(node) {
-      prove draft.covers(bounds, node, letter, estimate)
-      if draft.fresh.find_where(own => draft.done.leaves(own, node, letter)) is some(i) {
-        prove grown.leaves(edges[start + i], node, letter)
-      }
-    } else {
-      unfold grown.is_closed(model, bounds, draft.cut, draft.depth, false)
-    }
+    if draft.leaves_from(node) { prove draft.covers(bounds, node, letter, estimate) }
   }
 }
 
@@ -437,7 +422,6 @@ proof fn last_edge_ends(graph: Graph, grown: Graph, model: Model, bounds: Bounds
 
   claim grown.is_sound(model) and grown.is_whole(model, bounds, cut)
 
-  prove every id in 0..last { grown.nodes[id] == graph.node(id) }
   stays_sound(graph, grown, model, graph.last_depth())
   stays_closed(graph, grown, model, bounds, cut, cut, graph.last_depth() - 1, false)
   stays_closed(graph, grown, model, bounds, cut, cut, graph.last_depth(), true)
