@@ -9,7 +9,7 @@
 //       :dropped_paths(readings, cheapest_lost) => …
 //     }
 //
-// If the header has to cross the same link, use `pack_frame` and `mend_frame` in their place.
+// If the header has to cross the same link, call `pack_frame` and `mend_frame` instead.
 
 pub module
 

@@ -6,8 +6,7 @@
 // isn't spelled out unless it's wanted.
 //
 // The trellis can't know what a path's checksum will cost. So a path that has to pay extra for its
-// checksum is *held*: it goes back in the queue at its total cost, and is given out when that's
-// due.
+// checksum is *held*: it goes back in the queue at its total cost, and waits for its turn.
 part proofs/paths
 
 import ./detours { DetourId, Detours, Lookup, about_detour, direct, is_later, is_next }
@@ -87,8 +86,7 @@ internal fn Paths.start(edit self, model: Model, trellis: Trellis, limit: Int) {
 }
 
 // Returns the path with the least total cost that hasn't been returned yet, apart from those that
-// were left out. That only passes the limit if paths were lost, since a higher limit can't help
-// then.
+// were left out. That only passes the limit if paths were lost, when no later round could help.
 internal fn Paths.next(edit self, model: Model, trellis: Trellis, header: HeaderCosts) -> Found? {
   spec graph = trellis.graph()
   proved require @is_valid(model, graph) and header == graph.header

@@ -38,8 +38,7 @@ pub spec fn Frame.could_be(self, model: Model, spelling: [u8]) -> Bool {
   model.codebook.is_legal(spelling) and model.codebook.frame_for(spelling).size == @bits.size
 }
 
-// The cost of a text's pairs of letters, plus the confidence of each bit that differs from its
-// frame.
+// The cost of a text's pairs of letters, plus the confidence of each bit that its frame flips.
 pub spec fn Frame.cost_as(self, model: Model, spelling: [u8]) -> Int {
   model.cost_of(spelling) + cost_of_flips(@bits, 0, model.codebook.frame_for(spelling))
 }

@@ -249,8 +249,7 @@ fn Trellis.add_layer(
       source = Source { start: id, depth: source.depth + 1 }
     }
 
-    // Each node is expanded once, by its first edge. Most are too far from the end to finish a
-    // text.
+    // Each node is expanded once, by its first edge. Most are too far back to finish a text.
     is_too_far = letters_left == 0 and goal.bits.size - @edges[id].end > max_move_size
     if @edges[id].sibling < id or is_too_far {
       proof draft_moves_on(@draft(layer), model, bounds, id, 0)
