@@ -26,5 +26,5 @@ None.
 - Every legal text whose frame has the received length is a candidate, whatever the received headers say. Its reading has the whole repaired frame, and its letters' positions count from the frame's first bit.
 - A length that no frame has gives a complete outcome with no readings, and so does wanting none.
 - `max_bits` counts packed bits. Anything longer than a frame with that many is refused, even if no frame has its length or no readings are wanted. `TooLong` then has the number of bits that were received.
-- A frame's warning covers texts of every count, and is only given when memory ran short.
+- A frame's warning covers texts of every count, and is only given when memory ran short. The best texts that were seen are still returned, even if they cost more than its number.
 - An everyday frame takes at most about three times as long as its message does with a separate header. With the demo's tables and 4 MB, three readings of a frame of up to 2,048 packed bits take under two seconds, even if all its bits are lost.
