@@ -39,6 +39,7 @@ pub type Bit = received.Bit
 pub type BitCount = received.BitCount
 pub type Decoder = decoder.Decoder
 pub type Letter = reading.Letter
+pub type Margin = decoder.Margin
 pub type Model = model.Model
 pub type Outcome = decoder.Outcome
 pub type PairCount = model.PairCount

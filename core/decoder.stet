@@ -30,9 +30,13 @@ const max_items = 1 << 30
 // The heap gives a list of only a few bytes more room than it asks for, so this much is kept back.
 const rounding_memory = 64
 
+// How much more than the first reading the others may cost.
+pub type Margin = Int where it >= 0
+
 // What a search found. Either list is in order of cost, cheapest first.
 pub type Outcome =
-  // These are the best readings that there are. If there are fewer than were wanted, that's all.
+  // These are the best readings that there are. If there are fewer than were wanted, that's all
+  // that are within the margin.
   | complete(List<Reading>)
   // The memory allowance forced paths to be dropped, and none of them cost less than the number. So
   // the readings that cost no more than that are still the best, but others may have lost to one.
@@ -119,8 +123,15 @@ fn layout_for(memory: Size, tables: Size, max_bits: BitCount, checksum: Checksum
   }
 }
 
-// Returns the `wanted` cheapest readings of the bits that match the header.
-pub fn Decoder.mend(edit self, header: Header, bits: [Bit], wanted: Size) -> Outcome fails TooLong {
+// Returns the `wanted` cheapest readings of the bits that match the header. With a `margin`, it
+// leaves out those that cost over that much more than the first.
+pub fn Decoder.mend(
+  edit self,
+  header: Header,
+  bits: [Bit],
+  wanted: Size,
+  margin: Margin? = none,
+) -> Outcome fails TooLong {
   spec model = old @model
   spec message = Message { header, bits }
 
@@ -142,12 +153,14 @@ pub fn Decoder.mend(edit self, header: Header, bits: [Bit], wanted: Size) -> Out
       and are_different(readings)
   }
 
+  claim if succeeds { keeps_to_margin(result, margin) }
+
   // A text that could have been sent is only missing if the list is full of ones that are as good,
-  // or if the caller is told that one which costs that much may be.
+  // if it's beyond the margin, or if the caller is told that one which costs that much may be.
   claim if succeeds {
     every spelling: List<u8> {
       if message.could_be(model, spelling) {
-        accounts_for(result, model, wanted, spelling, message.cost_as(model, spelling))
+        accounts_for(result, model, wanted, margin, spelling, message.cost_as(model, spelling))
       }
     }
   }
@@ -160,7 +173,7 @@ pub fn Decoder.mend(edit self, header: Header, bits: [Bit], wanted: Size) -> Out
     return :complete([])
   }
 
-  var search = Search { header: HeaderCosts.given(header), bits, wanted }
+  var search = Search { header: HeaderCosts.given(header), bits, wanted, margin }
   lost = @run(edit search)
   spec unmarked = search.readings
   mark_disputes(edit search.readings)
@@ -169,7 +182,9 @@ pub fn Decoder.mend(edit self, header: Header, bits: [Bit], wanted: Size) -> Out
 }
 
 // Returns the `wanted` cheapest readings of a frame, whose headers may be as damaged as the rest.
-pub fn Decoder.mend_frame(edit self, bits: [Bit], wanted: Size) -> Outcome fails TooLong {
+// The `margin` is as for `mend`.
+pub fn Decoder.mend_frame(edit self, bits: [Bit], wanted: Size, margin: Margin? = none) -> Outcome
+    fails TooLong {
   spec model = old @model
   spec frame = Frame { bits }
 
@@ -188,12 +203,14 @@ pub fn Decoder.mend_frame(edit self, bits: [Bit], wanted: Size) -> Outcome fails
       and are_marked(readings)
   }
 
-  // Such a text, of any count, is only missing if the list is full of ones that are as good, or if
-  // the caller is told that one which costs that much may be.
+  claim if succeeds { keeps_to_margin(result, margin) }
+
+  // Such a text, of any count, is only missing if the list is full of ones that are as good, if
+  // it's beyond the margin, or if the caller is told that one which costs that much may be.
   claim if succeeds {
     every spelling: List<u8> {
       if frame.could_be(model, spelling) {
-        accounts_for(result, model, wanted, spelling, frame.cost_as(model, spelling))
+        accounts_for(result, model, wanted, margin, spelling, frame.cost_as(model, spelling))
       }
     }
   }
@@ -208,7 +225,7 @@ pub fn Decoder.mend_frame(edit self, bits: [Bit], wanted: Size) -> Outcome fails
   letters = @bounds.letters_in(packed)
   header = HeaderCosts.received(kind, bits, packed, letters.fewest, letters.most)
 
-  var search = Search { header, bits: bits[first..first + packed], wanted }
+  var search = Search { header, bits: bits[first..first + packed], wanted, margin }
   proof frame_is_asked(model, @bounds, letters, frame, search.question())
   lost = @run(edit search)
   var readings = search.readings.map(reading => reading.in_frame(kind))
@@ -245,20 +262,31 @@ pub spec fn are_different(readings: [Reading]) -> Bool {
   }
 }
 
+// Whether a cost is more than the first reading's plus the margin. It takes both to be so.
+pub spec fn is_beyond(readings: [Reading], margin: Margin?, cost: Int) -> Bool {
+  margin is some(most) and readings.size > 0 and cost > readings[0].cost + most
+}
+
+// Whether no reading is beyond the margin, and no warning is only about texts that are.
+pub spec fn keeps_to_margin(outcome: Outcome, margin: Margin?) -> Bool {
+  (outcome is :complete(readings) | :dropped_paths(readings, _))
+    and (every reading in readings { not is_beyond(readings, margin, reading.cost) })
+    and if outcome is :dropped_paths(_, lost) { not is_beyond(readings, margin, lost) }
+}
+
 // Whether a text that has this cost is accounted for, or the caller is warned that it may not be.
 pub spec fn accounts_for(
   outcome: Outcome,
   model: Model,
   wanted: Int,
+  margin: Margin?,
   spelling: [u8],
   cost: Int,
 ) -> Bool {
-  match outcome {
-    :complete(readings) => is_accounted_for(model, readings, wanted, spelling, cost)
-    :dropped_paths(readings, cheapest_lost) => {
-      is_accounted_for(model, readings, wanted, spelling, cost) or cost >= cheapest_lost
-    }
-  }
+  (outcome is :complete(readings) | :dropped_paths(readings, _))
+    and (is_accounted_for(model, readings, wanted, spelling, cost)
+      or is_beyond(readings, margin, cost)
+      or (outcome is :dropped_paths(_, cheapest_lost) and cost >= cheapest_lost))
 }
 
 // Whether a text is among the readings, or there are as many as were wanted and none costs more.
@@ -278,15 +306,27 @@ data Search {
   header: HeaderCosts,
   bits: [Bit],
   wanted: Size,
+  margin: Margin?,
   readings: List<Reading> = [],
 
   // Earlier rounds have looked at every path that costs less than this.
   settled: Int = 0,
 }
 
+// Returns the most that the next reading may cost. No text costs more than `no_limit`.
+fn Search.ceiling(self) -> Int {
+  margin = @margin else return no_limit
+  first = @readings.first() else return no_limit
+  min(first.cost.saturating_add(margin), no_limit)
+}
+
 // Returns the least that a lost reading could cost, given the cheapest path that this round
-// dropped. That may cost less than `settled`, but then an earlier round had it.
-fn Search.least_lost(self, cheapest_dropped: Int) -> Int { max(@settled, cheapest_dropped) }
+// dropped. That may cost less than `settled`, but then an earlier round had it. If it's above the
+// ceiling, no reading was lost.
+fn Search.least_lost(self, cheapest_dropped: Int) -> Int? {
+  least = max(@settled, cheapest_dropped)
+  if least <= @ceiling() { least } else { none }
+}
 
 // Searches in rounds, each with a higher limit on the cost, so that an easy message takes little
 // time and memory. If paths had to be dropped, it returns the least that they could cost.
@@ -298,12 +338,7 @@ fn Decoder.run(edit self, edit search: Search) -> Int? {
   claim identical(@model, old @model)
     and @max_bits == old @max_bits
     and search.continues(old search)
-  claim search.is_right(@model)
-  claim if result is some(lost) {
-    search.has_all_below(@model, lost)
-  } else {
-    search.has_all(@model)
-  }
+  claim search.is_right(@model) and search.has_all_but(@model, result)
 
   // A warning never casts doubt on what an earlier round has settled.
   claim if result is some(lost) { lost >= search.settled }
@@ -315,13 +350,13 @@ fn Decoder.run(edit self, edit search: Search) -> Int? {
   search.settled = header.least() + @bounds.to_finish(0, @model.codebook.first, header.letters())
   proof nothing_is_below_bound(search, @model, @bounds)
   var slack = Int(header.checksum.certainty()).clamp(least_slack, first_slack)
-  while search.settled < impossible {
+  while search.settled <= search.ceiling() {
     // It has just the readings that cost less than `settled`, and each round raises that.
     invariant search.is_settled(@model)
     invariant search.settled >= impossible or slack <= first_slack + search.settled
     decreases impossible - search.settled
 
-    limit = min(search.settled + slack, no_limit)
+    limit = min(search.settled + slack, search.ceiling())
     goal = Goal { bits: search.bits, header, limit }
     if not @trellis.build(@model, @bounds, goal) { return @run_last_round(edit search, goal) }
     @collect(edit search, limit)
@@ -339,8 +374,8 @@ fn Decoder.run(edit self, edit search: Search) -> Int? {
 }
 
 // Fills the memory with the most promising paths, when there's no room for all that are needed.
-// Returns the least that a dropped one could cost.
-fn Decoder.run_last_round(edit self, edit search: Search, goal: Goal) -> Int {
+// Returns the least that a dropped one could cost, unless that's above the ceiling.
+fn Decoder.run_last_round(edit self, edit search: Search, goal: Goal) -> Int? {
   proved require @bounds.are_for(@model, search.bits) and search.is_settled(@model)
   proved require goal.bits == search.bits and goal.header == search.header
   proved require goal.header.count.highest <= search.bits.size and search.settled <= no_limit
@@ -349,12 +384,13 @@ fn Decoder.run_last_round(edit self, edit search: Search, goal: Goal) -> Int {
   claim identical(@model, old @model)
     and @max_bits == old @max_bits
     and search.continues(old search)
-  claim search.is_right(@model) and search.has_all_below(@model, result)
-  claim result >= search.settled
+  claim search.is_right(@model) and search.has_all_but(@model, result)
+  claim if result is some(lost) { lost >= search.settled }
 
-  fits = @trellis.build(@model, @bounds, Goal { ..goal, limit: no_limit, may_drop: true })
+  limit = search.ceiling()
+  fits = @trellis.build(@model, @bounds, Goal { ..goal, limit, may_drop: true })
   if not fits { panic("a trellis that may drop paths always fits") }
-  @collect(edit search, no_limit)
+  @collect(edit search, limit)
   search.least_lost(min(@trellis.cheapest_cut, @paths.cheapest_lost))
 }
 
@@ -397,6 +433,8 @@ fn Decoder.collect(edit self, edit search: Search, limit: Int) {
       proof listing_skips(search, @model, @trellis, was, @paths, path, route)
       continue
     }
+
+    if path.cost > search.ceiling() { return }
 
     reading = reading_of(@model, search.header, search.bits, @paths.spell(@model, @trellis, path))
     if reading.cost != path.cost { panic("the search prices a path as its reading is priced") }

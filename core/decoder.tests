@@ -5,7 +5,7 @@ fn expect_right(problem: Problem, wanted: Size, outcome: Outcome) {
   expect_among(problem.readings(), wanted, outcome)
 }
 
-fn expect_among(all: [Candidate], wanted: Size, outcome: Outcome) {
+fn expect_among(all: [Candidate], wanted: Size, outcome: Outcome, margin: Int? = none) {
   (readings, lost) = match outcome {
     :complete(readings) => (readings, Int.max_value())
     :dropped_paths(readings, lost) => (readings, lost)
@@ -26,11 +26,26 @@ fn expect_among(all: [Candidate], wanted: Size, outcome: Outcome) {
     }
   }
 
-  // A reading is only missing if the list is full of ones as good, or the caller was warned.
+  // Nothing that's beyond the margin is returned, or warned of.
+  expect not readings.any(reading => is_too_dear(readings, margin, reading.cost))
+  expect outcome is :complete(_) or not is_too_dear(readings, margin, lost)
+
+  // Any other is only missing if the list is full of ones as good, or the caller was warned.
   for real in all {
+    if is_too_dear(readings, margin, real.cost) { continue }
     is_outranked = readings.count(reading => reading.cost <= real.cost) == wanted
     expect readings.any(reading => reading.text == real.text) or is_outranked or real.cost >= lost
   }
+}
+
+fn is_too_dear(readings: [Reading], margin: Int?, cost: Int) -> Bool {
+  margin is some(most) and readings.first() is some(first) and cost - first.cost > most
+}
+
+// Returns margins that just keep one of the texts and just leave it out, and the extremes.
+fn margins_for(all: [Candidate], pick: u8) -> List<Int> {
+  gap = if all.is_empty() { 0 } else { all[Int(pick) % all.size].cost - all[0].cost }
+  [0, max(gap - 1, 0), gap, Int.max_value()]
 }
 
 fn least_memory(model: Model, max_bits: BitCount) -> Size {
@@ -104,4 +119,36 @@ test "with little memory, no reading of a frame is lost without a warning" (seed
       expect_right(problem, wanted, decoder.mend(problem.header, problem.bits, wanted))
     }
   }
+}
+
+test "a margin leaves out just the texts that are beyond it" (seed: Int, pick: u8, wanted: u8) {
+  problem = random_problem(seed)
+  frame = problem.random_frame(seed)
+  texts = problem.readings()
+  framed = problem.frame_readings(frame)
+  model = problem.model()
+  for spare in [0, 200, 500, 1000, 2000, 400_000] {
+    var decoder = Decoder.new(model, least_memory(model, 12) + spare, max_bits: 12)
+    for margin in margins_for(texts, pick) {
+      outcome = decoder.mend(problem.header, problem.bits, wanted % 20, margin)
+      expect outcome is :complete(_) or spare < 400_000
+      expect_among(texts, wanted % 20, outcome, margin)
+    }
+
+    for margin in margins_for(framed, pick % 24) {
+      outcome = decoder.mend_frame(frame, wanted % 20, margin)
+      expect outcome is :complete(_) or spare < 400_000
+      expect_among(framed, wanted % 20, outcome, margin)
+    }
+  }
+}
+
+test "the largest margin changes nothing, however little memory there is" (seed: Int, spare: u16) {
+  problem = random_problem(seed)
+  frame = problem.random_frame(seed)
+  model = problem.model()
+  var decoder = Decoder.new(model, least_memory(model, 12) + spare % 3000, max_bits: 12)
+  expect decoder.mend(problem.header, problem.bits, 30, Int.max_value())
+    == decoder.mend(problem.header, problem.bits, 30)
+  expect decoder.mend_frame(frame, 30, Int.max_value()) == decoder.mend_frame(frame, 30)
 }

@@ -1,6 +1,7 @@
-// Frames, with the tables and samples of README.md's example, through the public interface.
+// Frames and margins, with the tables and samples of README.md's example, through the public
+// interface.
 import mender {
-  Bit, BitCount, Checksum, Codebook, Decoder, Model, Reading, TooLittleMemory, TooLong,
+  Bit, BitCount, Checksum, Codebook, Decoder, Margin, Model, Reading, TooLittleMemory, TooLong,
 }
 import ../core/toys { bits_of, table_of }
 
@@ -51,6 +52,12 @@ fn received(
 fn mended(bits: [Bit], wanted: Size, max_bits: BitCount = 2048) -> List<Reading> {
   var own = decoder(max_bits)
   :complete(readings) = own.mend_frame(bits, wanted) else panic("1 MB is plenty")
+  readings
+}
+
+fn within(margin: Margin, bits: [Bit], wanted: Size) -> List<Reading> {
+  var own = decoder()
+  :complete(readings) = own.mend_frame(bits, wanted, margin) else panic("1 MB is plenty")
   readings
 }
 
@@ -114,4 +121,53 @@ test "the least memory has the text that was sent, or warns of it" {
     :dropped_paths(_, lost) if lost <= 132 => true
     :complete(readings) | :dropped_paths(readings, _) => ranked(readings[..1]) == "132: אבא abba"
   }
+}
+
+test "a margin keeps a reading that costs exactly that much more than the first" {
+  (margin, expected) = each((112, "122: אבא abba"), (113, "122: אבא abba, 235: a bbaaba"))
+  packed = codebook().pack("אבא abba")
+  var own = decoder()
+  outcome = own.mend(packed.header, received(packed.bits, flipped: [11]), wanted: 2, margin: margin)
+  expect outcome is :complete(readings) and ranked(readings) == expected
+}
+
+test "a frame's margin covers texts of every count, and only those that it keeps are compared" {
+  bits = received(frame(), lost_until: 13, lost_from: 29)
+  (margin, expected) = each(
+    (37, "112: אבא abba"),
+    (38, "112: א[בא] abba, 150: א[ ] abba"),
+    (39, "112: א[בא] ab[ba], 150: א[ ] ab[ba], 151: א[בא] ab[ ]"),
+  )
+  expect within(margin, bits, 10).map(reading => "{reading.cost}: {reading.marked()}").join(", ")
+    == expected
+}
+
+test "the number that's wanted still caps the list" {
+  bits = received(frame(), lost_until: 13, lost_from: 29)
+  wanted = each(0..=2)
+  expect within(1000, bits, wanted).map(reading => reading.cost) == [112, 150][..wanted]
+}
+
+test "no margin is too large" {
+  bits = received(codebook().pack_frame("אב"))
+  expect ranked(within(404, bits, 10)) == "28: אב, 432: בא"
+  expect ranked(within(550, bits, 10)) == "28: אב, 432: בא, 578: אאא"
+  huge = each(1 << 30, 1 << 32, Int.max_value() - 28, Int.max_value())
+  expect ranked(within(huge, bits, 10)) == "28: אב, 432: בא, 578: אאא, 622:  "
+}
+
+test "a margin of 0 gives the readings that tie for best" {
+  var flat = Decoder.new(Model.new(codebook(), []), 1 << 20)
+  (wanted, count) = each((10, 5), (3, 3))
+  bits = List.filled(28, Bit { value: false, confidence: 0 })
+  :complete(readings) = flat.mend_frame(bits, wanted, margin: 0) else panic("1 MB is plenty")
+  expect readings.size == count and Set.of(readings.map(reading => reading.text)).size == count
+  for reading in readings {
+    expect reading.cost == 36 and ["  ", "ab", "ba", "אb", "בa"].has(reading.text)
+  }
+}
+
+test "a margin counts from the first reading, however dear, and there may be none" {
+  expect ranked(within(0, received(List.filled(16, false)), 3)) == "640: "
+  expect within(0, received(List.filled(41, each(false, true))), 3).is_empty()
 }

@@ -30,9 +30,12 @@ spec fn Search.accounts_for(self, model: Model, spelling: [u8]) -> Bool {
   is_accounted_for(model, @readings, @wanted, spelling, @question().cost_as(model, spelling))
 }
 
-spec fn Search.has_all(self, model: Model) -> Bool {
-  every spelling: List<u8> {
-    if @question().could_be(model, spelling) { @accounts_for(model, spelling) }
+// Whether it has every reading up to the ceiling, but for those that a warning covers.
+spec fn Search.has_all_but(self, model: Model, lost: Int?) -> Bool {
+  if lost is some(cost) {
+    cost <= @ceiling() and @has_all_below(model, cost)
+  } else {
+    @has_all_below(model, @ceiling() + 1)
   }
 }
 
