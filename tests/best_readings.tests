@@ -1,6 +1,6 @@
-// Rules 1 to 4 and 7 at a real size, against an exact answer. The messages have hundreds of bits,
-// and the tables have enough letters for several groups of lanes.
-import mender { Alphabet, Bit, Checksum, Code, Decoder, Header, PairCount, Table }
+// Rules 1 to 4, 7 and 8 at a real size, against an exact answer. The messages have hundreds of
+// bits, and the tables have enough letters for several groups of lanes.
+import mender { Alphabet, Bit, Checksum, Code, Decoder, Header, Margin, PairCount, Table }
 import random
 import ../core/exact { Exact }
 import ../core/plain { Problem }
@@ -9,11 +9,17 @@ import ../demo/radio
 
 // Mends a message or a frame, expects the exact answer up to any warning, and returns whether there
 // was none.
-fn is_mended_fully(problem: Problem, exact: Exact, edit decoder: Decoder, wanted: Size) -> Bool {
+fn is_mended_fully(
+  problem: Problem,
+  exact: Exact,
+  edit decoder: Decoder,
+  wanted: Size,
+  margin: Margin? = none,
+) -> Bool {
   outcome = if exact.frame is some(frame) {
-    decoder.mend_frame(frame, wanted)
+    decoder.mend_frame(frame, wanted, margin)
   } else {
-    decoder.mend(problem.header, problem.bits, wanted)
+    decoder.mend(problem.header, problem.bits, wanted, margin)
   }
 
   (readings, lost) = match outcome {
@@ -30,8 +36,14 @@ fn is_mended_fully(problem: Problem, exact: Exact, edit decoder: Decoder, wanted
     expect reading.letters.map(letter => Int(letter.start)) == real.starts
   }
 
-  // Only a full list, or the warning, excuses a reading that's missing.
-  limit = if readings.size == wanted { min(lost, readings[wanted - 1].cost) } else { lost }
+  // Only a full list, the warning or the margin excuses a reading that's missing.
+  var limit = if readings.size == wanted { min(lost, readings[wanted - 1].cost) } else { lost }
+  if margin is some(most) and readings.first() is some(first) {
+    expect readings.all(reading => reading.cost <= first.cost + most)
+    expect outcome is :complete(_) or lost <= first.cost + most
+    limit = min(limit, first.cost + most + 1)
+  }
+
   for real in exact.readings_below(limit, readings.size + 1) {
     expect readings.any(reading => reading.text == real.text)
   }
@@ -52,6 +64,10 @@ fn expect_exact(problem: Problem, wanted: Size, take frame: List<Bit>? = none) {
 
     // The second call also shows that the first leaves nothing behind.
     _ = is_mended_fully(problem, exact, edit decoder, 1)
+
+    for margin in [0, 20] {
+      expect is_mended_fully(problem, exact, edit decoder, wanted, margin) or spare < 16 << 20
+    }
   }
 }
 

@@ -91,7 +91,8 @@ test "beyond the allowance, mending a frame only allocates for the readings that
 
   var outcome: Outcome? = none
   wanted = each(0, 1, 5)
-  allocated = sim.bytes_allocated(() => outcome = decoder.mend_frame(bits, wanted))
+  margin = each(none, some(10))
+  allocated = sim.bytes_allocated(() => outcome = decoder.mend_frame(bits, wanted, margin))
   readings = match outcome else panic("it has run") {
     :complete(readings) | :dropped_paths(readings, _) => readings
   }

@@ -157,3 +157,32 @@ test "a frame's best text is still returned when its checksum is too dear for th
   :dropped_paths(readings, _) = decoder.mend_frame(bits, 3) else panic("it runs short")
   expect readings.any(reading => reading.text == text)
 }
+
+test "memory that's too little for three readings is no reason to warn of a margin" {
+  var decoder = Decoder.new(language.model(:crc16), 200_000, max_bits: 200)
+  packed = decoder.model.codebook.pack(text)
+  frame = decoder.model.codebook.pack_frame(text).map(value => Bit { value, confidence: 60 })
+  expect decoder.mend(packed.header, clean(packed), 3) is :dropped_paths(_, _)
+  expect decoder.mend_frame(frame, 3) is :dropped_paths(_, _)
+  expect decoder.mend(packed.header, clean(packed), 3, margin: 40) is :complete([one])
+    and one.text == text
+  expect decoder.mend_frame(frame, 3, margin: 40) is :complete([framed]) and framed.text == text
+}
+
+test "a margin never causes a warning, and lifts one that's only about texts beyond it" (
+  seed: Int,
+) {
+  set_time_limit(120s)
+  var rng = random.new(seed)
+  model = language.model(Checksum.all[rng.below(3)])
+  bits = radio.transmit(model.codebook.pack_frame(text), 0.3 + 0.4 * rng.float(), edit rng)
+  var decoder = Decoder.new(model, 40_000 + rng.below(200_000), max_bits: 200)
+  margin = rng.below(60)
+
+  (readings, lost) = parts(decoder.mend_frame(bits, 3))
+  best = readings.first() else return
+  if lost <= best.cost + margin { return }
+  expect decoder.mend_frame(bits, 3, margin) is :complete(kept)
+    and kept.map(reading => reading.cost)
+      == readings.map(reading => reading.cost).filter(cost => cost <= best.cost + margin)
+}
