@@ -269,9 +269,16 @@ pub spec fn is_beyond(readings: [Reading], margin: Margin?, cost: Int) -> Bool {
 
 // Whether no reading is beyond the margin, and no warning is only about texts that are.
 pub spec fn keeps_to_margin(outcome: Outcome, margin: Margin?) -> Bool {
-  (outcome is :complete(readings) | :dropped_paths(readings, _))
-    and (every reading in readings { not is_beyond(readings, margin, reading.cost) })
-    and if outcome is :dropped_paths(_, lost) { not is_beyond(readings, margin, lost) }
+  match outcome {
+    :complete(readings) => are_within(readings, margin)
+    :dropped_paths(readings, cheapest_lost) => {
+      are_within(readings, margin) and not is_beyond(readings, margin, cheapest_lost)
+    }
+  }
+}
+
+pub spec fn are_within(readings: [Reading], margin: Margin?) -> Bool {
+  every reading in readings { not is_beyond(readings, margin, reading.cost) }
 }
 
 // Whether a text that has this cost is accounted for, or the caller is warned that it may not be.
@@ -283,10 +290,14 @@ pub spec fn accounts_for(
   spelling: [u8],
   cost: Int,
 ) -> Bool {
-  (outcome is :complete(readings) | :dropped_paths(readings, _))
-    and (is_accounted_for(model, readings, wanted, spelling, cost)
-      or is_beyond(readings, margin, cost)
-      or (outcome is :dropped_paths(_, cheapest_lost) and cost >= cheapest_lost))
+  match outcome {
+    :complete(readings) => {
+      is_accounted_for(model, readings, wanted, spelling, cost) or is_beyond(readings, margin, cost)
+    }
+    :dropped_paths(readings, cheapest_lost) => {
+      is_accounted_for(model, readings, wanted, spelling, cost) or cost >= cheapest_lost
+    }
+  }
 }
 
 // Whether a text is among the readings, or there are as many as were wanted and none costs more.
@@ -400,18 +411,18 @@ fn Decoder.collect(edit self, edit search: Search, limit: Int) {
   proved require @trellis.is_sound(@model)
     and @trellis.is_closed(@model, @bounds)
     and search.is_for(@trellis)
-  proved require search.settled <= limit <= no_limit
+  proved require search.settled <= limit <= search.ceiling()
   claim never panics
   claim terminates
   claim search.continues(old search) and search.settled == old search.settled
   claim search.is_right(@model) and every reading in search.readings { @paths.admits(reading.cost) }
-  claim @paths.limit == limit
+  claim @paths.limit == min(limit, search.ceiling())
   claim search.has_all_below(
     @model,
     max(search.settled, min(@trellis.cheapest_cut, @paths.horizon())),
   )
-  claim limit < @paths.cheapest_cut
-    and (@paths.cheapest_lost <= limit or @paths.cheapest_lost == impossible)
+  claim @paths.limit < @paths.cheapest_cut
+    and (@paths.cheapest_lost <= @paths.limit or @paths.cheapest_lost == impossible)
 
   @paths.start(@model, @trellis, limit)
   proof listing_begins(search, @model, @bounds, @trellis, @paths)
@@ -454,6 +465,11 @@ fn Decoder.collect(edit self, edit search: Search, limit: Int) {
       route,
       search.readings[before.readings.size],
     )
+
+    // The first reading sets the ceiling.
+    if search.ceiling() < @paths.limit {
+      @paths.lower_limit(@model, search.ceiling(), proof_only(@trellis.graph()))
+    }
   }
 
   proof listing_ends(search, @model, @trellis, @paths)

@@ -85,6 +85,21 @@ internal fn Paths.start(edit self, model: Model, trellis: Trellis, limit: Int) {
   @add(model, step, trellis.edges[last].cost, proof_only(graph), proof_only(cheapest))
 }
 
+// Stops the list sooner, so that dearer paths take no more time or room. If only those were lost,
+// they now count as cut.
+internal fn Paths.lower_limit(edit self, model: Model, limit: Int, graph: ProofOnly<Graph>) {
+  proved require @is_valid(model, graph) and limit <= @limit
+  claim never allocates
+  claim never panics
+  claim @is_valid(model, graph) and @limit == limit and @is_like(old self, model, graph)
+
+  @limit = limit
+  if @cheapest_lost > limit {
+    @cheapest_cut = min(@cheapest_cut, @cheapest_lost)
+    @cheapest_lost = impossible
+  }
+}
+
 // Returns the path with the least total cost that hasn't been returned yet, apart from those that
 // were left out. That only passes the limit if paths were lost, when no later round could help.
 internal fn Paths.next(edit self, model: Model, trellis: Trellis, header: HeaderCosts) -> Found? {
@@ -113,12 +128,13 @@ internal fn Paths.next(edit self, model: Model, trellis: Trellis, header: Header
     decreases @most_left()
 
     path = try @pop(model, trellis)
-    if @steps[path.id].is_held {
-      if path.cost <= @limit or @cheapest_lost < impossible { return path }
+    is_held = @steps[path.id].is_held
+    if path.cost > @limit and not (is_held and @cheapest_lost < impossible) {
       @cheapest_cut = min(@cheapest_cut, path.cost)
       return none
     }
 
+    if is_held { return path }
     @offer_successors(model, trellis, path)
     total = path.cost + header.checksum.extra(path.checksum)
     if total == path.cost { return path }

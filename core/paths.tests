@@ -23,6 +23,7 @@ fn listing_for(
   limit: Int,
   detour_room: u32,
   path_room: u32,
+  lowered_to: Int? = none,
 ) -> Listing {
   model = problem.model()
   var bounds = Bounds.new(model, 12), trellis = Trellis.new(2000, 12)
@@ -36,6 +37,7 @@ fn listing_for(
   while paths.next(model, trellis, header) is some(path) {
     letters = paths.spell(model, trellis, path).map(letter => "{model.codebook.letters[letter]}")
     listed.push((path.cost, letters.join(""), path.checksum))
+    if lowered_to is some(lower) { paths.lower_limit(model, lower, proof_only(trellis.graph())) }
   }
 
   expect listed.is_sorted_by(path => path.0)
@@ -112,4 +114,17 @@ test "once a path is lost, those that were held are listed though they pass the 
   expect listed.paths.size == 1 and listed.cheapest_lost == limit
   expect problem.frame_readings(frame)
     .any(text => (text.cost, text.text, text.checksum) == listed.paths[0])
+}
+
+test "a limit that's lowered after the first path stops the list there" (seed: Int, pick: u8) {
+  problem = random_problem(seed)
+  frame = problem.random_frame(seed)
+  all = problem.frame_readings(frame).map(text => (text.cost, text.text, text.checksum)).sorted()
+  if all.is_empty() { return }
+
+  limit = all[Int(pick) % all.size].0
+  listed = listing_for(problem, problem.header_costs(frame), no_limit, 5000, 5000, limit)
+  expect listed.paths == all.filter(path => path.0 <= limit)
+  expect limit < listed.cheapest_cut <= (all.get(listed.paths.size)?.0 else impossible)
+  expect listed.cheapest_lost == impossible
 }

@@ -186,3 +186,10 @@ test "a margin never causes a warning, and lifts one that's only about texts bey
     and kept.map(reading => reading.cost)
       == readings.map(reading => reading.cost).filter(cost => cost <= best.cost + margin)
 }
+
+test "once the first reading is known, paths beyond the margin don't crowd out those within it" {
+  // They would here, if the round went on queueing paths up to the limit that it began with.
+  var decoder = Decoder.new(language.model(:crc16), 200_000, max_bits: 200), rng = random.new(56)
+  bits = radio.transmit(decoder.model.codebook.pack_frame(text), 0.5, edit rng)
+  expect decoder.mend_frame(bits, 3, margin: 40) is :complete(_)
+}

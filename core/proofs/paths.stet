@@ -27,6 +27,16 @@ internal spec fn Paths.continues(self, was: Paths) -> Bool {
     and @cheapest_lost <= was.cheapest_lost
 }
 
+// Whether it's as far through the same list, though its limit may differ.
+internal spec fn Paths.is_like(self, was: Paths, model: Model, graph: Graph) -> Bool {
+  @has_same_room(was)
+    and @horizon() == was.horizon()
+    and @most_left() == was.most_left()
+    and every route: Route {
+      @is_pending(model, graph, route) == was.is_pending(model, graph, route)
+    }
+}
+
 // No path that has been left out costs less than this.
 internal spec fn Paths.horizon(self) -> Int { min(@cheapest_cut, @cheapest_lost) }
 
@@ -71,11 +81,8 @@ spec fn Paths.has_queue(self, model: Model, graph: Graph) -> Bool {
 // Whether a path belongs in the queue at this cost.
 spec fn Paths.is_price(self, model: Model, graph: Graph, id: Int, cost: Int) -> Bool {
   route = @routes.get(id) else return false
-  if @is_held(id) {
-    cost == route.total(graph, model) and cost < impossible
-  } else {
-    cost == route.cost(graph, model) and cost <= @limit
-  }
+  cost < impossible
+    and cost == if @is_held(id) { route.total(graph, model) } else { route.cost(graph, model) }
 }
 
 spec fn Paths.is_held(self, id: Int) -> Bool { @steps.get(id)?.is_held else false }
