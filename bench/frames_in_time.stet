@@ -19,7 +19,7 @@ fn main() -> u8 {
     }
   }
 
-  0
+  if margin_saves_time() { 0 } else { 1 }
 }
 
 // A frame and its message take turns, so that a busy machine slows both alike.
@@ -43,6 +43,26 @@ fn everyday_frames_keep_up(model: Model, checksum: Checksum) -> Bool {
 
   Console.print("{checksum}: 1,000 messages in {separate}, and their frames in {framed}")
   framed <= separate * 3
+}
+
+// About 0.6% of the bits are flipped.
+fn margin_saves_time() -> Bool {
+  var decoder = Decoder.new(language.model(:crc16), 4 << 20), rng = random.new(1)
+  sent = decoder.model.codebook.pack_frame(sentence)
+
+  var without = 0s, within = 0s
+  for _ in 0..300 {
+    frame = radio.transmit(sent, 0.4, edit rng)
+    start = Clock.monotonic()
+    _ = decoder.mend_frame(frame, 3)
+    middle = Clock.monotonic()
+    _ = decoder.mend_frame(frame, 3, margin: 40)
+    without += middle - start
+    within += Clock.monotonic() - middle
+  }
+
+  Console.print("300 frames with no margin in {without}, and with one of 40 in {within}")
+  within * 5 <= without
 }
 
 fn long_frames_are_in_time(model: Model, name: Str) -> Bool {

@@ -1,7 +1,7 @@
 // Mends messages that aren't in the sample, at several levels of noise and sizes of memory, and
 // prints how often the best reading is the message, and how long it takes. Each is sent with a
 // separate header that arrives undamaged, and then as a frame.
-import mender { Checksum, Decoder }
+import mender { Checksum, Decoder, Margin }
 import random
 import ../demo/language
 import ../demo/radio
@@ -18,18 +18,21 @@ const trials = 200
 type Way = separate | framed
 
 fn main() {
-  Console.print("checksum wanted noise   memory   header  right  listed  dropped     time")
+  Console.print("checksum wanted margin noise   memory   header  right  listed  dropped     time")
   for noise in [0.4, 0.5, 0.6, 0.7] { measure(:crc8, 3, noise, 4 << 20) }
   for memory in [256 << 10, 1 << 20, 32 << 20] { measure(:crc8, 3, 0.6, memory) }
   for noise in [0.4, 0.5, 0.6] { measure(:crc16, 1, noise, 4 << 20) }
   measure(:crc16, 3, 0.5, 32 << 20)
+  for noise in [0.4, 0.5] {
+    for margin in [none, some(40)] { measure(:crc16, 3, noise, 4 << 20, margin) }
+  }
 }
 
-fn measure(checksum: Checksum, wanted: Size, noise: F64, memory: Size) {
-  for way in Way.all { way.measure(checksum, wanted, noise, memory) }
+fn measure(checksum: Checksum, wanted: Size, noise: F64, memory: Size, margin: Margin? = none) {
+  for way in Way.all { way.measure(checksum, wanted, noise, memory, margin) }
 }
 
-fn Way.measure(self, checksum: Checksum, wanted: Size, noise: F64, memory: Size) {
+fn Way.measure(self, checksum: Checksum, wanted: Size, noise: F64, memory: Size, margin: Margin?) {
   var decoder = Decoder.new(language.model(checksum), memory), rng = random.new(1)
   var header_rng = random.new(2)
   var right = 0, listed = 0, dropped = 0, time = 0s
@@ -42,8 +45,8 @@ fn Way.measure(self, checksum: Checksum, wanted: Size, noise: F64, memory: Size)
 
     start = Clock.monotonic()
     outcome = match self {
-      :separate => decoder.mend(packed.header, received, wanted)
-      :framed => decoder.mend_frame(frame, wanted)
+      :separate => decoder.mend(packed.header, received, wanted, margin)
+      :framed => decoder.mend_frame(frame, wanted, margin)
     }
 
     time += Clock.monotonic() - start
@@ -61,6 +64,7 @@ fn Way.measure(self, checksum: Checksum, wanted: Size, noise: F64, memory: Size)
     [
       "{checksum}".pad_end(8),
       "{wanted}".pad_start(6),
+      (margin.map(most => "{most}") else "none").pad_start(6),
       "{noise}".pad_start(5),
       "{memory >> 10} KB".pad_start(8),
       "{self}".pad_start(8),

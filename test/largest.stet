@@ -45,6 +45,13 @@ fn main() -> u8 {
     Console.print("{name}, framed: {frame.size} bits, {framed.size} readings")
     if framed.size != 2 or framed.any(reading => reading.bits.size != frame.size) { return 1 }
     if name == "quiet" and framed[0].cost > readings[0].cost { return 1 }
+
+    // A margin of 0 leaves the best reading, and any that ties with it.
+    ties = match decoder.mend_frame(frame, 2, margin: 0) {
+      :complete(found) | :dropped_paths(found, _) => found
+    }
+
+    if ties.is_empty() or ties.any(reading => reading.cost != framed[0].cost) { return 1 }
   }
 
   0
