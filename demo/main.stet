@@ -20,7 +20,7 @@ fn main() {
   Console.print("sent: {text}")
   Console.print("{flipped} of {received.size} bits were flipped")
 
-  match decoder.mend_frame(received, wanted: 3) {
+  match decoder.mend_frame(received, wanted: 3, margin: 40) {
     :complete(readings) => print_readings(readings)
     :dropped_paths(readings, cheapest_lost) => {
       print_readings(readings)
