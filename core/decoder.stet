@@ -165,6 +165,13 @@ pub fn Decoder.mend(
     }
   }
 
+  // No margin loses the best reading.
+  claim if succeeds and wanted > 0 {
+    every spelling: List<u8> {
+      if message.could_be(model, spelling) { leads(result, message.cost_as(model, spelling)) }
+    }
+  }
+
   if bits.size > @max_bits { fail TooLong { bit_count: bits.size, max_bits: @max_bits } }
 
   // No text has such a header, and a search for one would only end when the memory did.
@@ -175,6 +182,7 @@ pub fn Decoder.mend(
 
   var search = Search { header: HeaderCosts.given(header), bits, wanted, margin }
   lost = @run(edit search)
+  proof search_is_done(search, model, lost)
   spec unmarked = search.readings
   mark_disputes(edit search.readings)
   proof message_is_mended(model, message, search.question(), unmarked, search.readings, wanted)
@@ -215,6 +223,13 @@ pub fn Decoder.mend_frame(edit self, bits: [Bit], wanted: Size, margin: Margin? 
     }
   }
 
+  // No margin loses the best reading.
+  claim if succeeds and wanted > 0 {
+    every spelling: List<u8> {
+      if frame.could_be(model, spelling) { leads(result, frame.cost_as(model, spelling)) }
+    }
+  }
+
   kind = @model.codebook.checksum
   if bits.size > frame_size(kind, @max_bits) {
     fail TooLong { bit_count: bits.size, max_bits: @max_bits }
@@ -228,6 +243,7 @@ pub fn Decoder.mend_frame(edit self, bits: [Bit], wanted: Size, margin: Margin? 
   var search = Search { header, bits: bits[first..first + packed], wanted, margin }
   proof frame_is_asked(model, @bounds, letters, frame, search.question())
   lost = @run(edit search)
+  proof search_is_done(search, model, lost)
   var readings = search.readings.map(reading => reading.in_frame(kind))
   spec unmarked = readings
   mark_disputes(edit readings)
@@ -281,6 +297,18 @@ pub spec fn are_within(readings: [Reading], margin: Margin?) -> Bool {
   every reading in readings { not is_beyond(readings, margin, reading.cost) }
 }
 
+// Whether the first reading costs no more than this, or the caller is warned that it may.
+pub spec fn leads(outcome: Outcome, cost: Int) -> Bool {
+  match outcome {
+    :complete(readings) => starts_by(readings, cost)
+    :dropped_paths(readings, cheapest_lost) => starts_by(readings, cost) or cost >= cheapest_lost
+  }
+}
+
+pub spec fn starts_by(readings: [Reading], cost: Int) -> Bool {
+  readings.size > 0 and readings[0].cost <= cost
+}
+
 // Whether a text that has this cost is accounted for, or the caller is warned that it may not be.
 pub spec fn accounts_for(
   outcome: Outcome,
@@ -326,6 +354,8 @@ data Search {
 
 // Returns the most that the next reading may cost. No text costs more than `no_limit`.
 fn Search.ceiling(self) -> Int {
+  claim result <= no_limit
+
   margin = @margin else return no_limit
   first = @readings.first() else return no_limit
   min(first.cost.saturating_add(margin), no_limit)
@@ -364,7 +394,7 @@ fn Decoder.run(edit self, edit search: Search) -> Int? {
   while search.settled <= search.ceiling() {
     // It has just the readings that cost less than `settled`, and each round raises that.
     invariant search.is_settled(@model)
-    invariant search.settled >= impossible or slack <= first_slack + search.settled
+    invariant search.settled > search.ceiling() or slack <= first_slack + search.settled
     decreases impossible - search.settled
 
     limit = min(search.settled + slack, search.ceiling())
@@ -380,7 +410,6 @@ fn Decoder.run(edit self, edit search: Search) -> Int? {
     slack += slack / 4
   }
 
-  proof nothing_is_impossible(search, @model)
   none
 }
 
@@ -389,7 +418,8 @@ fn Decoder.run(edit self, edit search: Search) -> Int? {
 fn Decoder.run_last_round(edit self, edit search: Search, goal: Goal) -> Int? {
   proved require @bounds.are_for(@model, search.bits) and search.is_settled(@model)
   proved require goal.bits == search.bits and goal.header == search.header
-  proved require goal.header.count.highest <= search.bits.size and search.settled <= no_limit
+  proved require goal.header.count.highest <= search.bits.size
+    and search.settled <= search.ceiling()
   claim never panics
   claim terminates
   claim identical(@model, old @model)
@@ -416,11 +446,8 @@ fn Decoder.collect(edit self, edit search: Search, limit: Int) {
   claim terminates
   claim search.continues(old search) and search.settled == old search.settled
   claim search.is_right(@model) and every reading in search.readings { @paths.admits(reading.cost) }
-  claim @paths.limit == min(limit, search.ceiling())
-  claim search.has_all_below(
-    @model,
-    max(search.settled, min(@trellis.cheapest_cut, @paths.horizon())),
-  )
+  claim search.settled <= @paths.limit == min(limit, search.ceiling())
+  claim search.has_all_below(@model, search.reach(@trellis, @paths))
   claim @paths.limit < @paths.cheapest_cut
     and (@paths.cheapest_lost <= @paths.limit or @paths.cheapest_lost == impossible)
 
@@ -429,6 +456,7 @@ fn Decoder.collect(edit self, edit search: Search, limit: Int) {
   while search.readings.size < search.wanted {
     // Each reading is either listed, still to come from the paths, or too dear to matter.
     invariant search.is_listing(@model, @trellis, @paths)
+    invariant search.settled <= @paths.limit == min(limit, search.ceiling())
     decreases @paths.most_left()
 
     spec before = search
@@ -445,7 +473,10 @@ fn Decoder.collect(edit self, edit search: Search, limit: Int) {
       continue
     }
 
-    if path.cost > search.ceiling() { return }
+    if path.cost > search.ceiling() {
+      proof listing_passes_ceiling(search, @model, @trellis, was, @paths, path, route)
+      return
+    }
 
     reading = reading_of(@model, search.header, search.bits, @paths.spell(@model, @trellis, path))
     if reading.cost != path.cost { panic("the search prices a path as its reading is priced") }
@@ -468,7 +499,9 @@ fn Decoder.collect(edit self, edit search: Search, limit: Int) {
 
     // The first reading sets the ceiling.
     if search.ceiling() < @paths.limit {
+      spec wider = @paths
       @paths.lower_limit(@model, search.ceiling(), proof_only(@trellis.graph()))
+      proof listing_narrows(search, @model, @trellis, wider, @paths)
     }
   }
 

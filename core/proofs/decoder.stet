@@ -4,7 +4,7 @@ part of decoder
 spec fn Search.question(self) -> Question { Question { header: @header, bits: @bits } }
 
 spec fn Search.continues(self, was: Search) -> Bool {
-  @header == was.header and @bits == was.bits and @wanted == was.wanted
+  @header == was.header and @bits == was.bits and @wanted == was.wanted and @margin == was.margin
 }
 
 spec fn Search.is_for(self, trellis: Trellis) -> Bool {
@@ -12,7 +12,7 @@ spec fn Search.is_for(self, trellis: Trellis) -> Bool {
 }
 
 spec fn Search.is_right(self, model: Model) -> Bool {
-  are_right(model, @question(), @readings, @wanted)
+  are_right(model, @question(), @readings, @wanted) and are_within(@readings, @margin)
 }
 
 spec fn are_right(model: Model, question: Question, readings: [Reading], wanted: Int) -> Bool {
@@ -47,11 +47,17 @@ spec fn Search.has_all_below(self, model: Model, cost: Int) -> Bool {
   }
 }
 
-// Between rounds, it has just the readings that cost less than `settled`, and wants more.
+// A round finds every reading that costs less than this, unless the list is full first.
+spec fn Search.reach(self, trellis: Trellis, paths: Paths) -> Int {
+  min(max(@settled, min(trellis.cheapest_cut, paths.horizon())), @ceiling() + 1)
+}
+
+// Between rounds, it has just the readings that cost less than `settled`, up to the ceiling, and
+// wants more.
 spec fn Search.is_settled(self, model: Model) -> Bool {
   @is_right(model)
     and @readings.size < @wanted
-    and @has_all_below(model, @settled)
+    and @has_all_below(model, min(@settled, @ceiling() + 1))
     and every reading in @readings { reading.cost < @settled }
 }
 
@@ -191,7 +197,7 @@ proof fn listing_begins(
 
   require search.can_use(model, trellis, paths),
     search.is_settled(model),
-    search.settled <= paths.limit
+    search.settled <= paths.limit <= search.ceiling()
   require trellis.is_closed(model, bounds), bounds.are_for(model, search.bits)
   require every route: Route {
     if trellis.last is some(last) and route.from == last and route.is_legal(graph, model) {
@@ -287,6 +293,7 @@ proof fn listing_grows(
   require reading.answers(model, search.question())
   require model.codebook.spelling(reading.text) == route.spelling(graph)
   require reading.cost == path.cost, search.settled <= path.cost, paths.admits(path.cost)
+  require path.cost <= before.ceiling()
 
   claim search.is_listing(model, trellis, paths)
 
@@ -301,6 +308,12 @@ proof fn listing_grows(
     pending_is_whole(was, model, graph, other)
     if other.spelling(graph) == route.spelling(graph) { routes_differ(graph, model, other, route) }
   }
+}
+
+proof fn listing_narrows(search: Search, model: Model, trellis: Trellis, was: Paths, paths: Paths) {
+  require search.is_listing(model, trellis, was), paths.is_like(was, model, trellis.graph())
+  require paths.limit == search.ceiling(), paths.limit < no_limit
+  claim search.is_listing(model, trellis, paths)
 }
 
 // A round ends when no pending path is below the horizon.
@@ -334,6 +347,33 @@ proof fn listing_runs_out(
   }
 }
 
+// Or it ends when the cheapest of them is above the ceiling.
+proof fn listing_passes_ceiling(
+  search: Search,
+  model: Model,
+  trellis: Trellis,
+  was: Paths,
+  paths: Paths,
+  path: Found,
+  route: Route,
+) {
+  require search.can_use(model, trellis, was), search.is_listing(model, trellis, was)
+  require paths.continues(was), paths.has_given(was, model, trellis.graph(), path, route)
+  require path.cost > search.ceiling()
+  claim search.has_all_below(model, search.reach(trellis, paths))
+
+  prove every spelling: List<u8> {
+    if search.question().could_be(model, spelling)
+        and search.question().cost_as(model, spelling) < search.reach(trellis, paths) {
+      search.lists(model, spelling)
+    }
+  } by {
+    if not search.lists(model, spelling) {
+      about_path(search, model, trellis, was, whole_route_for(trellis, spelling))
+    }
+  }
+}
+
 // Or it ends when the list is full.
 proof fn listing_ends(search: Search, model: Model, trellis: Trellis, paths: Paths) {
   require search.can_use(model, trellis, paths), search.is_listing(model, trellis, paths)
@@ -352,6 +392,29 @@ proof fn listing_ends(search: Search, model: Model, trellis: Trellis, paths: Pat
       about_path(search, model, trellis, paths, whole_route_for(trellis, spelling))
     }
   }
+}
+
+// A text that's above the ceiling is beyond the margin, and the best text is never that.
+proof fn search_is_done(search: Search, model: Model, lost: Int?) {
+  require search.bits.size <= 0xffff, search.is_right(model), search.has_all_but(model, lost)
+  claim if lost is some(least) { not is_beyond(search.readings, search.margin, least) }
+  claim every spelling: List<u8> {
+    if search.question().could_be(model, spelling) {
+      cost = search.question().cost_as(model, spelling)
+      is_excused = if lost is some(least) {
+        cost >= least
+      } else {
+        is_beyond(search.readings, search.margin, cost)
+      }
+
+      (is_excused or search.accounts_for(model, spelling))
+        and (search.wanted == 0
+          or starts_by(search.readings, cost)
+          or (lost is some(least) and cost >= least))
+    }
+  }
+
+  nothing_is_impossible(search, model)
 }
 
 // Whether they have the same texts at the same costs.
@@ -458,7 +521,7 @@ proof fn frame_is_mended(
   require unmarked.size == before.size, after.size == before.size
   require every i, reading in unmarked { reading.frames(before[i], model.codebook.checksum) }
   require every i, reading in after { reading.is_like(unmarked[i]) }
-  claim are_in_order(after) and are_different(after)
+  claim are_alike(before, after) and are_in_order(after) and are_different(after)
   claim every reading in after { reading.is_true_of(model, frame) }
   claim every spelling: List<u8>, cost: Int {
     if is_accounted_for(model, before, wanted, spelling, cost) {
