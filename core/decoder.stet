@@ -456,6 +456,8 @@ fn Decoder.collect(edit self, edit search: Search, limit: Int) {
   while search.readings.size < search.wanted {
     // Each reading is either listed, still to come from the paths, or too dear to matter.
     invariant search.is_listing(@model, @trellis, @paths)
+
+    // The paths' limit follows the ceiling down, but never below what's settled.
     invariant search.settled <= @paths.limit == min(limit, search.ceiling())
     decreases @paths.most_left()
 
