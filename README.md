@@ -35,7 +35,7 @@ That prints:
     122: [אבא] [ab]ba
     235: [a] [bbaa]ba
 
-`stet run demo/main.stet` sends a frame over a simulated radio link, with full tables. To choose the message, add `-- "שלום, see you at 8"`.
+`stet run demo/main.stet` sends a frame over a simulated radio link, with full tables, and mends it with a [margin](#choosing-a-margin) of 40. To choose the message, add `-- "שלום, see you at 8"`.
 
 ## Frames
 A separate header has to arrive undamaged, since one wrong bit in it rules out the true text. If it has to cross the same link as the text, send a frame, which is one string of bits:
@@ -84,6 +84,22 @@ That prints:
 
 Every legal text whose frame has the received length is a candidate, whatever the received headers say, so readings may differ in their number of characters. A reading pays for the bits that it flips in either header, as it does for any others. Its `bits` are its whole repaired frame, and its letters' positions count from the frame's first bit. A length that no frame has gives `:complete([])`.
 
+## Choosing a margin
+If you want three readings you get three, however unlikely the others are, and the search for those can take most of the time. So `mend` and `mend_frame` take an optional margin, as in `decoder.mend_frame(bits, wanted: 3, margin: 40)`. You then get only the readings that cost at most that much more than the first, and still no more than you wanted. It can be any Int from 0 up.
+
+Every 8 of cost halves a reading's chance. So to keep the readings that are at least 1/n as likely as the best, give 8 log2(n):
+
+| Margin | Keeps the readings that are |
+|-:|-|
+| 0 | Tied for best |
+| 24 | At least 1/8 as likely as the best |
+| 40 | At least 1/32 as likely |
+| 80 | At least 1/1,024 as likely |
+
+40 is a good start. Raise it if a missed text is worse than a wait, or if your counts and confidences are rough, since those chances are only as good as they are. A text that's beyond the margin is left out with no warning, even if it's the one that was sent. Letters are only marked where the readings that are kept disagree.
+
+With `:crc16`, the demo's tables and 4 MB, on a link that flips 0.6% of the bits, three readings of an everyday frame take about **0.4 ms with a margin of 40**, against 15 ms with none. That's as fast as wanting one. A noisier link gains less: at 2%, they take 2 ms against 7.5 ms, and the text that was sent is listed for 92% of frames against 93%. These are from the [benchmark](#speed-and-accuracy) below.
+
 ## The calls
 | Call | What it does |
 |-|-|
@@ -93,20 +109,20 @@ Every legal text whose frame has the received length is a candidate, whatever th
 | `count_pairs(messages)` | Counts the letter pairs in typical messages. You can also list `PairCount`s yourself. |
 | `Model.new(codebook, counts)` | Turns the counts into costs. |
 | `Decoder.new(model, memory, max_bits)` | Allocates all that a search will use, which is at most `memory` bytes. It takes them at once, however easy the messages are, so keep it for many. |
-| `decoder.mend(header, bits, wanted)` | Returns up to `wanted` readings, cheapest first. Each has its `text`, `cost`, repaired `bits` and `letters`. |
-| `decoder.mend_frame(bits, wanted)` | The same for a frame, with the same decoder and memory. |
+| `decoder.mend(header, bits, wanted, margin)` | Returns up to `wanted` readings, cheapest first, and within the `margin` if you give one. Each has its `text`, `cost`, repaired `bits` and `letters`. |
+| `decoder.mend_frame(bits, wanted, margin)` | The same for a frame, with the same decoder and memory. |
 | `reading.marked()` | Returns the text with brackets around the letters that some other reading doesn't have at the same bit. |
 
 - **Switches.** Each table has a code that changes to the other alphabet. It's legal only just before a letter that the current table lacks. With `may_switch: :only_after(" -")`, it also has to follow one of those letters or begin the message.
 - **Costs** are integers, in eighths of a bit, so a reading that costs 8 more is half as likely. A reading pays for each pair of letters, and pays the confidence of each bit that it flips. If a bit is wrong with probability p, its confidence is 8 log2((1 - p) / p), which is 53 for one in a hundred. Give a lost bit 0.
-- **Outcomes.** `:complete` means that there are no better readings. `:dropped_paths` means that the memory ran short, and has the least that a lost reading could cost. Readings that cost no more than that are still the best ones.
-- **A reading can be wrong.** The search goes on until it has enough texts that pass the checksum, and about one in 256 passes `:crc8` by chance. A frame's readings needn't match the received checksum at all. Trust the best reading when the second costs much more.
+- **Outcomes.** `:complete` means that there are no better readings. `:dropped_paths` means that the memory ran short, and has the least that a lost reading could cost. Readings that cost no more than that are still the best ones. With a margin, you're only warned if a lost reading could be within it.
+- **A reading can be wrong.** The search goes on until it has enough texts that pass the checksum, or reaches your margin, and about one in 256 passes `:crc8` by chance. A frame's readings needn't match the received checksum at all. Trust the best reading when the second costs much more, or when you want more than one and a wide margin gives `:complete` with no second.
 - **Limits.** The tables can have 255 different characters between them, with codes of up to 32 bits. `max_bits` is 2,048 unless you set it, and can be up to 65,535. It counts packed bits, so a frame may be longer by its two headers. A decoder needs some 42 bytes for each of those bits, and `TooLittleMemory` gives the exact figure. The allowance doesn't count the model, a few KB of stack, or the readings and the scratch space for making them, which come to about 300 bytes for each letter of each reading, and 4 for each of its bits.
 
 ## Speed and accuracy
 These are from bench/main.stet, which `stet build bench/main.stet -o tmp/bench` builds. Its messages have 54 to 92 characters, its statistics come from just 90 others, and it ran on one x86-64 core with 4 MB of memory.
 
-Each message was mended with a separate header that arrived undamaged, and then as a frame. The frame's packed bits had just the same errors, and its headers crossed the same link.
+Each message was mended with a separate header that arrived undamaged, and then as a frame. The frame's packed bits had just the same errors, and its headers crossed the same link. No margin was given.
 
 | Checksum | Readings wanted | Bits flipped | The best is right | As a frame | Paths dropped | As a frame | Time | As a frame |
 |-|-:|-:|-:|-:|-:|-:|-:|-:|
@@ -129,11 +145,12 @@ With 32 MB, most messages and frames of 60,000 bits or more take up to about hal
 | The example's | 15 s, undamaged, with one confidence for all bits | 7 s, with no statistics and all the packed bits lost |
 
 ## What's proved, checked and tested
-**Proved,** for all tables, counts, messages and allowances. The claims are at the top of `Decoder.mend` and `Decoder.mend_frame`, and core/rules.stet says what a reading is.
+**Proved,** for all tables, counts, messages, allowances and margins. The claims are at the top of `Decoder.mend` and `Decoder.mend_frame`, and core/rules.stet says what a reading is.
 - Every reading from `mend` could have been sent. It uses exactly the received number of bits and the declared number of characters, its switches are legal, and it passes the checksum. Its `bits` and `letters` are those of its text.
 - Every reading of a frame is a legal text whose own frame has exactly the received length. Its `bits` are that frame, and its `letters` count from the frame's first bit.
 - Readings come cheapest first, each with its true cost, which for a frame includes both headers. None comes twice, and there are no more than were wanted.
-- No better reading is lost without a warning. A text that could have been sent is only missing if the list is full of readings that cost no more, or if the outcome is `:dropped_paths` and the text costs at least its number. For a frame that covers texts of every count and checksum, so no damage to its headers rules out the text that was sent.
+- No better reading is lost without a warning. A text that could have been sent is only missing if the list is full of readings that cost no more, if it costs more than the first reading plus your margin, or if the outcome is `:dropped_paths` and the text costs at least its number. For a frame that covers texts of every count and checksum, so no damage to its headers rules out the text that was sent.
+- No reading costs more than the first one's cost plus your margin, and nor does the number in a warning. No margin loses the best reading: if you want any, the first costs no more than any text that could have been sent, apart from those that a warning covers.
 - A letter is flagged as disputed exactly when some other returned reading doesn't have that character at that bit.
 - `mend` always ends and never panics, and refuses a message only if it's longer than `max_bits`. The same holds for `mend_frame`, and a frame with that many packed bits. No other call panics either, unless the counts after one letter add up to 2^63 or more. None of this covers running out of heap.
 - Tables are accepted exactly when each is a prefix code of 1 to 32 bits with no letter twice, and they have no more than 255 letters between them. A codebook sends each letter by the codes and switching rules in its tables. `pack` and `pack_frame` accept just the legal texts, and a frame is laid out as above. A model's costs are worked out from its counts as NOTES.md says.
@@ -141,12 +158,13 @@ With 32 MB, most messages and frames of 60,000 bits or more take up to about hal
 
 **Where the proofs stop,** and what's only tested
 - **Real memory.** That the shares are what's really allocated is tested by counting the bytes asked of the heap, for the smallest and largest tables and `max_bits`. A search that finds nothing is tested to allocate nothing, and any other, of a message or a frame, to allocate only in proportion to its readings.
-- **Needless warnings.** A `mend` or `mend_frame` that always returned `:dropped_paths([], 0)` would meet the claims, so it's tested that ample memory gives `:complete`, that a trellis which doesn't fit can still give the right reading, and that wanting more readings never casts doubt on the best ones. For frames, it's tested that ample memory gives `:complete`, as 4 MB does for an everyday one whose bits are all lost.
+- **Needless warnings.** A `mend` or `mend_frame` that always returned `:dropped_paths([], 0)` would meet the claims, so it's tested that ample memory gives `:complete`, that a trellis which doesn't fit can still give the right reading, and that wanting more readings never casts doubt on the best ones. For frames, it's tested that ample memory gives `:complete`, as 4 MB does for an everyday one whose bits are all lost. For margins, it's tested that giving one causes no warning, and lifts one that's only about texts beyond it.
+- **Calls with no margin.** The claims above cover them. That they give the same ties and warnings as the largest margin is tested.
 - **One step of a CRC, and the logarithm.** The claims use the code's own. They're tested against published check values and long division, and at every number where the logarithm steps up.
 - **What a failure says,** such as which code is at fault, and when `Decoder.new` finds the memory too little. So too `count_pairs` and the brackets of `marked`.
-- **Time.** The proof that a search ends doesn't say how soon. One script runs messages and frames of 65,535 packed bits, and another allows 5 s for each long one, over four kinds of table and seven kinds of channel. It also allows an everyday frame three times as long as its message, and 2 s for a frame of 2,048 packed bits with seven kinds of damage.
+- **Time.** The proof that a search ends doesn't say how soon. One script runs messages and frames of 65,535 packed bits, and another allows 5 s for each long one, over four kinds of table and seven kinds of channel. It also allows an everyday frame three times as long as its message, and 2 s for a frame of 2,048 packed bits with seven kinds of damage. With a margin of 40, it allows three readings of an everyday frame a fifth of the time that they take with none.
 
-The tests also compare whole answers with two decoders that share no code with the package, with ample memory and with very little. One tries every string of up to 12 bits. The other finds the exact answer for messages of some 200 bits with up to 94 different letters, and of 60 bits with up to 255. Both mend frames too, with sound, damaged, lost and junk headers. A script runs this page's two examples.
+The tests also compare whole answers with two decoders that share no code with the package, with ample memory and with very little, and with and without a margin. One tries every string of up to 12 bits. The other finds the exact answer for messages of some 200 bits with up to 94 different letters, and of 60 bits with up to 255. Both mend frames too, with sound, damaged, lost and junk headers. A script runs this page's two examples.
 
 Nothing rests on a check at run time. The search still packs and prices each reading's text again, and those checks are proved to pass.
 

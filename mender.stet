@@ -9,7 +9,8 @@
 //       :dropped_paths(readings, cheapest_lost) => …
 //     }
 //
-// If the header has to cross the same link, call `pack_frame` and `mend_frame` instead.
+// If the header has to cross the same link, call `pack_frame` and `mend_frame` instead. To
+// leave out the readings that stand no chance, add a margin, such as `margin: 40`.
 
 pub module
 

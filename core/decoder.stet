@@ -278,7 +278,8 @@ pub spec fn are_different(readings: [Reading]) -> Bool {
   }
 }
 
-// Whether a cost is more than the first reading's plus the margin. It takes both to be so.
+// Whether a cost is more than the first reading's plus the margin. With no margin or no
+// reading, none is.
 pub spec fn is_beyond(readings: [Reading], margin: Margin?, cost: Int) -> Bool {
   margin is some(most) and readings.size > 0 and cost > readings[0].cost + most
 }
