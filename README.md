@@ -147,21 +147,34 @@ With 32 MB, most messages and frames of 60,000 bits or more take up to about hal
 ## What's proved, checked and tested
 **Proved,** for all tables, counts, messages, allowances and margins. The claims are at the top of `Decoder.mend` and `Decoder.mend_frame`, and core/rules.stet says what a reading is.
 - Every reading from `mend` could have been sent. It uses exactly the received number of bits and the declared number of characters, its switches are legal, and it passes the checksum. Its `bits` and `letters` are those of its text.
-- Every reading of a frame is a legal text whose own frame has exactly the received length. Its `bits` are that frame, and its `letters` count from the frame's first bit.
+- Every reading of a frame could have been sent too. That means a legal text whose own frame has exactly the received length, whatever the received headers say. Its `bits` are that frame, and its `letters` count from the frame's first bit.
 - Readings come cheapest first, each with its true cost, which for a frame includes both headers. None comes twice, and there are no more than were wanted.
-- No better reading is lost without a warning. A text that could have been sent is only missing if the list is full of readings that cost no more, if it costs more than the first reading plus your margin, or if the outcome is `:dropped_paths` and the text costs at least its number. For a frame that covers texts of every count and checksum, so no damage to its headers rules out the text that was sent.
-- No reading costs more than the first one's cost plus your margin, and nor does the number in a warning. No margin loses the best reading: if you want any, the first costs no more than any text that could have been sent, apart from those that a warning covers.
+- No better reading is lost without a warning, even if a frame's headers are damaged. A text that could have been sent is only missing if:
+  - the list is full of readings that cost no more,
+  - it costs more than the first reading plus your margin, or
+  - the outcome is `:dropped_paths`, and the text costs at least the number in that warning.
+- No reading costs more than the first one's cost plus your margin, and nor does the number in a warning.
+- Whatever the margin, a `:complete` outcome starts with the best reading, if there is one and you want any. With a warning, a text that beats the first reading costs at least the warning's number.
 - A letter is flagged as disputed exactly when some other returned reading doesn't have that character at that bit.
-- `mend` always ends and never panics, and refuses a message only if it's longer than `max_bits`. The same holds for `mend_frame`, and a frame with that many packed bits. No other call panics either, unless the counts after one letter add up to 2^63 or more. None of this covers running out of heap.
-- Tables are accepted exactly when each is a prefix code of 1 to 32 bits with no letter twice, and they have no more than 255 letters between them. A codebook sends each letter by the codes and switching rules in its tables. `pack` and `pack_frame` accept just the legal texts, and a frame is laid out as above. A model's costs are worked out from its counts as NOTES.md says.
+- `mend` and `mend_frame` always end and never panic. They refuse only what's too long for the decoder's `max_bits`.
+- No other call panics either, unless the counts after one letter add up to 2^63 or more.
+- Tables are accepted exactly when each is a prefix code of 1 to 32 bits with no letter twice, and they have no more than 255 letters between them.
+- A codebook sends each letter by the codes and switching rules in its tables. `pack` and `pack_frame` accept just the legal texts, and a frame is laid out as above.
+- A model's costs are worked out from its counts as NOTES.md says.
 - Working out the bounds, building the trellis and listing its paths never allocate, and the shares of the memory add up to no more than the allowance.
 
 **Where the proofs stop,** and what's only tested
 - **Real memory.** That the shares are what's really allocated is tested by counting the bytes asked of the heap, for the smallest and largest tables and `max_bits`. A search that finds nothing is tested to allocate nothing, and any other, of a message or a frame, to allocate only in proportion to its readings.
-- **Needless warnings.** A `mend` or `mend_frame` that always returned `:dropped_paths([], 0)` would meet the claims, so it's tested that ample memory gives `:complete`, that a trellis which doesn't fit can still give the right reading, and that wanting more readings never casts doubt on the best ones. For frames, it's tested that ample memory gives `:complete`, as 4 MB does for an everyday one whose bits are all lost. For margins, it's tested that giving one causes no warning, and lifts one that's only about texts beyond it.
+- **Needless warnings.** A decoder that always returned `:dropped_paths([], 0)` would meet the claims. So these are only tested:
+  - Ample memory gives `:complete`, as 4 MB does for an everyday frame whose bits are all lost.
+  - A trellis that doesn't fit can still give the right reading.
+  - Wanting more readings never casts doubt on the best ones.
+  - Giving a margin causes no warning, and lifts one that's only about texts beyond it. The test misses a case: if the memory is only just enough with no margin, giving one can cause a warning. REVIEWS.md has examples.
+- **Two ways to panic.** Your program can still run out of heap. It also panics if it passes a number that's out of range, such as a negative margin or a `max_bits` over 65,535, so check any that come from outside.
 - **Calls with no margin.** The claims above cover them. That they give the same ties and warnings as the largest margin is tested.
 - **One step of a CRC, and the logarithm.** The claims use the code's own. They're tested against published check values and long division, and at every number where the logarithm steps up.
-- **What a failure says,** such as which code is at fault, and when `Decoder.new` finds the memory too little. So too `count_pairs` and the brackets of `marked`.
+- **`Decoder.new`.** That it keeps the model and `max_bits` that you give it is only tested, and so is when it finds the memory too little.
+- **What a failure says,** such as which code is at fault, is only tested. So are `count_pairs` and the brackets of `marked`.
 - **Time.** The proof that a search ends doesn't say how soon. One script runs messages and frames of 65,535 packed bits, and another allows 5 s for each long one, over four kinds of table and seven kinds of channel. It also allows an everyday frame three times as long as its message, and 2 s for a frame of 2,048 packed bits with seven kinds of damage. With a margin of 40, it allows three readings of an everyday frame a fifth of the time that they take with none.
 
 The tests also compare whole answers with two decoders that share no code with the package, with ample memory and with very little, and with and without a margin. One tries every string of up to 12 bits. The other finds the exact answer for messages of some 200 bits with up to 94 different letters, and of 60 bits with up to 255. Both mend frames too, with sound, damaged, lost and junk headers. A script runs this page's two examples.
