@@ -1,0 +1,61 @@
+// Texts that arrive undamaged, with the demo's tables, through the public interface.
+import mender { Bit, Decoder, Margin, Model, Outcome, Reading }
+import ../demo/language
+
+fn clean(bits: [Bool]) -> List<Bit> { bits.map(value => Bit { value, confidence: 53 }) }
+
+// Sends a text with a separate header, and as a frame.
+fn outcomes(
+  edit decoder: Decoder,
+  text: Str,
+  wanted: Size,
+  margin: Margin? = none,
+) -> List<Outcome> {
+  packed = decoder.model.codebook.pack(text)
+  frame = decoder.model.codebook.pack_frame(text)
+  [
+    decoder.mend(packed.header, clean(packed.bits), wanted, margin),
+    decoder.mend_frame(clean(frame), wanted, margin),
+  ]
+}
+
+fn readings_of(outcome: Outcome) -> List<Reading> {
+  match outcome {
+    :complete(readings) | :dropped_paths(readings, _) => readings
+  }
+}
+
+fn least_memory(model: Model) -> Size {
+  _ = Decoder.new(model, 0) catch e { return e.needed }
+  panic("no decoder fits in no memory")
+}
+
+const prose = [
+  "בראשית ברא אלהים את השמים ואת הארץ.",
+  "והארץ היתה תהו ובהו וחשך על פני תהום ורוח אלהים מרחפת על פני המים.",
+  "ויאמר אלהים יהי אור ויהי אור.",
+  "וירא אלהים את האור כי טוב ויבדל אלהים בין האור ובין החשך.",
+  "ויקרא אלהים לאור יום ולחשך קרא לילה ויהי ערב ויהי בקר יום אחד.",
+  "ויאמר אלהים יהי רקיע בתוך המים ויהי מבדיל בין מים למים",
+].join(" ")
+
+test "undamaged prose is returned, though the search runs short before it gets there" {
+  set_time_limit(120s)
+  memory = each(4 << 20, 16 << 20)
+  var decoder = Decoder.new(language.model(:crc16), memory)
+  for outcome in outcomes(edit decoder, prose, 1) {
+    expect readings_of(outcome) is [reading] and reading.text == prose and reading.cost == 12_560
+    expect outcome is :complete(_) or memory < 16 << 20
+  }
+}
+
+test "the least memory returns an undamaged text, if any readings are wanted" {
+  text = "We are stuck near עפולה and need a ride home"
+  model = language.model(:crc16)
+  var decoder = Decoder.new(model, least_memory(model))
+  for outcome in outcomes(edit decoder, text, 1) + outcomes(edit decoder, text, 3, margin: 40) {
+    expect readings_of(outcome) is [first, ..] and first.text == text and first.cost == 1588
+  }
+
+  expect outcomes(edit decoder, text, 0).all(outcome => readings_of(outcome).is_empty())
+}
