@@ -12,7 +12,8 @@ None.
 6. A letter is marked exactly when the readings disagree about it.
 7. No damage to a frame's headers rules out the text that was sent. It's among the readings, unless the list is full of ones that cost no more, or it's beyond my margin, or I'm warned with a number no higher than its cost.
 8. No reading costs more than the first one's cost plus my margin. A text that does is *beyond* the margin, and one that costs exactly that much isn't.
-9. Without a margin, no text is beyond it, and every answer is what it was before there were margins.
+9. Without a margin, no text is beyond it, and unless memory is tight, every answer is what it was before there were margins.
+10. A text that arrived undamaged is among the readings, whatever memory I allowed, unless the list is full of ones that cost no more, or it's beyond my margin.
 
 ## Other rules
 - A switch changes the alphabet until the next switch. It comes only directly before a letter that the current table lacks, so there's never one at the end or two in a row, and a text can be packed in just one way.

@@ -172,6 +172,15 @@ pub fn Decoder.mend(
     }
   }
 
+  // No warning excuses the loss of a text that arrived undamaged.
+  claim if succeeds {
+    (result is :complete(readings) | :dropped_paths(readings, _)) and every spelling: List<u8> {
+      if message.is_undamaged(model, spelling) {
+        has_its_place(model, readings, wanted, margin, spelling, message.cost_as(model, spelling))
+      }
+    }
+  }
+
   if bits.size > @max_bits { fail TooLong { bit_count: bits.size, max_bits: @max_bits } }
 
   // No text has such a header, and a search for one would only end when the memory did.
@@ -227,6 +236,15 @@ pub fn Decoder.mend_frame(edit self, bits: [Bit], wanted: Size, margin: Margin? 
   claim if succeeds and wanted > 0 {
     every spelling: List<u8> {
       if frame.could_be(model, spelling) { leads(result, frame.cost_as(model, spelling)) }
+    }
+  }
+
+  // No warning excuses the loss of a text that arrived undamaged.
+  claim if succeeds {
+    (result is :complete(readings) | :dropped_paths(readings, _)) and every spelling: List<u8> {
+      if frame.is_undamaged(model, spelling) {
+        has_its_place(model, readings, wanted, margin, spelling, frame.cost_as(model, spelling))
+      }
     }
   }
 
@@ -320,13 +338,23 @@ pub spec fn accounts_for(
   cost: Int,
 ) -> Bool {
   match outcome {
-    :complete(readings) => {
-      is_accounted_for(model, readings, wanted, spelling, cost) or is_beyond(readings, margin, cost)
-    }
+    :complete(readings) => has_its_place(model, readings, wanted, margin, spelling, cost)
     :dropped_paths(readings, cheapest_lost) => {
       is_accounted_for(model, readings, wanted, spelling, cost) or cost >= cheapest_lost
     }
   }
+}
+
+// Whether a text that has this cost is accounted for, or is beyond the margin.
+pub spec fn has_its_place(
+  model: Model,
+  readings: [Reading],
+  wanted: Int,
+  margin: Margin?,
+  spelling: [u8],
+  cost: Int,
+) -> Bool {
+  is_accounted_for(model, readings, wanted, spelling, cost) or is_beyond(readings, margin, cost)
 }
 
 // Whether a text is among the readings, or there are as many as were wanted and none costs more.

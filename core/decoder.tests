@@ -1,3 +1,4 @@
+import random
 import ./plain { Candidate, Problem, random_problem }
 
 // Checks an outcome against the plain decoder, which may break ties another way.
@@ -32,10 +33,19 @@ fn expect_among(all: [Candidate], wanted: Size, outcome: Outcome, margin: Int? =
 
   // Any other is only missing if the list is full of ones as good, or the caller was warned.
   for real in all {
-    if is_too_dear(readings, margin, real.cost) { continue }
-    is_outranked = readings.count(reading => reading.cost <= real.cost) == wanted
-    expect readings.any(reading => reading.text == real.text) or is_outranked or real.cost >= lost
+    expect is_placed(real, wanted, outcome, margin) or real.cost >= lost
   }
+}
+
+// Whether a text is returned, or is left out for a reason other than a warning.
+fn is_placed(real: Candidate, wanted: Size, outcome: Outcome, margin: Int?) -> Bool {
+  readings = match outcome {
+    :complete(readings) | :dropped_paths(readings, _) => readings
+  }
+
+  readings.any(reading => reading.text == real.text)
+    or readings.count(reading => reading.cost <= real.cost) == wanted
+    or is_too_dear(readings, margin, real.cost)
 }
 
 fn is_too_dear(readings: [Reading], margin: Int?, cost: Int) -> Bool {
@@ -151,4 +161,33 @@ test "the largest margin changes nothing, however little memory there is" (seed:
   expect decoder.mend(problem.header, problem.bits, 30, Int.max_value())
     == decoder.mend(problem.header, problem.bits, 30)
   expect decoder.mend_frame(frame, 30, Int.max_value()) == decoder.mend_frame(frame, 30)
+}
+
+test "a text that arrived undamaged takes its place, however little memory there is" (
+  seed: Int,
+  pick: u8,
+) {
+  var problem = random_problem(seed), rng = random.new(seed)
+  sent = rng.choice(problem.texts_of_any_length()) else return
+  problem.header = Header { letter_count: sent.starts.size, checksum: sent.checksum }
+  for i, value in sent.bits { problem.bits[i].value = value }
+
+  // The frame's headers may be damaged.
+  frame = problem.random_frame(seed)
+  texts = problem.readings()
+  framed = problem.frame_readings(frame)
+  model = problem.model()
+  for spare in [0, 200, 500, 2000] {
+    var decoder = Decoder.new(model, least_memory(model, 12) + spare, max_bits: 12)
+    for (wanted, margin) in [(1, none), (3, none), (30, none), (3, some(Int(pick)))] {
+      for (all, outcome) in [
+        (texts, decoder.mend(problem.header, problem.bits, wanted, margin)),
+        (framed, decoder.mend_frame(frame, wanted, margin)),
+      ] {
+        expect_among(all, wanted, outcome, margin)
+        real = all.first_where(real => real.text == sent.text) else panic("a real text")
+        expect is_placed(real, wanted, outcome, margin)
+      }
+    }
+  }
 }

@@ -9,6 +9,12 @@ pub data Bit { value: Bool, confidence: u8 }
 // Positions are stored as u16s, which also keeps the cost of any path far below `impossible`.
 pub type BitCount = Int where 0 <= it <= 0xffff
 
+// Whether the received bits from `start` on begin with just these.
+pub spec fn arrived_as(received: [Bit], start: Int, bits: [Bool]) -> Bool {
+  0 <= start <= received.size - bits.size
+    and every i, value in bits { received[start + i].value == value }
+}
+
 // The confidences of the received bits that differ from `bits`, which begin at `start`.
 pub spec fn cost_of_flips(received: [Bit], start: Int, bits: [Bool]) -> Int {
   claim 0 <= result <= 255 * bits.size

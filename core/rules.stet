@@ -2,7 +2,7 @@
 // here knows how the search works.
 import ./codebook { Header }
 import ./model { Model }
-import ./received { Bit, cost_of_flips }
+import ./received { Bit, arrived_as, cost_of_flips }
 
 pub spec data Message { header: Header, bits: List<Bit> }
 
@@ -19,6 +19,11 @@ pub spec fn Message.could_be(self, model: Model, spelling: [u8]) -> Bool {
 // The cost of a text's pairs of letters, plus the confidence of each bit that it flips.
 pub spec fn Message.cost_as(self, model: Model, spelling: [u8]) -> Int {
   model.cost_of(spelling) + cost_of_flips(@bits, 0, model.codebook.bits_of(spelling))
+}
+
+// Whether a text could have been sent as this message, and then no bit was flipped.
+pub spec fn Message.is_undamaged(self, model: Model, spelling: [u8]) -> Bool {
+  @could_be(model, spelling) and arrived_as(@bits, 0, model.codebook.bits_of(spelling))
 }
 
 // Whatever the noise does to the bits, the text that was sent is one that the message could be. So
@@ -43,9 +48,27 @@ pub spec fn Frame.cost_as(self, model: Model, spelling: [u8]) -> Int {
   model.cost_of(spelling) + cost_of_flips(@bits, 0, model.codebook.frame_for(spelling))
 }
 
+// Whether a text could have been sent as this frame, and then none of its packed bits was flipped.
+pub spec fn Frame.is_undamaged(self, model: Model, spelling: [u8]) -> Bool {
+  packed = model.codebook.bits_of(spelling)
+  @could_be(model, spelling) and arrived_as(@bits, (@bits.size - packed.size) / 2, packed)
+}
+
 // No damage to a frame's headers, or to the bits between them, rules out the text that was sent.
 pub proof fn sent_frame_is_covered(model: Model, text: Str, bits: [Bit]) {
   claim if model.codebook.pack_frame(text) returns sent {
     bits.size != sent.size or Frame { bits }.could_be(model, model.codebook.spelling(text))
+  }
+}
+
+// A text that's sent either way, and arrives as it was sent, counts as undamaged.
+pub proof fn undamaged_text_is_covered(model: Model, text: Str, bits: [Bit]) {
+  spec spelling = model.codebook.spelling(text)
+  claim if model.codebook.pack(text) returns packed and bits.map(bit => bit.value) == packed.bits {
+    Message { header: packed.header, bits }.is_undamaged(model, spelling)
+  }
+
+  claim if model.codebook.pack_frame(text) returns sent and bits.map(bit => bit.value) == sent {
+    Frame { bits }.is_undamaged(model, spelling)
   }
 }
