@@ -116,8 +116,9 @@ With `:crc16`, the demo's tables and 4 MB, on a link that flips 0.6% of the bits
 - **Switches.** Each table has a code that changes to the other alphabet. It's legal only just before a letter that the current table lacks. With `may_switch: :only_after(" -")`, it also has to follow one of those letters or begin the message.
 - **Costs** are integers, in eighths of a bit, so a reading that costs 8 more is half as likely. A reading pays for each pair of letters, and pays the confidence of each bit that it flips. If a bit is wrong with probability p, its confidence is 8 log2((1 - p) / p), which is 53 for one in a hundred. Give a lost bit 0.
 - **Outcomes.** `:complete` means that there are no better readings. `:dropped_paths` means that the memory ran short, and has the least that a lost reading could cost. Readings that cost no more than that are still the best ones. With a margin, you're only warned if a lost reading could be within it.
+- **Undamaged texts.** If the packed bits arrive just as they were sent, the text takes its place among the readings however short the memory is, though a warning may come with it. Cheaper texts still come first, and `wanted` and the margin still apply.
 - **A reading can be wrong.** The search goes on until it has enough texts that pass the checksum, or reaches your margin, and about one in 256 passes `:crc8` by chance. A frame's readings needn't match the received checksum at all. Trust the best reading when the second costs much more, or when you want more than one and a wide margin gives `:complete` with no second.
-- **Limits.** The tables can have 255 different characters between them, with codes of up to 32 bits. `max_bits` is 2,048 unless you set it, and can be up to 65,535. It counts packed bits, so a frame may be longer by its two headers. A decoder needs some 42 bytes for each of those bits, and `TooLittleMemory` gives the exact figure. The allowance doesn't count the model, a few KB of stack, or the readings and the scratch space for making them, which come to about 300 bytes for each letter of each reading, and 4 for each of its bits.
+- **Limits.** The tables can have 255 different characters between them, with codes of up to 32 bits. `max_bits` is 2,048 unless you set it, and can be up to 65,535. It counts packed bits, so a frame may be longer by its two headers. A decoder needs some 43 bytes for each of those bits, and `TooLittleMemory` gives the exact figure. The allowance doesn't count the model, a few KB of stack, or the readings and the scratch space for making them, which come to about 300 bytes for each letter of each reading, and 4 for each of its bits.
 
 ## Speed and accuracy
 These are from bench/main.stet, which `stet build bench/main.stet -o tmp/bench` builds. Its messages have 54 to 92 characters, its statistics come from just 90 others, and it ran on one x86-64 core with 4 MB of memory.
@@ -153,6 +154,7 @@ With 32 MB, most messages and frames of 60,000 bits or more take up to about hal
   - the list is full of readings that cost no more,
   - it costs more than the first reading plus your margin, or
   - the outcome is `:dropped_paths`, and the text costs at least the number in that warning.
+- No warning excuses the loss of a text whose packed bits arrived undamaged, with its own separate header or with a frame's headers in any state. It's only missing if the list is full of readings that cost no more, or it's beyond your margin.
 - No reading costs more than the first one's cost plus your margin, and nor does the number in a warning.
 - Whatever the margin, a `:complete` outcome starts with the best reading, if there is one and you want any. With a warning, a text that beats the first reading costs at least the warning's number.
 - A letter is flagged as disputed exactly when some other returned reading doesn't have that character at that bit.

@@ -59,7 +59,7 @@ internal fn Checksum.fill_effects(self, edit effects: [u16]) {
   }
 }
 
-fn Checksum.step(self, register: u16, bit: Bool) -> u16 {
+internal fn Checksum.step(self, register: u16, bit: Bool) -> u16 {
   is_top_set = (register >> (@width - 1)) == 1
   shifted = (register <<% 1) & @largest()
   if is_top_set != bit { shifted ^ @polynomial } else { shifted }

@@ -92,6 +92,19 @@ internal spec fn Move.is_trim(self) -> Bool {
 // An alphabet's moves and its rule for switching, both by the letter's number.
 internal data Side { moves: List<Move>, may_switch_after: List<Bool> }
 
+// Whether no move starts with another, so that bits can be read in just one way.
+internal spec fn Side.is_prefix_free(self) -> Bool {
+  opaque
+
+  every i, long in @moves {
+    every j, short in @moves { i == j or not long.starts_with(short) }
+  }
+}
+
+spec fn Move.starts_with(self, other: Move) -> Bool {
+  other.size <= @size and every i in 0..other.size { @bit(i) == other.bit(i) }
+}
+
 pub type Codebook {
   internal readonly letters: List<Char>,
   numbers: Map<Char, u8>,
@@ -105,6 +118,7 @@ pub type Codebook {
   claim every side in @sides {
     side.moves.size == @letters.size and side.may_switch_after.size == @letters.size
   }
+  claim every side in @sides { side.is_prefix_free() }
   // A move ends in an alphabet that has its letter.
   claim every side in @sides {
     every letter, move in side.moves {
@@ -193,6 +207,8 @@ pub fn Codebook.new(
   for number, letter in letters { numbers[letter] = u8(number) }
 
   sides = [side_of(:hebrew, hebrew, english, letters), side_of(:english, english, hebrew, letters)]
+  proof moves_are_prefix_free(sides[0], :hebrew, hebrew, english, letters)
+  proof moves_are_prefix_free(sides[1], :english, english, hebrew, letters)
   Codebook { letters, numbers, sides, first, checksum }
 }
 

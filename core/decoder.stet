@@ -12,10 +12,11 @@ import ./model { Model, impossible }
 import ./paths { Found, Paths, path_bytes, pending_is_whole }
 import ./queue { queue_memory }
 import ./reading { Reading, are_marked, mark_disputes, reading_of }
-import ./received { Bit, BitCount }
+import ./received { Bit, BitCount, arrived_as }
 import ./route { Route, route_is_text, routes_differ, text_has_route, whole_route_for }
 import ./rules { Frame, Message }
 import ./trellis { Goal, Trellis, edge_bytes, no_limit, trellis_memory }
+import ./unpack { packs_to, unpack }
 import ./walk { Question, cost_shows_legality, walk, walk_is_right }
 
 // The first round looks at paths that cost up to this much more than the bound on the best one.
@@ -66,10 +67,13 @@ pub type Decoder {
   bounds: Bounds,
   trellis: Trellis,
   paths: Paths,
+
+  // Room for the letters that the bits spell as they arrived.
+  unpacked: List<u8>,
 }
   claim @bounds.suits(@model) and @bounds.max_bits() == @max_bits
   claim @trellis.max_bits() == @max_bits and @trellis.edges.size >= @max_bits + 3
-  claim @paths.suits(@trellis.edges.size, @max_bits)
+  claim @paths.suits(@trellis.edges.size, @max_bits) and @unpacked.size == @max_bits
 
 // How many of each item there's room for.
 data Layout { edges: u32, detours: u32, paths: u32 }
@@ -85,6 +89,7 @@ pub fn Decoder.new(take model: Model, memory: Size, max_bits: BitCount = 2048) -
     + trellis_memory(max_bits)
     + detours_memory(max_bits)
     + queue_memory
+    + max_bits  // This is for `unpacked`.
     + rounding_memory
   layout = layout_for(memory, tables, max_bits, model.codebook.checksum)
   Decoder {
@@ -92,6 +97,7 @@ pub fn Decoder.new(take model: Model, memory: Size, max_bits: BitCount = 2048) -
     bounds: Bounds.new(model, max_bits),
     trellis: Trellis.new(layout.edges, max_bits),
     paths: Paths.new(Detours.new(layout.detours, layout.edges, max_bits), layout.paths),
+    unpacked: List.filled(max_bits, u8(0)),
     model,
   }
 }
@@ -192,6 +198,7 @@ pub fn Decoder.mend(
   var search = Search { header: HeaderCosts.given(header), bits, wanted, margin }
   lost = @run(edit search)
   proof search_is_done(search, model, lost)
+  proof undamaged_is_placed(search, model, lost)
   spec unmarked = search.readings
   mark_disputes(edit search.readings)
   proof message_is_mended(model, message, search.question(), unmarked, search.readings, wanted)
@@ -262,6 +269,8 @@ pub fn Decoder.mend_frame(edit self, bits: [Bit], wanted: Size, margin: Margin? 
   proof frame_is_asked(model, @bounds, letters, frame, search.question())
   lost = @run(edit search)
   proof search_is_done(search, model, lost)
+  proof undamaged_is_placed(search, model, lost)
+  proof packed_bits_arrive(model, frame, search.question())
   var readings = search.readings.map(reading => reading.in_frame(kind))
   spec unmarked = readings
   mark_disputes(edit readings)
@@ -398,8 +407,43 @@ fn Search.least_lost(self, cheapest_dropped: Int) -> Int? {
   if least <= @ceiling() { least } else { none }
 }
 
-// Searches in rounds, each with a higher limit on the cost, so that an easy message takes little
-// time and memory. If paths had to be dropped, it returns the least that they could cost.
+// Gives some more readings their places, after a search that ran short. They may be in the list
+// already.
+fn Search.merge(
+  edit self,
+  take others: List<Reading>,
+  model: ProofOnly<Model>,
+  lost: ProofOnly<Int>,
+) {
+  proved require @is_right(model) and @has_all_to(model, lost)
+  proved require every other in others { other.answers(model, @question()) }
+  claim never panics
+  claim terminates
+  claim @continues(old self) and @settled == old @settled
+  claim @is_right(model) and @has_all_to(model, lost)
+  claim every other in old others { @places(other) }
+
+  var all = replace(edit @readings, []), texts = Set<Text>()
+  all.append(others)
+  all.sort_by(reading => reading.cost)
+  spec sorted = all
+  prove every reading in sorted { reading.answers(model, @question()) }
+  for done, reading in take all {
+    invariant @continues(old self) and @settled == old @settled
+    invariant @has_best_of(model, sorted, done)
+    invariant every text: Text { texts.has(text) == @readings.any(own => own.text == text) }
+
+    spec before = self
+    has_room = @readings.size < @wanted and reading.cost <= @ceiling()
+    if has_room and texts.add(reading.text) { @readings.push(reading) }
+    proof best_grows(before, self, model, sorted, done)
+  }
+
+  prove every reading in sorted { @places(reading) }
+  proof warning_stays(old self, self, model, lost)
+}
+
+// Finds the readings. If paths had to be dropped, it returns the least that they could cost.
 fn Decoder.run(edit self, edit search: Search) -> Int? {
   proved require search.bits.size <= @max_bits and search.readings.is_empty()
   proved require search.header.count.highest <= search.bits.size
@@ -409,8 +453,46 @@ fn Decoder.run(edit self, edit search: Search) -> Int? {
     and @max_bits == old @max_bits
     and search.continues(old search)
   claim search.is_right(@model) and search.has_all_but(@model, result)
+  claim result is none or search.has_undamaged(@model)
 
   // A warning never casts doubt on what an earlier round has settled.
+  claim if result is some(lost) { lost >= search.settled }
+
+  lost = try @run_rounds(edit search)
+  @add_undamaged(edit search, proof_only(lost))
+  lost
+}
+
+// Adds the text that the bits spell as they arrived, if any, since a search that ran short may
+// have dropped it.
+fn Decoder.add_undamaged(edit self, edit search: Search, lost: ProofOnly<Int>) {
+  proved require search.bits.size <= @max_bits
+  proved require search.is_right(@model) and search.has_all_to(@model, lost)
+  claim never panics
+  claim terminates
+  claim identical(@model, old @model) and @max_bits == old @max_bits
+  claim search.continues(old search) and search.settled == old search.settled
+  claim search.is_right(@model) and search.has_all_to(@model, lost)
+  claim search.has_undamaged(@model)
+
+  header = unpack(@model.codebook, search.bits, edit @unpacked) else return
+  if not search.header.permits(header) { return }
+
+  reading = reading_of(@model, search.header, search.bits, @unpacked[..header.letter_count])
+  search.merge([reading], proof_only(@model), lost)
+}
+
+// Searches in rounds, each with a higher limit on the cost, so that an easy message takes little
+// time and memory. If paths had to be dropped, it returns the least that they could cost.
+fn Decoder.run_rounds(edit self, edit search: Search) -> Int? {
+  proved require search.bits.size <= @max_bits and search.readings.is_empty()
+  proved require search.header.count.highest <= search.bits.size
+  claim never panics
+  claim terminates
+  claim identical(@model, old @model)
+    and @max_bits == old @max_bits
+    and search.continues(old search)
+  claim search.is_right(@model) and search.has_all_but(@model, result)
   claim if result is some(lost) { lost >= search.settled }
 
   if search.wanted == 0 { return none }

@@ -75,6 +75,13 @@ internal fn HeaderCosts.letters(self) -> Letters {
   Letters { fewest: @count.lowest, most: @count.highest }
 }
 
+// Whether a text may have this header.
+internal fn HeaderCosts.permits(self, header: Header) -> Bool {
+  claim result == @allows(header.letter_count, header.checksum)
+
+  max(@count.extra(header.letter_count), @checksum.extra(header.checksum)) < impossible
+}
+
 // Returns what the value costs beyond `least`, or `impossible` if the field can't have it.
 internal inline fn Field.extra(self, value: Size) -> Cost {
   claim never panics

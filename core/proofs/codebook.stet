@@ -1,4 +1,5 @@
-// Why it's enough to sort a table's codes, and compare each with the one before.
+// Why it's enough to sort a table's codes and compare each with the one before, and why the moves
+// are then a prefix code too.
 part of codebook
 
 proof fn order_is_ignored(a: [Text], b: [Text]) {
@@ -38,4 +39,35 @@ proof fn start_is_shared(a: [u8], b: [u8], c: [u8]) {
       start_is_shared(a[1..], b[1..], c[1..])
     }
   }
+}
+
+proof fn moves_are_prefix_free(
+  side: Side,
+  alphabet: Alphabet,
+  own: Table,
+  other: Table,
+  letters: [Char],
+) {
+  require own.is_valid(), other.is_valid(), letters.all_distinct(letter => letter)
+  require side.follows(alphabet, own, other, letters)
+  claim side.is_prefix_free()
+
+  prove every i, long in side.moves {
+    every j, short in side.moves {
+      if long.starts_with(short) { i == j }
+    }
+  } by {
+    moves_differ(own, other, letters[i], long, letters[j], short)
+  }
+}
+
+spec fn Move.sends(self, letter: Char, own: Table, other: Table) -> Bool {
+  (any code in own.codes { code.letter == letter and @spells(code.bits) })
+    or any code in other.codes { code.letter == letter and @spells(own.switch + code.bits) }
+}
+
+proof fn moves_differ(own: Table, other: Table, a: Char, long: Move, b: Char, short: Move) {
+  require own.is_valid(), other.is_valid(), long.starts_with(short)
+  require long.sends(a, own, other), short.sends(b, own, other)
+  claim a == b
 }

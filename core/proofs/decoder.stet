@@ -32,10 +32,27 @@ spec fn Search.accounts_for(self, model: Model, spelling: [u8]) -> Bool {
 
 // Whether it has every reading up to the ceiling, but for those that a warning covers.
 spec fn Search.has_all_but(self, model: Model, lost: Int?) -> Bool {
-  if lost is some(cost) {
-    cost <= @ceiling() and @has_all_below(model, cost)
-  } else {
-    @has_all_below(model, @ceiling() + 1)
+  if lost is some(cost) { @has_all_to(model, cost) } else { @has_all_below(model, @ceiling() + 1) }
+}
+
+// Whether it would be true to warn with this number.
+spec fn Search.has_all_to(self, model: Model, lost: Int) -> Bool {
+  lost <= @ceiling() and @has_all_below(model, lost)
+}
+
+// Whether it has a reading, or is full of ones that are as good, or has a ceiling below it.
+spec fn Search.places(self, reading: Reading) -> Bool {
+  @readings.any(own => own.text == reading.text)
+    or (@readings.size == @wanted and @readings.all(own => own.cost <= reading.cost))
+    or reading.cost > @ceiling()
+}
+
+// Whether any text that the bits spell as they arrived is accounted for, or is above the ceiling.
+spec fn Search.has_undamaged(self, model: Model) -> Bool {
+  every spelling: List<u8> {
+    if @question().could_be(model, spelling) and packs_to(model.codebook, spelling, @bits) {
+      @accounts_for(model, spelling) or @question().cost_as(model, spelling) > @ceiling()
+    }
   }
 }
 
@@ -394,6 +411,56 @@ proof fn listing_ends(search: Search, model: Model, trellis: Trellis, paths: Pat
   }
 }
 
+// Whether it has the best of the first `done` of some sorted readings.
+spec fn Search.has_best_of(self, model: Model, sorted: [Reading], done: Int) -> Bool {
+  @is_right(model) and every i, reading in sorted {
+    if i < done { @places(reading) } else { @readings.all(own => own.cost <= reading.cost) }
+  }
+}
+
+proof fn best_grows(before: Search, search: Search, model: Model, sorted: [Reading], done: Int) {
+  require search.continues(before), before.has_best_of(model, sorted, done), 0 <= done < sorted.size
+
+  spec next = sorted[done]
+  spec is_added = before.readings.size < before.wanted
+    and next.cost <= before.ceiling()
+    and not before.readings.any(own => own.text == next.text)
+
+  require next.answers(model, search.question())
+  require every i in done..sorted.size { next.cost <= sorted[i].cost }
+  require search.readings == if is_added { before.readings + [next] } else { before.readings }
+
+  claim search.has_best_of(model, sorted, done + 1)
+}
+
+// A warning is still true once more readings have been merged in.
+proof fn warning_stays(before: Search, search: Search, model: Model, lost: Int) {
+  require search.continues(before), before.is_right(model), search.is_right(model)
+  require before.has_all_to(model, lost),
+    every reading in before.readings { search.places(reading) }
+  claim search.has_all_to(model, lost)
+
+  prove every reading in before.readings + search.readings {
+    reading.answers(model, search.question())
+  }
+
+  // A new first reading can't be one that the warning vouched for.
+  prove lost <= search.ceiling() by {
+    if search.readings.first() is some(first) and first.cost < lost {
+      prove before.accounts_for(model, model.codebook.spelling(first.text))
+      prove starts_by(before.readings, first.cost)
+    }
+  }
+
+  if before.readings.size == before.wanted and every reading in before.readings {
+    search.readings.any(own => own.text == reading.text)
+  } {
+    prove are_different(before.readings) and search.readings.size <= search.wanted
+    pigeonhole(before.readings, reading => reading.text, search.readings.map(own => own.text))
+    prove every own in search.readings { before.readings.any(reading => reading.text == own.text) }
+  }
+}
+
 // A text that's above the ceiling is beyond the margin, and the best text is never that.
 proof fn search_is_done(search: Search, model: Model, lost: Int?) {
   require search.bits.size <= 0xffff, search.is_right(model), search.has_all_but(model, lost)
@@ -415,6 +482,31 @@ proof fn search_is_done(search: Search, model: Model, lost: Int?) {
   }
 
   nothing_is_impossible(search, model)
+}
+
+proof fn undamaged_is_placed(search: Search, model: Model, lost: Int?) {
+  require search.bits.size <= 0xffff, search.has_all_but(model, lost)
+  require lost is none or search.has_undamaged(model)
+  claim every spelling: List<u8> {
+    if search.question().could_be(model, spelling)
+        and packs_to(model.codebook, spelling, search.bits) {
+      cost = search.question().cost_as(model, spelling)
+      has_its_place(model, search.readings, search.wanted, search.margin, spelling, cost)
+    }
+  }
+
+  nothing_is_impossible(search, model)
+}
+
+proof fn packed_bits_arrive(model: Model, frame: Frame, question: Question) {
+  spec first = (frame.bits.size - question.bits.size) / 2
+
+  require is_same_question(model, frame, question), question.bits.size <= frame.bits.size
+  require question.bits == frame.bits[first..first + question.bits.size]
+
+  claim every spelling: List<u8> {
+    if frame.is_undamaged(model, spelling) { packs_to(model.codebook, spelling, question.bits) }
+  }
 }
 
 // Whether they have the same texts at the same costs.
