@@ -59,3 +59,23 @@ test "the least memory returns an undamaged text, if any readings are wanted" {
 
   expect outcomes(edit decoder, text, 0).all(outcome => readings_of(outcome).is_empty())
 }
+
+// The samples never have "חח", so the costs favor nonsense. README.md gives this as a warning.
+test "an undamaged text that's unlike the samples may be beyond the margin of a wrong one" {
+  text = "זה מצחיק חחחחחחחחחחחח"
+  var decoder = Decoder.new(language.model(), 4 << 20)
+  bits = clean(decoder.model.codebook.pack_frame(text))
+
+  :complete([lone]) = decoder.mend_frame(bits, 3, margin: 40) else panic("one reading")
+  expect lone.marked() == "זה מצחהק henlllllllle"
+    and lone.cost == 1000
+    and changed(lone, bits).size == 4
+
+  :complete([first, sent]) = decoder.mend_frame(bits, 3, margin: 51) else panic("two readings")
+  expect first.text == lone.text
+  expect sent.text == text and sent.cost == 1051 and changed(sent, bits).is_empty()
+}
+
+fn changed(reading: Reading, bits: [Bit]) -> List<Int> {
+  List.filled_by(bits.size, at => at).filter(at => reading.bits[at] != bits[at].value)
+}
