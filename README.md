@@ -74,13 +74,26 @@ Both numbers go highest bit first. A frame's length tells where its parts lie, a
         }
       }
 
-      for reading in readings { Console.print("{reading.cost}: {reading.marked()}") }
+      for reading in readings {
+        Console.print("{reading.cost}: {reading.marked()}")
+        for at, bit in bits {
+          if reading.bits[at] != bit.value { Console.print("  changed bit {at}") }
+        }
+      }
     }
 
 That prints:
 
     132: [אבא] [ab]ba
+      changed bit 4
+      changed bit 33
     295: [a] [bbaa]ba
+      changed bit 4
+      changed bit 13
+      changed bit 15
+      changed bit 21
+      changed bit 24
+      changed bit 33
 
 Every legal text whose frame has the received length is a candidate, whatever the received headers say, so readings may differ in their number of characters. A reading pays for the bits that it flips in either header, as it does for any others. Its `bits` are its whole repaired frame, and its letters' positions count from the frame's first bit. A length that no frame has gives `:complete([])`.
 
@@ -100,6 +113,14 @@ Every 8 of cost halves a reading's chance. So to keep the readings that are at l
 
 With `:crc16`, the demo's tables and 4 MB, on a link that flips 0.6% of the bits, three readings of an everyday frame take about **0.4 ms with a margin of 40**, against 15 ms with none. That's as fast as wanting one. A noisier link gains less: at 2%, they take 2 ms against 7.5 ms, and the text that was sent is listed for 92% of frames against 93%. These are from the [benchmark](#speed-and-accuracy) below.
 
+## How far to trust a reading
+`:complete` means that no text costs less, and not that the best one was sent. A lone reading, or one that costs much less than the second, is only as good as your counts and confidences. It can be wrong, with no mark and no warning:
+- **After a burst** of wrong bits that arrive with ordinary confidence. In one trial with 16 random bits, 80 of 157 lone readings were wrong.
+- **On junk.** Some text is always the cheapest, even if none was sent. With `:crc16` and a margin of 40, 97 of 400 frames of pure junk gave a lone, complete reading.
+- **For a text that's unlike the samples,** even if it's undamaged. The demo's samples have no laughter, so with `:crc8` and a margin of 40, the frame of "זה מצחיק חחחחחחחחחחחח" gives just "זה מצחהק henlllllllle", which changes 4 bits. The text that was sent costs 51 more.
+
+To see which bits a reading changed, compare each of its `bits` with the `value` that you received at the same position, as the example under [Frames](#frames) does. Be wary of one that changes more bits than your link usually flips, or bits that you were sure of. If it matters, ask for the message again.
+
 ## The calls
 | Call | What it does |
 |-|-|
@@ -117,7 +138,7 @@ With `:crc16`, the demo's tables and 4 MB, on a link that flips 0.6% of the bits
 - **Costs** are integers, in eighths of a bit, so a reading that costs 8 more is half as likely. A reading pays for each pair of letters, and pays the confidence of each bit that it flips. If a bit is wrong with probability p, its confidence is 8 log2((1 - p) / p), which is 53 for one in a hundred. Give a lost bit 0.
 - **Outcomes.** `:complete` means that there are no better readings. `:dropped_paths` means that the memory ran short, and has the least that a lost reading could cost. Readings that cost no more than that are still the best ones. With a margin, you're only warned if a lost reading could be within it.
 - **Undamaged texts.** If the packed bits arrive just as they were sent, the text takes its place among the readings however short the memory is, though a warning may come with it. Cheaper texts still come first, and `wanted` and the margin still apply.
-- **A reading can be wrong.** The search goes on until it has enough texts that pass the checksum, or reaches your margin, and about one in 256 passes `:crc8` by chance. A frame's readings needn't match the received checksum at all. Trust the best reading when the second costs much more, or when you want more than one and a wide margin gives `:complete` with no second.
+- **A reading can be wrong.** The search goes on until it has enough texts that pass the checksum, or reaches your margin, and about one in 256 passes `:crc8` by chance. A frame's readings needn't match the received checksum at all. [Even a lone reading can be wrong.](#how-far-to-trust-a-reading)
 - **Limits.** The tables can have 255 different characters between them, with codes of up to 32 bits. `max_bits` is 2,048 unless you set it, and can be up to 65,535. It counts packed bits, so a frame may be longer by its two headers. A decoder needs some 43 bytes for each of those bits, and `TooLittleMemory` gives the exact figure. The allowance doesn't count the model, a few KB of stack, or the readings and the scratch space for making them, which come to about 300 bytes for each letter of each reading, and 4 for each of its bits.
 
 ## Speed and accuracy
