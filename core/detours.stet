@@ -23,7 +23,9 @@ const not_found_yet: DetourId = 0xffff_ffff
 const end_of_list: DetourId = 0xffff_fffe
 
 internal const detour_bytes = 20
-internal const note_bytes = 8
+
+// Each edge has a note, and the effect of its cheapest path.
+internal const note_bytes = 8 + 2
 
 // Going backward, this follows the edge `at` with `via`. That adds `extra` to the cost, and changes
 // the checksum by `effect`.
@@ -45,10 +47,14 @@ internal type Detours {
   // What each bit of the message does to the checksum if it's a 1.
   effects: List<u16>,
 
+  // What each edge's cheapest path does to the checksum. Two paths may run side by side for the
+  // whole message, so it would take too long to compare them for each detour.
+  path_effects: List<u16>,
+
   // The edge whose list each detour is in.
   internal readonly tails: ProofOnly<List<Int>> = proof_only([]),
 }
-  claim 1 <= @all.size < end_of_list
+  claim 1 <= @all.size < end_of_list and @path_effects.size == @notes.size
 
 // Returns how many bytes `Detours.new` allocates beside its detours and notes.
 internal fn detours_memory(max_bits: BitCount) -> Int { 2 * max_bits }
@@ -62,6 +68,7 @@ internal fn Detours.new(capacity: DetourId, edge_capacity: EdgeId, max_bits: Bit
     all: List.filled(capacity, Detour { at: root, via: root, extra: 0, effect: 0, next: 0 }),
     notes: List.filled(edge_capacity, Note {}),
     effects: List.filled(max_bits, u16(0)),
+    path_effects: List.filled(edge_capacity, u16(0)),
   }
 }
 
@@ -82,8 +89,16 @@ internal fn Detours.reset(edit self, model: Model, trellis: Trellis, last: EdgeI
   checksum.fill_effects(edit @effects[..bit_count])
   @notes[..trellis.size].fill(Note {})
 
-  effect = @effect_between(model, trellis, trellis.edges[last].previous, root)
-    ^ checksum.of_zeros(bit_count)
+  @path_effects[root] = 0
+  for id in 1..trellis.size {
+    invariant @has_effects(model, graph) and @has_path_effects(model, graph, id)
+
+    proof about_edge(graph, model, id)
+    own = if id == last { 0 } else { @effect_of(model, trellis, u32(id)) }
+    @path_effects[id] = @path_effects[trellis.edges[id].previous] ^ own
+  }
+
+  effect = @path_effects[last] ^ checksum.of_zeros(bit_count)
   @all[direct] = Detour { at: last, via: last, extra: 0, effect, next: end_of_list }
   @size = 1
   @tails = proof_only([last])
@@ -342,47 +357,11 @@ fn Detours.store(
   detour = found else return end_of_list
   if @size == @all.size { fail NoRoom { extra: detour.extra } }
 
-  effect = @effect_between(model, trellis, trellis.edges[detour.at].previous, detour.via)
+  effect = @path_effects[trellis.edges[detour.at].previous] ^ @path_effects[detour.via]
   @all[@size] = Detour { ..detour, effect, next: not_found_yet }
   @size += 1
   @tails = proof_only(@tails + [tail])
   u32(@size - 1)
-}
-
-// Returns how the checksums of two edges' cheapest paths differ. It only goes back as far as where
-// they meet, which for a detour is usually within a few letters.
-fn Detours.effect_between(self, model: Model, trellis: Trellis, a: EdgeId, b: EdgeId) -> u16 {
-  spec graph = trellis.graph()
-  proved require graph.is_sound(model) and @has_effects(model, graph)
-  proved require a < graph.edges.size and graph.node(a).depth <= graph.last_depth()
-  proved require b < graph.edges.size and graph.node(b).depth <= graph.last_depth()
-  claim never panics
-  claim terminates
-  claim result == path_effect(graph, model, a) ^ path_effect(graph, model, b)
-
-  var effect = u16(0), later = max(a, b), earlier = min(a, b)
-  while later != earlier {
-    invariant graph.node(later).depth <= graph.last_depth()
-      and graph.node(earlier).depth <= graph.last_depth()
-    invariant effect ^ path_effect(graph, model, later) ^ path_effect(graph, model, earlier)
-      == path_effect(graph, model, a) ^ path_effect(graph, model, b)
-    decreases later + earlier
-
-    proof about_edge(graph, model, later)
-    back = trellis.edges[later].previous
-    proof xor_moves(
-      effect,
-      path_effect(graph, model, back),
-      edge_effect(graph, model, later),
-      path_effect(graph, model, earlier),
-    )
-    effect ^= @effect_of(model, trellis, later)
-    prove path_effect(graph, model, later)
-      == path_effect(graph, model, back) ^ edge_effect(graph, model, later)
-    (later, earlier) = (max(back, earlier), min(back, earlier))
-  }
-
-  effect
 }
 
 // Returns what an edge's bits do to the checksum.

@@ -17,7 +17,7 @@ internal spec fn Detours.is_valid(self, model: Model, graph: Graph) -> Bool {
   graph.is_sound(model)
     and 1 <= @size <= @all.size
     and @tails.size == @size
-    and @has_effects(model, graph)
+    and @has_path_effects(model, graph, graph.edges.size)
     and @all[direct].next == end_of_list
     and (every id in 1..@size {
       @all[id].is_right(model, graph)
@@ -34,6 +34,12 @@ spec fn Detours.has_effects(self, model: Model, graph: Graph) -> Bool {
   graph.bits.size <= @effects.size and every i in 0..graph.bits.size {
     @effects[i] == model.codebook.checksum.effect(graph.bits.size - 1 - i)
   }
+}
+
+// Whether the first `count` edges have the effects of their cheapest paths.
+spec fn Detours.has_path_effects(self, model: Model, graph: Graph, count: Int) -> Bool {
+  count <= @path_effects.size
+    and every id in 0..count { @path_effects[id] == path_effect(graph, model, id) }
 }
 
 internal spec fn Detour.is_right(self, model: Model, graph: Graph) -> Bool {
@@ -212,9 +218,4 @@ proof fn lowest_one(word: u64) {
   claim every i in 0..64 {
     is_set(word & (word - 1), i) == (i > lowest and is_set(word, i))
   }
-}
-
-proof fn xor_moves(done: u16, back: u16, edge: u16, other: u16) {
-  claim done ^ (back ^ edge) ^ other == (done ^ edge) ^ back ^ other
-  claim done ^ (back ^ edge) ^ other == (done ^ edge) ^ other ^ back
 }
