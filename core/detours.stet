@@ -36,6 +36,13 @@ internal data Detour { at: EdgeId, via: EdgeId, extra: Cost, effect: u16, next: 
 // before it. A walk that has no use for such a cost skips all of that in one step.
 data Note { first: DetourId = not_found_yet, least_extra: u16 = 0, reach: u16 = 0 }
 
+// The `least_extra` of a stretch with no detours, which every walk can skip.
+const no_detours: u16 = 0xffff
+
+fn Note.least(self) -> Cost {
+  if @least_extra == no_detours { impossible } else { @least_extra }
+}
+
 // `no_room` has the extra cost of a detour that couldn't be stored.
 internal type Lookup = found(DetourId) | no_more | no_room(Cost)
 
@@ -232,12 +239,19 @@ fn Detours.walk(
 
     proof passes_on(graph, tail, at)
     proof same_path(graph, tail, at)
-    if @notes[at].least_extra < best.extra {
+    if @notes[at].least() < best.extra {
       least =
         search_ring(model, trellis, at, after, edit best, proof_only(tail), proof_only(ceiling))
 
       // A ring's cost never changes, so a note that has a reach has it already.
-      if @notes[at].reach == 0 { @notes[at].least_extra = u16(min(least, u16.max_value())) }
+      if @notes[at].reach == 0 {
+        @notes[at].least_extra = if least == impossible {
+          no_detours
+        } else {
+          u16(min(least, no_detours - 1))
+        }
+      }
+
       at = trellis.edges[at].previous
     } else {
       @notes[at] = @lengthened(model, trellis, at)

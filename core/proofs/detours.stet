@@ -54,7 +54,7 @@ spec fn Detour.is_listed(self, model: Model, graph: Graph, tail: Int) -> Bool {
 // Whether its stretch ends on the path back from `at`, and has no cheaper detour than it says.
 spec fn Note.is_right(self, model: Model, graph: Graph, at: Int) -> Bool {
   (@reach == 0 or @reach == at or passes(graph, at, at - @reach))
-    and is_least(model, graph, at, @reach, @least_extra)
+    and is_least(model, graph, at, @reach, @least())
 }
 
 spec fn is_least(model: Model, graph: Graph, at: Int, reach: Int, extra: Int) -> Bool {
