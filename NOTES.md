@@ -14,6 +14,7 @@ None.
 8. No reading costs more than the first one's cost plus my margin. A text that does is *beyond* the margin, and one that costs exactly that much isn't.
 9. Without a margin, no text is beyond it, and unless memory is tight, every answer is what it was before there were margins.
 10. A text that arrived undamaged is among the readings, whatever memory I allowed, unless the list is full of ones that cost no more, or it's beyond my margin.
+11. Giving a margin never turns a complete outcome into a warning. The costs are the same as far as the margin reaches, though readings that tie may differ.
 
 ## Other rules
 - A switch changes the alphabet until the next switch. It comes only directly before a letter that the current table lacks, so there's never one at the end or two in a row, and a text can be packed in just one way.

@@ -1,6 +1,7 @@
 // A margin never turns a complete outcome into a warning, through the public interface. That's only
 // at risk where the memory is just enough with no margin.
-import mender { Bit, Codebook, Decoder, Model, Reading }
+import mender { Bit, Checksum, Codebook, Decoder, Header, Margin, Model, Outcome, Reading }
+import random
 import ../core/toys { table_of }
 import ../demo/language
 
@@ -9,8 +10,8 @@ fn costs(readings: [Reading]) -> List<Int> { readings.map(reading => reading.cos
 fn clean(bits: [Bool]) -> List<Bit> { bits.map(value => Bit { value, confidence: 40 }) }
 
 // The tables of README.md's examples.
-fn example_codebook() -> Codebook {
-  Codebook.new(table_of("א0 ב10 _110", "111"), table_of("a0 b10 _110", "111"))
+fn example_codebook(checksum: Checksum = :crc8) -> Codebook {
+  Codebook.new(table_of("א0 ב10 _110", "111"), table_of("a0 b10 _110", "111"), checksum: checksum)
 }
 
 test "a message that's complete with no margin keeps a reading that's just within one" {
@@ -47,4 +48,69 @@ test "a frame that's complete with no margin has the same costs with a wide one"
   }
 
   expect 0 < complete_count <= 120
+}
+
+// A message, or a frame if it has no separate header.
+data Call { model: Model, header: Header?, bits: List<Bit>, wanted: Size }
+
+fn Call.outcome(self, memory: Size, margin: Margin? = none) -> Outcome {
+  var decoder = Decoder.new(@model, memory, max_bits: 100)
+  if @header is some(header) {
+    decoder.mend(header, @bits, @wanted, margin)
+  } else {
+    decoder.mend_frame(@bits, @wanted, margin)
+  }
+}
+
+// Returns an allowance that's complete with no margin, though one byte less isn't.
+fn Call.least_memory(self) -> Size {
+  var low = 0, high = 1 << 20
+  while high - low > 1 {
+    middle = (low + high) / 2
+    is_enough = (@outcome(middle) is :complete(_)) catch _ { false }
+    if is_enough { high = middle } else { low = middle }
+  }
+
+  high
+}
+
+// Few different confidences make many ties, and it's those that decide how much room is needed.
+fn random_call(seed: Int) -> Call {
+  var rng = random.new(seed)
+  samples: List<Str> = if rng.chance(0.5) { ["אבא בא", "abba baba"] } else { [] }
+  model = Model.new(example_codebook(Checksum.all[rng.below(2)]), mender.count_pairs(samples))
+  letters = "אב ab".char_list()
+  text = List.filled_by(rng.between(4, 14), _ => "{letters[rng.below(letters.size)]}").join("")
+  packed = model.codebook.pack(text)
+  is_framed = rng.chance(0.5)
+  sent = if is_framed { model.codebook.pack_frame(text) } else { packed.bits }
+  bits = sent.map(value => {
+    if rng.chance(0.03) {
+      Bit { value: not value, confidence: 10 }
+    } else {
+      Bit { value, confidence: 40 }
+    }
+  })
+
+  Call {
+    model,
+    header: if is_framed { none } else { packed.header },
+    bits,
+    wanted: rng.between(2, 6),
+  }
+}
+
+test "the least memory that's complete with no margin is complete with any" (seed: Int) {
+  set_time_limit(120s)
+  call = random_call(seed)
+  memory = call.least_memory()
+  :complete(all) = call.outcome(memory) else panic("1 MB is plenty")
+  first = all.first() else return
+  for reading in all {
+    for more in [0, 1, 20] {
+      margin = reading.cost - first.cost + more
+      expect call.outcome(memory, margin) is :complete(kept)
+        and costs(kept) == costs(all).filter(cost => cost <= first.cost + margin)
+    }
+  }
 }
