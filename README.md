@@ -109,7 +109,7 @@ Every 8 of cost halves a reading's chance. So to keep the readings that are at l
 | 40 | At least 1/32 as likely |
 | 80 | At least 1/1,024 as likely |
 
-40 is a good start. Raise it if a missed text is worse than a wait, or if your counts and confidences are rough, since those chances are only as good as they are. A text that's beyond the margin is left out with no warning, even if it's the one that was sent. Letters are only marked where the readings that are kept disagree.
+40 is a good start. Raise it if a missed text is worse than a wait, or if your counts and confidences are rough, since those chances are only as good as they are. A text that's beyond the margin is left out with no warning, even if it's the one that was sent. Letters are only marked where the readings that are kept disagree. If a call is `:complete` with no margin, it's `:complete` with any, and has the same costs as far as the margin reaches.
 
 With `:crc16`, the demo's tables and 4 MB, on a link that flips 0.6% of the bits, three readings of an everyday frame take about **0.4 ms with a margin of 40**, against 15 ms with none. That's as fast as wanting one. A noisier link gains less: at 2%, they take 2 ms against 7.5 ms, and the text that was sent is listed for 92% of frames against 93%. These are from the [benchmark](#speed-and-accuracy) below.
 
@@ -192,7 +192,7 @@ With 32 MB, most messages and frames of 60,000 bits or more take up to about hal
   - Ample memory gives `:complete`, as 4 MB does for an everyday frame whose bits are all lost.
   - A trellis that doesn't fit can still give the right reading.
   - Wanting more readings never casts doubt on the best ones.
-  - Giving a margin causes no warning, and lifts one that's only about texts beyond it. The test misses a case: if the memory is only just enough with no margin, giving one can cause a warning. REVIEWS.md has examples.
+  - Giving a margin causes no warning, and lifts one that's only about texts beyond it. That's tried on drawn messages and frames, at the very least memory that each needs with no margin.
 - **Two ways to panic.** Your program can still run out of heap. It also panics if it passes a number that's out of range, such as a negative margin or a `max_bits` over 65,535, so check any that come from outside.
 - **Calls with no margin.** The claims above cover them. That they give the same ties and warnings as the largest margin is tested.
 - **One step of a CRC, and the logarithm.** The claims use the code's own. They're tested against published check values and long division, and at every number where the logarithm steps up.

@@ -407,6 +407,16 @@ fn Search.least_lost(self, cheapest_dropped: Int) -> Int? {
   if least <= @ceiling() { least } else { none }
 }
 
+// Returns the same question, with no answer yet.
+fn Search.restarted(self, model: ProofOnly<Model>) -> Search {
+  proved require @wanted > 0 and @bits.size <= 0xffff
+  claim result.continues(self) and result.is_settled(model)
+  claim result.settled == 0 and result.readings.is_empty()
+
+  proof nothing_is_impossible(self, model)
+  Search { header: @header, bits: @bits, wanted: @wanted, margin: @margin }
+}
+
 // Gives some more readings their places, after a search that ran short. They may be in the list
 // already.
 fn Search.merge(
@@ -508,13 +518,19 @@ fn Decoder.run_rounds(edit self, edit search: Search) -> Int? {
     invariant search.settled > search.ceiling() or slack <= first_slack + search.settled
     decreases impossible - search.settled
 
-    limit = min(search.settled + slack, search.ceiling())
+    usual_limit = min(search.settled + slack, no_limit)
+    limit = min(usual_limit, search.ceiling())
     goal = Goal { bits: search.bits, header, limit }
     if not @trellis.build(@model, @bounds, goal) { return @run_last_round(edit search, goal) }
     @collect(edit search, limit)
 
     // Every path that's been cut costs more than the limit, and so more than any that was lost.
-    if @paths.cheapest_lost < impossible { return search.least_lost(@paths.cheapest_lost) }
+    if @paths.cheapest_lost < impossible {
+      lost = try search.least_lost(@paths.cheapest_lost)
+      if limit == usual_limit { return lost }
+      return @run_wider_round(edit search, Goal { ..goal, limit: usual_limit }, lost)
+    }
+
     if search.readings.size == search.wanted { return none }
 
     search.settled = min(@trellis.cheapest_cut, @paths.cheapest_cut)
@@ -522,6 +538,36 @@ fn Decoder.run_rounds(edit self, edit search: Search) -> Int? {
   }
 
   none
+}
+
+// Repeats a round that lost paths after a margin had narrowed its trellis. That lists ties in
+// another order, which can take more room. On the trellis that the round would have with no margin,
+// it stores only paths that such a call would, so it can't lose any unless that call does.
+fn Decoder.run_wider_round(edit self, edit search: Search, goal: Goal, lost: Int) -> Int? {
+  proved require @bounds.are_for(@model, search.bits) and search.bits.size <= @max_bits
+  proved require search.is_right(@model) and search.has_all_to(@model, lost)
+  proved require goal.bits == search.bits and goal.header == search.header and not goal.may_drop
+  proved require goal.header.count.highest <= search.bits.size and goal.limit <= no_limit
+  proved require search.wanted > 0 and lost >= 0
+  claim never panics
+  claim terminates
+  claim identical(@model, old @model) and @max_bits == old @max_bits
+  claim search.continues(old search) and search.settled == old search.settled
+  claim search.is_right(@model) and search.has_all_but(@model, result)
+  claim result is none or result == lost
+
+  if not @trellis.build(@model, @bounds, goal) { return lost }
+
+  var again = search.restarted(proof_only(@model))
+  @collect(edit again, search.ceiling())
+  left_out = min(@trellis.cheapest_cut, min(@paths.cheapest_cut, @paths.cheapest_lost))
+  if again.least_lost(left_out) is none {
+    search.readings = take again.readings
+    return none
+  }
+
+  search.merge(take again.readings, proof_only(@model), proof_only(lost))
+  lost
 }
 
 // Fills the memory with the most promising paths, when there's no room for all that are needed.
