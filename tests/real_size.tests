@@ -158,6 +158,17 @@ test "a frame's best text is still returned when its checksum is too dear for th
   expect readings.any(reading => reading.text == text)
 }
 
+test "a frame's warning comes with the best text that an earlier round saw" {
+  var decoder = Decoder.new(language.model(:crc16), each(188, 196) << 10)
+  sent = decoder.model.codebook.pack_frame("I will be there in ten minutes")
+  var bits = sent.map(value => Bit { value, confidence: 53 })
+  for at in [46, 65, 79, 87, 91, 138, 152] { bits[at].value = not sent[at] }
+  expect decoder.mend_frame(bits, 1) is :dropped_paths([reading], _) and reading.cost <= 1418
+
+  var large = Decoder.new(decoder.model, 16 << 20)
+  expect large.mend_frame(bits, 1) is :complete([best]) and best.cost == 1281
+}
+
 test "memory that's too little for three readings is no reason to warn of a margin" {
   var decoder = Decoder.new(language.model(:crc16), 200_000, max_bits: 200)
   packed = decoder.model.codebook.pack(text)
