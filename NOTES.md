@@ -31,7 +31,7 @@ None.
 - Every legal text whose frame has the received length is a candidate, whatever the received headers say. Its reading has the whole repaired frame, and its letters' positions count from the frame's first bit.
 - A length that no frame has gives a complete outcome with no readings, and so does wanting none.
 - `max_bits` counts packed bits. Anything longer than a frame with that many is refused, even if no frame has its length or no readings are wanted. `TooLong` then has the number of bits that were received.
-- A frame's warning covers texts of every count, and is only given when memory ran short. The best texts that were seen are still returned, within any margin, even if they cost more than its number.
+- A frame's warning covers texts of every count, and is only given when memory ran short. The best texts that were seen are still returned, within any margin, even if they cost more than its number. Those that were seen include every text that would cost less than the number, if its checksum were the one that best fits the headers.
 - An everyday frame takes at most about three times as long as its message does with a separate header. With the demo's tables and 4 MB, three readings of a frame of up to 2,048 packed bits take under two seconds, even if all its bits are lost.
 - Take everyday frames with crc16, the demo's tables and 4 MB, over a link that flips 0.6% of the bits. Three wanted with a margin of 40 take on average at most a fifth as long as three wanted with none.
 - The longest frame of zeros, with the demo's tables or the example's, takes under 10 s with any allowance up to 128 MB. So does an undamaged frame of 21,838 spaces.

@@ -191,3 +191,24 @@ test "a text that arrived undamaged takes its place, however little memory there
     }
   }
 }
+
+// Paths are listed before they pay extra for their checksums, so one that costs less than the
+// warning's number without that has been seen, whatever it costs in all.
+test "a frame's warning comes with the best of the texts that were seen" (seed: Int, pick: u8) {
+  problem = random_problem(seed)
+  frame = problem.random_frame(seed)
+  all = problem.frame_readings(frame)
+  checksum = problem.header_costs(frame).checksum
+  model = problem.model()
+  for spare in 0..4000 by 100 {
+    var decoder = Decoder.new(model, least_memory(model, 12) + spare, max_bits: 12)
+    for (wanted, margin) in [(1, none), (4, none), (30, some(Int(pick)))] {
+      outcome = decoder.mend_frame(frame, wanted, margin)
+      expect_among(all, wanted, outcome, margin)
+      :dropped_paths(_, lost) = outcome else continue
+      for real in all.filter(real => real.cost - checksum.extra(real.checksum) < lost) {
+        expect is_placed(real, wanted, outcome, margin)
+      }
+    }
+  }
+}
