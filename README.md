@@ -136,10 +136,10 @@ To see which bits a reading changed, compare each of its `bits` with the `value`
 
 - **Switches.** Each table has a code that changes to the other alphabet. It's legal only just before a letter that the current table lacks. With `may_switch: :only_after(" -")`, it also has to follow one of those letters or begin the message.
 - **Costs** are integers, in eighths of a bit, so a reading that costs 8 more is half as likely. A reading pays for each pair of letters, and pays the confidence of each bit that it flips. If a bit is wrong with probability p, its confidence is 8 log2((1 - p) / p), which is 53 for one in a hundred. Give a lost bit 0.
-- **Outcomes.** `:complete` means that there are no better readings. `:dropped_paths` means that the memory ran short, and has the least that a lost reading could cost. Readings that cost no more than that are still the best ones. With a margin, you're only warned if a lost reading could be within it.
+- **Outcomes.** `:complete` means that there are no better readings. `:dropped_paths` means that the memory ran short, and has the least that a lost reading could cost. Readings that cost no more than that are still the best ones. A frame's warning comes with the best texts that the search saw, even if they cost more. With a margin, you're only warned if a lost reading could be within it.
 - **Undamaged texts.** If the packed bits arrive just as they were sent, the text takes its place among the readings however short the memory is, though a warning may come with it. Cheaper texts still come first, and `wanted` and the margin still apply.
 - **A reading can be wrong.** The search goes on until it has enough texts that pass the checksum, or reaches your margin, and about one in 256 passes `:crc8` by chance. A frame's readings needn't match the received checksum at all. [Even a lone reading can be wrong.](#how-far-to-trust-a-reading)
-- **Limits.** The tables can have 255 different characters between them, with codes of up to 32 bits. `max_bits` is 2,048 unless you set it, and can be up to 65,535. It counts packed bits, so a frame may be longer by its two headers. A decoder needs some 45 bytes for each of those bits, and `TooLittleMemory` gives the exact figure. The allowance doesn't count the model, a few KB of stack, or the readings and the scratch space for making them, which come to about 300 bytes for each letter of each reading, and 4 for each of its bits.
+- **Limits.** The tables can have 255 different characters between them, with codes of up to 32 bits. `max_bits` is 2,048 unless you set it, and can be up to 65,535. It counts packed bits, so a frame may be longer by its two headers. A decoder needs some 45 bytes for each of those bits, and `TooLittleMemory` gives the exact figure. The allowance doesn't count the model, a few KB of stack, or the readings and the scratch space for making them, which come to about 300 bytes for each letter of each reading, and 4 for each of its bits. A search that runs short may also make readings that then lose their places, up to three more for each one that you want.
 
 ## Speed and accuracy
 These are from bench/main.stet, which `stet build bench/main.stet -o tmp/bench` builds. Its messages have 54 to 92 characters, its statistics come from just 90 others, and it ran on one x86-64 core with 4 MB of memory.
@@ -193,6 +193,7 @@ With 32 MB, most messages and frames of 60,000 bits or more take up to about hal
   - A trellis that doesn't fit can still give the right reading.
   - Wanting more readings never casts doubt on the best ones.
   - Giving a margin causes no warning, and lifts one that's only about texts beyond it. That's tried on drawn messages and frames, at the very least memory that each needs with no margin.
+- **The texts that come with a frame's warning.** That they're the best that were seen is only tested, against the decoder that tries every string.
 - **Two ways to panic.** Your program can still run out of heap. It also panics if it passes a number that's out of range, such as a negative margin or a `max_bits` over 65,535, so check any that come from outside.
 - **Calls with no margin.** The claims above cover them. That they give the same ties and warnings as the largest margin is tested.
 - **One step of a CRC, and the logarithm.** The claims use the code's own. They're tested against published check values and long division, and at every number where the logarithm steps up.

@@ -468,9 +468,42 @@ fn Decoder.run(edit self, edit search: Search) -> Int? {
   // A warning never casts doubt on what an earlier round has settled.
   claim if result is some(lost) { lost >= search.settled }
 
+  if search.wanted == 0 { return none }
+
+  @bounds.fill(@model, search.bits)
   lost = try @run_rounds(edit search)
+  @add_held(edit search, lost)
   @add_undamaged(edit search, proof_only(lost))
   lost
+}
+
+// Adds the texts that the last finished round saw, but held back for their checksums. The round
+// that ran short may not have got to them again. Nothing of them is kept, so that round is
+// repeated.
+fn Decoder.add_held(edit self, edit search: Search, lost: Int) {
+  proved require @bounds.are_for(@model, search.bits) and search.wanted > 0
+  proved require search.header.count.highest <= search.bits.size <= @max_bits
+  proved require search.is_right(@model)
+    and search.has_all_to(@model, lost)
+    and lost >= search.settled
+  claim never panics
+  claim terminates
+  claim identical(@model, old @model) and @max_bits == old @max_bits
+  claim search.continues(old search) and search.settled == old search.settled
+  claim search.is_right(@model) and search.has_all_to(@model, lost)
+
+  // Nothing is held for a separate header, and a round that got further has seen it all again.
+  if search.header.checksum.is_certain() or search.settled <= 0 or lost > search.settled { return }
+
+  // That round cut nothing that costs less than `settled`, so this limit gives it the same paths,
+  // and they fit as they did then.
+  limit = search.settled - 1
+  goal = Goal { bits: search.bits, header: search.header, limit }
+  if not @trellis.build(@model, @bounds, goal) { return }
+
+  var again = search.restarted(proof_only(@model))
+  @collect(edit again, limit, is_final: true)
+  search.merge(take again.readings, proof_only(@model), proof_only(lost))
 }
 
 // Adds the text that the bits spell as they arrived, if any, since a search that ran short may
@@ -495,6 +528,7 @@ fn Decoder.add_undamaged(edit self, edit search: Search, lost: ProofOnly<Int>) {
 // Searches in rounds, each with a higher limit on the cost, so that an easy message takes little
 // time and memory. If paths had to be dropped, it returns the least that they could cost.
 fn Decoder.run_rounds(edit self, edit search: Search) -> Int? {
+  proved require @bounds.are_for(@model, search.bits) and search.wanted > 0
   proved require search.bits.size <= @max_bits and search.readings.is_empty()
   proved require search.header.count.highest <= search.bits.size
   claim never panics
@@ -505,10 +539,7 @@ fn Decoder.run_rounds(edit self, edit search: Search) -> Int? {
   claim search.is_right(@model) and search.has_all_but(@model, result)
   claim if result is some(lost) { lost >= search.settled }
 
-  if search.wanted == 0 { return none }
-
   header = search.header
-  @bounds.fill(@model, search.bits)
   search.settled = header.least() + @bounds.to_finish(0, @model.codebook.first, header.letters())
   proof nothing_is_below_bound(search, @model, @bounds)
   var slack = Int(header.checksum.certainty()).clamp(least_slack, first_slack)
@@ -593,7 +624,7 @@ fn Decoder.run_last_round(edit self, edit search: Search, goal: Goal) -> Int? {
 }
 
 // Adds the trellis's readings that earlier rounds didn't reach, until there are enough.
-fn Decoder.collect(edit self, edit search: Search, limit: Int) {
+fn Decoder.collect(edit self, edit search: Search, limit: Int, is_final: Bool = false) {
   proved require @bounds.are_for(@model, search.bits) and search.is_settled(@model)
   proved require @trellis.is_sound(@model)
     and @trellis.is_closed(@model, @bounds)
@@ -604,11 +635,12 @@ fn Decoder.collect(edit self, edit search: Search, limit: Int) {
   claim search.continues(old search) and search.settled == old search.settled
   claim search.is_right(@model) and every reading in search.readings { @paths.admits(reading.cost) }
   claim search.settled <= @paths.limit == min(limit, search.ceiling())
+    and @paths.is_final == is_final
   claim search.has_all_below(@model, search.reach(@trellis, @paths))
   claim @paths.limit < @paths.cheapest_cut
     and (@paths.cheapest_lost <= @paths.limit or @paths.cheapest_lost == impossible)
 
-  @paths.start(@model, @trellis, limit)
+  @paths.start(@model, @trellis, limit, is_final)
   proof listing_begins(search, @model, @bounds, @trellis, @paths)
   while search.readings.size < search.wanted {
     // Each reading is either listed, still to come from the paths, or too dear to matter.

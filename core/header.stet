@@ -92,6 +92,8 @@ internal inline fn Field.extra(self, value: Size) -> Cost {
   price(@digits[..@size], value) - @least
 }
 
+internal fn Field.is_certain(self) -> Bool { @lowest == @highest }
+
 // Returns what it would cost to change every digit of a checksum. That's 0 if they were all lost,
 // and at least `impossible` if it was given.
 internal fn Field.certainty(self) -> Int { Int(@extra(0)) + @extra(0xffff) }

@@ -33,6 +33,9 @@ internal type Paths {
   queue: Queue,
   internal readonly limit: Int = 0,
 
+  // Whether no later round will come, to list the held paths that pass the limit.
+  internal readonly is_final: Bool = false,
+
   // The least costs of the paths that were left out for passing the limit, and for lack of room.
   internal readonly cheapest_cut: Cost = impossible,
   internal readonly cheapest_lost: Cost = impossible,
@@ -53,7 +56,13 @@ internal fn Paths.new(take detours: Detours, capacity: PathId) -> Paths {
 }
 
 // Starts to list the paths of a trellis that cost no more than `limit`.
-internal fn Paths.start(edit self, model: Model, trellis: Trellis, limit: Int) {
+internal fn Paths.start(
+  edit self,
+  model: Model,
+  trellis: Trellis,
+  limit: Int,
+  is_final: Bool = false,
+) {
   spec graph = trellis.graph()
   proved require @suits(trellis.edges.size, trellis.max_bits()) and trellis.is_sound(model)
   proved require trellis.bits.size <= trellis.max_bits() and limit <= no_limit
@@ -63,6 +72,7 @@ internal fn Paths.start(edit self, model: Model, trellis: Trellis, limit: Int) {
   claim @suits(trellis.edges.size, trellis.max_bits())
     and @is_valid(model, graph)
     and @limit == limit
+    and @is_final == is_final
   claim every route: Route {
     if trellis.last is some(last) and route.from == last and route.is_legal(graph, model) {
       @is_pending(model, graph, route) or route.cost(graph, model) >= @horizon()
@@ -72,6 +82,7 @@ internal fn Paths.start(edit self, model: Model, trellis: Trellis, limit: Int) {
   @queue.clear()
   @size = 0
   @limit = limit
+  @is_final = is_final
   @cheapest_cut = impossible
   @cheapest_lost = impossible
   @routes = proof_only([])
@@ -101,7 +112,7 @@ internal fn Paths.lower_limit(edit self, model: Model, limit: Int, graph: ProofO
 }
 
 // Returns the path with the least total cost that hasn't been returned yet, apart from those that
-// were left out. That only passes the limit if paths were lost, when no later round could help.
+// were left out. That only passes the limit if the round is final, as it is once paths are lost.
 internal fn Paths.next(edit self, model: Model, trellis: Trellis, header: HeaderCosts) -> Found? {
   spec graph = trellis.graph()
   proved require @is_valid(model, graph) and header == graph.header
@@ -129,7 +140,7 @@ internal fn Paths.next(edit self, model: Model, trellis: Trellis, header: Header
 
     path = try @pop(model, trellis)
     is_held = @steps[path.id].is_held
-    if path.cost > @limit and not (is_held and @cheapest_lost < impossible) {
+    if path.cost > @limit and not (is_held and (@is_final or @cheapest_lost < impossible)) {
       @cheapest_cut = min(@cheapest_cut, path.cost)
       return none
     }

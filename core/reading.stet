@@ -131,6 +131,7 @@ internal fn reading_of(
 
   var letters = List<Letter>(), cost = 0
   var position: Size = 0, alphabet = codebook.first, before = model.boundary
+  letters.reserve(numbers.size)
   for done, number in numbers {
     spec so_far = walk(model, received, numbers[..done])
 
