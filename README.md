@@ -150,21 +150,25 @@ Each message was mended with a separate header that arrived undamaged, and then 
 |-|-:|-:|-:|-:|-:|-:|-:|-:|
 | crc8 | 3 | 0.6% | 98% | 98% | 0% | 0% | 0.8 ms | 0.9 ms |
 | crc8 | 3 | 2% | 63% | 63% | 0% | 0% | 0.7 ms | 0.8 ms |
-| crc8 | 3 | 5% | 12% | 11% | 0% | 0% | 1.1 ms | 1.3 ms |
+| crc8 | 3 | 5% | 12% | 11% | 0% | 0% | 1.2 ms | 1.4 ms |
 | crc16 | 1 | 0.6% | 100% | 100% | 0% | 0% | 0.3 ms | 0.4 ms |
 | crc16 | 1 | 2% | 90% | 89% | 3% | 3% | 0.9 ms | 1.0 ms |
-| crc16 | 1 | 5% | 38% | 36% | 24% | 19% | 3.2 ms | 3.4 ms |
+| crc16 | 1 | 5% | 38% | 36% | 24% | 20% | 3.2 ms | 3.7 ms |
 
 With `:crc16`, each reading after the right one takes about 65,000 paths, and so some 4 MB and 4 ms more. That's with varied confidences. If every bit has the same one, three readings of 60 characters take about 40 ms.
 
-With the demo's tables and 4 MB, three readings of a frame of 2,048 packed bits take up to about 30 ms. They take 2 ms if both headers are lost, and 10 ms if all the bits are. The longest frames, of 65,535 packed bits, take about 0.1 s.
+With the demo's tables and 4 MB, three readings of a frame of 2,048 packed bits take up to about 40 ms. They take 2 ms if both headers are lost, and 10 ms if all the bits are. The longest frames, of 65,535 packed bits, take about 0.1 s.
 
-With 32 MB, most messages and frames of 60,000 bits or more take up to about half a second, but some take seconds. The slowest that are known, with `:crc16`, are:
+More memory lets a hopeless search go on for longer. With 32 MB, most messages and frames of 60,000 bits or more take up to about half a second. With up to 128 MB, the longest frame from a link that's stuck at 0 takes up to about 2 s. The slowest that are known repeat a word of a few letters from end to end, and most of those frames also have every header bit confidently wrong:
 
-| Tables | Message with a separate header | Frame |
-|-|-|-|
-| The demo's | 6 s, lost from end to end | 5 s, with every header bit confidently wrong |
-| The example's | 15 s, undamaged, with one confidence for all bits | 7 s, with no statistics and all the packed bits lost |
+| Tables | Memory | Message with a separate header | Frame |
+|-|-:|-:|-:|
+| The demo's | 32 MB | 0.4 s | 0.6 s |
+| The demo's | 128 MB | 2 s | 5 s |
+| The example's | 32 MB | 0.3 s | 1 s |
+| The example's | 128 MB | 4 s | 8 s |
+
+Those are the worst of some 5,000 that were tried, with three wanted and no margin. They grow faster than the memory does, so if strangers can send you frames, allow no more memory and `max_bits` than you need.
 
 ## What's proved, checked and tested
 **Proved,** for all tables, counts, messages, allowances and margins. The claims are at the top of `Decoder.mend` and `Decoder.mend_frame`, and core/rules.stet says what a reading is.
@@ -199,7 +203,7 @@ With 32 MB, most messages and frames of 60,000 bits or more take up to about hal
 - **One step of a CRC, and the logarithm.** The claims use the code's own. They're tested against published check values and long division, and at every number where the logarithm steps up.
 - **`Decoder.new`.** That it keeps the model and `max_bits` that you give it is only tested, and so is when it finds the memory too little.
 - **What a failure says,** such as which code is at fault, is only tested. So are `count_pairs` and the brackets of `marked`.
-- **Time.** The proof that a search ends doesn't say how soon. One script runs messages and frames of 65,535 packed bits, and another allows 5 s for each long one, over four kinds of table and seven kinds of channel. It also allows an everyday frame three times as long as its message, and 2 s for a frame of 2,048 packed bits with seven kinds of damage. With a margin of 40, it allows three readings of an everyday frame a fifth of the time that they take with none.
+- **Time.** The proof that a search ends doesn't say how soon. One script runs messages and frames of 65,535 packed bits, and another allows 5 s for each long one, over four kinds of table and seven kinds of channel. It also allows an everyday frame three times as long as its message, and 2 s for a frame of 2,048 packed bits with seven kinds of damage. With a margin of 40, it allows three readings of an everyday frame a fifth of the time that they take with none. A third script allows 10 s for the longest frames of zeros and of spaces with up to 128 MB, and for 64 drawn ones that repeat a short pattern with 64 MB.
 
 The tests also compare whole answers with two decoders that share no code with the package, with ample memory and with very little, and with and without a margin. One tries every string of up to 12 bits. The other finds the exact answer for messages of some 200 bits with up to 94 different letters, and of 60 bits with up to 255. Both mend frames too, with sound, damaged, lost and junk headers. A script runs this page's two examples.
 

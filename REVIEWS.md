@@ -1,4 +1,5 @@
 # Reviews
+Each describes the code as it was then. The three bugs in these two reviews have since been fixed, and the owner has settled their questions about trust, speed, undamaged texts, switching and the readings' memory.
 
 ## 2027-01-09, after margins were added
 One small bug was found. No reading was wrong, and none was lost without a warning.
