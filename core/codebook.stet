@@ -207,6 +207,8 @@ pub fn Codebook.new(
   for number, letter in letters { numbers[letter] = u8(number) }
 
   sides = [side_of(:hebrew, hebrew, english, letters), side_of(:english, english, hebrew, letters)]
+
+  // A switch starts no code of its own table, so each side's moves are a prefix code too.
   proof moves_are_prefix_free(sides[0], :hebrew, hebrew, english, letters)
   proof moves_are_prefix_free(sides[1], :english, english, hebrew, letters)
   Codebook { letters, numbers, sides, first, checksum }

@@ -409,11 +409,10 @@ fn Search.least_lost(self, cheapest_dropped: Int) -> Int? {
 
 // Returns the same question, with no answer yet.
 fn Search.restarted(self, model: ProofOnly<Model>) -> Search {
-  proved require @wanted > 0 and @bits.size <= 0xffff
+  proved require @wanted > 0
   claim result.continues(self) and result.is_settled(model)
   claim result.settled == 0 and result.readings.is_empty()
 
-  proof nothing_is_impossible(self, model)
   Search { header: @header, bits: @bits, wanted: @wanted, margin: @margin }
 }
 

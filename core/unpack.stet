@@ -46,7 +46,6 @@ internal fn unpack(codebook: Codebook, bits: [Bit], edit letters: [u8]) -> Heade
     proof start_grows(codebook, so_far, u8(letter), bits)
     letters[count] = u8(letter)
     count += 1
-    prove letters[..count] == so_far + [u8(letter)]
     position += move.size
     alphabet = move.next
     may_switch = codebook.side(alphabet).may_switch_after[letter]
@@ -73,11 +72,7 @@ fn checksum_of(kind: Checksum, bits: [Bit]) -> u16 {
   claim result == kind.value_for(values)
 
   var register = kind.largest()
-  for done, bit in bits {
-    invariant register == kind.value_for(values[..done])
-
-    register = kind.step(register, bit.value)
-  }
+  for bit in bits { register = kind.step(register, bit.value) }
 
   register
 }

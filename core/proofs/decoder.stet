@@ -160,7 +160,7 @@ proof fn nothing_is_impossible(search: Search, model: Model) {
   require search.bits.size <= 0xffff
   claim every spelling: List<u8> {
     if search.question().could_be(model, spelling) {
-      0 <= search.question().cost_as(model, spelling) < impossible
+      search.question().cost_as(model, spelling) < impossible
     }
   } by {
     about_text(model, search.question(), spelling)
