@@ -54,5 +54,19 @@ fn main() -> u8 {
     if ties.is_empty() or ties.any(reading => reading.cost != framed[0].cost) { return 1 }
   }
 
-  0
+  if undamaged_text_is_returned(model, text) { 0 } else { 1 }
+}
+
+// With the least memory and unsure bits, the search has no hope of finding it.
+fn undamaged_text_is_returned(model: Model, text: Str) -> Bool {
+  var least = 0
+  _ = Decoder.new(model, 0, max_bits) catch e { least = e.needed }
+  var decoder = Decoder.new(model, least, max_bits)
+
+  packed = model.codebook.pack(text)
+  bits = packed.bits.map(value => Bit { value, confidence: 20 })
+  frame = model.codebook.pack_frame(text).map(value => Bit { value, confidence: 20 })
+  [decoder.mend(packed.header, bits, 3), decoder.mend_frame(frame, 3)].all(outcome => {
+    outcome is :dropped_paths(readings, _) and readings.any(reading => reading.text == text)
+  })
 }
