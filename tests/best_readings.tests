@@ -1,4 +1,4 @@
-// Rules 1 to 4, 7 and 8 at a real size, against an exact answer. The messages have hundreds of
+// Rules 1 to 4 of NOTES.md at a real size, against an exact answer. The messages have hundreds of
 // bits, and the tables have enough letters for several groups of lanes.
 import mender { Alphabet, Bit, Checksum, Code, Decoder, Header, Margin, PairCount, Table }
 import random

@@ -1,4 +1,4 @@
-// Rule 5: the allowance against what's really asked of the heap, through the public interface.
+// The allowance against what's really asked of the heap, through the public interface.
 import mender { BitCount, Bit, Checksum, Code, Codebook, Decoder, Model, Outcome, Table }
 import random
 import sim
