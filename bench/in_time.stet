@@ -5,6 +5,7 @@ import mender { Bit, Code, Codebook, Decoder, Model, Table }
 import random
 import ../demo/language
 import ../demo/radio
+import ../support/tables { empty_table, fixed_width_table, letter }
 
 // This is some ten times what the slowest search needs.
 const time_limit = 5s
@@ -60,13 +61,9 @@ fn Channel.transmit(self, bits: [Bool], edit rng: random.Rng) -> List<Bit> {
   }
 }
 
-fn letter(number: Int) -> Char { Char.of(u32(0x100 + number)) else panic("a letter") }
-
 // Every letter is as likely as the rest, and has a code of `size` bits, so ties are everywhere.
 fn even_model(count: Size, size: Int) -> Model {
-  codes = List.filled_by(count, i => Code { letter: letter(i), bits: i.to_radix(2, size) })
-  hebrew = Table { codes, switch: "1".repeat(size) }
-  Model.new(Codebook.new(hebrew, Table { codes: [], switch: "1" }, checksum: :crc16), [])
+  Model.new(Codebook.new(fixed_width_table(count, size), empty_table(), checksum: :crc16), [])
 }
 
 fn random_text(count: Size, size: Size, edit rng: random.Rng) -> Text {

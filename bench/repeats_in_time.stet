@@ -4,6 +4,7 @@
 import mender { Bit, Checksum, Code, Codebook, Decoder, Model, Table }
 import random
 import ../demo/language
+import ../support/tables { example_model }
 
 const max_bits = 65_535
 const time_limit = 10s
@@ -14,7 +15,7 @@ fn main() -> u8 {
   spaces = model.codebook.pack_frame(" ".repeat(21_838))
   for megabytes in [32, 128] {
     is_quick = is_in_time("zeros", language.model(), megabytes, received(zeros, 53), 1)
-      and is_in_time("zeros, the example's", example(:crc8), megabytes, received(zeros, 40), 1)
+      and is_in_time("zeros, the example's", example_model(), megabytes, received(zeros, 40), 1)
       and is_in_time("spaces", model, megabytes, received(spaces, 53), 3)
     if not is_quick { return 1 }
   }
@@ -23,8 +24,8 @@ fn main() -> u8 {
   for (tables, letters) in [
     (model, "אבהויל "),
     (model, "etao "),
-    (example(:crc16), "אב "),
-    (example(:crc16), "ab "),
+    (example_model(:crc16), "אב "),
+    (example_model(:crc16), "ab "),
   ] {
     for _ in 0..16 {
       (name, bits) = random_repeats(tables.codebook, letters.char_list(), edit rng)
@@ -82,14 +83,4 @@ fn is_in_time(name: Str, model: Model, megabytes: Size, bits: [Bit], wanted: Siz
 
 fn received(bits: [Bool], confidence: u8) -> List<Bit> {
   bits.map(value => Bit { value, confidence })
-}
-
-fn code(letter: Char, bits: Str) -> Code { Code { letter, bits } }
-
-// The tables and samples of README.md's examples.
-fn example(checksum: Checksum) -> Model {
-  hebrew = Table { codes: [code('א', "0"), code('ב', "10"), code(' ', "110")], switch: "111" }
-  english = Table { codes: [code('a', "0"), code('b', "10"), code(' ', "110")], switch: "111" }
-  codebook = Codebook.new(hebrew, english, checksum: checksum)
-  Model.new(codebook, mender.count_pairs(["אבא בא", "abba baba"]))
 }

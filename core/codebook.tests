@@ -1,4 +1,5 @@
 import ./toys { bits_of, table_of, toy_english, toy_hebrew }
+import ../support/tables { fixed_width_table }
 
 fn toy() -> Codebook { Codebook.new(toy_hebrew(), toy_english()) }
 
@@ -41,15 +42,7 @@ test "a bad table is refused" {
   expect Codebook.new(table_of("א1", "11"), toy_english()) fails :not_prefix_free(:hebrew, _, _)
 }
 
-fn wide_table(count: Size) -> Table {
-  codes = List.filled_by(count, i => {
-    Code { letter: Char.of(u32(0x100 + i)) else panic("a letter"), bits: i.to_radix(2, 9) }
-  })
-
-  Table { codes, switch: "1" }
-}
-
 test "the tables can have 255 different letters between them" {
-  expect Codebook.new(toy_hebrew(), wide_table(252)) succeeds
-  expect Codebook.new(toy_hebrew(), wide_table(253)) fails :too_many_letters(256)
+  expect Codebook.new(toy_hebrew(), fixed_width_table(252, 9)) succeeds
+  expect Codebook.new(toy_hebrew(), fixed_width_table(253, 9)) fails :too_many_letters(256)
 }

@@ -6,6 +6,7 @@ import ../core/exact { Exact }
 import ../core/plain { Problem }
 import ../demo/language
 import ../demo/radio
+import ../support/tables { letter }
 
 // Mends a message or a frame, expects the exact answer up to any warning, and returns whether there
 // was none.
@@ -113,8 +114,6 @@ test "the demo's tables give the best readings of a frame, with noisy or lost he
   copies = List.filled_by(2, _ => radio.transmit(header, header_noise, edit rng))
   expect_exact(problem, wanted, copies[0] + problem.bits + copies[1])
 }
-
-fn letter(number: Int) -> Char { Char.of(u32(0x100 + number)) else panic("a letter") }
 
 // Grows a prefix code for some letters by splitting codes at random, and may leave a few unused.
 fn random_table(numbers: [Int], edit rng: random.Rng) -> Table {

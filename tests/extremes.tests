@@ -1,17 +1,11 @@
 // Tables at the edges of what's allowed, through the public interface.
 import mender { Bit, Code, Codebook, Decoder, Header, Model, PairCount, Table }
-
-fn letter(number: Int) -> Char { Char.of(u32(0x100 + number)) else panic("a letter") }
-
-// The codes are the letters' numbers in `size` bits, and the switch is all ones.
-fn table_of(from: Int, count: Size, size: Int) -> Table {
-  codes = List.filled_by(count, i => Code { letter: letter(from + i), bits: i.to_radix(2, size) })
-  Table { codes, switch: "1".repeat(size) }
-}
+import ../support/tables { empty_table, even_parity_codebook, fixed_width_table, letter }
 
 test "255 letters, with moves of up to 64 bits and the largest counts" {
   size = each(8, 32)
-  codebook = Codebook.new(table_of(0, 128, size), table_of(128, 127, size), checksum: :crc16)
+  english = fixed_width_table(127, size, first: 128)
+  codebook = Codebook.new(fixed_width_table(128, size), english, checksum: :crc16)
   counts = List.filled(3, PairCount { before: letter(0), letter: letter(254), count: 0xffff_ffff })
   var decoder = Decoder.new(Model.new(codebook, counts), 2 << 20, max_bits: 300)
 
@@ -34,7 +28,7 @@ test "255 letters, with moves of up to 64 bits and the largest counts" {
 }
 
 test "tables with no letters can only send an empty text" {
-  codebook = Codebook.new(table_of(0, 0, 1), table_of(0, 0, 1))
+  codebook = Codebook.new(empty_table(), empty_table())
   var decoder = Decoder.new(Model.new(codebook, []), 10_000, max_bits: 8)
   header = codebook.pack("").header
 
@@ -52,9 +46,7 @@ test "tables with no letters can only send an empty text" {
 }
 
 test "a checksum that no text can have ends the search when the memory does" {
-  // Both letters have an even number of 1s, and crc8 shows whether that number is odd.
-  codes = [Code { letter: 'א', bits: "00" }, Code { letter: 'ב', bits: "11" }]
-  codebook = Codebook.new(Table { codes, switch: "01" }, table_of(0, 0, 1))
+  codebook = even_parity_codebook()
   var decoder = Decoder.new(Model.new(codebook, []), 200_000, max_bits: 200)
   header = codebook.pack("א".repeat(100)).header
 

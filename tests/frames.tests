@@ -3,36 +3,33 @@
 import mender {
   Bit, BitCount, Checksum, Codebook, Decoder, Margin, Model, Reading, TooLittleMemory, TooLong,
 }
-import ../core/toys { bits_of, table_of }
-
-fn codebook(checksum: Checksum = :crc8) -> Codebook {
-  Codebook.new(table_of("א0 ב10 _110", "111"), table_of("a0 b10 _110", "111"), checksum: checksum)
-}
+import ../core/toys { bits_of }
+import ../support/tables { example_codebook, example_model }
 
 // The frame of "אבא abba".
 fn frame() -> List<Bool> { bits_of("01000 10000010 0100110111010100 01000 10000010") }
 
 test "a frame is the header, the packed bits and the header again" {
-  expect codebook().pack_frame("אבא abba") == frame()
-  expect codebook().pack_frame("אב") == bits_of("10 01101011 010 10 01101011")
-  expect codebook().pack_frame("") == List.filled(16, true)
-  expect codebook(:crc4).pack_frame("א") == bits_of("1 1101 0 1 1101")
-  expect codebook(:crc16).pack_frame("a")
+  expect example_codebook().pack_frame("אבא abba") == frame()
+  expect example_codebook().pack_frame("אב") == bits_of("10 01101011 010 10 01101011")
+  expect example_codebook().pack_frame("") == List.filled(16, true)
+  expect example_codebook(:crc4).pack_frame("א") == bits_of("1 1101 0 1 1101")
+  expect example_codebook(:crc16).pack_frame("a")
     == bits_of("001 1110111111010001 1110 001 1110111111010001")
 }
 
 test "the count takes as many bits as the number of packed bits has digits" {
   (count, digits) = each((15, "1111"), (16, "10000"), (65_536, "10000000000000000"))
-  bits = codebook().pack_frame("א".repeat(count))
+  bits = example_codebook().pack_frame("א".repeat(count))
   expect bits.size == count + 2 * (digits.size + 8) and bits[..digits.size] == bits_of(digits)
 }
 
 test "a text that can't be packed can't be framed" {
-  expect codebook().pack_frame("abc") fails :unknown_letter(2)
+  expect example_codebook().pack_frame("abc") fails :unknown_letter(2)
 }
 
 fn decoder(max_bits: BitCount = 2048, memory: Size = 1 << 20) -> Decoder {
-  Decoder.new(Model.new(codebook(), mender.count_pairs(["אבא בא", "abba baba"])), memory, max_bits)
+  Decoder.new(example_model(), memory, max_bits)
 }
 
 // The bits before `lost_until` are lost, and so are those from `lost_from` on.
@@ -68,7 +65,8 @@ fn ranked(readings: [Reading]) -> Text {
 test "a reading has its whole frame, and its letters' positions count from the frame's start" {
   readings = mended(received(frame()), 2, max_bits: each(16, 2048))
   expect ranked(readings) == "112: אבא abba, 275: a bbaaba"
-  expect readings[0].bits == frame() and readings[1].bits == codebook().pack_frame("a bbaaba")
+  expect readings[0].bits == frame()
+    and readings[1].bits == example_codebook().pack_frame("a bbaaba")
   expect readings[0].letters.map(letter => letter.start) == [13, 14, 16, 17, 20, 24, 26, 28]
   expect readings[1].marked() == "[a] [bbaa]ba"
 }
@@ -125,7 +123,7 @@ test "the least memory has the text that was sent, or warns of it" {
 
 test "a margin keeps a reading that costs exactly that much more than the first" {
   (margin, expected) = each((112, "122: אבא abba"), (113, "122: אבא abba, 235: a bbaaba"))
-  packed = codebook().pack("אבא abba")
+  packed = example_codebook().pack("אבא abba")
   var own = decoder()
   outcome = own.mend(packed.header, received(packed.bits, flipped: [11]), wanted: 2, margin: margin)
   expect outcome is :complete(readings) and ranked(readings) == expected
@@ -149,7 +147,7 @@ test "the number that's wanted still caps the list" {
 }
 
 test "no margin is too large" {
-  bits = received(codebook().pack_frame("אב"))
+  bits = received(example_codebook().pack_frame("אב"))
   expect ranked(within(404, bits, 10)) == "28: אב, 432: בא"
   expect ranked(within(550, bits, 10)) == "28: אב, 432: בא, 578: אאא"
   huge = each(1 << 30, 1 << 32, Int.max_value() - 28, Int.max_value())
@@ -157,7 +155,7 @@ test "no margin is too large" {
 }
 
 test "a margin of 0 gives the readings that tie for best" {
-  var flat = Decoder.new(Model.new(codebook(), []), 1 << 20)
+  var flat = Decoder.new(Model.new(example_codebook(), []), 1 << 20)
   (wanted, count) = each((10, 5), (3, 3))
   bits = List.filled(28, Bit { value: false, confidence: 0 })
   :complete(readings) = flat.mend_frame(bits, wanted, margin: 0) else panic("1 MB is plenty")

@@ -4,6 +4,7 @@ import random
 import sim
 import ../demo/language
 import ../demo/radio
+import ../support/tables { even_parity_codebook, fixed_width_table }
 
 // The queue's buckets are inside the Decoder itself, so they're in the allowance but not the heap.
 const inline_bytes = 1024
@@ -29,14 +30,8 @@ fn bytes_for_decoder(model: Model, memory: Size, max_bits: BitCount) -> Int {
 
 // Both tables have `count` letters, with codes of `size` bits.
 fn model_of(count: Size, size: Int, checksum: Checksum) -> Model {
-  tables = [0x100, 0x200].map(first => Table {
-    codes: List.filled_by(count, i => {
-      Code { letter: Char.of(u32(first + i)) else panic("a letter"), bits: i.to_radix(2, size) }
-    }),
-    switch: "1".repeat(size),
-  })
-
-  Model.new(Codebook.new(tables[0], tables[1], checksum: checksum), [])
+  english = fixed_width_table(count, size, first: count)
+  Model.new(Codebook.new(fixed_width_table(count, size), english, checksum: checksum), [])
 }
 
 test "a decoder takes its allowance and no more" {
@@ -51,9 +46,7 @@ test "a decoder takes its allowance and no more" {
 }
 
 test "a search that finds no reading allocates nothing, however many paths it tries" {
-  // Both letters have an even number of 1s, and crc8 shows whether that number is odd.
-  codes = [Code { letter: 'א', bits: "00" }, Code { letter: 'ב', bits: "11" }]
-  codebook = Codebook.new(Table { codes, switch: "01" }, Table { codes: [], switch: "1" })
+  codebook = even_parity_codebook()
   var decoder = Decoder.new(Model.new(codebook, []), each(20_000, 400_000), max_bits: 200)
   var header = codebook.pack("א".repeat(100)).header
   header.checksum ^= 1

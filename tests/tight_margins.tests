@@ -2,17 +2,12 @@
 // at risk where the memory is just enough with no margin.
 import mender { Bit, Checksum, Codebook, Decoder, Header, Margin, Model, Outcome, Reading }
 import random
-import ../core/toys { table_of }
 import ../demo/language
+import ../support/tables { example_codebook, example_counts, example_model }
 
 fn costs(readings: [Reading]) -> List<Int> { readings.map(reading => reading.cost) }
 
 fn clean(bits: [Bool]) -> List<Bit> { bits.map(value => Bit { value, confidence: 40 }) }
-
-// The tables of README.md's examples.
-fn example_codebook(checksum: Checksum = :crc8) -> Codebook {
-  Codebook.new(table_of("א0 ב10 _110", "111"), table_of("a0 b10 _110", "111"), checksum: checksum)
-}
 
 test "a message that's complete with no margin keeps a reading that's just within one" {
   set_time_limit(120s)
@@ -35,7 +30,7 @@ test "a message that's complete with no margin keeps a reading that's just withi
 
 test "a frame that's complete with no margin has the same costs with a wide one" {
   set_time_limit(120s)
-  model = Model.new(example_codebook(), mender.count_pairs(["אבא בא", "abba baba"]))
+  model = example_model()
   var bits = clean(model.codebook.pack_frame("abba אבא בא"))
   bits[5] = Bit { value: not bits[5].value, confidence: 10 }
   var complete_count = 0
@@ -77,8 +72,8 @@ fn Call.least_memory(self) -> Size {
 // Few different confidences make many ties, and it's those that decide how much room is needed.
 fn random_call(seed: Int) -> Call {
   var rng = random.new(seed)
-  samples: List<Str> = if rng.chance(0.5) { ["אבא בא", "abba baba"] } else { [] }
-  model = Model.new(example_codebook(Checksum.all[rng.below(2)]), mender.count_pairs(samples))
+  counts = if rng.chance(0.5) { example_counts() } else { [] }
+  model = Model.new(example_codebook(Checksum.all[rng.below(2)]), counts)
   letters = "אב ab".char_list()
   text = List.filled_by(rng.between(4, 14), _ => "{letters[rng.below(letters.size)]}").join("")
   packed = model.codebook.pack(text)
