@@ -4,6 +4,7 @@ import mender { Bit, Checksum, Decoder, Model }
 import random
 import ../demo/language
 import ../demo/radio
+import ../support/calls { readings_of }
 
 const sentence = "see you at the station אני מגיע בעוד עשר דקות "
 
@@ -75,9 +76,7 @@ fn long_frames_are_in_time(model: Model, name: Str) -> Bool {
     outcome = decoder.mend_frame(bits, 3)
     time = Clock.monotonic() - start
     Console.print("{name}, {damage}: {time}")
-    if time >= 2s or outcome is not (:complete([_, _, _]) | :dropped_paths([_, _, _], _)) {
-      return false
-    }
+    if time >= 2s or readings_of(outcome).size != 3 { return false }
   }
 
   true

@@ -5,6 +5,7 @@ import mender { Checksum, Decoder, Margin }
 import random
 import ../demo/language
 import ../demo/radio
+import ../support/calls { readings_of }
 
 const messages: List<Text> = [
   "אני אגיע מחר בבוקר עם ה-laptop החדש, תחכו לי ליד המשרד",
@@ -51,10 +52,7 @@ fn Way.measure(self, checksum: Checksum, wanted: Size, noise: F64, memory: Size,
 
     time += Clock.monotonic() - start
 
-    readings = match outcome {
-      :complete(readings) | :dropped_paths(readings, _) => readings
-    }
-
+    readings = readings_of(outcome)
     right += Int(readings.first()?.text == text)
     listed += Int(readings.any(reading => reading.text == text))
     dropped += Int(outcome is :dropped_paths(_, _))

@@ -1,9 +1,10 @@
 // Mends the longest frames that repeat a short pattern, with generous memory, and exits with 1 as
 // soon as one takes longer than NOTES.md allows. Their paths run side by side from end to end, so a
 // search that followed each path back would take minutes.
-import mender { Bit, Checksum, Code, Codebook, Decoder, Model, Table }
+import mender { Bit, Codebook, Decoder, Model }
 import random
 import ../demo/language
+import ../support/calls { readings_of }
 import ../support/tables { example_model }
 
 const max_bits = 65_535
@@ -75,10 +76,7 @@ fn is_in_time(name: Str, model: Model, megabytes: Size, bits: [Bit], wanted: Siz
   outcome = decoder.mend_frame(bits, wanted)
   time = Clock.monotonic() - start
   Console.print("{name}, {megabytes} MB: {time}")
-  match outcome {
-    :complete(readings) | :dropped_paths(readings, _) =>
-      time < time_limit and readings.size == wanted
-  }
+  time < time_limit and readings_of(outcome).size == wanted
 }
 
 fn received(bits: [Bool], confidence: u8) -> List<Bit> {

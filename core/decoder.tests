@@ -1,4 +1,5 @@
 import random
+import ../support/calls { cheapest_lost, least_memory, readings_of }
 import ./plain { Candidate, Problem, random_problem }
 
 // Checks an outcome against the plain decoder, which may break ties another way.
@@ -7,11 +8,8 @@ fn expect_right(problem: Problem, wanted: Size, outcome: Outcome) {
 }
 
 fn expect_among(all: [Candidate], wanted: Size, outcome: Outcome, margin: Int? = none) {
-  (readings, lost) = match outcome {
-    :complete(readings) => (readings, Int.max_value())
-    :dropped_paths(readings, lost) => (readings, lost)
-  }
-
+  readings = readings_of(outcome)
+  lost = cheapest_lost(outcome)
   expect readings.size <= wanted and readings.is_sorted_by(reading => reading.cost)
   expect Set.of(readings.map(reading => reading.text)).size == readings.size
   for reading in readings {
@@ -39,10 +37,7 @@ fn expect_among(all: [Candidate], wanted: Size, outcome: Outcome, margin: Int? =
 
 // Whether a text is returned, or is left out for a reason other than a warning.
 fn is_placed(real: Candidate, wanted: Size, outcome: Outcome, margin: Int?) -> Bool {
-  readings = match outcome {
-    :complete(readings) | :dropped_paths(readings, _) => readings
-  }
-
+  readings = readings_of(outcome)
   readings.any(reading => reading.text == real.text)
     or readings.count(reading => reading.cost <= real.cost) == wanted
     or is_too_dear(readings, margin, real.cost)
@@ -56,11 +51,6 @@ fn is_too_dear(readings: [Reading], margin: Int?, cost: Int) -> Bool {
 fn margins_for(all: [Candidate], pick: u8) -> List<Int> {
   gap = if all.is_empty() { 0 } else { all[Int(pick) % all.size].cost - all[0].cost }
   [0, max(gap - 1, 0), gap, Int.max_value()]
-}
-
-fn least_memory(model: Model, max_bits: BitCount) -> Size {
-  _ = Decoder.new(model, 0, max_bits) catch e { return e.needed }
-  panic("no decoder fits in no memory")
 }
 
 test "with enough memory, the readings are the best that there are" (seed: Int, wanted: u8) {

@@ -4,6 +4,7 @@ import mender { Bit, Decoder, Model }
 import random
 import ../demo/language
 import ../demo/radio
+import ../support/calls { least_memory, readings_of }
 
 const max_bits = 65_535
 const sentence = "see you at the station אני מגיע בעוד עשר דקות "
@@ -28,29 +29,20 @@ fn main() -> u8 {
     start = Clock.monotonic()
     outcome = decoder.mend(packed.header, bits, 2)
     time = Clock.monotonic() - start
-    readings = match outcome {
-      :complete(readings) | :dropped_paths(readings, _) => readings
-    }
-
+    readings = readings_of(outcome)
     Console.print("{name}: {bits.size} bits, {readings.size} readings in {time}")
     if name == "quiet" and readings.first()?.text != text { return 1 }
     if name != "quiet" and outcome is :complete(_) { return 1 }
 
     // The frame's headers are lost.
     frame = radio.add_headers(model.codebook.pack_frame(text), bits, 1e9, edit rng)
-    framed = match decoder.mend_frame(frame, 2) {
-      :complete(found) | :dropped_paths(found, _) => found
-    }
-
+    framed = readings_of(decoder.mend_frame(frame, 2))
     Console.print("{name}, framed: {frame.size} bits, {framed.size} readings")
     if framed.size != 2 or framed.any(reading => reading.bits.size != frame.size) { return 1 }
     if name == "quiet" and framed[0].cost > readings[0].cost { return 1 }
 
     // A margin of 0 leaves the best reading, and any that ties with it.
-    ties = match decoder.mend_frame(frame, 2, margin: 0) {
-      :complete(found) | :dropped_paths(found, _) => found
-    }
-
+    ties = readings_of(decoder.mend_frame(frame, 2, margin: 0))
     if ties.is_empty() or ties.any(reading => reading.cost != framed[0].cost) { return 1 }
   }
 
@@ -59,10 +51,7 @@ fn main() -> u8 {
 
 // With the least memory and unsure bits, the search has no hope of finding it.
 fn undamaged_text_is_returned(model: Model, text: Str) -> Bool {
-  var least = 0
-  _ = Decoder.new(model, 0, max_bits) catch e { least = e.needed }
-  var decoder = Decoder.new(model, least, max_bits)
-
+  var decoder = Decoder.new(model, least_memory(model, max_bits), max_bits)
   packed = model.codebook.pack(text)
   bits = packed.bits.map(value => Bit { value, confidence: 20 })
   frame = model.codebook.pack_frame(text).map(value => Bit { value, confidence: 20 })

@@ -6,6 +6,7 @@ import ../core/exact { Exact }
 import ../core/plain { Problem }
 import ../demo/language
 import ../demo/radio
+import ../support/calls { cheapest_lost, least_memory, readings_of }
 import ../support/tables { letter }
 
 // Mends a message or a frame, expects the exact answer up to any warning, and returns whether there
@@ -23,11 +24,8 @@ fn is_mended_fully(
     decoder.mend(problem.header, problem.bits, wanted, margin)
   }
 
-  (readings, lost) = match outcome {
-    :complete(readings) => (readings, Int.max_value())
-    :dropped_paths(readings, lost) => (readings, lost)
-  }
-
+  readings = readings_of(outcome)
+  lost = cheapest_lost(outcome)
   expect readings.size <= wanted and readings.is_sorted_by(reading => reading.cost)
   expect Set.of(readings.map(reading => reading.text)).size == readings.size
   for reading in readings {
@@ -56,9 +54,7 @@ fn is_mended_fully(
 fn expect_exact(problem: Problem, wanted: Size, take frame: List<Bit>? = none) {
   model = problem.model()
   exact = Exact.new(problem, frame)
-  var least = 0
-  _ = Decoder.new(model, 0, problem.bits.size) catch e { least = e.needed }
-
+  least = least_memory(model, problem.bits.size)
   for spare in [0, 3000, 20_000, 100_000, 16 << 20] {
     var decoder = Decoder.new(model, least + spare, problem.bits.size)
     expect is_mended_fully(problem, exact, edit decoder, wanted) or spare < 16 << 20

@@ -1,9 +1,8 @@
 // Frames and margins, with the tables and samples of README.md's example, through the public
 // interface.
-import mender {
-  Bit, BitCount, Checksum, Codebook, Decoder, Margin, Model, Reading, TooLittleMemory, TooLong,
-}
+import mender { Bit, BitCount, Decoder, Margin, Model, Reading, TooLong }
 import ../core/toys { bits_of }
+import ../support/calls { cheapest_lost, costs_of, least_memory, ranked, readings_of }
 import ../support/tables { example_codebook, example_model }
 
 // The frame of "אבא abba".
@@ -58,10 +57,6 @@ fn within(margin: Margin, bits: [Bit], wanted: Size) -> List<Reading> {
   readings
 }
 
-fn ranked(readings: [Reading]) -> Text {
-  readings.map(reading => "{reading.cost}: {reading.text}").join(", ")
-}
-
 test "a reading has its whole frame, and its letters' positions count from the frame's start" {
   readings = mended(received(frame()), 2, max_bits: each(16, 2048))
   expect ranked(readings) == "112: אבא abba, 275: a bbaaba"
@@ -112,13 +107,9 @@ test "the limit on bits counts packed bits" {
 }
 
 test "the least memory has the text that was sent, or warns of it" {
-  var least = 0
-  _ = decoder(16, 0) catch TooLittleMemory { needed } { least = needed }
-  var small = decoder(16, least)
-  expect match small.mend_frame(received(frame(), flipped: [4, 33]), 2) {
-    :dropped_paths(_, lost) if lost <= 132 => true
-    :complete(readings) | :dropped_paths(readings, _) => ranked(readings[..1]) == "132: אבא abba"
-  }
+  var small = decoder(16, least_memory(example_model(), 16))
+  outcome = small.mend_frame(received(frame(), flipped: [4, 33]), 2)
+  expect cheapest_lost(outcome) <= 132 or ranked(readings_of(outcome)[..1]) == "132: אבא abba"
 }
 
 test "a margin keeps a reading that costs exactly that much more than the first" {
@@ -143,7 +134,7 @@ test "a frame's margin covers texts of every count, and only those that it keeps
 test "the number that's wanted still caps the list" {
   bits = received(frame(), lost_until: 13, lost_from: 29)
   wanted = each(0..=2)
-  expect within(1000, bits, wanted).map(reading => reading.cost) == [112, 150][..wanted]
+  expect costs_of(within(1000, bits, wanted)) == [112, 150][..wanted]
 }
 
 test "no margin is too large" {

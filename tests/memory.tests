@@ -1,9 +1,10 @@
 // The allowance against what's really asked of the heap, through the public interface.
-import mender { BitCount, Bit, Checksum, Code, Codebook, Decoder, Model, Outcome, Table }
+import mender { Bit, BitCount, Checksum, Codebook, Decoder, Model, Outcome }
 import random
 import sim
 import ../demo/language
 import ../demo/radio
+import ../support/calls { least_memory, readings_of }
 import ../support/tables { even_parity_codebook, fixed_width_table }
 
 // The queue's buckets are inside the Decoder itself, so they're in the allowance but not the heap.
@@ -11,11 +12,6 @@ const inline_bytes = 1024
 
 // Some is kept back for short lists, and each share of the rest is rounded down to whole items.
 const most_unused = 140
-
-fn least_memory(model: Model, max_bits: BitCount) -> Size {
-  _ = Decoder.new(model, 0, max_bits) catch e { return e.needed }
-  panic("no decoder fits in no memory")
-}
 
 // The model is moved in, so that no copy of it is counted.
 fn bytes_for_decoder(model: Model, memory: Size, max_bits: BitCount) -> Int {
@@ -63,13 +59,10 @@ test "beyond the allowance, a search only allocates for the readings that it ret
   var rng = random.new(1)
   bits = radio.transmit(packed.bits, each(0.3, 0.6, 2.0), edit rng)
 
-  var found = 0
+  var outcome: Outcome? = none
   wanted = each(1, 5)
-  allocated = sim.bytes_allocated(() => {
-    found = match decoder.mend(packed.header, bits, wanted) {
-      :complete(readings) | :dropped_paths(readings, _) => readings.size
-    }
-  })
+  allocated = sim.bytes_allocated(() => outcome = decoder.mend(packed.header, bits, wanted))
+  found = readings_of(outcome else panic("it has run")).size
 
   // This counts all that's asked for, including what's freed again as the readings are marked.
   expect allocated <= found * (300 * packed.header.letter_count + 4 * bits.size)
@@ -86,9 +79,6 @@ test "beyond the allowance, mending a frame only allocates for the readings that
   wanted = each(0, 1, 5)
   margin = each(none, some(10))
   allocated = sim.bytes_allocated(() => outcome = decoder.mend_frame(bits, wanted, margin))
-  readings = match outcome else panic("it has run") {
-    :complete(readings) | :dropped_paths(readings, _) => readings
-  }
-
+  readings = readings_of(outcome else panic("it has run"))
   expect allocated <= readings.sum(reading => 300 * reading.letters.size + 4 * bits.size)
 }

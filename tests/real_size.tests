@@ -1,18 +1,12 @@
 // Messages of a real size, through the public interface. They're too long for the plain decoder, so
 // these compare with the message that was sent, and with a search that has more memory.
-import mender { Bit, Checksum, Decoder, Outcome, Packed, Reading }
+import mender { Bit, Checksum, Decoder, Outcome, Packed }
 import random
 import ../demo/language
 import ../demo/radio
+import ../support/calls { cheapest_lost, costs_of, readings_of }
 
 const text = "נתראה ב-Zoom at 8, תודה"
-
-fn parts(outcome: Outcome) -> (List<Reading>, Int) {
-  match outcome {
-    :complete(readings) => (readings, Int.max_value())
-    :dropped_paths(readings, lost) => (readings, lost)
-  }
-}
 
 fn clean(packed: Packed) -> List<Bit> { packed.bits.map(value => Bit { value, confidence: 60 }) }
 
@@ -32,7 +26,7 @@ test "a burst of lost bits is filled in" {
   packed = decoder.model.codebook.pack(text)
   var bits = clean(packed)
   bits[40..52].fill(Bit { value: false, confidence: 0 })
-  expect parts(decoder.mend(packed.header, bits, 1)).0[0].text == text
+  expect readings_of(decoder.mend(packed.header, bits, 1))[0].text == text
 }
 
 test "less memory gives the same readings, up to the cost that it warns of" (seed: Int) {
@@ -47,16 +41,17 @@ test "less memory gives the same readings, up to the cost that it warns of" (see
   expect best.size == 3
 
   var small = Decoder.new(model, 40_000 + rng.below(60_000), max_bits: 200)
-  (readings, lost) = parts(small.mend(packed.header, bits, 3))
+  outcome = small.mend(packed.header, bits, 3)
+  readings = readings_of(outcome)
   for i, reading in best {
-    if reading.cost < lost { expect readings[i].cost == reading.cost }
+    if reading.cost < cheapest_lost(outcome) { expect readings[i].cost == reading.cost }
     if readings.get(i) is some(found) { expect found.cost >= reading.cost }
   }
 
   // The message itself is missing only if the list is full of ones as good. With no noise it's the
   // best reading of its own bits, which gives the cost of its letters.
   sure = packed.bits.map(value => Bit { value, confidence: 255 })
-  var sent_cost = parts(large.mend(packed.header, sure, 1)).0[0].cost
+  var sent_cost = readings_of(large.mend(packed.header, sure, 1))[0].cost
   for i, bit in bits {
     if bit.value != packed.bits[i] { sent_cost += bit.confidence }
   }
@@ -97,8 +92,7 @@ test "a warning vouches for every reading that a shorter search would" (seed: In
 
 // Returns how many of the readings are certain to be the best.
 fn vouched_count(outcome: Outcome) -> Size {
-  (readings, lost) = parts(outcome)
-  readings.count(reading => reading.cost <= lost)
+  readings_of(outcome).count(reading => reading.cost <= cheapest_lost(outcome))
 }
 
 test "an odd text is still found and vouched for when its trellis doesn't fit" {
@@ -190,12 +184,12 @@ test "a margin never causes a warning, and lifts one that's only about texts bey
   var decoder = Decoder.new(model, 40_000 + rng.below(200_000), max_bits: 200)
   margin = rng.below(60)
 
-  (readings, lost) = parts(decoder.mend_frame(bits, 3))
+  outcome = decoder.mend_frame(bits, 3)
+  readings = readings_of(outcome)
   best = readings.first() else return
-  if lost <= best.cost + margin { return }
+  if cheapest_lost(outcome) <= best.cost + margin { return }
   expect decoder.mend_frame(bits, 3, margin) is :complete(kept)
-    and kept.map(reading => reading.cost)
-      == readings.map(reading => reading.cost).filter(cost => cost <= best.cost + margin)
+    and costs_of(kept) == costs_of(readings).filter(cost => cost <= best.cost + margin)
 }
 
 test "once the first reading is known, paths beyond the margin don't crowd out those within it" {

@@ -1,11 +1,10 @@
 // A margin never turns a complete outcome into a warning, through the public interface. That's only
 // at risk where the memory is just enough with no margin.
-import mender { Bit, Checksum, Codebook, Decoder, Header, Margin, Model, Outcome, Reading }
+import mender { Bit, Checksum, Decoder, Header, Margin, Model, Outcome }
 import random
 import ../demo/language
+import ../support/calls { costs_of }
 import ../support/tables { example_codebook, example_counts, example_model }
-
-fn costs(readings: [Reading]) -> List<Int> { readings.map(reading => reading.cost) }
 
 fn clean(bits: [Bool]) -> List<Bit> { bits.map(value => Bit { value, confidence: 40 }) }
 
@@ -20,7 +19,7 @@ test "a message that's complete with no margin keeps a reading that's just withi
     if decoder.mend(packed.header, clean(packed.bits), 2) is not :complete(_) { continue }
     complete_count += 1
     expect decoder.mend(packed.header, clean(packed.bits), 2, margin: 80) is :complete(readings)
-      and costs(readings) == [1560, 1640]
+      and costs_of(readings) == [1560, 1640]
       and readings[0].text == text
   }
 
@@ -39,7 +38,7 @@ test "a frame that's complete with no margin has the same costs with a wide one"
     if decoder.mend_frame(bits, 5) is not :complete(_) { continue }
     complete_count += 1
     expect decoder.mend_frame(bits, 5, margin: 200) is :complete(readings)
-      and costs(readings) == [162, 334, 339, 344, 346]
+      and costs_of(readings) == [162, 334, 339, 344, 346]
   }
 
   expect 0 < complete_count <= 120
@@ -58,7 +57,7 @@ fn Call.outcome(self, memory: Size, margin: Margin? = none) -> Outcome {
 }
 
 // Returns an allowance that's complete with no margin, though one byte less isn't.
-fn Call.least_memory(self) -> Size {
+fn Call.least_for_no_warning(self) -> Size {
   var low = 0, high = 1 << 20
   while high - low > 1 {
     middle = (low + high) / 2
@@ -98,14 +97,14 @@ fn random_call(seed: Int) -> Call {
 test "the least memory that's complete with no margin is complete with any" (seed: Int) {
   set_time_limit(120s)
   call = random_call(seed)
-  memory = call.least_memory()
+  memory = call.least_for_no_warning()
   :complete(all) = call.outcome(memory) else panic("1 MB is plenty")
   first = all.first() else return
   for reading in all {
     for more in [0, 1, 20] {
       margin = reading.cost - first.cost + more
       expect call.outcome(memory, margin) is :complete(kept)
-        and costs(kept) == costs(all).filter(cost => cost <= first.cost + margin)
+        and costs_of(kept) == costs_of(all).filter(cost => cost <= first.cost + margin)
     }
   }
 }

@@ -1,6 +1,7 @@
 // Texts that arrive undamaged, with the demo's tables, through the public interface.
-import mender { Bit, Decoder, Margin, Model, Outcome, Reading }
+import mender { Bit, Decoder, Margin, Outcome, Reading }
 import ../demo/language
+import ../support/calls { least_memory, readings_of }
 
 fn clean(bits: [Bool]) -> List<Bit> { bits.map(value => Bit { value, confidence: 53 }) }
 
@@ -17,17 +18,6 @@ fn outcomes(
     decoder.mend(packed.header, clean(packed.bits), wanted, margin),
     decoder.mend_frame(clean(frame), wanted, margin),
   ]
-}
-
-fn readings_of(outcome: Outcome) -> List<Reading> {
-  match outcome {
-    :complete(readings) | :dropped_paths(readings, _) => readings
-  }
-}
-
-fn least_memory(model: Model) -> Size {
-  _ = Decoder.new(model, 0) catch e { return e.needed }
-  panic("no decoder fits in no memory")
 }
 
 const prose = [
@@ -52,7 +42,7 @@ test "undamaged prose is returned, though the search runs short before it gets t
 test "the least memory returns an undamaged text, if any readings are wanted" {
   text = "We are stuck near עפולה and need a ride home"
   model = language.model(:crc16)
-  var decoder = Decoder.new(model, least_memory(model))
+  var decoder = Decoder.new(model, least_memory(model, 2048))
   for outcome in outcomes(edit decoder, text, 1) + outcomes(edit decoder, text, 3, margin: 40) {
     expect readings_of(outcome) is [first, ..] and first.text == text and first.cost == 1588
   }
