@@ -5,6 +5,8 @@ import random
 import ../demo/language
 import ../demo/radio
 import ../support/calls { readings_of }
+import ../support/link { add_headers, lost_bit, undamaged }
+import ../support/tables { text_of_size }
 
 const sentence = "see you at the station אני מגיע בעוד עשר דקות "
 
@@ -33,7 +35,7 @@ fn everyday_frames_keep_up(model: Model, checksum: Checksum) -> Bool {
   var separate = 0s, framed = 0s
   for _ in 0..1000 {
     bits = radio.transmit(packed.bits, 0.5, edit rng)
-    frame = radio.add_headers(sent, bits, 0.5, edit rng)
+    frame = add_headers(sent, bits, :noisy(0.5), edit rng)
     start = Clock.monotonic()
     _ = decoder.mend(packed.header, bits, wanted)
     middle = Clock.monotonic()
@@ -68,7 +70,7 @@ fn margin_saves_time() -> Bool {
 
 fn long_frames_are_in_time(model: Model, name: Str) -> Bool {
   var decoder = Decoder.new(model, 4 << 20), rng = random.new(1)
-  text = language.text_of_size(model, sentence.repeat(9), 2048)
+  text = text_of_size(model, sentence.repeat(9), 2048)
   sent = model.codebook.pack_frame(text)
   for damage in Damage.all {
     bits = damage.apply(sent, (sent.size - 2048) / 2, edit rng)
@@ -87,10 +89,7 @@ fn Damage.apply(self, sent: [Bool], header_size: Size, edit rng: random.Rng) -> 
   List.filled_by(sent.size, at => {
     is_header = at < header_size or at >= sent.size - header_size
     match (self, is_header) {
-      (:lost_bits, _) | (:lost_headers, true) | (:lost_text, false) => Bit {
-        value: false,
-        confidence: 0,
-      }
+      (:lost_bits, _) | (:lost_headers, true) | (:lost_text, false) => lost_bit
       (:wrong_headers, true) => Bit { value: not sent[at], confidence: 255 }
       (:junk, _) => Bit { value: rng.chance(0.5), confidence: 255 }
       else => Bit { value: sent[at], confidence: 40 }

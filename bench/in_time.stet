@@ -1,10 +1,11 @@
 // Mends messages and frames of about 60,000 bits, for each kind of table and of channel, with
 // memory for a million paths. A search whose time grew with the length times the memory would take
 // minutes, so it exits with 1 as soon as one is slow.
-import mender { Bit, Code, Codebook, Decoder, Model, Table }
+import mender { Bit, Codebook, Decoder, Model }
 import random
 import ../demo/language
 import ../demo/radio
+import ../support/link { undamaged }
 import ../support/tables { empty_table, fixed_width_table, letter }
 
 // This is some ten times what the slowest search needs.
@@ -51,8 +52,8 @@ fn Channel.transmit(self, bits: [Bool], edit rng: random.Rng) -> List<Bit> {
   match self {
     :soft_quiet => radio.transmit(bits, 0.3, edit rng)
     :soft_noisy => radio.transmit(bits, 0.7, edit rng)
-    :hard_clean => bits.map(value => Bit { value, confidence: 53 })
-    :hard_certain => bits.map(value => Bit { value, confidence: 255 })
+    :hard_clean => undamaged(bits, 53)
+    :hard_certain => undamaged(bits, 255)
     :hard_noisy => bits.map(value => Bit { value: value != rng.chance(0.01), confidence: 53 })
     :bursts => List.filled_by(bits.size, i => {
       Bit { value: bits[i], confidence: if i % 500 < 20 { 0 } else { 53 } }

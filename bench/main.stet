@@ -6,6 +6,7 @@ import random
 import ../demo/language
 import ../demo/radio
 import ../support/calls { readings_of }
+import ../support/link { add_headers }
 
 const messages: List<Text> = [
   "אני אגיע מחר בבוקר עם ה-laptop החדש, תחכו לי ליד המשרד",
@@ -41,8 +42,8 @@ fn Way.measure(self, checksum: Checksum, wanted: Size, noise: F64, memory: Size,
     text = messages[trial % messages.size]
     packed = decoder.model.codebook.pack(text)
     received = radio.transmit(packed.bits, noise, edit rng)
-    frame =
-      radio.add_headers(decoder.model.codebook.pack_frame(text), received, noise, edit header_rng)
+    sent = decoder.model.codebook.pack_frame(text)
+    frame = add_headers(sent, received, :noisy(noise), edit header_rng)
 
     start = Clock.monotonic()
     outcome = match self {

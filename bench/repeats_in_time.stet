@@ -5,6 +5,7 @@ import mender { Bit, Codebook, Decoder, Model }
 import random
 import ../demo/language
 import ../support/calls { readings_of }
+import ../support/link { undamaged }
 import ../support/tables { example_model }
 
 const max_bits = 65_535
@@ -15,9 +16,9 @@ fn main() -> u8 {
   model = language.model(:crc16)
   spaces = model.codebook.pack_frame(" ".repeat(21_838))
   for megabytes in [32, 128] {
-    is_quick = is_in_time("zeros", language.model(), megabytes, received(zeros, 53), 1)
-      and is_in_time("zeros, the example's", example_model(), megabytes, received(zeros, 40), 1)
-      and is_in_time("spaces", model, megabytes, received(spaces, 53), 3)
+    is_quick = is_in_time("zeros", language.model(), megabytes, undamaged(zeros, 53), 1)
+      and is_in_time("zeros, the example's", example_model(), megabytes, undamaged(zeros, 40), 1)
+      and is_in_time("spaces", model, megabytes, undamaged(spaces, 53), 3)
     if not is_quick { return 1 }
   }
 
@@ -50,14 +51,14 @@ fn random_repeats(codebook: Codebook, letters: [Char], edit rng: random.Rng) -> 
     pattern = List.filled_by(rng.between(1, 6), _ => rng.chance(0.5))
     size = max_bits + 2 * header_size
     bits = List.filled_by(size, at => pattern[at % pattern.size])
-    return ("{pattern}, confidence {confidence}", received(bits, confidence))
+    return ("{pattern}, confidence {confidence}", undamaged(bits, confidence))
   }
 
   word = List.filled_by(rng.between(1, 3), _ => "{letters[rng.below(letters.size)]}").join("")
 
   // Only the first copy needs a switch, and that has 32 bits at most.
   word_size = codebook.pack(word.repeat(2)).bits.size - codebook.pack(word).bits.size
-  var bits = received(codebook.pack_frame(word.repeat((max_bits - 32) / word_size)), confidence)
+  var bits = undamaged(codebook.pack_frame(word.repeat((max_bits - 32) / word_size)), confidence)
   if kind == :wrong_headers {
     for i in 0..header_size {
       for at in [i, bits.size - 1 - i] {
@@ -77,8 +78,4 @@ fn is_in_time(name: Str, model: Model, megabytes: Size, bits: [Bit], wanted: Siz
   time = Clock.monotonic() - start
   Console.print("{name}, {megabytes} MB: {time}")
   time < time_limit and readings_of(outcome).size == wanted
-}
-
-fn received(bits: [Bool], confidence: u8) -> List<Bit> {
-  bits.map(value => Bit { value, confidence })
 }

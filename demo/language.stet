@@ -20,12 +20,6 @@ pub fn english() -> Table {
 
 pub fn counts() -> List<PairCount> { mender.count_pairs(sample.lines()) }
 
-// Fills up a text that ends in Hebrew, with spaces of 3 bits and letters of 4.
-pub fn text_of_size(model: Model, start: Str, bit_count: Size) -> Text {
-  left = bit_count - model.codebook.pack(start).bits.size
-  start + "א".repeat(left % 3) + " ".repeat(left / 3 - left % 3)
-}
-
 // Each line has a code, and then a letter, "_" for the space, or "switch".
 fn table_of(lines: Str) -> Table {
   var table = Table { codes: [], switch: "" }

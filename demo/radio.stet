@@ -11,10 +11,3 @@ pub fn transmit(bits: [Bool], noise: F64, edit rng: random.Rng) -> List<Bit> {
     Bit { value: level > 0.0, confidence: u8((8.0 * log2_odds).round().to_int_clamped(0, 255)) }
   })
 }
-
-// Sends a frame's two headers, and puts them round its packed bits, which have arrived already. So
-// a frame can be compared with a message that had just the same noise.
-pub fn add_headers(frame: [Bool], packed: [Bit], noise: F64, edit rng: random.Rng) -> List<Bit> {
-  header = frame[..(frame.size - packed.size) / 2]
-  transmit(header, noise, edit rng) + packed + transmit(header, noise, edit rng)
-}

@@ -34,4 +34,10 @@ pub fn even_parity_codebook() -> Codebook {
   Codebook.new(Table { codes: [code('א', "00"), code('ב', "11")], switch: "01" }, empty_table())
 }
 
+// Fills up a text that ends in Hebrew, for the demo's tables. Their space has 3 bits, and א has 4.
+pub fn text_of_size(model: Model, start: Str, bit_count: Size) -> Text {
+  left = bit_count - model.codebook.pack(start).bits.size
+  start + "א".repeat(left % 3) + " ".repeat(left / 3 - left % 3)
+}
+
 fn code(letter: Char, bits: Str) -> Code { Code { letter, bits } }

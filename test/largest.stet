@@ -1,22 +1,24 @@
 // Mends the longest message and frame that the package allows, from nearly clean to entirely lost.
 // It exits with 1 if an answer is wrong.
-import mender { Bit, Decoder, Model }
+import mender { Decoder, Model }
 import random
 import ../demo/language
 import ../demo/radio
 import ../support/calls { least_memory, readings_of }
+import ../support/link { add_headers, lost_bit, undamaged }
+import ../support/tables { text_of_size }
 
 const max_bits = 65_535
 const sentence = "see you at the station אני מגיע בעוד עשר דקות "
 
 fn main() -> u8 {
   model = language.model(:crc16)
-  text = language.text_of_size(model, sentence.repeat(319), max_bits)
+  text = text_of_size(model, sentence.repeat(319), max_bits)
   packed = model.codebook.pack(text)
   if packed.bits.size != max_bits { return 1 }
 
   var rng = random.new(1)
-  lost = packed.bits.map(_ => Bit { value: false, confidence: 0 })
+  lost = packed.bits.map(_ => lost_bit)
   flat = Model.new(model.codebook, [])
 
   for (name, each_model, bits) in [
@@ -34,8 +36,7 @@ fn main() -> u8 {
     if name == "quiet" and readings.first()?.text != text { return 1 }
     if name != "quiet" and outcome is :complete(_) { return 1 }
 
-    // The frame's headers are lost.
-    frame = radio.add_headers(model.codebook.pack_frame(text), bits, 1e9, edit rng)
+    frame = add_headers(model.codebook.pack_frame(text), bits, :dead, edit rng)
     framed = readings_of(decoder.mend_frame(frame, 2))
     Console.print("{name}, framed: {frame.size} bits, {framed.size} readings")
     if framed.size != 2 or framed.any(reading => reading.bits.size != frame.size) { return 1 }
@@ -53,8 +54,8 @@ fn main() -> u8 {
 fn undamaged_text_is_returned(model: Model, text: Str) -> Bool {
   var decoder = Decoder.new(model, least_memory(model, max_bits), max_bits)
   packed = model.codebook.pack(text)
-  bits = packed.bits.map(value => Bit { value, confidence: 20 })
-  frame = model.codebook.pack_frame(text).map(value => Bit { value, confidence: 20 })
+  bits = undamaged(packed.bits, 20)
+  frame = undamaged(model.codebook.pack_frame(text), 20)
   [decoder.mend(packed.header, bits, 3), decoder.mend_frame(frame, 3)].all(outcome => {
     outcome is :dropped_paths(readings, _) and readings.any(reading => reading.text == text)
   })

@@ -7,6 +7,7 @@ import ../core/plain { Problem }
 import ../demo/language
 import ../demo/radio
 import ../support/calls { cheapest_lost, least_memory, readings_of }
+import ../support/link { Link, lost_bit }
 import ../support/tables { letter }
 
 // Mends a message or a frame, expects the exact answer up to any warning, and returns whether there
@@ -97,17 +98,17 @@ test "the demo's tables give the best readings of a message of 217 bits" {
 
 test "the demo's tables give the best readings of a frame, with noisy or lost headers" {
   set_time_limit(120s)
-  (checksum, wanted, noise, header_noise) = each(
-    (Checksum.crc4, 40, 0.7, 0.7),
-    (:crc8, 3, 0.55, 1.0),
-    (:crc8, 9, 0.5, 1e9),
-    (:crc16, 1, 0.45, 0.8),
+  (checksum, wanted, noise, header_link) = each(
+    (Checksum.crc4, 40, 0.7, Link.noisy(0.7)),
+    (:crc8, 3, 0.55, :noisy(1.0)),
+    (:crc8, 9, 0.5, :dead),
+    (:crc16, 1, 0.45, :noisy(0.8)),
   )
   var rng = random.new(1)
   problem = demo_tables(checksum).sending("The hotel in ירושלים will call you", noise, edit rng)
   header =
     problem.header_bits(problem.bits.size, problem.header.letter_count, problem.header.checksum)
-  copies = List.filled_by(2, _ => radio.transmit(header, header_noise, edit rng))
+  copies = List.filled_by(2, _ => header_link.transmit(header, edit rng))
   expect_exact(problem, wanted, copies[0] + problem.bits + copies[1])
 }
 
@@ -159,7 +160,7 @@ fn random_problem(letter_count: Size, least_bits: Size, edit rng: random.Rng) ->
   // A burst of lost bits makes ties.
   var problem = tables.sending(text, 0.35 + 0.3 * rng.float(), edit rng)
   from = rng.below(least_bits - 12)
-  problem.bits[from..from + rng.below(12)].fill(Bit { value: false, confidence: 0 })
+  problem.bits[from..from + rng.below(12)].fill(lost_bit)
   problem
 }
 

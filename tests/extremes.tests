@@ -1,5 +1,6 @@
 // Tables at the edges of what's allowed, through the public interface.
-import mender { Bit, Code, Codebook, Decoder, Header, Model, PairCount, Table }
+import mender { Bit, Codebook, Decoder, Header, Model, PairCount }
+import ../support/link { lost_bit, undamaged, with_flips }
 import ../support/tables { empty_table, even_parity_codebook, fixed_width_table, letter }
 
 test "255 letters, with moves of up to 64 bits and the largest counts" {
@@ -11,10 +12,8 @@ test "255 letters, with moves of up to 64 bits and the largest counts" {
 
   text = [0, 254, 128, 127, 254].map(number => "{letter(number)}").join("")
   packed = codebook.pack(text)
-  var bits = packed.bits.map(value => Bit { value, confidence: 255 })
-  for position in [0, 3 * size - 1, bits.size - 1] {
-    bits[position] = Bit { value: not bits[position].value, confidence: 20 }
-  }
+  flips = [0, 3 * size - 1, packed.bits.size - 1]
+  bits = with_flips(undamaged(packed.bits, 255), flips, confidence: 20)
 
   :complete([reading]) = decoder.mend(packed.header, bits, 1) else panic("one reading")
   expect reading.text == text
@@ -22,8 +21,8 @@ test "255 letters, with moves of up to 64 bits and the largest counts" {
   // The same bits in a frame, whose first header is lost.
   sent = codebook.pack_frame(text)
   header = sent[..(sent.size - bits.size) / 2]
-  lost = header.map(_ => Bit { value: false, confidence: 0 })
-  frame = lost + bits + header.map(value => Bit { value, confidence: 255 })
+  lost = header.map(_ => lost_bit)
+  frame = lost + bits + undamaged(header, 255)
   expect decoder.mend_frame(frame, 1) is :complete([framed]) and framed.bits == sent
 }
 
@@ -50,7 +49,7 @@ test "a checksum that no text can have ends the search when the memory does" {
   var decoder = Decoder.new(Model.new(codebook, []), 200_000, max_bits: 200)
   header = codebook.pack("א".repeat(100)).header
 
-  bits = List.filled(200, Bit { value: false, confidence: 0 })
+  bits = List.filled(200, lost_bit)
   outcome = decoder.mend(Header { ..header, checksum: header.checksum ^ 1 }, bits, 1)
   expect outcome == :dropped_paths([], 800)
 }

@@ -3,6 +3,7 @@
 import mender { Bit, BitCount, Decoder, Margin, Model, Reading, TooLong }
 import ../core/toys { bits_of }
 import ../support/calls { cheapest_lost, costs_of, least_memory, ranked, readings_of }
+import ../support/link { lost_bit, undamaged, with_flips, with_lost }
 import ../support/tables { example_codebook, example_model }
 
 // The frame of "אבא abba".
@@ -31,18 +32,8 @@ fn decoder(max_bits: BitCount = 2048, memory: Size = 1 << 20) -> Decoder {
   Decoder.new(example_model(), memory, max_bits)
 }
 
-// The bits before `lost_until` are lost, and so are those from `lost_from` on.
-fn received(
-  bits: [Bool],
-  flipped: [Int] = [],
-  lost_until: Int = 0,
-  lost_from: Int = 99,
-) -> List<Bit> {
-  List.filled_by(bits.size, at => {
-    if flipped.has(at) { return Bit { value: not bits[at], confidence: 10 } }
-    if not lost_until <= at < lost_from { return Bit { value: false, confidence: 0 } }
-    Bit { value: bits[at], confidence: 40 }
-  })
+fn frame_with_lost_headers() -> List<Bit> {
+  with_lost(with_lost(undamaged(frame(), 40), 0, 13), 29, 42)
 }
 
 fn mended(bits: [Bit], wanted: Size, max_bits: BitCount = 2048) -> List<Reading> {
@@ -58,7 +49,7 @@ fn within(margin: Margin, bits: [Bit], wanted: Size) -> List<Reading> {
 }
 
 test "a reading has its whole frame, and its letters' positions count from the frame's start" {
-  readings = mended(received(frame()), 2, max_bits: each(16, 2048))
+  readings = mended(undamaged(frame(), 40), 2, max_bits: each(16, 2048))
   expect ranked(readings) == "112: אבא abba, 275: a bbaaba"
   expect readings[0].bits == frame()
     and readings[1].bits == example_codebook().pack_frame("a bbaaba")
@@ -67,40 +58,41 @@ test "a reading has its whole frame, and its letters' positions count from the f
 }
 
 test "a count that's wrong in both headers is mended" {
-  readings = mended(received(frame(), flipped: [4, 33]), 2)
+  bits = with_flips(undamaged(frame(), 40), [4, 33], confidence: 10)
+  readings = mended(bits, 2)
   expect ranked(readings) == "132: אבא abba, 295: a bbaaba" and readings[0].bits == frame()
 }
 
 test "one header is lost, and the other and the text are damaged" {
-  expect ranked(mended(received(frame(), flipped: [24, 41], lost_until: 13), 2))
-    == "132: אבא abba, 245: a bbaaba"
+  bits = with_flips(undamaged(frame(), 40), [24, 41], confidence: 10)
+  expect ranked(mended(with_lost(bits, 0, 13), 2)) == "132: אבא abba, 245: a bbaaba"
 }
 
 test "with both headers lost, readings differ in their number of characters" {
-  readings = mended(received(frame(), lost_until: 13, lost_from: 29), 3)
+  readings = mended(frame_with_lost_headers(), 3)
   expect readings.map(reading => (reading.cost, reading.letters.size, reading.marked()))
     == [(112, 8, "א[בא] ab[ba]"), (150, 7, "א[ ] ab[ba]"), (151, 7, "א[בא] ab[ ]")]
 }
 
 test "every text whose frame has the received length is a candidate" {
-  expect ranked(mended(received(bits_of("10 01101011 010 10 01101011")), 10))
+  expect ranked(mended(undamaged(bits_of("10 01101011 010 10 01101011"), 40), 10))
     == "28: אב, 432: בא, 578: אאא, 622:  "
 }
 
 test "a length that no frame has gives no readings, and so does wanting none" {
-  expect mended(received(List.filled(each(0, 15, 17, 41), each(false, true))), 3).is_empty()
-  expect mended(received(frame()), 0).is_empty()
+  expect mended(undamaged(List.filled(each(0, 15, 17, 41), each(false, true)), 40), 3).is_empty()
+  expect mended(undamaged(frame(), 40), 0).is_empty()
 }
 
 test "the shortest frame can only be the empty text" {
-  expect ranked(mended(received(List.filled(16, true)), 3, max_bits: each(0, 2048))) == "0: "
-  expect ranked(mended(received(List.filled(16, false)), 3)) == "640: "
+  expect ranked(mended(undamaged(List.filled(16, true), 40), 3, max_bits: each(0, 2048))) == "0: "
+  expect ranked(mended(undamaged(List.filled(16, false), 40), 3)) == "640: "
 }
 
 test "the limit on bits counts packed bits" {
   (max_bits, too_many) = each((16, 43), (15, 40), (0, 17))
   var small = decoder(max_bits)
-  bits = received(List.filled(too_many, true))
+  bits = undamaged(List.filled(too_many, true), 40)
   expect small.mend_frame(bits, each(0, 2)) fails e
     and e == TooLong { bit_count: too_many, max_bits }
   expect small.mend_frame(bits[1..], 2) succeeds
@@ -108,7 +100,8 @@ test "the limit on bits counts packed bits" {
 
 test "the least memory has the text that was sent, or warns of it" {
   var small = decoder(16, least_memory(example_model(), 16))
-  outcome = small.mend_frame(received(frame(), flipped: [4, 33]), 2)
+  bits = with_flips(undamaged(frame(), 40), [4, 33], confidence: 10)
+  outcome = small.mend_frame(bits, 2)
   expect cheapest_lost(outcome) <= 132 or ranked(readings_of(outcome)[..1]) == "132: אבא abba"
 }
 
@@ -116,12 +109,13 @@ test "a margin keeps a reading that costs exactly that much more than the first"
   (margin, expected) = each((112, "122: אבא abba"), (113, "122: אבא abba, 235: a bbaaba"))
   packed = example_codebook().pack("אבא abba")
   var own = decoder()
-  outcome = own.mend(packed.header, received(packed.bits, flipped: [11]), wanted: 2, margin: margin)
+  bits = with_flips(undamaged(packed.bits, 40), [11], confidence: 10)
+  outcome = own.mend(packed.header, bits, wanted: 2, margin: margin)
   expect outcome is :complete(readings) and ranked(readings) == expected
 }
 
 test "a frame's margin covers texts of every count, and only those that it keeps are compared" {
-  bits = received(frame(), lost_until: 13, lost_from: 29)
+  bits = frame_with_lost_headers()
   (margin, expected) = each(
     (37, "112: אבא abba"),
     (38, "112: א[בא] abba, 150: א[ ] abba"),
@@ -132,13 +126,13 @@ test "a frame's margin covers texts of every count, and only those that it keeps
 }
 
 test "the number that's wanted still caps the list" {
-  bits = received(frame(), lost_until: 13, lost_from: 29)
+  bits = frame_with_lost_headers()
   wanted = each(0..=2)
   expect costs_of(within(1000, bits, wanted)) == [112, 150][..wanted]
 }
 
 test "no margin is too large" {
-  bits = received(example_codebook().pack_frame("אב"))
+  bits = undamaged(example_codebook().pack_frame("אב"), 40)
   expect ranked(within(404, bits, 10)) == "28: אב, 432: בא"
   expect ranked(within(550, bits, 10)) == "28: אב, 432: בא, 578: אאא"
   huge = each(1 << 30, 1 << 32, Int.max_value() - 28, Int.max_value())
@@ -148,7 +142,7 @@ test "no margin is too large" {
 test "a margin of 0 gives the readings that tie for best" {
   var flat = Decoder.new(Model.new(example_codebook(), []), 1 << 20)
   (wanted, count) = each((10, 5), (3, 3))
-  bits = List.filled(28, Bit { value: false, confidence: 0 })
+  bits = List.filled(28, lost_bit)
   :complete(readings) = flat.mend_frame(bits, wanted, margin: 0) else panic("1 MB is plenty")
   expect readings.size == count and Set.of(readings.map(reading => reading.text)).size == count
   for reading in readings {
@@ -157,6 +151,6 @@ test "a margin of 0 gives the readings that tie for best" {
 }
 
 test "a margin counts from the first reading, however dear, and there may be none" {
-  expect ranked(within(0, received(List.filled(16, false)), 3)) == "640: "
-  expect within(0, received(List.filled(41, each(false, true))), 3).is_empty()
+  expect ranked(within(0, undamaged(List.filled(16, false), 40), 3)) == "640: "
+  expect within(0, undamaged(List.filled(41, each(false, true)), 40), 3).is_empty()
 }

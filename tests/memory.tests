@@ -5,6 +5,7 @@ import sim
 import ../demo/language
 import ../demo/radio
 import ../support/calls { least_memory, readings_of }
+import ../support/link { Link }
 import ../support/tables { even_parity_codebook, fixed_width_table }
 
 // The queue's buckets are inside the Decoder itself, so they're in the allowance but not the heap.
@@ -73,7 +74,7 @@ test "beyond the allowance, mending a frame only allocates for the readings that
     Decoder.new(language.model(each(:crc8, :crc16)), each(150_000, 2 << 20), max_bits: 400)
   sent = decoder.model.codebook.pack_frame("We are at the hotel in ירושלים and will call you")
   var rng = random.new(1)
-  bits = radio.transmit(sent, each(0.3, 0.6, 2.0, 1e9), edit rng)
+  bits = each(Link.noisy(0.3), :noisy(0.6), :noisy(2.0), :dead).transmit(sent, edit rng)
 
   var outcome: Outcome? = none
   wanted = each(0, 1, 5)

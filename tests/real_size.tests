@@ -1,21 +1,19 @@
 // Messages of a real size, through the public interface. They're too long for the plain decoder, so
 // these compare with the message that was sent, and with a search that has more memory.
-import mender { Bit, Checksum, Decoder, Outcome, Packed }
+import mender { Checksum, Decoder, Outcome }
 import random
 import ../demo/language
 import ../demo/radio
 import ../support/calls { cheapest_lost, costs_of, readings_of }
+import ../support/link { lost_bit, undamaged, with_flips, with_lost }
 
 const text = "נתראה ב-Zoom at 8, תודה"
-
-fn clean(packed: Packed) -> List<Bit> { packed.bits.map(value => Bit { value, confidence: 60 }) }
 
 test "any one flipped bit is mended, though it's as confident as the rest" {
   var decoder = Decoder.new(language.model(:crc16), 1 << 20, max_bits: 200)
   packed = decoder.model.codebook.pack(text)
   for position in 0..packed.bits.size {
-    var bits = clean(packed)
-    bits[position].value = not bits[position].value
+    bits = with_flips(undamaged(packed.bits, 60), [position], confidence: 60)
     :complete([reading]) = decoder.mend(packed.header, bits, 1) else panic("one reading")
     expect reading.text == text and reading.bits == packed.bits
   }
@@ -24,8 +22,7 @@ test "any one flipped bit is mended, though it's as confident as the rest" {
 test "a burst of lost bits is filled in" {
   var decoder = Decoder.new(language.model(:crc16), 1 << 20, max_bits: 200)
   packed = decoder.model.codebook.pack(text)
-  var bits = clean(packed)
-  bits[40..52].fill(Bit { value: false, confidence: 0 })
+  bits = with_lost(undamaged(packed.bits, 60), 40, 52)
   expect readings_of(decoder.mend(packed.header, bits, 1))[0].text == text
 }
 
@@ -50,7 +47,7 @@ test "less memory gives the same readings, up to the cost that it warns of" (see
 
   // The message itself is missing only if the list is full of ones as good. With no noise it's the
   // best reading of its own bits, which gives the cost of its letters.
-  sure = packed.bits.map(value => Bit { value, confidence: 255 })
+  sure = undamaged(packed.bits, 255)
   var sent_cost = readings_of(large.mend(packed.header, sure, 1))[0].cost
   for i, bit in bits {
     if bit.value != packed.bits[i] { sent_cost += bit.confidence }
@@ -62,7 +59,7 @@ test "less memory gives the same readings, up to the cost that it warns of" (see
 test "a message of nothing but lost bits ends, with a warning" {
   var decoder = Decoder.new(language.model(:crc16), 100_000, max_bits: 200)
   packed = decoder.model.codebook.pack(text)
-  bits = List.filled(packed.bits.size, Bit { value: false, confidence: 0 })
+  bits = List.filled(packed.bits.size, lost_bit)
   expect decoder.mend(packed.header, bits, 1000) is :dropped_paths(_, _)
 }
 
@@ -100,7 +97,7 @@ test "an odd text is still found and vouched for when its trellis doesn't fit" {
   odd = "Flight LY 027, gate B9, seat 41C, code XK7Q2Z, call 054 8812 7730"
   var decoder = Decoder.new(language.model(:crc16), each(80_000, 150_000), max_bits: 500)
   packed = decoder.model.codebook.pack(odd)
-  bits = packed.bits.map(value => Bit { value, confidence: 25 })
+  bits = undamaged(packed.bits, 25)
 
   :dropped_paths([reading], lost) = decoder.mend(packed.header, bits, 1) else panic("one reading")
   expect reading.text == odd and reading.cost <= lost
@@ -109,7 +106,7 @@ test "an odd text is still found and vouched for when its trellis doesn't fit" {
 test "an everyday frame needs no warning though all its bits are lost" {
   var decoder = Decoder.new(language.model(each(Checksum.all)), 4 << 20)
   sent = decoder.model.codebook.pack_frame("{text} and then we will all go out for lunch")
-  bits = sent.map(_ => Bit { value: false, confidence: 0 })
+  bits = sent.map(_ => lost_bit)
   expect decoder.mend_frame(bits, 3) is :complete([_, _, _])
 }
 
@@ -118,11 +115,8 @@ test "a frame is mended though any one header bit is wrong in both copies" {
   sent = decoder.model.codebook.pack_frame(text)
   header_size = (sent.size - decoder.model.codebook.pack(text).bits.size) / 2
   for position in 0..header_size {
-    var bits = sent.map(value => Bit { value, confidence: 60 })
-    for at in [position, sent.size - header_size + position] {
-      bits[at] = Bit { value: not sent[at], confidence: 25 }
-    }
-
+    copies = [position, sent.size - header_size + position]
+    bits = with_flips(undamaged(sent, 60), copies, confidence: 25)
     :complete([reading]) = decoder.mend_frame(bits, 1) else panic("one reading")
     expect reading.text == text and reading.bits == sent
   }
@@ -131,9 +125,8 @@ test "a frame is mended though any one header bit is wrong in both copies" {
 test "a count that no text could have costs no search, however sure both headers are of it" {
   var decoder = Decoder.new(language.model(), 200_000, max_bits: 200)
   sent = decoder.model.codebook.pack_frame(text)
-  var bits = sent.map(value => Bit { value, confidence: 255 })
   header_size = (sent.size - decoder.model.codebook.pack(text).bits.size) / 2
-  for at in [0, sent.size - header_size] { bits[at].value = not sent[at] }
+  bits = with_flips(undamaged(sent, 255), [0, sent.size - header_size], confidence: 255)
 
   :complete([reading]) = decoder.mend_frame(bits, 1) else panic("one reading")
   expect reading.text == text
@@ -142,7 +135,7 @@ test "a count that no text could have costs no search, however sure both headers
 test "a frame's best text is still returned when its checksum is too dear for the memory" {
   var decoder = Decoder.new(language.model(:crc16), 400_000, max_bits: 200)
   sent = decoder.model.codebook.pack_frame(text)
-  var bits = sent.map(value => Bit { value, confidence: 60 })
+  var bits = undamaged(sent, 60)
   header_size = (sent.size - decoder.model.codebook.pack(text).bits.size) / 2
   for end in [header_size, sent.size] {
     for edit bit in bits[end - 2..end] { bit.value = not bit.value }
@@ -155,8 +148,7 @@ test "a frame's best text is still returned when its checksum is too dear for th
 test "a frame's warning comes with the best text that an earlier round saw" {
   var decoder = Decoder.new(language.model(:crc16), each(188, 196) << 10)
   sent = decoder.model.codebook.pack_frame("I will be there in ten minutes")
-  var bits = sent.map(value => Bit { value, confidence: 53 })
-  for at in [46, 65, 79, 87, 91, 138, 152] { bits[at].value = not sent[at] }
+  bits = with_flips(undamaged(sent, 53), [46, 65, 79, 87, 91, 138, 152], confidence: 53)
   expect decoder.mend_frame(bits, 1) is :dropped_paths([reading], _) and reading.cost <= 1418
 
   var large = Decoder.new(decoder.model, 16 << 20)
@@ -166,10 +158,10 @@ test "a frame's warning comes with the best text that an earlier round saw" {
 test "memory that's too little for three readings is no reason to warn of a margin" {
   var decoder = Decoder.new(language.model(:crc16), 200_000, max_bits: 200)
   packed = decoder.model.codebook.pack(text)
-  frame = decoder.model.codebook.pack_frame(text).map(value => Bit { value, confidence: 60 })
-  expect decoder.mend(packed.header, clean(packed), 3) is :dropped_paths(_, _)
+  frame = undamaged(decoder.model.codebook.pack_frame(text), 60)
+  expect decoder.mend(packed.header, undamaged(packed.bits, 60), 3) is :dropped_paths(_, _)
   expect decoder.mend_frame(frame, 3) is :dropped_paths(_, _)
-  expect decoder.mend(packed.header, clean(packed), 3, margin: 40) is :complete([one])
+  expect decoder.mend(packed.header, undamaged(packed.bits, 60), 3, margin: 40) is :complete([one])
     and one.text == text
   expect decoder.mend_frame(frame, 3, margin: 40) is :complete([framed]) and framed.text == text
 }

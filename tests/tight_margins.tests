@@ -4,21 +4,21 @@ import mender { Bit, Checksum, Decoder, Header, Margin, Model, Outcome }
 import random
 import ../demo/language
 import ../support/calls { costs_of }
+import ../support/link { undamaged, with_flips }
 import ../support/tables { example_codebook, example_counts, example_model }
-
-fn clean(bits: [Bool]) -> List<Bit> { bits.map(value => Bit { value, confidence: 40 }) }
 
 test "a message that's complete with no margin keeps a reading that's just within one" {
   set_time_limit(120s)
   text = "סליחה על האיחור, אני כבר מגיעה"
   model = Model.new(language.model().codebook, [])
   packed = model.codebook.pack(text)
+  bits = undamaged(packed.bits, 40)
   var complete_count = 0
   for memory in 700_000..=850_000 by 1000 {
     var decoder = Decoder.new(model, memory)
-    if decoder.mend(packed.header, clean(packed.bits), 2) is not :complete(_) { continue }
+    if decoder.mend(packed.header, bits, 2) is not :complete(_) { continue }
     complete_count += 1
-    expect decoder.mend(packed.header, clean(packed.bits), 2, margin: 80) is :complete(readings)
+    expect decoder.mend(packed.header, bits, 2, margin: 80) is :complete(readings)
       and costs_of(readings) == [1560, 1640]
       and readings[0].text == text
   }
@@ -30,8 +30,8 @@ test "a message that's complete with no margin keeps a reading that's just withi
 test "a frame that's complete with no margin has the same costs with a wide one" {
   set_time_limit(120s)
   model = example_model()
-  var bits = clean(model.codebook.pack_frame("abba אבא בא"))
-  bits[5] = Bit { value: not bits[5].value, confidence: 10 }
+  sent = model.codebook.pack_frame("abba אבא בא")
+  bits = with_flips(undamaged(sent, 40), [5], confidence: 10)
   var complete_count = 0
   for memory in 200_000..=260_000 by 500 {
     var decoder = Decoder.new(model, memory)

@@ -2,8 +2,7 @@
 import mender { Bit, Decoder, Margin, Outcome, Reading }
 import ../demo/language
 import ../support/calls { least_memory, readings_of }
-
-fn clean(bits: [Bool]) -> List<Bit> { bits.map(value => Bit { value, confidence: 53 }) }
+import ../support/link { undamaged }
 
 // Sends a text with a separate header, and as a frame.
 fn outcomes(
@@ -15,8 +14,8 @@ fn outcomes(
   packed = decoder.model.codebook.pack(text)
   frame = decoder.model.codebook.pack_frame(text)
   [
-    decoder.mend(packed.header, clean(packed.bits), wanted, margin),
-    decoder.mend_frame(clean(frame), wanted, margin),
+    decoder.mend(packed.header, undamaged(packed.bits, 53), wanted, margin),
+    decoder.mend_frame(undamaged(frame, 53), wanted, margin),
   ]
 }
 
@@ -54,7 +53,7 @@ test "the least memory returns an undamaged text, if any readings are wanted" {
 test "an undamaged text that's unlike the samples may be beyond the margin of a wrong one" {
   text = "זה מצחיק חחחחחחחחחחחח"
   var decoder = Decoder.new(language.model(), 4 << 20)
-  bits = clean(decoder.model.codebook.pack_frame(text))
+  bits = undamaged(decoder.model.codebook.pack_frame(text), 53)
 
   :complete([lone]) = decoder.mend_frame(bits, 3, margin: 40) else panic("one reading")
   expect lone.marked() == "זה מצחהק henlllllllle"
