@@ -34,6 +34,9 @@ pub fn even_parity_codebook() -> Codebook {
   Codebook.new(Table { codes: [code('א', "00"), code('ב', "11")], switch: "01" }, empty_table())
 }
 
+// A short message for the demo's tables, which switches both ways.
+pub const everyday_text = "נתראה ב-Zoom at 8, תודה"
+
 // Fills up a text that ends in Hebrew, for the demo's tables. Their space has 3 bits, and א has 4.
 pub fn text_of_size(model: Model, start: Str, bit_count: Size) -> Text {
   left = bit_count - model.codebook.pack(start).bits.size

@@ -1,13 +1,10 @@
-// Frames and margins, with the tables and samples of README.md's example, through the public
-// interface.
-import mender { Bit, BitCount, Decoder, Margin, Model, Reading, TooLong }
+// Frames, with the tables and samples of README.md's examples, through the public interface.
+import mender { TooLong }
 import ../core/toys { bits_of }
-import ../support/calls { cheapest_lost, costs_of, least_memory, ranked, readings_of }
-import ../support/link { lost_bit, undamaged, with_flips, with_lost }
+import ../support/calls { cheapest_lost, least_memory, ranked, readings_of }
+import ../support/link { undamaged, with_flips, with_lost }
 import ../support/tables { example_codebook, example_model }
-
-// The frame of "אבא abba".
-fn frame() -> List<Bool> { bits_of("01000 10000010 0100110111010100 01000 10000010") }
+import ./example { example_decoder, frame, frame_with_lost_headers, mended }
 
 test "a frame is the header, the packed bits and the header again" {
   expect example_codebook().pack_frame("אבא abba") == frame()
@@ -26,26 +23,6 @@ test "the count takes as many bits as the number of packed bits has digits" {
 
 test "a text that can't be packed can't be framed" {
   expect example_codebook().pack_frame("abc") fails :unknown_letter(2)
-}
-
-fn decoder(max_bits: BitCount = 2048, memory: Size = 1 << 20) -> Decoder {
-  Decoder.new(example_model(), memory, max_bits)
-}
-
-fn frame_with_lost_headers() -> List<Bit> {
-  with_lost(with_lost(undamaged(frame(), 40), 0, 13), 29, 42)
-}
-
-fn mended(bits: [Bit], wanted: Size, max_bits: BitCount = 2048) -> List<Reading> {
-  var own = decoder(max_bits)
-  :complete(readings) = own.mend_frame(bits, wanted) else panic("1 MB is plenty")
-  readings
-}
-
-fn within(margin: Margin, bits: [Bit], wanted: Size) -> List<Reading> {
-  var own = decoder()
-  :complete(readings) = own.mend_frame(bits, wanted, margin) else panic("1 MB is plenty")
-  readings
 }
 
 test "a reading has its whole frame, and its letters' positions count from the frame's start" {
@@ -91,7 +68,7 @@ test "the shortest frame can only be the empty text" {
 
 test "the limit on bits counts packed bits" {
   (max_bits, too_many) = each((16, 43), (15, 40), (0, 17))
-  var small = decoder(max_bits)
+  var small = example_decoder(max_bits)
   bits = undamaged(List.filled(too_many, true), 40)
   expect small.mend_frame(bits, each(0, 2)) fails e
     and e == TooLong { bit_count: too_many, max_bits }
@@ -99,58 +76,8 @@ test "the limit on bits counts packed bits" {
 }
 
 test "the least memory has the text that was sent, or warns of it" {
-  var small = decoder(16, least_memory(example_model(), 16))
+  var small = example_decoder(16, least_memory(example_model(), 16))
   bits = with_flips(undamaged(frame(), 40), [4, 33], confidence: 10)
   outcome = small.mend_frame(bits, 2)
   expect cheapest_lost(outcome) <= 132 or ranked(readings_of(outcome)[..1]) == "132: אבא abba"
-}
-
-test "a margin keeps a reading that costs exactly that much more than the first" {
-  (margin, expected) = each((112, "122: אבא abba"), (113, "122: אבא abba, 235: a bbaaba"))
-  packed = example_codebook().pack("אבא abba")
-  var own = decoder()
-  bits = with_flips(undamaged(packed.bits, 40), [11], confidence: 10)
-  outcome = own.mend(packed.header, bits, wanted: 2, margin: margin)
-  expect outcome is :complete(readings) and ranked(readings) == expected
-}
-
-test "a frame's margin covers texts of every count, and only those that it keeps are compared" {
-  bits = frame_with_lost_headers()
-  (margin, expected) = each(
-    (37, "112: אבא abba"),
-    (38, "112: א[בא] abba, 150: א[ ] abba"),
-    (39, "112: א[בא] ab[ba], 150: א[ ] ab[ba], 151: א[בא] ab[ ]"),
-  )
-  expect within(margin, bits, 10).map(reading => "{reading.cost}: {reading.marked()}").join(", ")
-    == expected
-}
-
-test "the number that's wanted still caps the list" {
-  bits = frame_with_lost_headers()
-  wanted = each(0..=2)
-  expect costs_of(within(1000, bits, wanted)) == [112, 150][..wanted]
-}
-
-test "no margin is too large" {
-  bits = undamaged(example_codebook().pack_frame("אב"), 40)
-  expect ranked(within(404, bits, 10)) == "28: אב, 432: בא"
-  expect ranked(within(550, bits, 10)) == "28: אב, 432: בא, 578: אאא"
-  huge = each(1 << 30, 1 << 32, Int.max_value() - 28, Int.max_value())
-  expect ranked(within(huge, bits, 10)) == "28: אב, 432: בא, 578: אאא, 622:  "
-}
-
-test "a margin of 0 gives the readings that tie for best" {
-  var flat = Decoder.new(Model.new(example_codebook(), []), 1 << 20)
-  (wanted, count) = each((10, 5), (3, 3))
-  bits = List.filled(28, lost_bit)
-  :complete(readings) = flat.mend_frame(bits, wanted, margin: 0) else panic("1 MB is plenty")
-  expect readings.size == count and Set.of(readings.map(reading => reading.text)).size == count
-  for reading in readings {
-    expect reading.cost == 36 and ["  ", "ab", "ba", "אb", "בa"].has(reading.text)
-  }
-}
-
-test "a margin counts from the first reading, however dear, and there may be none" {
-  expect ranked(within(0, undamaged(List.filled(16, false), 40), 3)) == "640: "
-  expect within(0, undamaged(List.filled(41, each(false, true)), 40), 3).is_empty()
 }

@@ -4,10 +4,11 @@ import mender { Checksum, Decoder, Outcome }
 import random
 import ../demo/language
 import ../demo/radio
-import ../support/calls { cheapest_lost, costs_of, readings_of }
+import ../support/calls { cheapest_lost, readings_of }
 import ../support/link { lost_bit, undamaged, with_flips, with_lost }
+import ../support/tables { everyday_text }
 
-const text = "נתראה ב-Zoom at 8, תודה"
+const text = everyday_text
 
 test "any one flipped bit is mended, though it's as confident as the rest" {
   var decoder = Decoder.new(language.model(:crc16), 1 << 20, max_bits: 200)
@@ -153,40 +154,4 @@ test "a frame's warning comes with the best text that an earlier round saw" {
 
   var large = Decoder.new(decoder.model, 16 << 20)
   expect large.mend_frame(bits, 1) is :complete([best]) and best.cost == 1281
-}
-
-test "memory that's too little for three readings is no reason to warn of a margin" {
-  var decoder = Decoder.new(language.model(:crc16), 200_000, max_bits: 200)
-  packed = decoder.model.codebook.pack(text)
-  frame = undamaged(decoder.model.codebook.pack_frame(text), 60)
-  expect decoder.mend(packed.header, undamaged(packed.bits, 60), 3) is :dropped_paths(_, _)
-  expect decoder.mend_frame(frame, 3) is :dropped_paths(_, _)
-  expect decoder.mend(packed.header, undamaged(packed.bits, 60), 3, margin: 40) is :complete([one])
-    and one.text == text
-  expect decoder.mend_frame(frame, 3, margin: 40) is :complete([framed]) and framed.text == text
-}
-
-test "a margin never causes a warning, and lifts one that's only about texts beyond it" (
-  seed: Int,
-) {
-  set_time_limit(120s)
-  var rng = random.new(seed)
-  model = language.model(Checksum.all[rng.below(3)])
-  bits = radio.transmit(model.codebook.pack_frame(text), 0.3 + 0.4 * rng.float(), edit rng)
-  var decoder = Decoder.new(model, 40_000 + rng.below(200_000), max_bits: 200)
-  margin = rng.below(60)
-
-  outcome = decoder.mend_frame(bits, 3)
-  readings = readings_of(outcome)
-  best = readings.first() else return
-  if cheapest_lost(outcome) <= best.cost + margin { return }
-  expect decoder.mend_frame(bits, 3, margin) is :complete(kept)
-    and costs_of(kept) == costs_of(readings).filter(cost => cost <= best.cost + margin)
-}
-
-test "once the first reading is known, paths beyond the margin don't crowd out those within it" {
-  // They would here, if the round went on queueing paths up to the limit that it began with.
-  var decoder = Decoder.new(language.model(:crc16), 200_000, max_bits: 200), rng = random.new(56)
-  bits = radio.transmit(decoder.model.codebook.pack_frame(text), 0.5, edit rng)
-  expect decoder.mend_frame(bits, 3, margin: 40) is :complete(_)
 }
