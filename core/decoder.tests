@@ -1,50 +1,11 @@
 import random
-import ../support/calls { cheapest_lost, least_memory, readings_of }
+import ../support/calls { least_memory }
+import ../support/checks { expect_among, expect_despite_warning }
 import ./plain { Candidate, Problem, random_problem }
 
-// Checks an outcome against the plain decoder, which may break ties another way.
+// Checks the outcome for a separate header against the plain decoder.
 fn expect_right(problem: Problem, wanted: Size, outcome: Outcome) {
   expect_among(problem.readings(), wanted, outcome)
-}
-
-fn expect_among(all: [Candidate], wanted: Size, outcome: Outcome, margin: Int? = none) {
-  readings = readings_of(outcome)
-  lost = cheapest_lost(outcome)
-  expect readings.size <= wanted and readings.is_sorted_by(reading => reading.cost)
-  expect Set.of(readings.map(reading => reading.text)).size == readings.size
-  for reading in readings {
-    real = all.first_where(real => real.text == reading.text) else panic("a real text")
-    expect reading.cost == real.cost and reading.bits == real.bits
-    expect reading.letters.map(letter => Int(letter.start)) == real.starts
-    for letter in reading.letters {
-      is_agreed = readings.all(other => {
-        other.letters.any(own => own.start == letter.start and own.character == letter.character)
-      })
-
-      expect letter.is_disputed == not is_agreed
-    }
-  }
-
-  // Nothing that's beyond the margin is returned, or warned of.
-  expect not readings.any(reading => is_too_dear(readings, margin, reading.cost))
-  expect outcome is :complete(_) or not is_too_dear(readings, margin, lost)
-
-  // Any other is only missing if the list is full of ones as good, or the caller was warned.
-  for real in all {
-    expect is_placed(real, wanted, outcome, margin) or real.cost >= lost
-  }
-}
-
-// Whether a text is returned, or is left out for a reason other than a warning.
-fn is_placed(real: Candidate, wanted: Size, outcome: Outcome, margin: Int?) -> Bool {
-  readings = readings_of(outcome)
-  readings.any(reading => reading.text == real.text)
-    or readings.count(reading => reading.cost <= real.cost) == wanted
-    or is_too_dear(readings, margin, real.cost)
-}
-
-fn is_too_dear(readings: [Reading], margin: Int?, cost: Int) -> Bool {
-  margin is some(most) and readings.first() is some(first) and cost - first.cost > most
 }
 
 // Returns margins that just keep one of the texts and just leave it out, and the extremes.
@@ -176,7 +137,7 @@ test "a text that arrived undamaged takes its place, however little memory there
       ] {
         expect_among(all, wanted, outcome, margin)
         real = all.first_where(real => real.text == sent.text) else panic("a real text")
-        expect is_placed(real, wanted, outcome, margin)
+        expect_despite_warning(real, wanted, outcome, margin)
       }
     }
   }
@@ -197,7 +158,7 @@ test "a frame's warning comes with the best of the texts that were seen" (seed: 
       expect_among(all, wanted, outcome, margin)
       :dropped_paths(_, lost) = outcome else continue
       for real in all.filter(real => real.cost - checksum.extra(real.checksum) < lost) {
-        expect is_placed(real, wanted, outcome, margin)
+        expect_despite_warning(real, wanted, outcome, margin)
       }
     }
   }

@@ -1,12 +1,13 @@
-// Rules 1 to 4 of NOTES.md at a real size, against an exact answer. The messages have hundreds of
-// bits, and the tables have enough letters for several groups of lanes.
+// Whole outcomes at a real size, against an exact answer. The messages have hundreds of bits,
+// and the tables have enough letters for several groups of lanes.
 import mender { Alphabet, Bit, Checksum, Code, Decoder, Header, Margin, PairCount, Table }
 import random
 import ../core/exact { Exact }
 import ../core/plain { Problem }
 import ../demo/language
 import ../demo/radio
-import ../support/calls { cheapest_lost, least_memory, readings_of }
+import ../support/calls { least_memory, readings_of }
+import ../support/checks { expect_among, least_excused }
 import ../support/link { Link, lost_bit }
 import ../support/tables { letter }
 
@@ -25,29 +26,13 @@ fn is_mended_fully(
     decoder.mend(problem.header, problem.bits, wanted, margin)
   }
 
-  readings = readings_of(outcome)
-  lost = cheapest_lost(outcome)
-  expect readings.size <= wanted and readings.is_sorted_by(reading => reading.cost)
-  expect Set.of(readings.map(reading => reading.text)).size == readings.size
-  for reading in readings {
-    real =
-      exact.reading(reading.bits) else panic("a reading's bits spell a text that could be sent")
-    expect (reading.text, reading.cost) == (real.text, real.cost) and reading.bits == real.bits
-    expect reading.letters.map(letter => Int(letter.start)) == real.starts
-  }
+  // There are too many texts to list. If any is wrongly missing, one of `owed` is.
+  returned = readings_of(outcome).map(reading => {
+    exact.reading(reading.bits) else panic("a reading's bits spell a text that could be sent")
+  })
 
-  // Only a full list, the warning or the margin excuses a reading that's missing.
-  var limit = if readings.size == wanted { min(lost, readings[wanted - 1].cost) } else { lost }
-  if margin is some(most) and readings.first() is some(first) {
-    expect readings.all(reading => reading.cost <= first.cost + most)
-    expect outcome is :complete(_) or lost <= first.cost + most
-    limit = min(limit, first.cost + most + 1)
-  }
-
-  for real in exact.readings_below(limit, readings.size + 1) {
-    expect readings.any(reading => reading.text == real.text)
-  }
-
+  owed = exact.readings_below(least_excused(wanted, outcome, margin), returned.size + 1)
+  expect_among(returned + owed, wanted, outcome, margin)
   outcome is :complete(_)
 }
 
