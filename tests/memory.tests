@@ -54,7 +54,15 @@ test "a search that finds no reading allocates nothing, however many paths it tr
   expect outcome is some(:dropped_paths([], _))
 }
 
-test "beyond the allowance, a search only allocates for the readings that it returns" {
+// README.md's figure for the readings, and the scratch space for making them. It counts all that's
+// asked for, including what's freed again as they're marked. A search that runs short may also make
+// readings that lose their places, so it isn't a bound for every message.
+fn usual_bytes(outcome: Outcome?, bit_count: Size) -> Int {
+  readings = readings_of(outcome else panic("it has run"))
+  readings.sum(reading => 300 * reading.letters.size + 4 * bit_count)
+}
+
+test "an everyday message allocates no more than the usual figure for its readings" {
   var decoder = Decoder.new(language.model(), each(150_000, 2 << 20), max_bits: 400)
   packed = decoder.model.codebook.pack("We are at the hotel in ירושלים and will call you")
   var rng = random.new(1)
@@ -63,13 +71,10 @@ test "beyond the allowance, a search only allocates for the readings that it ret
   var outcome: Outcome? = none
   wanted = each(1, 5)
   allocated = sim.bytes_allocated(() => outcome = decoder.mend(packed.header, bits, wanted))
-  found = readings_of(outcome else panic("it has run")).size
-
-  // This counts all that's asked for, including what's freed again as the readings are marked.
-  expect allocated <= found * (300 * packed.header.letter_count + 4 * bits.size)
+  expect allocated <= usual_bytes(outcome, bits.size)
 }
 
-test "beyond the allowance, mending a frame only allocates for the readings that it returns" {
+test "an everyday frame allocates no more than the usual figure for its readings" {
   var decoder =
     Decoder.new(language.model(each(:crc8, :crc16)), each(150_000, 2 << 20), max_bits: 400)
   sent = decoder.model.codebook.pack_frame("We are at the hotel in ירושלים and will call you")
@@ -80,6 +85,5 @@ test "beyond the allowance, mending a frame only allocates for the readings that
   wanted = each(0, 1, 5)
   margin = each(none, some(10))
   allocated = sim.bytes_allocated(() => outcome = decoder.mend_frame(bits, wanted, margin))
-  readings = readings_of(outcome else panic("it has run"))
-  expect allocated <= readings.sum(reading => 300 * reading.letters.size + 4 * bits.size)
+  expect allocated <= usual_bytes(outcome, bits.size)
 }
