@@ -7,6 +7,7 @@ import ../demo/language
 import ../demo/radio
 import ../support/calls { readings_of }
 import ../support/link { add_headers }
+import ../support/stopwatch { timed }
 
 const messages: List<Text> = [
   "אני אגיע מחר בבוקר עם ה-laptop החדש, תחכו לי ליד המשרד",
@@ -45,18 +46,16 @@ fn Way.measure(self, checksum: Checksum, wanted: Size, noise: F64, memory: Size,
     sent = decoder.model.codebook.pack_frame(text)
     frame = add_headers(sent, received, :noisy(noise), edit header_rng)
 
-    start = Clock.monotonic()
-    outcome = match self {
+    run = timed(() => match self {
       :separate => decoder.mend(packed.header, received, wanted, margin)
       :framed => decoder.mend_frame(frame, wanted, margin)
-    }
+    })
 
-    time += Clock.monotonic() - start
-
-    readings = readings_of(outcome)
+    time += run.time
+    readings = readings_of(run.outcome)
     right += Int(readings.first()?.text == text)
     listed += Int(readings.any(reading => reading.text == text))
-    dropped += Int(outcome is :dropped_paths(_, _))
+    dropped += Int(run.outcome is :dropped_paths(_, _))
   }
 
   Console.print(

@@ -6,6 +6,7 @@ import ../demo/language
 import ../demo/radio
 import ../support/calls { least_memory, readings_of }
 import ../support/link { add_headers, lost_bit, undamaged }
+import ../support/stopwatch { timed }
 import ../support/tables { text_of_size }
 
 const max_bits = 65_535
@@ -28,13 +29,11 @@ fn main() -> u8 {
     ("lost, with no statistics", flat, lost),
   ] {
     var decoder = Decoder.new(each_model, 4 << 20, max_bits)
-    start = Clock.monotonic()
-    outcome = decoder.mend(packed.header, bits, 2)
-    time = Clock.monotonic() - start
-    readings = readings_of(outcome)
-    Console.print("{name}: {bits.size} bits, {readings.size} readings in {time}")
+    run = timed(() => decoder.mend(packed.header, bits, 2))
+    readings = readings_of(run.outcome)
+    Console.print("{name}: {bits.size} bits, {readings.size} readings in {run.time}")
     if name == "quiet" and readings.first()?.text != text { return 1 }
-    if name != "quiet" and outcome is :complete(_) { return 1 }
+    if name != "quiet" and run.outcome is :complete(_) { return 1 }
 
     frame = add_headers(model.codebook.pack_frame(text), bits, :dead, edit rng)
     framed = readings_of(decoder.mend_frame(frame, 2))

@@ -6,6 +6,7 @@ import random
 import ../demo/language
 import ../support/calls { readings_of }
 import ../support/link { undamaged }
+import ../support/stopwatch { timed }
 import ../support/tables { example_model }
 
 const max_bits = 65_535
@@ -73,9 +74,6 @@ fn random_repeats(codebook: Codebook, letters: [Char], edit rng: random.Rng) -> 
 // Whether a frame gives as many readings as were wanted, in time.
 fn is_in_time(name: Str, model: Model, megabytes: Size, bits: [Bit], wanted: Size) -> Bool {
   var decoder = Decoder.new(model, megabytes << 20, max_bits)
-  start = Clock.monotonic()
-  outcome = decoder.mend_frame(bits, wanted)
-  time = Clock.monotonic() - start
-  Console.print("{name}, {megabytes} MB: {time}")
-  time < time_limit and readings_of(outcome).size == wanted
+  run = timed(() => decoder.mend_frame(bits, wanted))
+  run.report("{name}, {megabytes} MB", time_limit) and readings_of(run.outcome).size == wanted
 }

@@ -6,6 +6,7 @@ import random
 import ../demo/language
 import ../demo/radio
 import ../support/link { undamaged }
+import ../support/stopwatch { timed }
 import ../support/tables { empty_table, fixed_width_table, letter }
 
 // This is some ten times what the slowest search needs.
@@ -28,20 +29,14 @@ fn main() -> u8 {
     packed = model.codebook.pack(text)
     for channel in Channel.all {
       bits = channel.transmit(packed.bits, edit rng)
-      start = Clock.monotonic()
-      _ = decoder.mend(packed.header, bits, 3)
-      time = Clock.monotonic() - start
-      Console.print("{name}, {channel}: {time}")
-      if time > time_limit { return 1 }
+      run = timed(() => decoder.mend(packed.header, bits, 3))
+      if not run.report("{name}, {channel}", time_limit) { return 1 }
     }
 
     for channel in Channel.all {
       bits = channel.transmit(model.codebook.pack_frame(text), edit frame_rng)
-      start = Clock.monotonic()
-      _ = decoder.mend_frame(bits, 3)
-      time = Clock.monotonic() - start
-      Console.print("{name}, {channel}, framed: {time}")
-      if time > time_limit { return 1 }
+      run = timed(() => decoder.mend_frame(bits, 3))
+      if not run.report("{name}, {channel}, framed", time_limit) { return 1 }
     }
   }
 

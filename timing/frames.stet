@@ -6,6 +6,7 @@ import ../demo/language
 import ../demo/radio
 import ../support/calls { readings_of }
 import ../support/link { add_headers, lost_bit, undamaged }
+import ../support/stopwatch { timed }
 import ../support/tables { text_of_size }
 
 const sentence = "see you at the station אני מגיע בעוד עשר דקות "
@@ -36,12 +37,8 @@ fn everyday_frames_keep_up(model: Model, checksum: Checksum) -> Bool {
   for _ in 0..1000 {
     bits = radio.transmit(packed.bits, 0.5, edit rng)
     frame = add_headers(sent, bits, :noisy(0.5), edit rng)
-    start = Clock.monotonic()
-    _ = decoder.mend(packed.header, bits, wanted)
-    middle = Clock.monotonic()
-    _ = decoder.mend_frame(frame, wanted)
-    separate += middle - start
-    framed += Clock.monotonic() - middle
+    separate += timed(() => decoder.mend(packed.header, bits, wanted)).time
+    framed += timed(() => decoder.mend_frame(frame, wanted)).time
   }
 
   Console.print("{checksum}: 1,000 messages in {separate}, and their frames in {framed}")
@@ -56,12 +53,8 @@ fn margin_saves_time() -> Bool {
   var without = 0s, within = 0s
   for _ in 0..300 {
     frame = radio.transmit(sent, 0.4, edit rng)
-    start = Clock.monotonic()
-    _ = decoder.mend_frame(frame, 3)
-    middle = Clock.monotonic()
-    _ = decoder.mend_frame(frame, 3, margin: 40)
-    without += middle - start
-    within += Clock.monotonic() - middle
+    without += timed(() => decoder.mend_frame(frame, 3)).time
+    within += timed(() => decoder.mend_frame(frame, 3, margin: 40)).time
   }
 
   Console.print("300 frames with no margin in {without}, and with one of 40 in {within}")
@@ -74,11 +67,9 @@ fn long_frames_are_in_time(model: Model, name: Str) -> Bool {
   sent = model.codebook.pack_frame(text)
   for damage in Damage.all {
     bits = damage.apply(sent, (sent.size - 2048) / 2, edit rng)
-    start = Clock.monotonic()
-    outcome = decoder.mend_frame(bits, 3)
-    time = Clock.monotonic() - start
-    Console.print("{name}, {damage}: {time}")
-    if time >= 2s or readings_of(outcome).size != 3 { return false }
+    run = timed(() => decoder.mend_frame(bits, 3))
+    is_right = run.report("{name}, {damage}", 2s) and readings_of(run.outcome).size == 3
+    if not is_right { return false }
   }
 
   true
