@@ -1,7 +1,10 @@
 // Tables at the edges of what's allowed, through the public interface.
 import mender { Bit, Codebook, Decoder, Header, Model, PairCount }
+import ../core/toys { bits_of }
 import ../support/link { lost_bit, undamaged, with_flips }
-import ../support/tables { empty_table, even_parity_codebook, fixed_width_table, letter }
+import ../support/tables {
+  empty_table, even_parity_codebook, example_counts, example_table, fixed_width_table, letter,
+}
 
 test "255 letters, with moves of up to 64 bits and the largest counts" {
   size = each(8, 32)
@@ -24,6 +27,19 @@ test "255 letters, with moves of up to 64 bits and the largest counts" {
   lost = header.map(_ => lost_bit)
   frame = lost + bits + undamaged(header, 255)
   expect decoder.mend_frame(frame, 1) is :complete([framed]) and framed.bits == sent
+}
+
+test "a letter may take four bytes, and be missing from the samples" {
+  codebook = Codebook.new(example_table('א', 'ב'), example_table('a', '🙂'))
+  packed = codebook.pack("אב 🙂a")
+  expect packed.bits == bits_of("010110111100")
+  expect packed.header == Header { letter_count: 5, checksum: 117 }
+
+  var decoder = Decoder.new(Model.new(codebook, example_counts()), 1 << 20)
+  outcome = decoder.mend(packed.header, undamaged(packed.bits, 40), 1)
+  :complete([reading]) = outcome else panic("one reading")
+  expect reading.text == "אב 🙂a" and reading.cost == 88
+  expect reading.letters.map(letter => letter.start) == [0, 1, 3, 6, 11]
 }
 
 test "tables with no letters can only send an empty text" {

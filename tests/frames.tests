@@ -1,9 +1,9 @@
 // Frames, with the tables and samples of README.md's examples, through the public interface.
-import mender { TooLong }
+import mender { Codebook, Decoder, Header, Model, TooLong }
 import ../core/toys { bits_of }
 import ../support/calls { cheapest_lost, least_memory, ranked, readings_of }
 import ../support/link { undamaged, with_flips, with_lost }
-import ../support/tables { example_codebook, example_model }
+import ../support/tables { example_codebook, example_counts, example_model, example_table }
 import ./example { example_decoder, frame, frame_with_lost_headers, mended }
 
 test "a frame is the header, the packed bits and the header again" {
@@ -54,6 +54,31 @@ test "with both headers lost, readings differ in their number of characters" {
 test "every text whose frame has the received length is a candidate" {
   expect ranked(mended(undamaged(bits_of("10 01101011 010 10 01101011"), 40), 10))
     == "28: אב, 432: בא, 578: אאא, 622:  "
+}
+
+test "a frame's text may begin in English" {
+  codebook = Codebook.new(example_table('א', 'ב'), example_table('a', 'b'), first: :english)
+  sent = codebook.pack_frame("abba אבא")
+  expect sent == bits_of("01000 10011010 0101001101110100 01000 10011010")
+
+  var decoder = Decoder.new(Model.new(codebook, example_counts()), 1 << 20)
+  bits = with_flips(undamaged(sent, 40), [14], confidence: 10)
+  expect decoder.mend_frame(bits, 2) is :complete(readings)
+    and ranked(readings) == "124: abba אבא, 303: abaaא א "
+}
+
+test "bits with a needless switch spell no text, though they have their checksum" {
+  var decoder = example_decoder()
+  header = Header { letter_count: 4, checksum: 30 }
+  expect decoder.mend(header, undamaged(bits_of("0101111100"), 40), 5) == :complete([])
+
+  bits = undamaged(bits_of("0100 00011110 0101111100 0100 00011110"), 40)
+  expect ranked(mended(bits, 2)) == "291: א ba, 306: אבa "
+}
+
+test "bits that stop in the middle of a code spell no text, though they have their checksum" {
+  bits = undamaged(bits_of("010 11110010 01011 010 11110010"), 40)
+  expect ranked(mended(bits, 2)) == "276:  ב, 436: אa"
 }
 
 test "a length that no frame has gives no readings, and so does wanting none" {

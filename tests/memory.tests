@@ -1,5 +1,5 @@
 // The allowance against what's really asked of the heap, through the public interface.
-import mender { Bit, BitCount, Checksum, Codebook, Decoder, Model, Outcome }
+import mender { Bit, BitCount, Checksum, Codebook, Decoder, Model, Outcome, TooLittleMemory }
 import random
 import sim
 import ../demo/language
@@ -40,6 +40,13 @@ test "a decoder takes its allowance and no more" {
     used = bytes_for_decoder(model, least + spare, max_bits)
     expect least + spare - most_unused < used <= least + spare
   }
+}
+
+test "the least memory for the demo's tables is accepted, and one byte less is refused" {
+  model = language.model(:crc16)
+  (max_bits, needed) = each((2048, 117_958), (65_535, 2_974_873))
+  expect Decoder.new(model, needed, max_bits) succeeds
+  expect Decoder.new(model, needed - 1, max_bits) fails e and e == TooLittleMemory { needed }
 }
 
 test "a search that finds no reading allocates nothing, however many paths it tries" {

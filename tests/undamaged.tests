@@ -1,8 +1,8 @@
 // Texts that arrive undamaged, with the demo's tables, through the public interface.
-import mender { Bit, Decoder, Margin, Outcome, Reading }
+import mender { Bit, Decoder, Header, Margin, Outcome, Reading }
 import ../demo/language
-import ../support/calls { least_memory, readings_of }
-import ../support/link { undamaged }
+import ../support/calls { least_memory, ranked, readings_of }
+import ../support/link { undamaged, with_lost }
 
 // Sends a text with a separate header, and as a frame.
 fn outcomes(
@@ -38,15 +38,48 @@ test "undamaged prose is returned, though the search runs short before it gets t
   }
 }
 
-test "the least memory returns an undamaged text, if any readings are wanted" {
-  text = "We are stuck near עפולה and need a ride home"
+const plea = "We are stuck near עפולה and need a ride home"
+
+fn smallest_decoder() -> Decoder {
   model = language.model(:crc16)
-  var decoder = Decoder.new(model, least_memory(model, 2048))
-  for outcome in outcomes(edit decoder, text, 1) + outcomes(edit decoder, text, 3, margin: 40) {
-    expect readings_of(outcome) is [first, ..] and first.text == text and first.cost == 1588
+  Decoder.new(model, least_memory(model, 2048))
+}
+
+test "the least memory returns an undamaged text, if any readings are wanted" {
+  var decoder = smallest_decoder()
+  for outcome in outcomes(edit decoder, plea, 1) + outcomes(edit decoder, plea, 3, margin: 40) {
+    expect readings_of(outcome) is [first, ..] and first.text == plea and first.cost == 1588
   }
 
-  expect outcomes(edit decoder, text, 0).all(outcome => readings_of(outcome).is_empty())
+  expect outcomes(edit decoder, plea, 0).all(outcome => readings_of(outcome).is_empty())
+}
+
+test "with its headers lost, an undamaged text comes after a cheaper one, if it's within the margin" {
+  var decoder = smallest_decoder()
+  sent = decoder.model.codebook.pack_frame(plea)
+  expect sent.size == 24 + 197 + 24
+  bits = with_lost(with_lost(undamaged(sent, 53), 0, 24), sent.size - 24, sent.size)
+
+  cheaper = "1582: We are stuck near עפולה and need at ide home"
+  (margin, expected) = each(
+    (none, "{cheaper}, 1588: {plea}"),
+    (some(6), "{cheaper}, 1588: {plea}"),
+    (some(5), cheaper),
+  )
+  expect decoder.mend_frame(bits, 2, margin) is :dropped_paths(readings, 1587)
+    and ranked(readings) == expected
+}
+
+test "a wrong separate header rules out an undamaged text" {
+  var decoder = smallest_decoder()
+  packed = decoder.model.codebook.pack(plea)
+  expect packed.header == Header { letter_count: 44, checksum: 30_384 }
+
+  (header, lost) = each(
+    (Header { ..packed.header, checksum: 30_385 }, 1587),
+    (Header { ..packed.header, letter_count: 45 }, 1661),
+  )
+  expect decoder.mend(header, undamaged(packed.bits, 53), 3) == :dropped_paths([], lost)
 }
 
 // The samples never have "חח", so the costs favor nonsense. README.md gives this as a warning.
