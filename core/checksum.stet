@@ -23,8 +23,15 @@ pub spec fn Checksum.value_for(self, bits: [Bool]) -> u16 {
 pub fn Checksum.of(self, bits: [Bool]) -> u16 {
   claim result == @value_for(bits)
 
+  @of_items(bits, bit => bit)
+}
+
+// Returns the checksum of the items' bits, without making a list of those.
+internal fn Checksum.of_items<T>(self, items: [T], bit_of: pure fn(T) -> Bool) -> u16 {
+  claim result == @value_for(items.map(item => bit_of(item)))
+
   var register = @largest()
-  for bit in bits { register = @step(register, bit) }
+  for item in items { register = @step(register, bit_of(item)) }
   register
 }
 

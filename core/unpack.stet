@@ -1,7 +1,6 @@
 // Reads the bits just as they arrived, with no search.
 part proofs/unpack
 
-import ./checksum { Checksum }
 import ./codebook { Alphabet, Codebook, Header, Move }
 import ./received { Bit, arrived_as }
 
@@ -52,7 +51,7 @@ internal fn unpack(codebook: Codebook, bits: [Bit], edit letters: [u8]) -> Heade
   }
 
   proof start_is_whole(codebook, letters[..count], bits)
-  Header { letter_count: count, checksum: checksum_of(codebook.checksum, bits) }
+  Header { letter_count: count, checksum: codebook.checksum.of_items(bits, bit => bit.value) }
 }
 
 fn has_arrived(move: Move, bits: [Bit], position: Size) -> Bool {
@@ -65,14 +64,4 @@ fn has_arrived(move: Move, bits: [Bit], position: Size) -> Bool {
   }
 
   true
-}
-
-fn checksum_of(kind: Checksum, bits: [Bit]) -> u16 {
-  spec values = bits.map(bit => bit.value)
-  claim result == kind.value_for(values)
-
-  var register = kind.largest()
-  for bit in bits { register = kind.step(register, bit.value) }
-
-  register
 }
