@@ -112,7 +112,7 @@ internal fn reading_of(
   numbers: [u8],
 ) -> Reading {
   spec question = Question { header, bits: received }
-  require numbers.all(number => number < model.codebook.letters.size)
+  proved require numbers.all(number => number < model.codebook.letters.size)
   proved require question.could_be(model, numbers) and received.size <= 0xffff
   claim never panics
   claim terminates
