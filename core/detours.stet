@@ -34,13 +34,31 @@ internal data Detour { at: EdgeId, via: EdgeId, extra: Cost, effect: u16, next: 
 // What's known about an edge: the head of its list, and a cost that no detour in its stretch is
 // below. The stretch is the edge itself, and those on its path that are less than `reach` ids
 // before it. A walk that has no use for such a cost skips all of that in one step.
-data Note { first: DetourId = not_found_yet, least_extra: u16 = 0, reach: u16 = 0 }
+data Note { first: DetourId = not_found_yet, least: ShortCost = ShortCost {}, reach: u16 = 0 }
 
-// The `least_extra` of a stretch with no detours, which every walk can skip.
-const no_detours: u16 = 0xffff
+// A lower bound on a cost, in two bytes, since every edge has one. A cost that's too large for
+// those is rounded down, which only makes a walk skip less. But `impossible` has a code of its own,
+// so that every walk can skip a stretch with no detours.
+data ShortCost { code: u16 = 0 }
 
-fn Note.least(self) -> Cost {
-  if @least_extra == no_detours { impossible } else { @least_extra }
+const impossible_code: u16 = 0xffff
+
+fn ShortCost.at_most(cost: Cost) -> ShortCost {
+  claim result.cost() <= cost
+
+  if cost == impossible { return ShortCost { code: impossible_code } }
+  ShortCost { code: u16(min(cost, impossible_code - 1)) }
+}
+
+fn ShortCost.cost(self) -> Cost {
+  if @code == impossible_code { impossible } else { @code }
+}
+
+// The codes are in the same order as their costs, so there's no need to decode them.
+fn ShortCost.is_below(self, other: ShortCost) -> Bool {
+  claim result == (@cost() < other.cost())
+
+  @code < other.code
 }
 
 // `no_room` has the extra cost of a detour that couldn't be stored.
@@ -201,14 +219,15 @@ fn Detours.search(
   @walk(model, trellis, tail, after, impossible)
 }
 
-// Walks back from `tail` to the first detour that comes after another and adds less than `ceiling`.
+// Walks back from `tail` to the first detour that comes after another and adds less than
+// `too_dear`.
 fn Detours.walk(
   edit self,
   model: Model,
   trellis: Trellis,
   tail: EdgeId,
   after: Detour?,
-  ceiling: Cost,
+  too_dear: Cost,
 ) -> Detour? {
   spec graph = trellis.graph()
   spec earlier = after.map(detour => detour.turn())
@@ -217,20 +236,20 @@ fn Detours.walk(
   claim never panics
   claim terminates
   claim @is_valid(model, graph) and @notes.size == old @notes.size
-  claim if result is none and ceiling == impossible { is_next(model, graph, tail, earlier, none) }
+  claim if result is none and too_dear == impossible { is_next(model, graph, tail, earlier, none) }
   claim if result is some(detour) {
     is_next(model, graph, tail, earlier, detour.turn())
       and detour.is_listed(model, graph, tail)
-      and detour.extra < ceiling
+      and detour.extra < too_dear
   }
 
   floor = after?.extra else 0
-  var best = Detour { at: tail, via: root, extra: ceiling, effect: 0, next: not_found_yet }
+  var best = Detour { at: tail, via: root, extra: too_dear, effect: 0, next: not_found_yet }
   var at = tail
   while at != root and best.extra > floor {
     invariant at < graph.edges.size and (at == root or passes(graph, tail, at))
-    invariant is_best(model, graph, tail, earlier, ceiling, best, at, 0, -1)
-    invariant best.extra == ceiling or best.at > at
+    invariant is_best(model, graph, tail, earlier, too_dear, best, at, 0, -1)
+    invariant best.extra == too_dear or best.at > at
     invariant @notes.size == old @notes.size and every id in 0..graph.edges.size {
       @notes[id].first == old @notes[id].first and @notes[id].is_right(model, graph, id)
     }
@@ -239,19 +258,12 @@ fn Detours.walk(
 
     proof passes_on(graph, tail, at)
     proof same_path(graph, tail, at)
-    if @notes[at].least() < best.extra {
+    if @notes[at].least.cost() < best.extra {
       least =
-        search_ring(model, trellis, at, after, edit best, proof_only(tail), proof_only(ceiling))
+        search_ring(model, trellis, at, after, edit best, proof_only(tail), proof_only(too_dear))
 
       // A ring's cost never changes, so a note that has a reach has it already.
-      if @notes[at].reach == 0 {
-        @notes[at].least_extra = if least == impossible {
-          no_detours
-        } else {
-          u16(min(least, no_detours - 1))
-        }
-      }
-
+      if @notes[at].reach == 0 { @notes[at].least = ShortCost.at_most(least) }
       at = trellis.edges[at].previous
     } else {
       @notes[at] = @lengthened(model, trellis, at)
@@ -259,7 +271,7 @@ fn Detours.walk(
     }
   }
 
-  if best.extra == ceiling { none } else { best }
+  if best.extra == too_dear { none } else { best }
 }
 
 // Returns the edge that a walk back comes to after the stretch of the edge `at`.
@@ -280,7 +292,7 @@ fn Detours.lengthened(self, model: Model, trellis: Trellis, at: EdgeId) -> Note 
 
   note = @notes[at]
   next = note.beyond(trellis, at)
-  if next == root or @notes[next].least_extra < note.least_extra { return note }
+  if next == root or @notes[next].least.is_below(note.least) { return note }
 
   reach = u16.of(at - @notes[next].beyond(trellis, next)) else return note
   proof passes_on(graph, at, at)
@@ -297,16 +309,16 @@ inline fn search_ring(
   after: Detour?,
   edit best: Detour,
   tail: ProofOnly<Int>,
-  ceiling: ProofOnly<Int>,
+  too_dear: ProofOnly<Int>,
 ) -> Cost {
   spec graph = trellis.graph()
   spec earlier = after.map(detour => detour.turn())
   proved require graph.is_sound(model) and at < graph.edges.size and passes(graph, tail, at)
   proved require if after is some(detour) { detour.extra == detour.turn().extra(graph, model) }
-  proved require is_best(model, graph, tail, earlier, ceiling, best, at, 0, -1)
+  proved require is_best(model, graph, tail, earlier, too_dear, best, at, 0, -1)
   claim never panics
   claim terminates
-  claim is_best(model, graph, tail, earlier, ceiling, best, at - 1, 0, -1)
+  claim is_best(model, graph, tail, earlier, too_dear, best, at - 1, 0, -1)
     and is_least(model, graph, at, 0, result)
   claim best == old best or best.at == at
 
@@ -317,7 +329,7 @@ inline fn search_ring(
   var least: Cost = impossible, via = trellis.edges[edge.previous].sibling
   while via != edge.previous {
     invariant via < graph.edges.size and graph.node(via) == graph.node(edge.previous)
-    invariant is_best(model, graph, tail, earlier, ceiling, best, at, edge.previous, via)
+    invariant is_best(model, graph, tail, earlier, too_dear, best, at, edge.previous, via)
     invariant every turn: Turn {
       if turn.at == at
           and turn.is_legal(graph, model)

@@ -54,7 +54,7 @@ spec fn Detour.is_listed(self, model: Model, graph: Graph, tail: Int) -> Bool {
 // Whether its stretch ends on the path back from `at`, and has no cheaper detour than it says.
 spec fn Note.is_right(self, model: Model, graph: Graph, at: Int) -> Bool {
   (@reach == 0 or @reach == at or passes(graph, at, at - @reach))
-    and is_least(model, graph, at, @reach, @least())
+    and is_least(model, graph, at, @reach, @least.cost())
 }
 
 spec fn is_least(model: Model, graph: Graph, at: Int, reach: Int, extra: Int) -> Bool {
@@ -133,27 +133,27 @@ internal proof fn about_detour(detours: Detours, model: Model, graph: Graph, id:
   claim detours.all[id].is_right(model, graph)
 }
 
-// Whether `best` is the first turn so far. Its extra cost is `ceiling` if there's been none.
+// Whether `best` is the first turn so far. Its extra cost is `too_dear` if there's been none.
 spec fn is_best(
   model: Model,
   graph: Graph,
   tail: Int,
   after: Turn?,
-  ceiling: Int,
+  too_dear: Int,
   best: Detour,
   at: Int,
   from: Int,
   to: Int,
 ) -> Bool {
-  ((best.extra == ceiling and best.at == tail and best.via == root)
-      or (best.extra < ceiling
+  ((best.extra == too_dear and best.at == tail and best.via == root)
+      or (best.extra < too_dear
         and is_later(model, graph, tail, after, best.turn())
         and best.extra == best.turn().extra(graph, model)))
     and every turn: Turn {
       is_seen = turn.at > at or (turn.at == at and is_between(from, to, turn.via))
-      is_wanted = is_later(model, graph, tail, after, turn) and turn.extra(graph, model) < ceiling
+      is_wanted = is_later(model, graph, tail, after, turn) and turn.extra(graph, model) < too_dear
       if is_seen and is_wanted {
-        best.extra < ceiling and not turn.comes_before(graph, model, best.turn())
+        best.extra < too_dear and not turn.comes_before(graph, model, best.turn())
       }
     }
 }
