@@ -20,6 +20,7 @@ must only panic explicitly
 import ./core/checksum
 import ./core/codebook
 import ./core/decoder
+import ./core/layout
 import ./core/model
 import ./core/reading
 import ./core/received
@@ -52,7 +53,7 @@ pub type Message = rules.Message
 
 // Failures.
 pub type BadTable = codebook.BadTable
-pub type TooLittleMemory = decoder.TooLittleMemory
+pub type TooLittleMemory = layout.TooLittleMemory
 pub type TooLong = decoder.TooLong
 pub type Unsendable = codebook.Unsendable
 

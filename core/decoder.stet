@@ -2,21 +2,20 @@
 // readings.
 part proofs/decoder
 
-import ./bounds { Bounds, Letters, bound_holds, bounds_memory, letters_hold }
-import ./checksum { Checksum }
+import ./bounds { Bounds, Letters, bound_holds, letters_hold }
 import ./codebook { Header }
-import ./detours { Detours, detour_bytes, detours_memory, note_bytes }
+import ./detours { Detours }
 import ./frame { digit_count, frame_size, frame_size_for, header_size, packed_size }
 import ./header { HeaderCosts, frame_adds_header }
+import ./layout { TooLittleMemory, layout_for, tables_memory }
 import ./model { Model, impossible }
-import ./paths { Found, Paths, path_bytes, pending_is_whole }
-import ./queue { queue_memory }
+import ./paths { Found, Paths, pending_is_whole }
 import ./reading { Reading, are_marked, mark_disputes, reading_of }
-import ./received { Bit, BitCount, arrived_as }
+import ./received { Bit, BitCount }
 import ./route { Route, route_is_text, routes_differ, text_has_route, whole_route_for }
 import ./rules { Frame, Message }
-import ./trellis { Goal, Trellis, edge_bytes, no_limit, trellis_memory }
-import ./unpack { packs_to, unpack }
+import ./trellis { Goal, Trellis, no_limit }
+import ./unpack { packs_to, unpack, unpack_memory }
 import ./walk { Question, cost_shows_legality, walk, walk_is_right }
 
 // The first round looks at paths that cost up to this much more than the bound on the best one.
@@ -24,12 +23,6 @@ const first_slack = 64
 
 // If a frame's checksum was lost, any path is a reading, so it needs far fewer of them.
 const least_slack = 4
-
-// Edges, detours and paths have 32-bit ids, so memory for more of them than this isn't used.
-const max_items = 1 << 30
-
-// The heap gives a list of only a few bytes more room than it asks for, so this much is kept back.
-const rounding_memory = 64
 
 // How much more than the first reading the others may cost.
 pub type Margin = Int where it >= 0
@@ -42,14 +35,6 @@ pub type Outcome =
   // The memory allowance forced paths to be dropped, and none of them cost less than the number. So
   // the readings that cost no more than that are still the best, but others may have lost to one.
   | dropped_paths(List<Reading>, Int)
-
-pub data TooLittleMemory { needed: Int }
-
-TooLittleMemory is Shown {
-  fn text(self) -> Text {
-    "these tables and this max_bits need {@needed} bytes of memory or more"
-  }
-}
 
 // For a frame, `bit_count` includes the headers, though `max_bits` doesn't.
 pub data TooLong { bit_count: Size, max_bits: BitCount }
@@ -75,9 +60,6 @@ pub type Decoder {
   claim @trellis.max_bits() == @max_bits and @trellis.edges.size >= @max_bits + 3
   claim @paths.suits(@trellis.edges.size, @max_bits) and @unpacked.size == @max_bits
 
-// How many of each item there's room for.
-data Layout { edges: u32, detours: u32, paths: u32 }
-
 // Allocates at most `memory` bytes at once, which is all that any search will use. The model and
 // the readings that are returned aren't counted.
 pub fn Decoder.new(take model: Model, memory: Size, max_bits: BitCount = 2048) -> Decoder
@@ -85,47 +67,14 @@ pub fn Decoder.new(take model: Model, memory: Size, max_bits: BitCount = 2048) -
   claim never panics
   claim terminates
 
-  tables = bounds_memory(model, max_bits)
-    + trellis_memory(max_bits)
-    + detours_memory(max_bits)
-    + queue_memory
-    + max_bits  // This is for `unpacked`.
-    + rounding_memory
-  layout = layout_for(memory, tables, max_bits, model.codebook.checksum)
+  layout = layout_for(memory, tables_memory(model, max_bits), max_bits, model.codebook.checksum)
   Decoder {
     max_bits,
     bounds: Bounds.new(model, max_bits),
     trellis: Trellis.new(layout.edges, max_bits),
     paths: Paths.new(Detours.new(layout.detours, layout.edges, max_bits), layout.paths),
-    unpacked: List.filled(max_bits, u8(0)),
+    unpacked: List.filled(unpack_memory(max_bits), u8(0)),
     model,
-  }
-}
-
-fn Layout.bytes(self) -> Int {
-  Int(@edges) * (edge_bytes + note_bytes) + Int(@detours) * detour_bytes + Int(@paths) * path_bytes
-}
-
-// Shares out what the fixed tables leave of the memory.
-fn layout_for(memory: Size, tables: Size, max_bits: BitCount, checksum: Checksum) -> Layout
-    fails TooLittleMemory {
-  claim if succeeds { tables + result.bytes() <= memory }
-  claim if succeeds {
-    result.edges >= max_bits + 3 and 1 <= result.detours <= max_items + 1 and result.paths >= 1
-  }
-
-  // This is enough for one path, if every bit is a letter.
-  least = Layout { edges: u32(max_bits + 3), detours: 1, paths: 1 }
-  needed = tables + least.bytes()
-  if memory < needed { fail TooLittleMemory { needed } }
-
-  // About 2^width paths are listed for each reading, so a wider checksum needs more of them.
-  (edge_share, path_share) = if checksum == :crc16 { (2, 5) } else { (5, 2) }
-  eighth = (memory - needed) / 8
-  Layout {
-    edges: least.edges + u32(min(edge_share * eighth / (edge_bytes + note_bytes), max_items)),
-    detours: least.detours + u32(min(eighth / detour_bytes, max_items)),
-    paths: least.paths + u32(min(path_share * eighth / path_bytes, max_items)),
   }
 }
 

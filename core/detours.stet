@@ -24,8 +24,10 @@ const end_of_list: DetourId = 0xffff_fffe
 
 internal const detour_bytes = 20
 
-// Each edge has a note, and the effect of its cheapest path.
-internal const note_bytes = 8 + 2
+// `Detours` keeps two things for each edge of the trellis: a `Note`, and an item of `path_effects`.
+const note_bytes = 8
+const effect_bytes = 2
+internal const detours_bytes_per_edge = note_bytes + effect_bytes
 
 // Going backward, this follows the edge `at` with `via`. That adds `extra` to the cost, and changes
 // the checksum by `effect`.
@@ -81,8 +83,9 @@ internal type Detours {
 }
   claim 1 <= @all.size < end_of_list and @path_effects.size == @notes.size
 
-// Returns how many bytes `Detours.new` allocates beside its detours and notes.
-internal fn detours_memory(max_bits: BitCount) -> Int { 2 * max_bits }
+// Returns how many bytes `Detours.new` allocates beside its detours and what it keeps for each
+// edge.
+internal fn detours_memory(max_bits: BitCount) -> Int { effect_bytes * max_bits }
 
 internal fn Detours.new(capacity: DetourId, edge_capacity: EdgeId, max_bits: BitCount) -> Detours {
   require 1 <= capacity < end_of_list

@@ -2,7 +2,10 @@
 part proofs/unpack
 
 import ./codebook { Alphabet, Codebook, Header, Move }
-import ./received { Bit, arrived_as }
+import ./received { Bit, BitCount, arrived_as }
+
+// Returns the room that `unpack` needs for its letters: a byte each, and every bit may be a letter.
+internal fn unpack_memory(max_bits: BitCount) -> Size { max_bits }
 
 // If the bits are what some text packs to, puts its spelling at the start of `letters`, and returns
 // its header.
