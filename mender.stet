@@ -22,6 +22,7 @@ import ./core/codebook
 import ./core/decoder
 import ./core/layout
 import ./core/model
+import ./core/outcome
 import ./core/reading
 import ./core/received
 import ./core/rules
@@ -41,9 +42,9 @@ pub type Bit = received.Bit
 pub type BitCount = received.BitCount
 pub type Decoder = decoder.Decoder
 pub type Letter = reading.Letter
-pub type Margin = decoder.Margin
+pub type Margin = outcome.Margin
 pub type Model = model.Model
-pub type Outcome = decoder.Outcome
+pub type Outcome = outcome.Outcome
 pub type PairCount = model.PairCount
 pub type Reading = reading.Reading
 

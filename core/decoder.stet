@@ -9,6 +9,10 @@ import ./frame { digit_count, frame_size, frame_size_for, header_size, packed_si
 import ./header { HeaderCosts, frame_adds_header }
 import ./layout { TooLittleMemory, layout_for, tables_memory }
 import ./model { Model, impossible }
+import ./outcome {
+  Margin, Outcome, accounts_for, are_different, are_in_order, are_sound, are_within, has_its_place,
+  is_accounted_for, is_beyond, keeps_to_margin, leads, outcome_of, starts_by,
+}
 import ./paths { Found, Paths, pending_is_whole }
 import ./reading { Reading, are_marked, mark_disputes, reading_of }
 import ./received { Bit, BitCount }
@@ -23,18 +27,6 @@ const first_slack = 64
 
 // If a frame's checksum was lost, any path is a reading, so it needs far fewer of them.
 const least_slack = 4
-
-// How much more than the first reading the others may cost.
-pub type Margin = Int where it >= 0
-
-// What a search found. Either list is in order of cost, cheapest first.
-pub type Outcome =
-  // These are the best readings that there are. If there are fewer than were wanted, that's all
-  // that are within the margin.
-  | complete(List<Reading>)
-  // The memory allowance forced paths to be dropped, and none of them cost less than the number. So
-  // the readings that cost no more than that are still the best, but others may have lost to one.
-  | dropped_paths(List<Reading>, Int)
 
 // For a frame, `bit_count` includes the headers, though `max_bits` doesn't.
 pub data TooLong { bit_count: Size, max_bits: BitCount }
@@ -233,98 +225,6 @@ pub fn Decoder.mend_frame(edit self, bits: [Bit], wanted: Size, margin: Margin? 
     wanted,
   )
   outcome_of(readings, lost)
-}
-
-fn outcome_of(take readings: List<Reading>, cheapest_lost: Int?) -> Outcome {
-  if cheapest_lost is some(cost) { :dropped_paths(readings, cost) } else { :complete(readings) }
-}
-
-// Whether each reading has the right numbers of bits and characters, and they're cheapest first.
-pub spec fn are_sound(readings: [Reading], header: Header, bit_count: Int) -> Bool {
-  (every reading in readings { reading.fits(header, bit_count) }) and are_in_order(readings)
-}
-
-pub spec fn are_in_order(readings: [Reading]) -> Bool {
-  every i in 1..readings.size { readings[i - 1].cost <= readings[i].cost }
-}
-
-pub spec fn are_different(readings: [Reading]) -> Bool {
-  every j in 0..readings.size {
-    every i in 0..j { readings[i].text != readings[j].text }
-  }
-}
-
-// Whether a cost is more than the first reading's plus the margin. With no margin or no
-// reading, none is.
-pub spec fn is_beyond(readings: [Reading], margin: Margin?, cost: Int) -> Bool {
-  margin is some(most) and readings.size > 0 and cost > readings[0].cost + most
-}
-
-// Whether no reading is beyond the margin, and no warning is only about texts that are.
-pub spec fn keeps_to_margin(outcome: Outcome, margin: Margin?) -> Bool {
-  match outcome {
-    :complete(readings) => are_within(readings, margin)
-    :dropped_paths(readings, cheapest_lost) => {
-      are_within(readings, margin) and not is_beyond(readings, margin, cheapest_lost)
-    }
-  }
-}
-
-pub spec fn are_within(readings: [Reading], margin: Margin?) -> Bool {
-  every reading in readings { not is_beyond(readings, margin, reading.cost) }
-}
-
-// Whether the first reading costs no more than this, or the caller is warned that it may.
-pub spec fn leads(outcome: Outcome, cost: Int) -> Bool {
-  match outcome {
-    :complete(readings) => starts_by(readings, cost)
-    :dropped_paths(readings, cheapest_lost) => starts_by(readings, cost) or cost >= cheapest_lost
-  }
-}
-
-pub spec fn starts_by(readings: [Reading], cost: Int) -> Bool {
-  readings.size > 0 and readings[0].cost <= cost
-}
-
-// Whether a text that has this cost is accounted for, or the caller is warned that it may not be.
-pub spec fn accounts_for(
-  outcome: Outcome,
-  model: Model,
-  wanted: Int,
-  margin: Margin?,
-  spelling: [u8],
-  cost: Int,
-) -> Bool {
-  match outcome {
-    :complete(readings) => has_its_place(model, readings, wanted, margin, spelling, cost)
-    :dropped_paths(readings, cheapest_lost) => {
-      is_accounted_for(model, readings, wanted, spelling, cost) or cost >= cheapest_lost
-    }
-  }
-}
-
-// Whether a text that has this cost is accounted for, or is beyond the margin.
-pub spec fn has_its_place(
-  model: Model,
-  readings: [Reading],
-  wanted: Int,
-  margin: Margin?,
-  spelling: [u8],
-  cost: Int,
-) -> Bool {
-  is_accounted_for(model, readings, wanted, spelling, cost) or is_beyond(readings, margin, cost)
-}
-
-// Whether a text is among the readings, or there are as many as were wanted and none costs more.
-pub spec fn is_accounted_for(
-  model: Model,
-  readings: [Reading],
-  wanted: Int,
-  spelling: [u8],
-  cost: Int,
-) -> Bool {
-  readings.any(reading => model.codebook.spelling(reading.text) == spelling)
-    or (readings.size == wanted and readings.all(reading => reading.cost <= cost))
 }
 
 // One call's question, and its answer so far.
