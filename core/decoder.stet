@@ -10,8 +10,8 @@ import ./header { HeaderCosts, frame_adds_header }
 import ./layout { TooLittleMemory, layout_for, tables_memory }
 import ./model { Model, impossible }
 import ./outcome {
-  Margin, Outcome, accounts_for, are_different, are_in_order, are_sound, are_within, has_its_place,
-  is_accounted_for, is_beyond, keeps_to_margin, leads, outcome_of, starts_by,
+  Margin, Outcome, are_different, are_in_order, are_within, is_beyond, is_listed, is_outranked,
+  is_unwanted, is_warned_of, keeps_to_margin, leads, outcome_of, starts_by,
 }
 import ./paths { Found, Paths, pending_is_whole }
 import ./reading { Reading, are_marked, mark_disputes, reading_of }
@@ -86,18 +86,15 @@ pub fn Decoder.mend(
   claim terminates
   claim fails == (bits.size > old @max_bits)
   claim identical(@model, model) and @max_bits == old @max_bits
+
+  // Every reading could have been sent with this header, and has its true cost.
   claim if succeeds {
     (result is :complete(readings) | :dropped_paths(readings, _))
       and readings.size <= wanted
-      and are_sound(readings, header, bits.size)
-      and are_marked(readings)
-  }
-
-  // Every reading could have been sent, and has its true cost. None comes twice.
-  claim if succeeds {
-    (result is :complete(readings) | :dropped_paths(readings, _))
       and (every reading in readings { reading.is_true(model, message) })
+      and are_in_order(readings)
       and are_different(readings)
+      and are_marked(readings)
   }
 
   claim if succeeds { keeps_to_margin(result, margin) }
@@ -105,9 +102,12 @@ pub fn Decoder.mend(
   // A text that could have been sent is only missing if the list is full of ones that are as good,
   // if it's beyond the margin, or if the caller is told that one which costs that much may be.
   claim if succeeds {
-    every spelling: List<u8> {
+    (result is :complete(readings) | :dropped_paths(readings, _)) and every spelling: List<u8> {
       if message.could_be(model, spelling) {
-        accounts_for(result, model, wanted, margin, spelling, message.cost_as(model, spelling))
+        cost = message.cost_as(model, spelling)
+        is_listed(model, readings, spelling)
+          or is_unwanted(readings, wanted, margin, cost)
+          or is_warned_of(result, cost)
       }
     }
   }
@@ -123,7 +123,8 @@ pub fn Decoder.mend(
   claim if succeeds {
     (result is :complete(readings) | :dropped_paths(readings, _)) and every spelling: List<u8> {
       if message.is_undamaged(model, spelling) {
-        has_its_place(model, readings, wanted, margin, spelling, message.cost_as(model, spelling))
+        cost = message.cost_as(model, spelling)
+        is_listed(model, readings, spelling) or is_unwanted(readings, wanted, margin, cost)
       }
     }
   }
@@ -173,9 +174,12 @@ pub fn Decoder.mend_frame(edit self, bits: [Bit], wanted: Size, margin: Margin? 
   // Such a text, of any count, is only missing if the list is full of ones that are as good, if
   // it's beyond the margin, or if the caller is told that one which costs that much may be.
   claim if succeeds {
-    every spelling: List<u8> {
+    (result is :complete(readings) | :dropped_paths(readings, _)) and every spelling: List<u8> {
       if frame.could_be(model, spelling) {
-        accounts_for(result, model, wanted, margin, spelling, frame.cost_as(model, spelling))
+        cost = frame.cost_as(model, spelling)
+        is_listed(model, readings, spelling)
+          or is_unwanted(readings, wanted, margin, cost)
+          or is_warned_of(result, cost)
       }
     }
   }
@@ -191,7 +195,8 @@ pub fn Decoder.mend_frame(edit self, bits: [Bit], wanted: Size, margin: Margin? 
   claim if succeeds {
     (result is :complete(readings) | :dropped_paths(readings, _)) and every spelling: List<u8> {
       if frame.is_undamaged(model, spelling) {
-        has_its_place(model, readings, wanted, margin, spelling, frame.cost_as(model, spelling))
+        cost = frame.cost_as(model, spelling)
+        is_listed(model, readings, spelling) or is_unwanted(readings, wanted, margin, cost)
       }
     }
   }
@@ -273,13 +278,13 @@ fn Search.merge(
   model: ProofOnly<Model>,
   lost: ProofOnly<Int>,
 ) {
-  proved require @is_right(model) and @has_all_to(model, lost)
+  proved require @is_right(model) and @is_true_warning(model, lost)
   proved require every other in others { other.answers(model, @question()) }
   claim never panics
   claim terminates
   claim @continues(old self) and @settled == old @settled
-  claim @is_right(model) and @has_all_to(model, lost)
-  claim every other in old others { @places(other) }
+  claim @is_right(model) and @is_true_warning(model, lost)
+  claim every other in old others { @has_no_use_for(other) }
 
   var all = replace(edit @readings, []), texts = Set<Text>()
   all.append(others)
@@ -297,7 +302,7 @@ fn Search.merge(
     proof best_grows(before, self, model, sorted, done)
   }
 
-  prove every reading in sorted { @places(reading) }
+  prove every reading in sorted { @has_no_use_for(reading) }
   proof warning_stays(old self, self, model, lost)
 }
 
@@ -332,13 +337,13 @@ fn Decoder.add_held(edit self, edit search: Search, lost: Int) {
   proved require @bounds.are_for(@model, search.bits) and search.wanted > 0
   proved require search.header.count.highest <= search.bits.size <= @max_bits
   proved require search.is_right(@model)
-    and search.has_all_to(@model, lost)
+    and search.is_true_warning(@model, lost)
     and lost >= search.settled
   claim never panics
   claim terminates
   claim identical(@model, old @model) and @max_bits == old @max_bits
   claim search.continues(old search) and search.settled == old search.settled
-  claim search.is_right(@model) and search.has_all_to(@model, lost)
+  claim search.is_right(@model) and search.is_true_warning(@model, lost)
 
   // Nothing is held for a separate header, and a round that got further has seen it all again.
   if search.header.checksum.is_certain() or search.settled <= 0 or lost > search.settled { return }
@@ -358,12 +363,12 @@ fn Decoder.add_held(edit self, edit search: Search, lost: Int) {
 // have dropped it.
 fn Decoder.add_undamaged(edit self, edit search: Search, lost: ProofOnly<Int>) {
   proved require search.bits.size <= @max_bits
-  proved require search.is_right(@model) and search.has_all_to(@model, lost)
+  proved require search.is_right(@model) and search.is_true_warning(@model, lost)
   claim never panics
   claim terminates
   claim identical(@model, old @model) and @max_bits == old @max_bits
   claim search.continues(old search) and search.settled == old search.settled
-  claim search.is_right(@model) and search.has_all_to(@model, lost)
+  claim search.is_right(@model) and search.is_true_warning(@model, lost)
   claim search.has_undamaged(@model)
 
   header = unpack(@model.codebook, search.bits, edit @unpacked) else return
@@ -424,7 +429,7 @@ fn Decoder.run_rounds(edit self, edit search: Search) -> Int? {
 // it stores only paths that such a call would, so it can't lose any unless that call does.
 fn Decoder.run_wider_round(edit self, edit search: Search, goal: Goal, lost: Int) -> Int? {
   proved require @bounds.are_for(@model, search.bits) and search.bits.size <= @max_bits
-  proved require search.is_right(@model) and search.has_all_to(@model, lost)
+  proved require search.is_right(@model) and search.is_true_warning(@model, lost)
   proved require goal.bits == search.bits and goal.header == search.header and not goal.may_drop
   proved require goal.header.count.highest <= search.bits.size and goal.limit <= no_limit
   proved require search.wanted > 0 and lost >= 0

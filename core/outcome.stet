@@ -1,5 +1,4 @@
 // What `mend` and `mend_frame` return, and the words that their claims use about it.
-import ./codebook { Header }
 import ./model { Model }
 import ./reading { Reading }
 
@@ -17,11 +16,6 @@ pub type Outcome =
 
 internal fn outcome_of(take readings: List<Reading>, cheapest_lost: Int?) -> Outcome {
   if cheapest_lost is some(cost) { :dropped_paths(readings, cost) } else { :complete(readings) }
-}
-
-// Whether each reading has the right numbers of bits and characters, and they're cheapest first.
-pub spec fn are_sound(readings: [Reading], header: Header, bit_count: Int) -> Bool {
-  (every reading in readings { reading.fits(header, bit_count) }) and are_in_order(readings)
 }
 
 pub spec fn are_in_order(readings: [Reading]) -> Bool {
@@ -66,43 +60,22 @@ pub spec fn starts_by(readings: [Reading], cost: Int) -> Bool {
   readings.size > 0 and readings[0].cost <= cost
 }
 
-// Whether a text that has this cost is accounted for, or the caller is warned that it may not be.
-pub spec fn accounts_for(
-  outcome: Outcome,
-  model: Model,
-  wanted: Int,
-  margin: Margin?,
-  spelling: [u8],
-  cost: Int,
-) -> Bool {
-  match outcome {
-    :complete(readings) => has_its_place(model, readings, wanted, margin, spelling, cost)
-    :dropped_paths(readings, cheapest_lost) => {
-      is_accounted_for(model, readings, wanted, spelling, cost) or cost >= cheapest_lost
-    }
-  }
-}
-
-// Whether a text that has this cost is accounted for, or is beyond the margin.
-pub spec fn has_its_place(
-  model: Model,
-  readings: [Reading],
-  wanted: Int,
-  margin: Margin?,
-  spelling: [u8],
-  cost: Int,
-) -> Bool {
-  is_accounted_for(model, readings, wanted, spelling, cost) or is_beyond(readings, margin, cost)
-}
-
-// Whether a text is among the readings, or there are as many as were wanted and none costs more.
-pub spec fn is_accounted_for(
-  model: Model,
-  readings: [Reading],
-  wanted: Int,
-  spelling: [u8],
-  cost: Int,
-) -> Bool {
+// A text that could have been sent is listed, unwanted or warned of.
+pub spec fn is_listed(model: Model, readings: [Reading], spelling: [u8]) -> Bool {
   readings.any(reading => model.codebook.spelling(reading.text) == spelling)
-    or (readings.size == wanted and readings.all(reading => reading.cost <= cost))
+}
+
+// Whether the caller's own choice of `wanted` or `margin` leaves out a text that has this cost.
+pub spec fn is_unwanted(readings: [Reading], wanted: Int, margin: Margin?, cost: Int) -> Bool {
+  is_outranked(readings, wanted, cost) or is_beyond(readings, margin, cost)
+}
+
+// Whether the list is full of readings that cost no more than this.
+pub spec fn is_outranked(readings: [Reading], wanted: Int, cost: Int) -> Bool {
+  readings.size == wanted and readings.all(reading => reading.cost <= cost)
+}
+
+// Whether the caller is told that a text which has this cost may have been lost.
+pub spec fn is_warned_of(outcome: Outcome, cost: Int) -> Bool {
+  outcome is :dropped_paths(_, cheapest_lost) and cost >= cheapest_lost
 }

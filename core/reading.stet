@@ -27,6 +27,8 @@ pub spec fn Reading.fits(self, header: Header, bit_count: Int) -> Bool {
 
 // Whether its text could have been sent as the message, and its other fields are that text's.
 pub spec fn Reading.is_true(self, model: Model, message: Message) -> Bool {
+  claim if result { @fits(message.header, message.bits.size) }
+
   codebook = model.codebook
   spelling = codebook.spelling(@text)
   message.could_be(model, spelling)

@@ -26,40 +26,49 @@ spec fn are_right(model: Model, question: Question, readings: [Reading], wanted:
     and every reading in readings { reading.answers(model, question) }
 }
 
-spec fn Search.accounts_for(self, model: Model, spelling: [u8]) -> Bool {
-  is_accounted_for(model, @readings, @wanted, spelling, @question().cost_as(model, spelling))
+spec fn Search.lists(self, model: Model, spelling: [u8]) -> Bool {
+  is_listed(model, @readings, spelling)
+}
+
+spec fn Search.lists_or_outranks(self, model: Model, spelling: [u8]) -> Bool {
+  @lists(model, spelling) or is_outranked(@readings, @wanted, @question().cost_as(model, spelling))
 }
 
 // Whether it has every reading up to the ceiling, but for those that a warning covers.
 spec fn Search.has_all_but(self, model: Model, lost: Int?) -> Bool {
-  if lost is some(cost) { @has_all_to(model, cost) } else { @has_all_below(model, @ceiling() + 1) }
+  if lost is some(cost) {
+    @is_true_warning(model, cost)
+  } else {
+    @has_all_below(model, @ceiling() + 1)
+  }
 }
 
 // Whether it would be true to warn with this number.
-spec fn Search.has_all_to(self, model: Model, lost: Int) -> Bool {
+spec fn Search.is_true_warning(self, model: Model, lost: Int) -> Bool {
   lost <= @ceiling() and @has_all_below(model, lost)
 }
 
-// Whether it has a reading, or is full of ones that are as good, or has a ceiling below it.
-spec fn Search.places(self, reading: Reading) -> Bool {
+// Whether there's no need to add a reading, since it's listed, outranked or above the ceiling.
+spec fn Search.has_no_use_for(self, reading: Reading) -> Bool {
   @readings.any(own => own.text == reading.text)
-    or (@readings.size == @wanted and @readings.all(own => own.cost <= reading.cost))
+    or is_outranked(@readings, @wanted, reading.cost)
     or reading.cost > @ceiling()
 }
 
-// Whether any text that the bits spell as they arrived is accounted for, or is above the ceiling.
+// Whether any text that the bits spell as they arrived is listed, outranked or above the ceiling.
 spec fn Search.has_undamaged(self, model: Model) -> Bool {
   every spelling: List<u8> {
     if @question().could_be(model, spelling) and packs_to(model.codebook, spelling, @bits) {
-      @accounts_for(model, spelling) or @question().cost_as(model, spelling) > @ceiling()
+      @lists_or_outranks(model, spelling) or @question().cost_as(model, spelling) > @ceiling()
     }
   }
 }
 
+// Whether every text that costs less than this is listed or outranked.
 spec fn Search.has_all_below(self, model: Model, cost: Int) -> Bool {
   every spelling: List<u8> {
     if @question().could_be(model, spelling) and @question().cost_as(model, spelling) < cost {
-      @accounts_for(model, spelling)
+      @lists_or_outranks(model, spelling)
     }
   }
 }
@@ -76,10 +85,6 @@ spec fn Search.is_settled(self, model: Model) -> Bool {
     and @readings.size < @wanted
     and @has_all_below(model, min(@settled, @ceiling() + 1))
     and every reading in @readings { reading.cost < @settled }
-}
-
-spec fn Search.lists(self, model: Model, spelling: [u8]) -> Bool {
-  @readings.any(reading => model.codebook.spelling(reading.text) == spelling)
 }
 
 // During a round, each reading is either listed, pending or too dear to matter. Those that are
@@ -402,7 +407,7 @@ proof fn listing_ends(search: Search, model: Model, trellis: Trellis, paths: Pat
   prove every spelling: List<u8> {
     if search.question().could_be(model, spelling)
         and search.question().cost_as(model, spelling) < cut {
-      search.accounts_for(model, spelling)
+      search.lists_or_outranks(model, spelling)
     }
   } by {
     if not search.lists(model, spelling) {
@@ -414,7 +419,7 @@ proof fn listing_ends(search: Search, model: Model, trellis: Trellis, paths: Pat
 // Whether it has the best of the first `done` of some sorted readings.
 spec fn Search.has_best_of(self, model: Model, sorted: [Reading], done: Int) -> Bool {
   @is_right(model) and every i, reading in sorted {
-    if i < done { @places(reading) } else { @readings.all(own => own.cost <= reading.cost) }
+    if i < done { @has_no_use_for(reading) } else { @readings.all(own => own.cost <= reading.cost) }
   }
 }
 
@@ -436,9 +441,9 @@ proof fn best_grows(before: Search, search: Search, model: Model, sorted: [Readi
 // A warning is still true once more readings have been merged in.
 proof fn warning_stays(before: Search, search: Search, model: Model, lost: Int) {
   require search.continues(before), before.is_right(model), search.is_right(model)
-  require before.has_all_to(model, lost),
-    every reading in before.readings { search.places(reading) }
-  claim search.has_all_to(model, lost)
+  require before.is_true_warning(model, lost),
+    every reading in before.readings { search.has_no_use_for(reading) }
+  claim search.is_true_warning(model, lost)
 
   prove every reading in before.readings + search.readings {
     reading.answers(model, search.question())
@@ -447,7 +452,7 @@ proof fn warning_stays(before: Search, search: Search, model: Model, lost: Int) 
   // A new first reading can't be one that the warning vouched for.
   prove lost <= search.ceiling() by {
     if search.readings.first() is some(first) and first.cost < lost {
-      prove before.accounts_for(model, model.codebook.spelling(first.text))
+      prove before.lists_or_outranks(model, model.codebook.spelling(first.text))
       prove starts_by(before.readings, first.cost)
     }
   }
@@ -474,7 +479,7 @@ proof fn search_is_done(search: Search, model: Model, lost: Int?) {
         is_beyond(search.readings, search.margin, cost)
       }
 
-      (is_excused or search.accounts_for(model, spelling))
+      (is_excused or search.lists_or_outranks(model, spelling))
         and (search.wanted == 0
           or starts_by(search.readings, cost)
           or (lost is some(least) and cost >= least))
@@ -491,7 +496,8 @@ proof fn undamaged_is_placed(search: Search, model: Model, lost: Int?) {
     if search.question().could_be(model, spelling)
         and packs_to(model.codebook, spelling, search.bits) {
       cost = search.question().cost_as(model, spelling)
-      has_its_place(model, search.readings, search.wanted, search.margin, spelling, cost)
+      search.lists(model, spelling)
+        or is_unwanted(search.readings, search.wanted, search.margin, cost)
     }
   }
 
@@ -516,14 +522,20 @@ spec fn are_alike(before: [Reading], after: [Reading]) -> Bool {
   }
 }
 
+// Whether a text that was listed or outranked before still is.
+spec fn keep_ranks(model: Model, before: [Reading], after: [Reading], wanted: Int) -> Bool {
+  (every spelling: List<u8> {
+    if is_listed(model, before, spelling) { is_listed(model, after, spelling) }
+  })
+    and every cost: Int {
+      if is_outranked(before, wanted, cost) { is_outranked(after, wanted, cost) }
+    }
+}
+
 proof fn ranks_stay(model: Model, before: [Reading], after: [Reading], wanted: Int) {
   require are_alike(before, after), are_in_order(before), are_different(before)
   claim are_in_order(after) and are_different(after)
-  claim every spelling: List<u8>, cost: Int {
-    if is_accounted_for(model, before, wanted, spelling, cost) {
-      is_accounted_for(model, after, wanted, spelling, cost)
-    }
-  }
+  claim keep_ranks(model, before, after, wanted)
 }
 
 // With a separate header, the search's question is the message.
@@ -538,18 +550,16 @@ proof fn message_is_mended(
   require question.bits == message.bits, question.header.are_just(message.header)
   require are_right(model, question, before, wanted), after.size == before.size
   require every i, reading in after { reading.is_like(before[i]) }
-  claim are_sound(after, message.header, message.bits.size) and are_different(after)
+  claim are_in_order(after) and are_different(after)
   claim every reading in after { reading.is_true(model, message) }
   claim every spelling: List<u8> {
     if message.could_be(model, spelling) {
-      cost = message.cost_as(model, spelling)
       question.could_be(model, spelling)
-        and question.cost_as(model, spelling) == cost
-        and if is_accounted_for(model, before, wanted, spelling, cost) {
-          is_accounted_for(model, after, wanted, spelling, cost)
-        }
+        and question.cost_as(model, spelling) == message.cost_as(model, spelling)
     }
   }
+
+  claim keep_ranks(model, before, after, wanted)
 }
 
 // Whether a frame and a question have the same texts, at the same costs.
@@ -615,11 +625,7 @@ proof fn frame_is_mended(
   require every i, reading in after { reading.is_like(unmarked[i]) }
   claim are_alike(before, after) and are_in_order(after) and are_different(after)
   claim every reading in after { reading.is_true_of(model, frame) }
-  claim every spelling: List<u8>, cost: Int {
-    if is_accounted_for(model, before, wanted, spelling, cost) {
-      is_accounted_for(model, after, wanted, spelling, cost)
-    }
-  }
+  claim keep_ranks(model, before, after, wanted)
 
   ranks_stay(model, before, after, wanted)
 }
