@@ -2,7 +2,7 @@
 // readings.
 part proofs/decoder
 
-import ./bounds { Bounds, Letters, bound_holds, letters_hold }
+import ./bounds { Bounds, Letters, letters_hold }
 import ./codebook { Header }
 import ./detours { Detours }
 import ./frame { digit_count, frame_size, frame_size_for, header_size, packed_size }
@@ -10,17 +10,19 @@ import ./header { HeaderCosts, frame_adds_header }
 import ./layout { TooLittleMemory, layout_for, tables_memory }
 import ./model { Model, impossible }
 import ./outcome {
-  Margin, Outcome, are_different, are_in_order, are_within, is_beyond, is_listed, is_outranked,
-  is_unwanted, is_warned_of, keeps_to_margin, leads, outcome_of, starts_by,
+  Margin, Outcome, are_different, are_in_order, is_listed, is_outranked, is_unwanted, is_warned_of,
+  keeps_to_margin, leads, outcome_of,
 }
-import ./paths { Found, Paths, pending_is_whole }
+import ./paths { Paths }
 import ./reading { Reading, are_marked, mark_disputes, reading_of }
 import ./received { Bit, BitCount }
-import ./route { Route, route_is_text, routes_differ, text_has_route, whole_route_for }
 import ./rules { Frame, Message }
+import ./search {
+  Search, are_right, letters_take_bits, nothing_is_below_bound, search_is_done, undamaged_is_placed,
+}
 import ./trellis { Goal, Trellis, no_limit }
 import ./unpack { packs_to, unpack, unpack_memory }
-import ./walk { Question, cost_shows_legality, walk, walk_is_right }
+import ./walk { Question, walk_is_right }
 
 // The first round looks at paths that cost up to this much more than the bound on the best one.
 const first_slack = 64
@@ -232,80 +234,6 @@ pub fn Decoder.mend_frame(edit self, bits: [Bit], wanted: Size, margin: Margin? 
   outcome_of(readings, lost)
 }
 
-// One call's question, and its answer so far.
-data Search {
-  header: HeaderCosts,
-  bits: [Bit],
-  wanted: Size,
-  margin: Margin?,
-  readings: List<Reading> = [],
-
-  // Earlier rounds have looked at every path that costs less than this.
-  settled: Int = 0,
-}
-
-// Returns the most that the next reading may cost. No text costs more than `no_limit`.
-fn Search.ceiling(self) -> Int {
-  claim result <= no_limit
-
-  margin = @margin else return no_limit
-  first = @readings.first() else return no_limit
-  min(first.cost.saturating_add(margin), no_limit)
-}
-
-// Returns the least that a lost reading could cost, given the cheapest path that this round
-// dropped. That may cost less than `settled`, but then an earlier round had it. If it's above the
-// ceiling, no reading was lost.
-fn Search.least_lost(self, cheapest_dropped: Int) -> Int? {
-  least = max(@settled, cheapest_dropped)
-  if least <= @ceiling() { least } else { none }
-}
-
-// Returns the same question, with no answer yet.
-fn Search.restarted(self, model: ProofOnly<Model>) -> Search {
-  proved require @wanted > 0
-  claim result.continues(self) and result.is_settled(model)
-  claim result.settled == 0 and result.readings.is_empty()
-
-  Search { header: @header, bits: @bits, wanted: @wanted, margin: @margin }
-}
-
-// Gives some more readings their places, after a search that ran short. They may be in the list
-// already.
-fn Search.merge(
-  edit self,
-  take others: List<Reading>,
-  model: ProofOnly<Model>,
-  lost: ProofOnly<Int>,
-) {
-  proved require @is_right(model) and @is_true_warning(model, lost)
-  proved require every other in others { other.answers(model, @question()) }
-  claim never panics
-  claim terminates
-  claim @continues(old self) and @settled == old @settled
-  claim @is_right(model) and @is_true_warning(model, lost)
-  claim every other in old others { @has_no_use_for(other) }
-
-  var all = replace(edit @readings, []), texts = Set<Text>()
-  all.append(others)
-  all.sort_by(reading => reading.cost)
-  spec sorted = all
-  prove every reading in sorted { reading.answers(model, @question()) }
-  for done, reading in take all {
-    invariant @continues(old self) and @settled == old @settled
-    invariant @has_best_of(model, sorted, done)
-    invariant every text: Text { texts.has(text) == @readings.any(own => own.text == text) }
-
-    spec before = self
-    has_room = @readings.size < @wanted and reading.cost <= @ceiling()
-    if has_room and texts.add(reading.text) { @readings.push(reading) }
-    proof best_grows(before, self, model, sorted, done)
-  }
-
-  prove every reading in sorted { @has_no_use_for(reading) }
-  proof warning_stays(old self, self, model, lost)
-}
-
 // Finds the readings. If paths had to be dropped, it returns the least that they could cost.
 fn Decoder.run(edit self, edit search: Search) -> Int? {
   proved require search.bits.size <= @max_bits and search.readings.is_empty()
@@ -355,7 +283,7 @@ fn Decoder.add_held(edit self, edit search: Search, lost: Int) {
   if not @trellis.build(@model, @bounds, goal) { return }
 
   var again = search.restarted(proof_only(@model))
-  @collect(edit again, limit, is_final: true)
+  again.collect(@model, @trellis, edit @paths, limit, proof_only(@bounds), is_final: true)
   search.merge(take again.readings, proof_only(@model), proof_only(lost))
 }
 
@@ -406,7 +334,7 @@ fn Decoder.run_rounds(edit self, edit search: Search) -> Int? {
     limit = min(usual_limit, search.ceiling())
     goal = Goal { bits: search.bits, header, limit }
     if not @trellis.build(@model, @bounds, goal) { return @run_last_round(edit search, goal) }
-    @collect(edit search, limit)
+    search.collect(@model, @trellis, edit @paths, limit, proof_only(@bounds))
 
     // Every path that's been cut costs more than the limit, and so more than any that was lost.
     if @paths.cheapest_lost < impossible {
@@ -443,7 +371,7 @@ fn Decoder.run_wider_round(edit self, edit search: Search, goal: Goal, lost: Int
   if not @trellis.build(@model, @bounds, goal) { return lost }
 
   var again = search.restarted(proof_only(@model))
-  @collect(edit again, search.ceiling())
+  again.collect(@model, @trellis, edit @paths, search.ceiling(), proof_only(@bounds))
   left_out = min(@trellis.cheapest_cut, min(@paths.cheapest_cut, @paths.cheapest_lost))
   if again.least_lost(left_out) is none {
     search.readings = take again.readings
@@ -472,82 +400,6 @@ fn Decoder.run_last_round(edit self, edit search: Search, goal: Goal) -> Int? {
   limit = search.ceiling()
   fits = @trellis.build(@model, @bounds, Goal { ..goal, limit, may_drop: true })
   if not fits { panic("a trellis that may drop paths always fits") }
-  @collect(edit search, limit)
+  search.collect(@model, @trellis, edit @paths, limit, proof_only(@bounds))
   search.least_lost(min(@trellis.cheapest_cut, @paths.cheapest_lost))
-}
-
-// Adds the trellis's readings that earlier rounds didn't reach, until there are enough.
-fn Decoder.collect(edit self, edit search: Search, limit: Int, is_final: Bool = false) {
-  proved require @bounds.are_for(@model, search.bits) and search.is_settled(@model)
-  proved require @trellis.is_sound(@model)
-    and @trellis.is_closed(@model, @bounds)
-    and search.is_for(@trellis)
-  proved require search.settled <= limit <= search.ceiling()
-  claim never panics
-  claim terminates
-  claim search.continues(old search) and search.settled == old search.settled
-  claim search.is_right(@model) and every reading in search.readings { @paths.admits(reading.cost) }
-  claim search.settled <= @paths.limit == min(limit, search.ceiling())
-    and @paths.is_final == is_final
-  claim search.has_all_below(@model, search.reach(@trellis, @paths))
-  claim @paths.limit < @paths.cheapest_cut
-    and (@paths.cheapest_lost <= @paths.limit or @paths.cheapest_lost == impossible)
-
-  @paths.start(@model, @trellis, limit, is_final)
-  proof listing_begins(search, @model, @bounds, @trellis, @paths)
-  while search.readings.size < search.wanted {
-    // Each reading is either listed, still to come from the paths, or too dear to matter.
-    invariant search.is_listing(@model, @trellis, @paths)
-
-    // The paths' limit follows the ceiling down, but never below what's settled.
-    invariant search.settled <= @paths.limit == min(limit, search.ceiling())
-    decreases @paths.most_left()
-
-    spec before = search
-    spec was = @paths
-    path = @paths.next(@model, @trellis, search.header) else {
-      proof listing_runs_out(search, @model, @trellis, was, @paths)
-      return
-    }
-
-    spec route = @paths.routes[path.id]
-    proof about_path(search, @model, @trellis, was, route)
-    if path.cost < search.settled {
-      proof listing_skips(search, @model, @trellis, was, @paths, path, route)
-      continue
-    }
-
-    if path.cost > search.ceiling() {
-      proof listing_passes_ceiling(search, @model, @trellis, was, @paths, path, route)
-      return
-    }
-
-    reading = reading_of(@model, search.header, search.bits, @paths.spell(@model, @trellis, path))
-    if reading.cost != path.cost { panic("the search prices a path as its reading is priced") }
-    if search.readings.last() is some(last) and last.cost > reading.cost {
-      panic("the search lists paths cheapest first")
-    }
-
-    search.readings.push(reading)
-    proof listing_grows(
-      before,
-      search,
-      @model,
-      @trellis,
-      was,
-      @paths,
-      path,
-      route,
-      search.readings[before.readings.size],
-    )
-
-    // The first reading sets the ceiling.
-    if search.ceiling() < @paths.limit {
-      spec wider = @paths
-      @paths.lower_limit(@model, search.ceiling(), proof_only(@trellis.graph()))
-      proof listing_narrows(search, @model, @trellis, wider, @paths)
-    }
-  }
-
-  proof listing_ends(search, @model, @trellis, @paths)
 }
