@@ -1,34 +1,23 @@
-// The search as a whole: sharing out the memory, and widening the trellis until it has enough
-// readings.
+// The public calls, and what they promise. core/rounds.stet has the search behind them.
 part proofs/decoder
 
 import ./bounds { Bounds, Letters, letters_hold }
 import ./codebook { Header }
-import ./detours { Detours }
 import ./frame { digit_count, frame_size, frame_size_for, header_size, packed_size }
 import ./header { HeaderCosts, frame_adds_header }
 import ./layout { TooLittleMemory, layout_for, tables_memory }
-import ./model { Model, impossible }
+import ./model { Model }
 import ./outcome {
   Margin, Outcome, are_different, are_in_order, is_listed, is_outranked, is_unwanted, is_warned_of,
   keeps_to_margin, leads, outcome_of,
 }
-import ./paths { Paths }
-import ./reading { Reading, are_marked, mark_disputes, reading_of }
+import ./reading { Reading, are_marked, mark_disputes }
 import ./received { Bit, BitCount }
+import ./rounds { Workspace }
 import ./rules { Frame, Message }
-import ./search {
-  Search, are_right, letters_take_bits, nothing_is_below_bound, search_is_done, undamaged_is_placed,
-}
-import ./trellis { Goal, Trellis, no_limit }
-import ./unpack { packs_to, unpack, unpack_memory }
+import ./search { Search, are_right, letters_take_bits, search_is_done, undamaged_is_placed }
+import ./unpack { packs_to }
 import ./walk { Question, walk_is_right }
-
-// The first round looks at paths that cost up to this much more than the bound on the best one.
-const first_slack = 64
-
-// If a frame's checksum was lost, any path is a reading, so it needs far fewer of them.
-const least_slack = 4
 
 // For a frame, `bit_count` includes the headers, though `max_bits` doesn't.
 pub data TooLong { bit_count: Size, max_bits: BitCount }
@@ -43,16 +32,9 @@ TooLong is Shown {
 pub type Decoder {
   pub readonly model: Model,
   pub readonly max_bits: BitCount,
-  bounds: Bounds,
-  trellis: Trellis,
-  paths: Paths,
-
-  // Room for the letters that the bits spell as they arrived.
-  unpacked: List<u8>,
+  workspace: Workspace,
 }
-  claim @bounds.suits(@model) and @bounds.max_bits() == @max_bits
-  claim @trellis.max_bits() == @max_bits and @trellis.edges.size >= @max_bits + 3
-  claim @paths.suits(@trellis.edges.size, @max_bits) and @unpacked.size == @max_bits
+  claim @workspace.bounds.suits(@model) and @workspace.bounds.max_bits() == @max_bits
 
 // Allocates at most `memory` bytes at once, which is all that any search will use. The model and
 // the readings that are returned aren't counted.
@@ -62,14 +44,7 @@ pub fn Decoder.new(take model: Model, memory: Size, max_bits: BitCount = 2048) -
   claim terminates
 
   layout = layout_for(memory, tables_memory(model, max_bits), max_bits, model.codebook.checksum)
-  Decoder {
-    max_bits,
-    bounds: Bounds.new(model, max_bits),
-    trellis: Trellis.new(layout.edges, max_bits),
-    paths: Paths.new(Detours.new(layout.detours, layout.edges, max_bits), layout.paths),
-    unpacked: List.filled(unpack_memory(max_bits), u8(0)),
-    model,
-  }
+  Decoder { max_bits, workspace: Workspace.new(model, max_bits, layout), model }
 }
 
 // Returns the `wanted` cheapest readings of the bits that match the header. With a `margin`, it
@@ -140,7 +115,7 @@ pub fn Decoder.mend(
   }
 
   var search = Search { header: HeaderCosts.given(header), bits, wanted, margin }
-  lost = @run(edit search)
+  lost = @workspace.run(@model, edit search)
   proof search_is_done(search, model, lost)
   proof undamaged_is_placed(search, model, lost)
   spec unmarked = search.readings
@@ -210,12 +185,12 @@ pub fn Decoder.mend_frame(edit self, bits: [Bit], wanted: Size, margin: Margin? 
 
   packed = packed_size(kind, bits.size, @max_bits) else return :complete([])
   first = header_size(kind, packed)
-  letters = @bounds.letters_in(packed)
+  letters = @workspace.bounds.letters_in(packed)
   header = HeaderCosts.received(kind, bits, packed, letters.fewest, letters.most)
 
   var search = Search { header, bits: bits[first..first + packed], wanted, margin }
-  proof frame_is_asked(model, @bounds, letters, frame, search.question())
-  lost = @run(edit search)
+  proof frame_is_asked(model, @workspace.bounds, letters, frame, search.question())
+  lost = @workspace.run(@model, edit search)
   proof search_is_done(search, model, lost)
   proof undamaged_is_placed(search, model, lost)
   proof packed_bits_arrive(model, frame, search.question())
@@ -232,174 +207,4 @@ pub fn Decoder.mend_frame(edit self, bits: [Bit], wanted: Size, margin: Margin? 
     wanted,
   )
   outcome_of(readings, lost)
-}
-
-// Finds the readings. If paths had to be dropped, it returns the least that they could cost.
-fn Decoder.run(edit self, edit search: Search) -> Int? {
-  proved require search.bits.size <= @max_bits and search.readings.is_empty()
-  proved require search.header.count.highest <= search.bits.size
-  claim never panics
-  claim terminates
-  claim identical(@model, old @model)
-    and @max_bits == old @max_bits
-    and search.continues(old search)
-  claim search.is_right(@model) and search.has_all_but(@model, result)
-  claim result is none or search.has_undamaged(@model)
-
-  // A warning never casts doubt on what an earlier round has settled.
-  claim if result is some(lost) { lost >= search.settled }
-
-  if search.wanted == 0 { return none }
-
-  @bounds.fill(@model, search.bits)
-  lost = try @run_rounds(edit search)
-  @add_held(edit search, lost)
-  @add_undamaged(edit search, proof_only(lost))
-  lost
-}
-
-// Adds the texts that the last finished round saw, but held back for their checksums. The round
-// that ran short may not have got to them again. Nothing of them is kept, so that round is
-// repeated.
-fn Decoder.add_held(edit self, edit search: Search, lost: Int) {
-  proved require @bounds.are_for(@model, search.bits) and search.wanted > 0
-  proved require search.header.count.highest <= search.bits.size <= @max_bits
-  proved require search.is_right(@model)
-    and search.is_true_warning(@model, lost)
-    and lost >= search.settled
-  claim never panics
-  claim terminates
-  claim identical(@model, old @model) and @max_bits == old @max_bits
-  claim search.continues(old search) and search.settled == old search.settled
-  claim search.is_right(@model) and search.is_true_warning(@model, lost)
-
-  // Nothing is held for a separate header, and a round that got further has seen it all again.
-  if search.header.checksum.is_certain() or search.settled <= 0 or lost > search.settled { return }
-
-  // That round cut nothing that costs less than `settled`, so this limit gives it the same paths,
-  // and they fit as they did then.
-  limit = search.settled - 1
-  goal = Goal { bits: search.bits, header: search.header, limit }
-  if not @trellis.build(@model, @bounds, goal) { return }
-
-  var again = search.restarted(proof_only(@model))
-  again.collect(@model, @trellis, edit @paths, limit, proof_only(@bounds), is_final: true)
-  search.merge(take again.readings, proof_only(@model), proof_only(lost))
-}
-
-// Adds the text that the bits spell as they arrived, if any, since a search that ran short may
-// have dropped it.
-fn Decoder.add_undamaged(edit self, edit search: Search, lost: ProofOnly<Int>) {
-  proved require search.bits.size <= @max_bits
-  proved require search.is_right(@model) and search.is_true_warning(@model, lost)
-  claim never panics
-  claim terminates
-  claim identical(@model, old @model) and @max_bits == old @max_bits
-  claim search.continues(old search) and search.settled == old search.settled
-  claim search.is_right(@model) and search.is_true_warning(@model, lost)
-  claim search.has_undamaged(@model)
-
-  header = unpack(@model.codebook, search.bits, edit @unpacked) else return
-  if not search.header.permits(header) { return }
-
-  reading = reading_of(@model, search.header, search.bits, @unpacked[..header.letter_count])
-  search.merge([reading], proof_only(@model), lost)
-}
-
-// Searches in rounds, each with a higher limit on the cost, so that an easy message takes little
-// time and memory. If paths had to be dropped, it returns the least that they could cost.
-fn Decoder.run_rounds(edit self, edit search: Search) -> Int? {
-  proved require @bounds.are_for(@model, search.bits) and search.wanted > 0
-  proved require search.bits.size <= @max_bits and search.readings.is_empty()
-  proved require search.header.count.highest <= search.bits.size
-  claim never panics
-  claim terminates
-  claim identical(@model, old @model)
-    and @max_bits == old @max_bits
-    and search.continues(old search)
-  claim search.is_right(@model) and search.has_all_but(@model, result)
-  claim if result is some(lost) { lost >= search.settled }
-
-  header = search.header
-  search.settled = header.least() + @bounds.to_finish(0, @model.codebook.first, header.letters())
-  proof nothing_is_below_bound(search, @model, @bounds)
-  var slack = Int(header.checksum.certainty()).clamp(least_slack, first_slack)
-  while search.settled <= search.ceiling() {
-    // It has just the readings that cost less than `settled`, and each round raises that.
-    invariant search.is_settled(@model)
-    invariant search.settled > search.ceiling() or slack <= first_slack + search.settled
-    decreases impossible - search.settled
-
-    usual_limit = min(search.settled + slack, no_limit)
-    limit = min(usual_limit, search.ceiling())
-    goal = Goal { bits: search.bits, header, limit }
-    if not @trellis.build(@model, @bounds, goal) { return @run_last_round(edit search, goal) }
-    search.collect(@model, @trellis, edit @paths, limit, proof_only(@bounds))
-
-    // Every path that's been cut costs more than the limit, and so more than any that was lost.
-    if @paths.cheapest_lost < impossible {
-      lost = try search.least_lost(@paths.cheapest_lost)
-      if limit == usual_limit { return lost }
-      return @run_wider_round(edit search, Goal { ..goal, limit: usual_limit }, lost)
-    }
-
-    if search.readings.size == search.wanted { return none }
-
-    search.settled = min(@trellis.cheapest_cut, @paths.cheapest_cut)
-    slack += slack / 4
-  }
-
-  none
-}
-
-// Repeats a round that lost paths after a margin had narrowed its trellis. That lists ties in
-// another order, which can take more room. On the trellis that the round would have with no margin,
-// it stores only paths that such a call would, so it can't lose any unless that call does.
-fn Decoder.run_wider_round(edit self, edit search: Search, goal: Goal, lost: Int) -> Int? {
-  proved require @bounds.are_for(@model, search.bits) and search.bits.size <= @max_bits
-  proved require search.is_right(@model) and search.is_true_warning(@model, lost)
-  proved require goal.bits == search.bits and goal.header == search.header and not goal.may_drop
-  proved require goal.header.count.highest <= search.bits.size and goal.limit <= no_limit
-  proved require search.wanted > 0 and lost >= 0
-  claim never panics
-  claim terminates
-  claim identical(@model, old @model) and @max_bits == old @max_bits
-  claim search.continues(old search) and search.settled == old search.settled
-  claim search.is_right(@model) and search.has_all_but(@model, result)
-  claim result is none or result == lost
-
-  if not @trellis.build(@model, @bounds, goal) { return lost }
-
-  var again = search.restarted(proof_only(@model))
-  again.collect(@model, @trellis, edit @paths, search.ceiling(), proof_only(@bounds))
-  left_out = min(@trellis.cheapest_cut, min(@paths.cheapest_cut, @paths.cheapest_lost))
-  if again.least_lost(left_out) is none {
-    search.readings = take again.readings
-    return none
-  }
-
-  search.merge(take again.readings, proof_only(@model), proof_only(lost))
-  lost
-}
-
-// Fills the memory with the most promising paths, when there's no room for all that are needed.
-// Returns the least that a dropped one could cost, unless that's above the ceiling.
-fn Decoder.run_last_round(edit self, edit search: Search, goal: Goal) -> Int? {
-  proved require @bounds.are_for(@model, search.bits) and search.is_settled(@model)
-  proved require goal.bits == search.bits and goal.header == search.header
-  proved require goal.header.count.highest <= search.bits.size
-    and search.settled <= search.ceiling()
-  claim never panics
-  claim terminates
-  claim identical(@model, old @model)
-    and @max_bits == old @max_bits
-    and search.continues(old search)
-  claim search.is_right(@model) and search.has_all_but(@model, result)
-  claim if result is some(lost) { lost >= search.settled }
-
-  limit = search.ceiling()
-  fits = @trellis.build(@model, @bounds, Goal { ..goal, limit, may_drop: true })
-  if not fits { panic("a trellis that may drop paths always fits") }
-  search.collect(@model, @trellis, edit @paths, limit, proof_only(@bounds))
-  search.least_lost(min(@trellis.cheapest_cut, @paths.cheapest_lost))
 }

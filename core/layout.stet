@@ -28,6 +28,10 @@ TooLittleMemory is Shown {
 // How many of each item there's room for.
 internal data Layout { edges: u32, detours: u32, paths: u32 }
 
+internal spec fn Layout.is_enough_for(self, max_bits: BitCount) -> Bool {
+  @edges >= max_bits + 3 and 1 <= @detours <= max_items + 1 and @paths >= 1
+}
+
 fn Layout.bytes(self) -> Int {
   Int(@edges) * bytes_per_edge + Int(@detours) * detour_bytes + Int(@paths) * path_bytes
 }
@@ -46,9 +50,7 @@ internal fn tables_memory(model: Model, max_bits: BitCount) -> Size {
 internal fn layout_for(memory: Size, tables: Size, max_bits: BitCount, checksum: Checksum) -> Layout
     fails TooLittleMemory {
   claim if succeeds { tables + result.bytes() <= memory }
-  claim if succeeds {
-    result.edges >= max_bits + 3 and 1 <= result.detours <= max_items + 1 and result.paths >= 1
-  }
+  claim if succeeds { result.is_enough_for(max_bits) }
 
   // This is enough for one path, if every bit is a letter.
   least = Layout { edges: u32(max_bits + 3), detours: 1, paths: 1 }
