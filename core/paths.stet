@@ -33,8 +33,9 @@ internal type Paths {
   queue: Queue,
   internal readonly limit: Int = 0,
 
-  // Whether no later round will come, to list the held paths that pass the limit.
-  internal readonly is_final: Bool = false,
+  // Whether a held path is listed even if its total cost passes the limit. That's also done once a
+  // path has been lost.
+  internal readonly lists_all_held: Bool = false,
 
   // The least costs of the paths that were left out for passing the limit, and for lack of room.
   internal readonly cheapest_cut: Cost = impossible,
@@ -61,7 +62,7 @@ internal fn Paths.start(
   model: Model,
   trellis: Trellis,
   limit: Int,
-  is_final: Bool = false,
+  lists_all_held: Bool = false,
 ) {
   spec graph = trellis.graph()
   proved require @suits(trellis.edges.size, trellis.max_bits()) and trellis.is_sound(model)
@@ -72,7 +73,7 @@ internal fn Paths.start(
   claim @suits(trellis.edges.size, trellis.max_bits())
     and @is_valid(model, graph)
     and @limit == limit
-    and @is_final == is_final
+    and @lists_all_held == lists_all_held
   claim every route: Route {
     if trellis.last is some(last) and route.from == last and route.is_legal(graph, model) {
       @is_pending(model, graph, route) or route.cost(graph, model) >= @horizon()
@@ -82,7 +83,7 @@ internal fn Paths.start(
   @queue.clear()
   @size = 0
   @limit = limit
-  @is_final = is_final
+  @lists_all_held = lists_all_held
   @cheapest_cut = impossible
   @cheapest_lost = impossible
   @routes = proof_only([])
@@ -112,7 +113,7 @@ internal fn Paths.lower_limit(edit self, model: Model, limit: Int, graph: ProofO
 }
 
 // Returns the path with the least total cost that hasn't been returned yet, apart from those that
-// were left out. That only passes the limit if the round is final, as it is once paths are lost.
+// were left out. Only a held path can pass the limit, as `lists_all_held` says.
 internal fn Paths.next(edit self, model: Model, trellis: Trellis, header: HeaderCosts) -> Found? {
   spec graph = trellis.graph()
   proved require @is_valid(model, graph) and header == graph.header
@@ -140,7 +141,7 @@ internal fn Paths.next(edit self, model: Model, trellis: Trellis, header: Header
 
     path = try @pop(model, trellis)
     is_held = @steps[path.id].is_held
-    if path.cost > @limit and not (is_held and (@is_final or @cheapest_lost < impossible)) {
+    if path.cost > @limit and not (is_held and (@lists_all_held or @cheapest_lost < impossible)) {
       @cheapest_cut = min(@cheapest_cut, path.cost)
       return none
     }

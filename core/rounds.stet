@@ -91,7 +91,7 @@ fn Workspace.add_held(edit self, model: Model, edit search: Search, lost: Int) {
   if not @trellis.build(model, @bounds, goal) { return }
 
   var again = search.restarted(proof_only(model))
-  again.collect(model, @trellis, edit @paths, limit, proof_only(@bounds), is_final: true)
+  again.collect(model, @trellis, edit @paths, limit, proof_only(@bounds), lists_all_held: true)
   search.merge(take again.readings, proof_only(model), proof_only(lost))
 }
 

@@ -23,7 +23,7 @@ spec fn Paths.has_same_room(self, was: Paths) -> Bool {
 internal spec fn Paths.continues(self, was: Paths) -> Bool {
   @has_same_room(was)
     and @limit == was.limit
-    and @is_final == was.is_final
+    and @lists_all_held == was.lists_all_held
     and @cheapest_cut <= was.cheapest_cut
     and @cheapest_lost <= was.cheapest_lost
 }
@@ -31,7 +31,7 @@ internal spec fn Paths.continues(self, was: Paths) -> Bool {
 // Whether it's as far through the same list, though its limit may differ.
 internal spec fn Paths.is_like(self, was: Paths, model: Model, graph: Graph) -> Bool {
   @has_same_room(was)
-    and @is_final == was.is_final
+    and @lists_all_held == was.lists_all_held
     and @horizon() == was.horizon()
     and @most_left() == was.most_left()
     and every route: Route {
@@ -44,7 +44,7 @@ internal spec fn Paths.horizon(self) -> Int { min(@cheapest_cut, @cheapest_lost)
 
 // Whether a path that costs this much may be listed.
 internal spec fn Paths.admits(self, cost: Int) -> Bool {
-  cost <= @limit or @is_final or @cheapest_lost < impossible
+  cost <= @limit or @lists_all_held or @cheapest_lost < impossible
 }
 
 // At most this many more paths can leave the queue. Each may do so again after it's held.
