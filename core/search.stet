@@ -97,8 +97,8 @@ internal fn Search.collect(
   trellis: Trellis,
   edit paths: Paths,
   limit: Int,
+  lists_all_held: Bool,
   bounds: ProofOnly<Bounds>,
-  lists_all_held: Bool = false,
 ) {
   proved require bounds.are_for(model, @bits) and @is_settled(model)
   proved require trellis.is_sound(model) and trellis.is_closed(model, bounds) and @is_for(trellis)
@@ -109,11 +109,7 @@ internal fn Search.collect(
   claim terminates
   claim paths.suits(trellis.edges.size, trellis.max_bits())
   claim @continues(old self) and @settled == old @settled
-  claim @is_right(model) and every reading in @readings { paths.admits(reading.cost) }
-  claim @settled <= paths.limit == min(limit, @ceiling()) and paths.lists_all_held == lists_all_held
-  claim @has_all_below(model, @reach(trellis, paths))
-  claim paths.limit < paths.cheapest_cut
-    and (paths.cheapest_lost <= paths.limit or paths.cheapest_lost == impossible)
+  claim @has_collected(model, trellis, paths, limit) and paths.lists_all_held == lists_all_held
 
   paths.start(model, trellis, limit, lists_all_held)
   proof listing_begins(self, model, bounds, trellis, paths)

@@ -7,7 +7,7 @@ internal spec fn Search.continues(self, was: Search) -> Bool {
   @header == was.header and @bits == was.bits and @wanted == was.wanted and @margin == was.margin
 }
 
-internal spec fn Search.is_for(self, trellis: Trellis) -> Bool {
+spec fn Search.is_for(self, trellis: Trellis) -> Bool {
   trellis.bits == @bits and trellis.header == @header and @header.count.highest <= @bits.size
 }
 
@@ -70,7 +70,7 @@ internal spec fn Search.has_undamaged(self, model: Model) -> Bool {
 }
 
 // Whether every text that costs less than this is listed or outranked.
-internal spec fn Search.has_all_below(self, model: Model, cost: Int) -> Bool {
+spec fn Search.has_all_below(self, model: Model, cost: Int) -> Bool {
   every spelling: List<u8> {
     if @question().could_be(model, spelling) and @question().cost_as(model, spelling) < cost {
       @lists_or_outranks(model, spelling)
@@ -79,8 +79,24 @@ internal spec fn Search.has_all_below(self, model: Model, cost: Int) -> Bool {
 }
 
 // A round finds every reading that costs less than this, unless the list is full first.
-internal spec fn Search.reach(self, trellis: Trellis, paths: Paths) -> Int {
+spec fn Search.reach(self, trellis: Trellis, paths: Paths) -> Int {
   min(max(@settled, min(trellis.cheapest_cut, paths.horizon())), @ceiling() + 1)
+}
+
+// Whether it has all that a round with this limit could give it.
+internal spec fn Search.has_collected(
+  self,
+  model: Model,
+  trellis: Trellis,
+  paths: Paths,
+  limit: Int,
+) -> Bool {
+  @is_right(model)
+    and (every reading in @readings { paths.admits(reading.cost) })
+    and @has_all_below(model, @reach(trellis, paths))
+    and @settled <= paths.limit == min(limit, @ceiling())
+    and paths.limit < paths.cheapest_cut
+    and (paths.cheapest_lost <= paths.limit or paths.cheapest_lost == impossible)
 }
 
 // Between rounds, it has just the readings that cost less than `settled`, up to the ceiling, and
