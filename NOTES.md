@@ -17,8 +17,12 @@ None.
 - A pair's cost is log(the total count after its first letter) - log(its own count), where log is 8 log2, rounded down, and one is added to every count first. The start of a message counts as a first letter, and the end costs nothing.
 - Counts of the same pair add up, and counts with a character that's in neither table are ignored.
 - Readings that cost the same come in no promised order, and if they don't all fit in the list, any of them may be left out. One that's left out marks no letter.
-- Wanting no readings, or giving a separate header that no text could have, gives none and isn't a failure.
+- Wanting no readings gives a complete outcome with none.
+- A separate header that no text could have gives no readings, and isn't a failure.
 - Memory is shared out beforehand between the trellis and the list of paths, so paths are dropped when either is full. The caller is told even if every dropped path costs more than the readings that were returned, unless they're all beyond the margin.
+- Wanting more readings never brings a warning that casts doubt on those that a search for fewer would vouch for.
+- The largest margin gives the same ties and warnings as no margin.
+- A search that finds no reading allocates nothing.
 - A margin counts from the first reading that's returned, even if a warning says that a better one may be lost.
 - Anything longer than a frame with `max_bits` packed bits is refused, even if no frame has its length or no readings are wanted. `TooLong` then has the number of bits that were received.
 - The texts that a frame's search has seen, the best of which come with its warning, include every text that would cost less than the warning's number if its checksum were the one that best fits the headers.

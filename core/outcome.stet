@@ -60,7 +60,8 @@ pub spec fn starts_by(readings: [Reading], cost: Int) -> Bool {
   readings.size > 0 and readings[0].cost <= cost
 }
 
-// A text that could have been sent is listed, unwanted or warned of.
+// Whether a text is among the readings. One that could have been sent, and isn't, has to be
+// unwanted or warned of.
 pub spec fn is_listed(model: Model, readings: [Reading], spelling: [u8]) -> Bool {
   readings.any(reading => model.codebook.spelling(reading.text) == spelling)
 }
