@@ -16,7 +16,6 @@ import ./received { Bit, BitCount }
 import ./rounds { Workspace }
 import ./rules { Frame, Message }
 import ./search { Search, are_right, letters_take_bits, search_is_done, undamaged_is_placed }
-import ./unpack { packs_to }
 import ./walk { Question, walk_is_right }
 
 // For a frame, `bit_count` includes the headers, though `max_bits` doesn't.
@@ -193,7 +192,6 @@ pub fn Decoder.mend_frame(edit self, bits: [Bit], wanted: Size, margin: Margin? 
   lost = @workspace.run(@model, edit search)
   proof search_is_done(search, model, lost)
   proof undamaged_is_placed(search, model, lost)
-  proof packed_bits_arrive(model, frame, search.question())
   var readings = search.readings.map(reading => reading.in_frame(kind))
   spec unmarked = readings
   mark_disputes(edit readings)

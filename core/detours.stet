@@ -251,6 +251,8 @@ fn Detours.walk(
   var at = tail
   while at != root and best.extra > floor {
     invariant at < graph.edges.size and (at == root or passes(graph, tail, at))
+
+    // `best` is the first of the detours that the walk has passed.
     invariant is_best(model, graph, tail, earlier, too_dear, best, at, 0, -1)
     invariant best.extra == too_dear or best.at > at
     invariant @notes.size == old @notes.size and every id in 0..graph.edges.size {
@@ -298,7 +300,6 @@ fn Detours.lengthened(self, model: Model, trellis: Trellis, at: EdgeId) -> Note 
   if next == root or @notes[next].least.is_below(note.least) { return note }
 
   reach = u16.of(at - @notes[next].beyond(trellis, next)) else return note
-  proof passes_on(graph, at, at)
   proof passes_on(graph, at, next)
   proof same_path(graph, at, next)
   Note { ..note, reach }

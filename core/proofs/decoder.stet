@@ -1,17 +1,6 @@
 // Why a search's readings are those of the message or the frame that it was made for.
 part of decoder
 
-proof fn packed_bits_arrive(model: Model, frame: Frame, question: Question) {
-  spec first = (frame.bits.size - question.bits.size) / 2
-
-  require is_same_question(model, frame, question), question.bits.size <= frame.bits.size
-  require question.bits == frame.bits[first..first + question.bits.size]
-
-  claim every spelling: List<u8> {
-    if frame.is_undamaged(model, spelling) { packs_to(model.codebook, spelling, question.bits) }
-  }
-}
-
 // Whether they have the same texts at the same costs.
 spec fn are_alike(before: [Reading], after: [Reading]) -> Bool {
   after.size == before.size and every i, reading in after {
