@@ -167,7 +167,10 @@ fn text_of(codebook: Codebook, numbers: [u8]) -> Text {
   claim codebook.spelling(result) == numbers
 
   var text = ""
-  for number in numbers { text.push_char(codebook.letters[number]) }
+  for number in numbers {
+    letter = codebook.letters.get(number) else panic("the search only proposes the tables' letters")
+    text.push_char(letter)
+  }
 
   text
 }
